@@ -1,0 +1,115 @@
+// Draws the floor plan on a frame of terminal cells.
+import extra/tui { Frame, Style }
+import ./app { App }
+import ./grid { Area, Point }
+import ./plan { Square }
+
+// A cell is about twice as tall as it's wide, so both of these keep a square square.
+pub table Zoom | columns_per_square: Int | squares_per_row: Int {
+  close        | 2                       | 1
+  far          | 1                       | 2
+}
+
+// The part of the sheet that's on the screen. `corner` is its top left square.
+pub data Viewport { corner: Point = Point { x: -4, y: -2 }, zoom: Zoom = :close }
+
+// What's shown on a square in place of the bare plan. The far zoom has room for only `first`.
+data Mark { first: Char, second: Char = ' ', style: Style }
+
+// How many squares are kept in sight beyond the cursor.
+const margin = 2
+
+const tool_style = Style { color: :cyan }
+
+fn Viewport.area(self, columns: Size, rows: Size) -> Area {
+  Area {
+    left: @corner.x,
+    top: @corner.y,
+    right: @corner.x + columns / @zoom.columns_per_square - 1,
+    bottom: @corner.y + rows * @zoom.squares_per_row - 1,
+  }
+}
+
+// Scrolls as little as it takes to show the cursor.
+pub fn Viewport.follow(edit self, cursor: Point, columns: Size, rows: Size) {
+  area = @area(columns, rows)
+  if area.width() < 1 or area.height() < 1 { return }
+  @corner = Point {
+    x: scrolled(area.left, area.width(), cursor.x),
+    y: scrolled(area.top, area.height(), cursor.y),
+  }
+}
+
+fn scrolled(start: Int, size: Int, target: Int) -> Int {
+  spare = min(margin, (size - 1) / 2)
+  max(min(start, target - spare), target + spare - (size - 1))
+}
+
+pub fn draw(edit frame: Frame, app: App, viewport: Viewport) {
+  area = viewport.area(frame.columns, frame.rows)
+  var marks = Map<Point, Mark>()
+  mark_tool(edit marks, app, area)
+
+  zoom = viewport.zoom
+  for row in 0..frame.rows {
+    for x in area.left..=area.right {
+      point = Point { x, y: area.top + row * zoom.squares_per_row }
+      (text, style) = match zoom {
+        :close => close_cells(app, marks, point)
+        :far => far_cell(app, marks, point)
+      }
+
+      frame.put((x - area.left) * zoom.columns_per_square, row, text, style)
+    }
+  }
+}
+
+fn close_cells(app: App, marks: Map<Point, Mark>, point: Point) -> (Text, Style) {
+  mark = marks.get(point) else bare_mark(app.plan.at(point))
+  if point != app.cursor { return ("{mark.first}{mark.second}", mark.style) }
+  text = if mark.first is '█' | '░' | ' ' { "[]" } else { "{mark.first}{mark.second}" }
+  (text, Style { ..tool_style, reverse: true, bold: true })
+}
+
+table bare_mark(square: Square) -> Mark {
+  :floor   => Mark { first: ' ', style: Style {} }
+  :wall    => Mark { first: '█', second: '█', style: Style {} }
+  :doorway => Mark { first: '░', second: '░', style: Style { dim: true } }
+}
+
+// One cell shows two squares, `upper` and the one below it.
+fn far_cell(app: App, marks: Map<Point, Mark>, upper: Point) -> (Text, Style) {
+  lower = upper.step(:south)
+  (top, bottom) = (app.plan.at(upper), app.plan.at(lower))
+  if app.cursor == upper or app.cursor == lower {
+    return (if app.cursor == upper { "▀" } else { "▄" }, tool_style)
+  }
+
+  if (marks.get(upper) else marks.get(lower)) is some(mark) { return ("{mark.first}", mark.style) }
+  (half_blocks(top, bottom), Style { dim: top is not :wall and bottom is not :wall })
+}
+
+table half_blocks(top: Square, bottom: Square) -> Str {
+  :wall  | :wall  => "█"
+  :wall  | _      => "▀"
+  _      | :wall  => "▄"
+  :floor | :floor => " "
+  _      | _      => "░"
+}
+
+// Shows what the tool in hand would do if it were finished here.
+fn mark_tool(edit marks: Map<Point, Mark>, app: App, visible: Area) {
+  match app.tool {
+    :idle => {}
+    :stroke(stroke, from) => {
+      area = Area.between(from, app.cursor)
+      for y in max(area.top, visible.top)..=min(area.bottom, visible.bottom) {
+        for x in max(area.left, visible.left)..=min(area.right, visible.right) {
+          point = Point { x, y }
+          if stroke is :walls and not area.has_on_edge(point) { continue }
+          marks[point] = Mark { first: '▒', second: '▒', style: tool_style }
+        }
+      }
+    }
+  }
+}

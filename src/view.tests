@@ -1,0 +1,60 @@
+// A Session runs the view with no terminal.
+import ./grid { Point }
+
+const escape = "\x1b"
+
+type Tester { screen: Screen, session: ui.Session }
+
+fn Tester.new(size: (Int, Int) = (80, 24)) -> Tester {
+  Tester { screen: Screen { app: App.new() }, session: ui.Session.new(size) }
+}
+
+// Types the keys, and returns the text on the screen.
+fn Tester.press(edit self, keys: Str) -> Text {
+  @session.send_keys(keys, uses_alt: false)
+  frame = @session.render((edit provider) => with ui.View = edit provider { show(edit @screen) })
+  frame.text()
+}
+
+// Moves to a square by the arrows, and types the keys there.
+fn Tester.at(edit self, x: Int, y: Int, keys: Str = "") -> Text {
+  from = @screen.app.cursor
+  across = (if x > from.x { "\x1b[C" } else { "\x1b[D" }).repeat((x - from.x).abs())
+  down = (if y > from.y { "\x1b[B" } else { "\x1b[A" }).repeat((y - from.y).abs())
+  @press(across + down + keys)
+}
+
+// A room that's 10 feet by 4 inside, with a doorway in its south wall.
+fn Tester.with_room() -> Tester {
+  var tester = Tester.new()
+  _ = tester.at(0, 0, "w")
+  _ = tester.at(21, 9, "\r")
+  _ = tester.at(2, 9, "d")
+  _ = tester.at(6, 9, "\r")
+  tester
+}
+
+test "a room's size is shown while it's drawn, and Esc draws nothing" {
+  var tester = Tester.new()
+  _ = tester.press("w")
+  expect tester.at(21, 9).contains(`Walls: 10'0" by 4'0" inside`)
+  expect not tester.press(escape).contains("█")
+}
+
+test "walls and doorways are drawn at both zooms" {
+  var tester = Tester.with_room()
+  expect tester.at(9, 5).contains("████░░░░░░░░░░████")
+  expect tester.press("z").contains("█▄░░░░░▄▄▄")
+}
+
+test "erasing takes walls away" {
+  var tester = Tester.with_room()
+  _ = tester.at(0, 0, "e")
+  expect not tester.at(21, 9, "\r").contains("█")
+}
+
+test "the plan scrolls to keep the cursor in sight, up to the sheet's edge" {
+  var tester = Tester.new()
+  expect tester.press("\x1b[1;2D".repeat(130) + "\x1b[6~".repeat(20)).contains("[]")
+  expect tester.screen.app.cursor == Point { x: -500, y: 80 }
+}
