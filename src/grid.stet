@@ -51,6 +51,10 @@ pub fn Area.has_on_edge(self, point: Point) -> Bool {
   @has(point) and (point.x == @left or point.x == @right or point.y == @top or point.y == @bottom)
 }
 
+pub fn Area.with_border(self) -> Area {
+  Area { left: @left - 1, top: @top - 1, right: @right + 1, bottom: @bottom + 1 }
+}
+
 // Returns the smallest area that holds both.
 pub fn Area.joined(self, other: Area) -> Area {
   Area {
