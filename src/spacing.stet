@@ -76,6 +76,7 @@ fn out_of_reach(length: Size, is_ring: Bool, outlets: [Size], reach: Reach) -> L
         and gap.to <= outlets[outlets.size - 1] - reach
         and every other in outlets { gap.to <= other - reach or other + reach <= gap.from }
     }
+
     invariant every inch in 0..min(served_to, length) {
       is_listed(inch, gaps) or is_served(inch, length, is_ring, outlets, reach)
     }

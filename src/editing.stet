@@ -1,0 +1,96 @@
+// The changes that can be made to a job. Each may leave it half changed or unsound, so make it on a
+// copy, and keep that only if it passes `Job.check`.
+import ./grid { Point, Side }
+import ./job { BoxNumber, CircuitNumber, Device, Group, Job, WiringBox, refuse }
+
+const no_box = "There's no box here."
+
+pub fn add_box(edit job: Job, at: Point, circuit: CircuitNumber, take device: Device) {
+  if job.plan.at(at) is not :floor { refuse("A box goes on the floor square in front of a wall.") }
+  highest = job.boxes.map(box => Int(box.number)).max() else 0
+  number = BoxNumber.of(highest + 1) else refuse("The box numbers have run out.")
+  job.boxes.push(WiringBox { number, at, circuit, device })
+}
+
+pub fn add_outlet(edit job: Job, at: Point, circuit: CircuitNumber) {
+  add_box(edit job, at, circuit, :outlet(wall_beside(job, at, :north)))
+}
+
+// If there's a switch here already, the new one shares its box.
+pub fn add_switch(edit job: Job, at: Point, circuit: CircuitNumber, group: Group) {
+  if edit job.box_at(at) is some(box) and box.device is :switches(wall, groups) {
+    box.device = :switches(wall, groups + [group])
+    return
+  }
+
+  add_box(edit job, at, circuit, :switches(wall_beside(job, at, :north), [group]))
+}
+
+// Looks toward `first`, and then clockwise.
+fn wall_beside(job: Job, at: Point, first: Side) -> Side {
+  var side = first
+  for _ in 0..4 {
+    if job.plan.at(at.step(side)) is :wall { return side }
+    side = side.turned_right()
+  }
+
+  refuse("That goes on a wall. Put the cursor on the floor square in front of one.")
+}
+
+// In a corner, this moves a box from one wall to the other.
+pub fn turn_box(edit job: Job, at: Point) {
+  wall = job.box_at(at)?.device.wall() else refuse("There's no outlet or switch here.")
+  mount(edit job, at, wall.turned_right())
+}
+
+pub fn move_box(edit job: Job, from: Point, to: Point) {
+  if job.panel == from {
+    job.panel = to
+    return
+  }
+
+  if from != to and job.box_at(to) is not none { refuse("There's a box here already.") }
+  edit box = job.box_at(from) else refuse(no_box)
+  box.at = to
+  if box.device.wall() is some(wall) { mount(edit job, to, wall) }
+}
+
+fn mount(edit job: Job, at: Point, preferred: Side) {
+  wall = wall_beside(job, at, preferred)
+  edit box = job.box_at(at) else refuse(no_box)
+  match edit box.device {
+    :outlet(side) | :switches(side, _) => side = wall
+    :lamp(_) | :junction => {}
+  }
+}
+
+pub fn set_circuit(edit job: Job, at: Point, circuit: CircuitNumber) {
+  edit box = job.box_at(at) else refuse(no_box)
+  box.circuit = circuit
+}
+
+// In a box of several switches, this changes the last one.
+pub fn set_group(edit job: Job, at: Point, group: Group) {
+  edit box = job.box_at(at) else refuse(no_box)
+  box.device = match box.device {
+    :lamp(_) => :lamp(group)
+    :switches(wall, groups) => :switches(wall, groups[..groups.size - 1] + [group])
+    :outlet(_) | :junction => refuse("Only lamps and switches have a group.")
+  }
+}
+
+// Removes the box or the panel that's here. A box of several switches loses just its last one.
+pub fn remove_at(edit job: Job, at: Point) {
+  if job.panel == at {
+    job.panel = none
+    return
+  }
+
+  edit box = job.box_at(at) else refuse("There's nothing here to delete.")
+  if box.device is :switches(wall, groups) and groups.size > 1 {
+    box.device = :switches(wall, copy groups[..groups.size - 1])
+    return
+  }
+
+  job.boxes.retain(other => other.at != at)
+}

@@ -1,0 +1,74 @@
+import ./job { Refusal }
+import ./samples { plan_of }
+
+const corner = Point { x: 1, y: 1 }
+const middle = Point { x: 2, y: 2 }
+
+fn room() -> Job {
+  Job { plan: plan_of(["#####", "#   #", "#   #", "#   #", "##D##"]) }
+}
+
+fn device_at(job: Job, at: Point) -> Device? { job.box_at(at)?.device }
+
+test "an outlet needs a wall, and a doorway won't do" {
+  var job = room()
+  expect add_outlet(edit job, middle, 1) fails Refusal { .. }
+  expect add_outlet(edit job, Point { x: 2, y: 3 }, 1) fails Refusal { .. }
+  expect add_outlet(edit job, Point { x: 0, y: 1 }, 1) fails Refusal { .. }
+}
+
+test "in a corner, an outlet turns from one wall to the other" {
+  var job = room()
+  add_outlet(edit job, corner, 1)
+  expect device_at(job, corner) == :outlet(:north)
+  turn_box(edit job, corner)
+  expect device_at(job, corner) == :outlet(:west)
+  turn_box(edit job, corner)
+  expect device_at(job, corner) == :outlet(:north)
+}
+
+test "a moved outlet keeps its number, and finds its new wall" {
+  var job = room()
+  add_outlet(edit job, corner, 7)
+  target = Point { x: 3, y: 2 }
+  move_box(edit job, corner, target)
+  expect job.boxes == [WiringBox { number: 1, at: target, circuit: 7, device: :outlet(:east) }]
+}
+
+test "switches share a box, and leave it one at a time" {
+  var job = room()
+  add_switch(edit job, corner, 1, 1)
+  add_switch(edit job, corner, 1, 2)
+  set_group(edit job, corner, 28)
+  expect job.boxes.map(box => box.device.description()) == ["switches a, ab"]
+  remove_at(edit job, corner)
+  expect device_at(job, corner) == :switches(:north, [1])
+  remove_at(edit job, corner)
+  expect job.boxes.is_empty()
+}
+
+test "the check refuses what couldn't be built" {
+  var sound = room()
+  add_switch(edit sound, corner, 1, 1)
+  sound.check()
+
+  var job = copy sound
+  add_switch(edit job, corner, 1, 1)
+  expect job.check() fails Refusal { message: "S1 would have two switches for the same lamps." }
+
+  job = copy sound
+  add_box(edit job, corner, 1, :junction)
+  expect job.check() fails Refusal { message: "That would put two boxes on one square." }
+
+  expect Job { ..sound, plan: plan_of([]) }.check() fails Refusal {
+    message: "S1 would have no wall behind it.",
+  }
+
+  expect Job { ..sound, panel: Point { x: 0, y: 0 } }.check() fails Refusal {
+    message: "The panel would be inside a wall or a doorway.",
+  }
+
+  expect Job { ..sound, panel: Point { x: 501, y: 0 } }.check() fails Refusal {
+    message: "The panel would be off the sheet.",
+  }
+}

@@ -1,0 +1,104 @@
+// One house with its markup. This is all that the user enters, and the rest is worked out from it.
+import json { Json }
+import ./grid { Point, Side }
+import ./plan { Plan }
+
+pub type BoxNumber = Int where 1 <= it <= 1_000_000_000
+pub type CircuitNumber = Int where 1 <= it <= 999
+
+// A set of lamps and the switches that control them. It's shown as a letter, as on a drawing.
+pub type Group = Int where 1 <= it <= 1_000_000_000
+
+// A box can hold several switches side by side, each for another group of lamps.
+pub type Gangs = List<Group> where not it.is_empty(), "a switch box needs a switch"
+
+// A Side is the wall that the box is mounted on, as seen from the square in front of it.
+pub type Device = outlet(wall: Side) | switches(wall: Side, groups: Gangs) | lamp(Group) | junction
+
+pub data WiringBox { number: BoxNumber, at: Point, circuit: CircuitNumber, device: Device }
+
+pub data Job { plan: Plan = Plan.new(), panel: Point? = none, boxes: List<WiringBox> = [] }
+
+pub Job is Json
+
+// Why a change wasn't made, as a sentence for the user.
+pub data Refusal { message: Text }
+
+// After z come aa, ab and so on.
+pub fn group_letter(group: Group) -> Text {
+  last = Char(u8('a' + (group - 1) % 26))
+  if group <= 26 { "{last}" } else { "{group_letter((group - 1) / 26)}{last}" }
+}
+
+pub table Device.letter(self) -> Char {
+  :outlet(_)      => 'O'
+  :switches(_, _) => 'S'
+  :lamp(_)        => 'L'
+  :junction       => 'J'
+}
+
+pub fn Device.wall(self) -> Side? {
+  match self {
+    :outlet(wall) | :switches(wall, _) => wall
+    :lamp(_) | :junction => none
+  }
+}
+
+pub fn Device.groups(self) -> List<Group> {
+  match self {
+    :switches(_, groups) => groups
+    :lamp(group) => [group]
+    :outlet(_) | :junction => []
+  }
+}
+
+pub fn Device.description(self) -> Text {
+  letters = @groups().map(group => group_letter(group)).join(", ")
+  match self {
+    :outlet(_) => "outlet"
+    :switches(_, groups) => if groups.size == 1 { "switch {letters}" } else { "switches {letters}" }
+    :lamp(_) => "lamp {letters}"
+    :junction => "junction"
+  }
+}
+
+pub fn WiringBox.name(self) -> Text { "{@device.letter()}{@number}" }
+
+pub fn Job.box_at(self, point: Point) -> edit WiringBox? {
+  @boxes.first_where(box => box.at == point)
+}
+
+// Fails unless the job could be built as it's drawn. Each edit and each file has to pass this, so
+// other code relies on it. Unfinished or mistaken wiring does pass, and is flagged instead.
+pub fn Job.check(self) {
+  var numbers = Set<BoxNumber>(), taken = Set<Point>()
+  if @panel is some(panel) {
+    @check_square("The panel", panel)
+    taken.add(panel)
+  }
+
+  for box in @boxes {
+    name = box.name()
+    if numbers.has(box.number) { refuse("Two boxes have the number {box.number}.") }
+    if taken.has(box.at) { refuse("That would put two boxes on one square.") }
+    numbers.add(box.number)
+    taken.add(box.at)
+
+    @check_square(name, box.at)
+    if box.device.wall() is some(side) and @plan.at(box.at.step(side)) is not :wall {
+      refuse("{name} would have no wall behind it.")
+    }
+
+    groups = box.device.groups()
+    if Set.of(groups).size < groups.size {
+      refuse("{name} would have two switches for the same lamps.")
+    }
+  }
+}
+
+fn Job.check_square(self, name: Str, point: Point) {
+  if not point.is_on_sheet() { refuse("{name} would be off the sheet.") }
+  if @plan.at(point) is not :floor { refuse("{name} would be inside a wall or a doorway.") }
+}
+
+pub fn refuse(message: Str) -> never { fail Refusal { message } }
