@@ -1,6 +1,7 @@
 // The editor's state, and what each command does to it. This module knows nothing about the screen.
+import ./editing
 import ./grid { Area, Point, Side }
-import ./plan { Plan }
+import ./job { CircuitNumber, Group, Job, Refusal }
 
 pub table Stroke | title: Str {
   walls          | "Walls"
@@ -9,37 +10,138 @@ pub table Stroke | title: Str {
 }
 
 // A command that has been started at one square, and will be finished at another.
-pub type Tool = idle | stroke(Stroke, from: Point)
+pub type Tool = idle | stroke(Stroke, from: Point) | move(from: Point)
+
+// A command that acts on the square under the cursor.
+pub type Command =
+  | outlet
+  | switch
+  | lamp
+  | junction
+  | panel
+  | turn
+  | set_circuit
+  | set_group
+  | remove
 
 pub type App {
-  pub readonly plan: Plan,
+  pub readonly job: Frozen<Job>,
+  past: List<Frozen<Job>> = [],
+  undone: List<Frozen<Job>> = [],
   pub readonly cursor: Point = Point { x: 0, y: 0 },
   pub readonly tool: Tool = :idle,
+
+  // What new boxes, lamps and switches join.
+  pub readonly circuit: CircuitNumber = 1,
+  pub readonly group: Group = 1,
+
+  // Why the last key did nothing, or else empty.
+  pub notice: Text = "",
 }
 
-pub fn App.new() -> App { App { plan: Plan.new() } }
+pub fn App.new(take job: Job) -> App { App { job: Frozen.of(job) } }
+
+// Every change to the job comes through here. Returns false if it's refused, and then nothing
+// changes but the notice.
+fn App.change(edit self, apply: fn(edit Job) fails Refusal) -> Bool {
+  var draft = copy @job.value
+  {
+    apply(edit draft)
+    draft.check()
+  } catch refusal {
+    @notice = refusal.message
+    return false
+  }
+
+  if draft != @job.value {
+    @past.push(@job)
+    @undone.clear()
+    @job = Frozen.of(draft)
+  }
+
+  true
+}
+
+pub fn App.undo(edit self) {
+  earlier = @past.pop() else return @refuse("There's nothing to undo.")
+  @undone.push(replace(edit @job, earlier))
+}
+
+pub fn App.redo(edit self) {
+  later = @undone.pop() else return @refuse("There's nothing to redo.")
+  @past.push(replace(edit @job, later))
+}
+
+fn App.refuse(edit self, reason: Str) { @notice = reason }
 
 pub fn App.move_cursor(edit self, side: Side, squares: Int) {
   target = @cursor.step(side, squares)
   if target.is_on_sheet() { @cursor = target }
 }
 
+// Goes to the next box in the order that they were placed, or with -1, to the one before.
+pub fn App.visit_box(edit self, step: Int) {
+  var stops = @job.boxes.map(box => box.at)
+  if @job.panel is some(panel) { stops.insert(0, panel) }
+  if stops.is_empty() { return @refuse("There are no boxes yet.") }
+  @cursor = match stops.find(@cursor) {
+    some(index) => stops[(index + step).floor_mod(stops.size)]
+    none => stops.min_by(stop => stop.squares_to(@cursor)) else panic("there's a stop")
+  }
+}
+
+pub fn App.step_circuit(edit self, step: Int) {
+  if CircuitNumber.of(@circuit + step) is some(circuit) { @circuit = circuit }
+}
+
+pub fn App.step_group(edit self, step: Int) {
+  if Group.of(@group + step) is some(group) { @group = group }
+}
+
+// Changes to the first group that no lamp or switch is in.
+pub fn App.start_group(edit self) {
+  used = Set.of(@job.boxes.flat_map(box => box.device.groups()))
+  @group = 1
+  while used.has(@group) { @group += 1 }
+}
+
+pub fn App.perform(edit self, command: Command) {
+  (at, circuit, group) = (@cursor, @circuit, @group)
+  _ = @change((edit job) => match command {
+    :outlet => editing.add_outlet(edit job, at, circuit)
+    :switch => editing.add_switch(edit job, at, circuit, group)
+    :lamp => editing.add_box(edit job, at, circuit, :lamp(group))
+    :junction => editing.add_box(edit job, at, circuit, :junction)
+    :panel => job.panel = at
+    :turn => editing.turn_box(edit job, at)
+    :set_circuit => editing.set_circuit(edit job, at, circuit)
+    :set_group => editing.set_group(edit job, at, group)
+    :remove => editing.remove_at(edit job, at)
+  })
+}
+
 pub fn App.start_stroke(edit self, stroke: Stroke) { @tool = :stroke(stroke, @cursor) }
+
+pub fn App.start_move(edit self) {
+  if @job.box_at(@cursor) is none and @job.panel != @cursor {
+    return @refuse("There's no box here.")
+  }
+
+  @tool = :move(@cursor)
+}
 
 pub fn App.cancel_tool(edit self) { @tool = :idle }
 
+// If the change is refused, the tool stays in hand, to be finished somewhere else.
 pub fn App.finish_tool(edit self) {
-  match @tool {
+  (tool, at) = (@tool, @cursor)
+  is_done = @change((edit job) => match tool {
     :idle => {}
-    :stroke(stroke, from) => {
-      area = Area.between(from, @cursor)
-      match stroke {
-        :walls => @plan.build_walls(area)
-        :doorway => @plan.open_doorway(area)
-        :erase => @plan.erase(area)
-      }
-    }
-  }
+    :stroke(:walls, from) => job.plan.build_walls(Area.between(from, at))
+    :stroke(:doorway, from) => job.plan.open_doorway(Area.between(from, at))
+    :stroke(:erase, from) => job.plan.erase(Area.between(from, at))
+    :move(from) => editing.move_box(edit job, from, at)
+  })
 
-  @tool = :idle
+  if is_done { @tool = :idle }
 }

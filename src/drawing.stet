@@ -1,7 +1,8 @@
 // Draws the floor plan on a frame of terminal cells.
-import extra/tui { Frame, Style }
+import extra/tui { Color, Frame, Style }
 import ./app { App }
-import ./grid { Area, Point }
+import ./grid { Area, Point, Side }
+import ./job { CircuitNumber, Job, WiringBox, group_letter }
 import ./plan { Square }
 
 // A cell is about twice as tall as it's wide, so both of these keep a square square.
@@ -20,6 +21,21 @@ data Mark { first: Char, second: Char = ' ', style: Style }
 const margin = 2
 
 const tool_style = Style { color: :cyan }
+const cursor_style = Style { color: :cyan, reverse: true, bold: true }
+
+// Red is kept for what's wrong, and cyan for the cursor.
+const circuit_colors: List<Color> = [
+  :green,
+  :yellow,
+  :magenta,
+  :blue,
+  :numbered(208),
+  :numbered(141),
+]
+
+pub fn circuit_color(circuit: CircuitNumber) -> Color {
+  circuit_colors[(circuit - 1) % circuit_colors.size]
+}
 
 fn Viewport.area(self, columns: Size, rows: Size) -> Area {
   Area {
@@ -48,6 +64,7 @@ fn scrolled(start: Int, size: Int, target: Int) -> Int {
 pub fn draw(edit frame: Frame, app: App, viewport: Viewport) {
   area = viewport.area(frame.columns, frame.rows)
   var marks = Map<Point, Mark>()
+  mark_boxes(edit marks, app.job.value)
   mark_tool(edit marks, app, area)
 
   zoom = viewport.zoom
@@ -65,10 +82,10 @@ pub fn draw(edit frame: Frame, app: App, viewport: Viewport) {
 }
 
 fn close_cells(app: App, marks: Map<Point, Mark>, point: Point) -> (Text, Style) {
-  mark = marks.get(point) else bare_mark(app.plan.at(point))
+  mark = marks.get(point) else bare_mark(app.job.plan.at(point))
   if point != app.cursor { return ("{mark.first}{mark.second}", mark.style) }
   text = if mark.first is '█' | '░' | ' ' { "[]" } else { "{mark.first}{mark.second}" }
-  (text, Style { ..tool_style, reverse: true, bold: true })
+  (text, cursor_style)
 }
 
 table bare_mark(square: Square) -> Mark {
@@ -80,8 +97,12 @@ table bare_mark(square: Square) -> Mark {
 // One cell shows two squares, `upper` and the one below it.
 fn far_cell(app: App, marks: Map<Point, Mark>, upper: Point) -> (Text, Style) {
   lower = upper.step(:south)
-  (top, bottom) = (app.plan.at(upper), app.plan.at(lower))
+  (top, bottom) = (app.job.plan.at(upper), app.job.plan.at(lower))
   if app.cursor == upper or app.cursor == lower {
+    if marks.get(app.cursor) is some(mark) and mark.first is 'A'..='Z' {
+      return ("{mark.first}", cursor_style)
+    }
+
     return (if app.cursor == upper { "▀" } else { "▄" }, tool_style)
   }
 
@@ -97,10 +118,39 @@ table half_blocks(top: Square, bottom: Square) -> Str {
   _      | _      => "░"
 }
 
+fn mark_boxes(edit marks: Map<Point, Mark>, job: Job) {
+  for box in job.boxes {
+    style = Style { color: circuit_color(box.circuit), bold: true }
+    marks[box.at] = Mark { first: box.device.letter(), second: box_detail(box), style }
+  }
+
+  if job.panel is some(panel) {
+    marks[panel] = Mark { first: 'P', second: 'P', style: Style { bold: true, reverse: true } }
+  }
+}
+
+// An outlet points at its wall. A lamp or a switch shows its group, if there's room.
+fn box_detail(box: WiringBox) -> Char {
+  if box.device is :outlet(wall) { return arrow(wall) }
+  match box.device.groups().flat_map(group => group_letter(group).char_list()) {
+    [] => ' '
+    [letter] => letter
+    else => '+'
+  }
+}
+
+table arrow(side: Side) -> Char {
+  :north => '↑'
+  :east  => '→'
+  :south => '↓'
+  :west  => '←'
+}
+
 // Shows what the tool in hand would do if it were finished here.
 fn mark_tool(edit marks: Map<Point, Mark>, app: App, visible: Area) {
   match app.tool {
     :idle => {}
+    :move(from) => marks[from] = Mark { first: '▒', second: '▒', style: tool_style }
     :stroke(stroke, from) => {
       area = Area.between(from, app.cursor)
       for y in max(area.top, visible.top)..=min(area.bottom, visible.bottom) {

@@ -29,6 +29,9 @@ pub fn Point.step(self, side: Side, squares: Int = 1) -> Point {
   Point { x: @x + side.dx * squares, y: @y + side.dy * squares }
 }
 
+// The distance by the grid's lines, which is how cable runs.
+pub fn Point.squares_to(self, other: Point) -> Int { (@x - other.x).abs() + (@y - other.y).abs() }
+
 pub fn Point.is_on_sheet(self) -> Bool {
   -sheet_edge <= @x <= sheet_edge and -sheet_edge <= @y <= sheet_edge
 }

@@ -7,6 +7,7 @@ import screen_io { ScreenIo }
 import terminal
 import extra/term_ui as ui
 import ./app { App }
+import ./job { Job }
 import ./view { Screen }
 
 // Lays out the outlets, lamps and switches of a house.
@@ -30,7 +31,7 @@ fn run_on_screen(edit state: Screen) -> ui.Ending {
 
 fn main() -> u8 {
   _ = cli.read<Options>("outlets") catch e { return cli.report(e) }
-  var state = Screen { app: App.new() }
+  var state = Screen { app: App.new(Job {}) }
   ending = run_on_screen(edit state) catch e {
     return io.report(1, "outlets: can't use the terminal: {e}")
   }

@@ -1,9 +1,10 @@
 // What the screen shows, and what each key does.
 import extra/term_ui as ui
 import extra/tui { Key, Style }
-import ./app { App }
+import ./app { App, Command }
 import ./drawing { Viewport }
 import ./grid { Area, Side, squares_as_length }
+import ./job { group_letter }
 
 pub data Screen { app: App, viewport: Viewport = Viewport {} }
 
@@ -17,7 +18,27 @@ const moves: List<(Side, Key, Key)> = [
 
 const long_step = 4
 
+const commands: List<(Char, Command)> = [
+  ('o', :outlet),
+  ('s', :switch),
+  ('l', :lamp),
+  ('j', :junction),
+  ('p', :panel),
+  ('r', :turn),
+  ('a', :set_circuit),
+  ('g', :set_group),
+  ('x', :remove),
+]
+
+const warning_style = Style { color: :red, bold: true }
+
 pub fn show(edit screen: Screen) {
+  // A notice lasts until the next key.
+  ui.intercept_keys(_ => {
+    screen.app.notice.clear()
+    false
+  })
+
   plan_page(edit screen)
   if is_typed('q') { ui.quit() }
 }
@@ -30,8 +51,9 @@ fn plan_page(edit screen: Screen) {
     ui.canvas((edit frame) => drawing.draw(edit frame, screen.app, screen.viewport))
   })
 
-  ui.label(status(screen.app), style: Style { reverse: true })
-  ui.label(key_hints(screen.app), style: Style { dim: true })
+  status_bar(screen.app)
+  ui.label(describe_square(screen.app))
+  hint_line(screen.app, key_hints(screen.app))
 
   if is_typed('z') {
     screen.viewport.zoom = if screen.viewport.zoom is :close { :far } else { :close }
@@ -41,13 +63,31 @@ fn plan_page(edit screen: Screen) {
   if screen.app.tool is :idle { command_keys(edit screen.app) } else { tool_keys(edit screen.app) }
 }
 
-fn status(app: App) -> Text {
-  " x {squares_as_length(app.cursor.x)}  y {squares_as_length(app.cursor.y)}"
+fn status_bar(app: App) {
+  ui.row(gap: 2, style: Style { reverse: true }, () => {
+    color = drawing.circuit_color(app.circuit)
+    ui.label(" [ Circuit {app.circuit} ] ", style: Style { color })
+    ui.label("< Lamps {group_letter(app.group)} >")
+    ui.spacer()
+    ui.label("x {squares_as_length(app.cursor.x)}  y {squares_as_length(app.cursor.y)} ")
+  })
+}
+
+fn describe_square(app: App) -> Text {
+  if app.job.panel == app.cursor { return "The panel" }
+  box = app.job.box_at(app.cursor) else return ""
+  "{box.name()} {box.device.description()}, circuit {box.circuit}"
+}
+
+fn hint_line(app: App, hints: Str) {
+  if app.notice.is_empty() { return ui.label(hints, style: Style { dim: true }) }
+  ui.label(app.notice, style: warning_style)
 }
 
 fn key_hints(app: App) -> Text {
   match app.tool {
-    :idle => "w walls  d doorway  e erase  z zoom  q quit"
+    :idle => "w walls  d doorway  o outlet  s switch  l lamp  p panel  x delete  u undo"
+    :move(_) => "Move to the new place, then Enter. Esc cancels."
     :stroke(stroke, from) => {
       size = stroke_size(Area.between(from, app.cursor), is_outline: stroke is :walls)
       "{stroke.title}: {size}. Move to the other end, then Enter. Esc cancels."
@@ -72,12 +112,27 @@ fn cursor_keys(edit app: App) {
       app.move_cursor(side, long_step)
     }
   }
+
+  if ui.is_pressed(:tab) { app.visit_box(1) }
+  if ui.is_pressed(:tab, mods: :shift) { app.visit_box(-1) }
 }
 
 fn command_keys(edit app: App) {
   if is_typed('w') { app.start_stroke(:walls) }
   if is_typed('d') { app.start_stroke(:doorway) }
   if is_typed('e') { app.start_stroke(:erase) }
+  if is_typed('m') { app.start_move() }
+  for (letter, command) in commands {
+    if is_typed(letter) { app.perform(command) }
+  }
+
+  if is_typed('[') { app.step_circuit(-1) }
+  if is_typed(']') { app.step_circuit(1) }
+  if is_typed('<') or is_typed(',') { app.step_group(-1) }
+  if is_typed('>') or is_typed('.') { app.step_group(1) }
+  if is_typed('G') { app.start_group() }
+  if is_typed('u') { app.undo() }
+  if is_typed('U') { app.redo() }
 }
 
 fn tool_keys(edit app: App) {

@@ -1,12 +1,13 @@
 // A Session runs the view with no terminal.
 import ./grid { Point }
+import ./job { Job }
 
 const escape = "\x1b"
 
 type Tester { screen: Screen, session: ui.Session }
 
 fn Tester.new(size: (Int, Int) = (80, 24)) -> Tester {
-  Tester { screen: Screen { app: App.new() }, session: ui.Session.new(size) }
+  Tester { screen: Screen { app: App.new(Job {}) }, session: ui.Session.new(size) }
 }
 
 // Types the keys, and returns the text on the screen.
@@ -57,4 +58,40 @@ test "the plan scrolls to keep the cursor in sight, up to the sheet's edge" {
   var tester = Tester.new()
   expect tester.press("\x1b[1;2D".repeat(130) + "\x1b[6~".repeat(20)).contains("[]")
   expect tester.screen.app.cursor == Point { x: -500, y: 80 }
+}
+
+test "boxes join the current circuit and group" {
+  var tester = Tester.with_room()
+  expect tester.at(3, 1, "]o").contains("O1 outlet, circuit 2")
+  expect tester.at(8, 4, "l").contains("L2 lamp a, circuit 2")
+  expect tester.at(7, 8, "sGs").contains("S3 switches a, b, circuit 2")
+  screen = tester.at(8, 4, "[ag")
+  expect screen.contains("L2 lamp b, circuit 1")
+  expect screen.contains("O↑") and screen.contains("Lb") and screen.contains("S+")
+}
+
+test "a refusal changes nothing, and is shown until the next key" {
+  var tester = Tester.with_room()
+  _ = tester.at(3, 1, "o")
+  before = copy tester.screen.app.job.value
+  expect tester.at(3, 0, "e\r").contains("O1 would have no wall behind it.")
+  expect not tester.press(escape).contains("no wall")
+  expect tester.screen.app.job.value == before
+}
+
+test "Tab visits the boxes, and m moves one" {
+  var tester = Tester.with_room()
+  _ = tester.at(3, 1, "o")
+  _ = tester.at(9, 4, "j")
+  expect tester.press("\tm").contains("O1 outlet")
+  expect tester.at(9, 4, "\r").contains("There's a box here already.")
+  expect tester.at(20, 4, "\r").contains("O→")
+}
+
+test "undo and redo go through the changes, and a new change ends redo" {
+  var tester = Tester.with_room()
+  expect not tester.at(3, 1, "ou").contains("O↑")
+  expect tester.press("U").contains("O↑")
+  expect tester.press("ulU").contains("nothing to redo")
+  expect tester.press("uuuu").contains("nothing to undo") and tester.screen.app.job.value == Job {}
 }
