@@ -1,4 +1,5 @@
 // The editor's state, and what each command does to it. This module knows nothing about the screen.
+import ./coverage { Coverage }
 import ./editing
 import ./grid { Area, Point, Side }
 import ./job { CircuitNumber, Group, Job, Refusal }
@@ -23,9 +24,12 @@ pub type Command =
   | set_circuit
   | set_group
   | remove
+  | toggle_exemption
+  | name_room(Text)
 
 pub type App {
   pub readonly job: Frozen<Job>,
+  pub readonly coverage: Frozen<Coverage>,
   past: List<Frozen<Job>> = [],
   undone: List<Frozen<Job>> = [],
   pub readonly cursor: Point = Point { x: 0, y: 0 },
@@ -39,7 +43,15 @@ pub type App {
   pub notice: Text = "",
 }
 
-pub fn App.new(take job: Job) -> App { App { job: Frozen.of(job) } }
+pub fn App.new(take job: Job) -> App {
+  App { coverage: Frozen.of(Coverage.of(job)), job: Frozen.of(job) }
+}
+
+// Returns the job that this one replaces.
+fn App.show_job(edit self, take job: Frozen<Job>) -> Frozen<Job> {
+  @coverage = Frozen.of(Coverage.of(job.value))
+  replace(edit @job, job)
+}
 
 // Every change to the job comes through here. Returns false if it's refused, and then nothing
 // changes but the notice.
@@ -54,9 +66,9 @@ fn App.change(edit self, apply: fn(edit Job) fails Refusal) -> Bool {
   }
 
   if draft != @job.value {
-    @past.push(@job)
+    previous = @show_job(Frozen.of(draft))
+    @past.push(previous)
     @undone.clear()
-    @job = Frozen.of(draft)
   }
 
   true
@@ -64,12 +76,14 @@ fn App.change(edit self, apply: fn(edit Job) fails Refusal) -> Bool {
 
 pub fn App.undo(edit self) {
   earlier = @past.pop() else return @refuse("There's nothing to undo.")
-  @undone.push(replace(edit @job, earlier))
+  later = @show_job(earlier)
+  @undone.push(later)
 }
 
 pub fn App.redo(edit self) {
   later = @undone.pop() else return @refuse("There's nothing to redo.")
-  @past.push(replace(edit @job, later))
+  earlier = @show_job(later)
+  @past.push(earlier)
 }
 
 fn App.refuse(edit self, reason: Str) { @notice = reason }
@@ -117,6 +131,8 @@ pub fn App.perform(edit self, command: Command) {
     :set_circuit => editing.set_circuit(edit job, at, circuit)
     :set_group => editing.set_group(edit job, at, group)
     :remove => editing.remove_at(edit job, at)
+    :toggle_exemption => editing.toggle_exemption(edit job, at)
+    :name_room(name) => editing.name_room(edit job, at, name)
   })
 }
 

@@ -1,9 +1,10 @@
 // Draws the floor plan on a frame of terminal cells.
-import extra/tui { Color, Frame, Style }
+import extra/tui { Color, Frame, Style, display_width }
 import ./app { App }
 import ./grid { Area, Point, Side }
-import ./job { CircuitNumber, Job, WiringBox, group_letter }
+import ./job { CircuitNumber, Job, RoomLabel, WiringBox, group_letter }
 import ./plan { Square }
+import ./spacing { Gap }
 
 // A cell is about twice as tall as it's wide, so both of these keep a square square.
 pub table Zoom | columns_per_square: Int | squares_per_row: Int {
@@ -17,9 +18,12 @@ pub data Viewport { corner: Point = Point { x: -4, y: -2 }, zoom: Zoom = :close 
 // What's shown on a square in place of the bare plan. The far zoom has room for only `first`.
 data Mark { first: Char, second: Char = ' ', style: Style }
 
+fn Mark.is_box(self) -> Bool { @first is 'A'..='Z' }
+
 // How many squares are kept in sight beyond the cursor.
 const margin = 2
 
+const gap_style = Style { color: :red, bold: true }
 const tool_style = Style { color: :cyan }
 const cursor_style = Style { color: :cyan, reverse: true, bold: true }
 
@@ -64,10 +68,12 @@ fn scrolled(start: Int, size: Int, target: Int) -> Int {
 pub fn draw(edit frame: Frame, app: App, viewport: Viewport) {
   area = viewport.area(frame.columns, frame.rows)
   var marks = Map<Point, Mark>()
+  mark_gaps(edit marks, app.coverage.gaps)
   mark_boxes(edit marks, app.job.value)
   mark_tool(edit marks, app, area)
 
   zoom = viewport.zoom
+  draw_labels(edit frame, app.job.labels, area, zoom)
   for row in 0..frame.rows {
     for x in area.left..=area.right {
       point = Point { x, y: area.top + row * zoom.squares_per_row }
@@ -76,8 +82,19 @@ pub fn draw(edit frame: Frame, app: App, viewport: Viewport) {
         :far => far_cell(app, marks, point)
       }
 
+      // Bare floor is left alone, so that the labels show through.
+      if text.is_blank() { continue }
       frame.put((x - area.left) * zoom.columns_per_square, row, text, style)
     }
+  }
+}
+
+fn draw_labels(edit frame: Frame, labels: [RoomLabel], area: Area, zoom: Zoom) {
+  for label in labels {
+    text = if label.is_exempt { "({label.name})" } else { label.name }
+    column = (label.at.x - area.left) * zoom.columns_per_square - display_width(text) / 2
+    row = (label.at.y - area.top).floor_div(zoom.squares_per_row)
+    frame.put(column, row, text, Style { dim: true, italic: true })
   }
 }
 
@@ -99,15 +116,19 @@ fn far_cell(app: App, marks: Map<Point, Mark>, upper: Point) -> (Text, Style) {
   lower = upper.step(:south)
   (top, bottom) = (app.job.plan.at(upper), app.job.plan.at(lower))
   if app.cursor == upper or app.cursor == lower {
-    if marks.get(app.cursor) is some(mark) and mark.first is 'A'..='Z' {
+    if marks.get(app.cursor) is some(mark) and mark.is_box() {
       return ("{mark.first}", cursor_style)
     }
 
     return (if app.cursor == upper { "▀" } else { "▄" }, tool_style)
   }
 
-  if (marks.get(upper) else marks.get(lower)) is some(mark) { return ("{mark.first}", mark.style) }
-  (half_blocks(top, bottom), Style { dim: top is not :wall and bottom is not :wall })
+  has_wall = top is :wall or bottom is :wall
+  shown = [upper, lower].filter_map(point => marks.get(point)).max_by(mark => mark.is_box())
+  mark = shown else return (half_blocks(top, bottom), Style { dim: not has_wall })
+
+  // A mark that shares its cell with a wall fills the cell, so that the wall has no hole in it.
+  ("{mark.first}", Style { ..mark.style, reverse: mark.style.reverse or has_wall })
 }
 
 table half_blocks(top: Square, bottom: Square) -> Str {
@@ -116,6 +137,14 @@ table half_blocks(top: Square, bottom: Square) -> Str {
   _      | :wall  => "▄"
   :floor | :floor => " "
   _      | _      => "░"
+}
+
+fn mark_gaps(edit marks: Map<Point, Mark>, gaps: [Gap]) {
+  for gap in gaps {
+    for face in gap.faces {
+      marks[face.at] = Mark { first: '×', second: '×', style: gap_style }
+    }
+  }
 }
 
 fn mark_boxes(edit marks: Map<Point, Mark>, job: Job) {

@@ -1,9 +1,33 @@
 // The changes that can be made to a job. Each may leave it half changed or unsound, so make it on a
 // copy, and keep that only if it passes `Job.check`.
 import ./grid { Point, Side }
-import ./job { BoxNumber, CircuitNumber, Device, Group, Job, WiringBox, refuse }
+import ./job {
+  BoxNumber, CircuitNumber, Device, Group, Job, RoomLabel, WiringBox, are_exempt, refuse,
+}
+import ./rooms { Rooms }
 
 const no_box = "There's no box here."
+
+// Replaces the labels of the room at this square with one label here.
+pub fn name_room(edit job: Job, at: Point, name: Str) {
+  labels = take_labels(edit job, at)
+  job.labels.push(RoomLabel { at, name, is_exempt: are_exempt(labels) })
+}
+
+pub fn toggle_exemption(edit job: Job, at: Point) {
+  var labels = take_labels(edit job, at)
+  is_exempt = not are_exempt(labels)
+  if labels.is_empty() { labels.push(RoomLabel { at }) }
+  job.labels.extend(labels.map(label => RoomLabel { ..label, is_exempt }))
+}
+
+fn take_labels(edit job: Job, at: Point) -> List<RoomLabel> {
+  rooms = Rooms.find(job.plan)
+  room = rooms.at(at) else refuse("The cursor isn't in a closed room.")
+  labels = job.labels.filter(label => rooms.at(label.at) == room)
+  job.labels.retain(label => rooms.at(label.at) != room)
+  labels
+}
 
 pub fn add_box(edit job: Job, at: Point, circuit: CircuitNumber, take device: Device) {
   if job.plan.at(at) is not :floor { refuse("A box goes on the floor square in front of a wall.") }
@@ -79,18 +103,24 @@ pub fn set_group(edit job: Job, at: Point, group: Group) {
   }
 }
 
-// Removes the box or the panel that's here. A box of several switches loses just its last one.
+// Removes the panel, box or label that's here. A box of several switches loses just its last one.
 pub fn remove_at(edit job: Job, at: Point) {
   if job.panel == at {
     job.panel = none
     return
   }
 
-  edit box = job.box_at(at) else refuse("There's nothing here to delete.")
+  edit box = job.box_at(at) else return remove_label(edit job, at)
   if box.device is :switches(wall, groups) and groups.size > 1 {
     box.device = :switches(wall, copy groups[..groups.size - 1])
     return
   }
 
   job.boxes.retain(other => other.at != at)
+}
+
+fn remove_label(edit job: Job, at: Point) {
+  index =
+    job.labels.find_where(label => label.at == at) else refuse("There's nothing here to delete.")
+  _ = job.labels.remove(index)
 }

@@ -1,6 +1,7 @@
 // One house with its markup. This is all that the user enters, and the rest is worked out from it.
 import json { Json }
 import ./grid { Point, Side }
+import ./limits { Limits }
 import ./plan { Plan }
 
 pub type BoxNumber = Int where 1 <= it <= 1_000_000_000
@@ -17,12 +18,27 @@ pub type Device = outlet(wall: Side) | switches(wall: Side, groups: Gangs) | lam
 
 pub data WiringBox { number: BoxNumber, at: Point, circuit: CircuitNumber, device: Device }
 
-pub data Job { plan: Plan = Plan.new(), panel: Point? = none, boxes: List<WiringBox> = [] }
+// Names the room that it's in. An exempt room, such as a closet, needs no outlets.
+pub data RoomLabel { at: Point, name: Text = "", is_exempt: Bool = false }
+
+pub data Job {
+  plan: Plan = Plan.new(),
+  labels: List<RoomLabel> = [],
+  panel: Point? = none,
+  boxes: List<WiringBox> = [],
+  limits: Limits = Limits {},
+}
 
 pub Job is Json
 
 // Why a change wasn't made, as a sentence for the user.
 pub data Refusal { message: Text }
+
+// A room has several labels once the wall between them is erased, and is then exempt only if they
+// all say so.
+pub fn are_exempt(labels: [RoomLabel]) -> Bool {
+  not labels.is_empty() and labels.all(label => label.is_exempt)
+}
 
 // After z come aa, ab and so on.
 pub fn group_letter(group: Group) -> Text {
@@ -71,6 +87,8 @@ pub fn Job.box_at(self, point: Point) -> edit WiringBox? {
 // Fails unless the job could be built as it's drawn. Each edit and each file has to pass this, so
 // other code relies on it. Unfinished or mistaken wiring does pass, and is flagged instead.
 pub fn Job.check(self) {
+  if not @labels.all(label => label.at.is_on_sheet()) { refuse("A label would be off the sheet.") }
+
   var numbers = Set<BoxNumber>(), taken = Set<Point>()
   if @panel is some(panel) {
     @check_square("The panel", panel)

@@ -3,10 +3,14 @@ import extra/term_ui as ui
 import extra/tui { Key, Style }
 import ./app { App, Command }
 import ./drawing { Viewport }
-import ./grid { Area, Side, squares_as_length }
+import ./grid { Area, Side, feet_and_inches, squares_as_length }
 import ./job { group_letter }
 
-pub data Screen { app: App, viewport: Viewport = Viewport {} }
+pub data Screen { app: App, viewport: Viewport = Viewport {}, prompt: Prompt? = none }
+
+// A question that's open in a dialog, with the answer so far.
+pub data Prompt { question: Question, answer: Text = "" }
+pub type Question = room_name
 
 // Each direction's arrow, and the key that takes a long step that way, as Shift and the arrow do.
 const moves: List<(Side, Key, Key)> = [
@@ -28,6 +32,7 @@ const commands: List<(Char, Command)> = [
   ('a', :set_circuit),
   ('g', :set_group),
   ('x', :remove),
+  ('k', :toggle_exemption),
 ]
 
 const warning_style = Style { color: :red, bold: true }
@@ -41,6 +46,23 @@ pub fn show(edit screen: Screen) {
 
   plan_page(edit screen)
   if is_typed('q') { ui.quit() }
+  prompt_dialog(edit screen)
+}
+
+fn prompt_dialog(edit screen: Screen) {
+  edit prompt = screen.prompt else return
+  var is_closed = false
+  ui.dialog("prompt", "Name of this room", () => {
+    if ui.text_input("answer", edit prompt.answer) {
+      screen.app.perform(:name_room(prompt.answer.trim()))
+      is_closed = true
+    }
+
+    ui.label("Enter accepts. Esc cancels.", style: Style { dim: true })
+    if ui.is_pressed(:escape) { is_closed = true }
+  })
+
+  if is_closed { screen.prompt = none }
 }
 
 fn is_typed(letter: Char) -> Bool { ui.is_pressed(:char(letter)) }
@@ -60,6 +82,7 @@ fn plan_page(edit screen: Screen) {
   }
 
   cursor_keys(edit screen.app)
+  if screen.app.tool is :idle and is_typed('n') { screen.prompt = Prompt { question: :room_name } }
   if screen.app.tool is :idle { command_keys(edit screen.app) } else { tool_keys(edit screen.app) }
 }
 
@@ -68,14 +91,25 @@ fn status_bar(app: App) {
     color = drawing.circuit_color(app.circuit)
     ui.label(" [ Circuit {app.circuit} ] ", style: Style { color })
     ui.label("< Lamps {group_letter(app.group)} >")
-    ui.spacer()
+    ui.label(room_summary(app), width: :fill)
     ui.label("x {squares_as_length(app.cursor.x)}  y {squares_as_length(app.cursor.y)} ")
   })
 }
 
+fn room_summary(app: App) -> Text {
+  room = app.coverage.room_at(app.cursor) else return ""
+  if room.is_measured { room.name } else { "{room.name} (exempt)" }
+}
+
+fn describe_gap(app: App) -> Text {
+  gap = app.coverage.gaps.first_where(gap => gap.faces.any(face => face.at == app.cursor))
+    else return ""
+  "{feet_and_inches(gap.inches)} of wall is out of reach of an outlet"
+}
+
 fn describe_square(app: App) -> Text {
   if app.job.panel == app.cursor { return "The panel" }
-  box = app.job.box_at(app.cursor) else return ""
+  box = app.job.box_at(app.cursor) else return describe_gap(app)
   "{box.name()} {box.device.description()}, circuit {box.circuit}"
 }
 

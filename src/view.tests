@@ -1,4 +1,5 @@
 // A Session runs the view with no terminal.
+import extra/tui { Frame }
 import ./grid { Point }
 import ./job { Job }
 
@@ -13,8 +14,11 @@ fn Tester.new(size: (Int, Int) = (80, 24)) -> Tester {
 // Types the keys, and returns the text on the screen.
 fn Tester.press(edit self, keys: Str) -> Text {
   @session.send_keys(keys, uses_alt: false)
-  frame = @session.render((edit provider) => with ui.View = edit provider { show(edit @screen) })
-  frame.text()
+  @render().text()
+}
+
+fn Tester.render(edit self) -> Frame {
+  @session.render((edit provider) => with ui.View = edit provider { show(edit @screen) })
 }
 
 // Moves to a square by the arrows, and types the keys there.
@@ -45,7 +49,7 @@ test "a room's size is shown while it's drawn, and Esc draws nothing" {
 test "walls and doorways are drawn at both zooms" {
   var tester = Tester.with_room()
   expect tester.at(9, 5).contains("████░░░░░░░░░░████")
-  expect tester.press("z").contains("█▄░░░░░▄▄▄")
+  expect tester.press("kz").contains("█▄░░░░░▄▄▄")
 }
 
 test "erasing takes walls away" {
@@ -94,4 +98,28 @@ test "undo and redo go through the changes, and a new change ends redo" {
   expect tester.press("U").contains("O↑")
   expect tester.press("ulU").contains("nothing to redo")
   expect tester.press("uuuu").contains("nothing to undo") and tester.screen.app.job.value == Job {}
+}
+
+test "gaps are marked on the plan, and close as outlets are placed" {
+  var tester = Tester.with_room()
+  screen = tester.at(1, 1)
+  expect screen.contains(`25'6" of wall is out of reach`) and screen.contains("××××")
+  _ = tester.at(3, 1, "o")
+  _ = tester.at(20, 5, "o")
+  expect tester.at(7, 8).contains(`2'9" of wall is out of reach`)
+  expect not tester.press("o").contains("×")
+}
+
+test "at the far zoom, a gap doesn't leave a hole in its wall" {
+  var tester = Tester.with_room()
+  _ = tester.at(9, 5, "z")
+  expect ui.highlighted_text(tester.render()).contains("×".repeat(20))
+}
+
+test "a room can be named, and made exempt" {
+  var tester = Tester.with_room()
+  _ = tester.at(10, 4, "nquiet den\r")
+  expect tester.at(10, 6).count("quiet den") == 2 and not tester.session.has_quit()
+  screen = tester.press("k")
+  expect screen.contains("quiet den (exempt)") and not screen.contains("×")
 }
