@@ -11,7 +11,11 @@ pub table Stroke | title: Str {
 }
 
 // A command that has been started at one square, and will be finished at another.
-pub type Tool = idle | stroke(Stroke, from: Point) | move(from: Point)
+pub type Tool =
+  | idle
+  | stroke(Stroke, from: Point)
+  | move(from: Point)
+  | run(from: Point, bends: List<Point>)
 
 // A command that acts on the square under the cursor.
 pub type Command =
@@ -20,6 +24,7 @@ pub type Command =
   | lamp
   | junction
   | panel
+  | home_run
   | turn
   | set_circuit
   | set_group
@@ -127,6 +132,7 @@ pub fn App.perform(edit self, command: Command) {
     :lamp => editing.add_box(edit job, at, circuit, :lamp(group))
     :junction => editing.add_box(edit job, at, circuit, :junction)
     :panel => job.panel = at
+    :home_run => editing.add_home_run(edit job, at)
     :turn => editing.turn_box(edit job, at)
     :set_circuit => editing.set_circuit(edit job, at, circuit)
     :set_group => editing.set_group(edit job, at, group)
@@ -139,11 +145,24 @@ pub fn App.perform(edit self, command: Command) {
 pub fn App.start_stroke(edit self, stroke: Stroke) { @tool = :stroke(stroke, @cursor) }
 
 pub fn App.start_move(edit self) {
-  if @job.box_at(@cursor) is none and @job.panel != @cursor {
-    return @refuse("There's no box here.")
-  }
-
+  if @job.end_at(@cursor) is none { return @refuse("There's no box here.") }
   @tool = :move(@cursor)
+}
+
+pub fn App.start_run(edit self) {
+  if @job.end_at(@cursor) is none { return @refuse("A run starts at a box or the panel.") }
+  @tool = :run(@cursor, [])
+}
+
+pub fn App.add_bend(edit self) {
+  if edit @tool is :run(_, bends) { bends.push(@cursor) }
+}
+
+// Removes the run that the tool in hand would replace.
+pub fn App.cut_run(edit self) {
+  :run(from, _) = @tool else return
+  to = @cursor
+  if @change((edit job) => editing.cut_run(edit job, from, to)) { @tool = :idle }
 }
 
 pub fn App.cancel_tool(edit self) { @tool = :idle }
@@ -157,6 +176,7 @@ pub fn App.finish_tool(edit self) {
     :stroke(:doorway, from) => job.plan.open_doorway(Area.between(from, at))
     :stroke(:erase, from) => job.plan.erase(Area.between(from, at))
     :move(from) => editing.move_box(edit job, from, at)
+    :run(from, bends) => editing.add_run(edit job, from, bends, at)
   })
 
   if is_done { @tool = :idle }

@@ -1,9 +1,11 @@
 // Draws the floor plan on a frame of terminal cells.
+import arrays
 import extra/tui { Color, Frame, Style, display_width }
 import ./app { App }
 import ./grid { Area, Point, Side }
-import ./job { CircuitNumber, Job, RoomLabel, WiringBox, group_letter }
-import ./plan { Square }
+import ./job { CircuitNumber, End, Job, RoomLabel, WiringBox, group_letter }
+import ./plan { Plan, Square }
+import ./routes { routes_of, squares_through }
 import ./spacing { Gap }
 
 // A cell is about twice as tall as it's wide, so both of these keep a square square.
@@ -68,9 +70,10 @@ fn scrolled(start: Int, size: Int, target: Int) -> Int {
 pub fn draw(edit frame: Frame, app: App, viewport: Viewport) {
   area = viewport.area(frame.columns, frame.rows)
   var marks = Map<Point, Mark>()
+  mark_runs(edit marks, app, area)
   mark_gaps(edit marks, app.coverage.gaps)
-  mark_boxes(edit marks, app.job.value)
   mark_tool(edit marks, app, area)
+  mark_boxes(edit marks, app.job.value)
 
   zoom = viewport.zoom
   draw_labels(edit frame, app.job.labels, area, zoom)
@@ -139,6 +142,52 @@ table half_blocks(top: Square, bottom: Square) -> Str {
   _      | _      => "░"
 }
 
+// The runs of the box under the cursor are bold, and go on top.
+fn mark_runs(edit marks: Map<Point, Mark>, app: App, visible: Area) {
+  circuits = Map.of(app.job.boxes, box => (End.box(box.number), box.circuit))
+  selected = app.job.end_at(app.cursor)
+  routes = routes_of(app.job.value)
+  for is_top in [false, true] {
+    for index, run in app.job.runs {
+      if (selected is some(end) and run.touches(end)) != is_top { continue }
+      circuit = circuits.get(run.to) else circuits[run.from]
+      style = Style { color: circuit_color(circuit), bold: is_top }
+      mark_route(edit marks, app.job.plan, routes[index], style, visible)
+    }
+  }
+}
+
+fn mark_route(
+  edit marks: Map<Point, Mark>,
+  plan: Plan,
+  route: [Point],
+  style: Style,
+  visible: Area,
+) {
+  for index in 1..route.size - 1 {
+    point = route[index]
+    if not visible.has(point) { continue }
+    [north, east, south, west] = arrays.map([Side.north, :east, :south, :west], side => {
+      route[index - 1] == point.step(side) or route[index + 1] == point.step(side)
+    })
+
+    marks[point] = Mark {
+      first: line_piece(north, east, south, west),
+      second: if east { '─' } else { ' ' },
+      style: Style { ..style, reverse: plan.at(point) is :wall },
+    }
+  }
+}
+
+table line_piece(north: Bool, east: Bool, south: Bool, west: Bool) -> Char {
+  true  | true | _     | _    => '└'
+  true  | _    | _     | true => '┘'
+  _     | true | true  | _    => '┌'
+  _     | _    | true  | true => '┐'
+  false | _    | false | _    => '─'
+  _     | _    | _     | _    => '│'
+}
+
 fn mark_gaps(edit marks: Map<Point, Mark>, gaps: [Gap]) {
   for gap in gaps {
     for face in gap.faces {
@@ -179,7 +228,22 @@ table arrow(side: Side) -> Char {
 fn mark_tool(edit marks: Map<Point, Mark>, app: App, visible: Area) {
   match app.tool {
     :idle => {}
-    :move(from) => marks[from] = Mark { first: '▒', second: '▒', style: tool_style }
+    :run(from, bends) => {
+      mark_route(
+        edit marks,
+        app.job.plan,
+        squares_through(from, bends, app.cursor),
+        tool_style,
+        visible,
+      )
+    }
+    :move(from) => mark_route(
+      edit marks,
+      app.job.plan,
+      squares_through(from, [], app.cursor),
+      tool_style,
+      visible,
+    )
     :stroke(stroke, from) => {
       area = Area.between(from, app.cursor)
       for y in max(area.top, visible.top)..=min(area.bottom, visible.bottom) {

@@ -2,9 +2,10 @@
 // copy, and keep that only if it passes `Job.check`.
 import ./grid { Point, Side }
 import ./job {
-  BoxNumber, CircuitNumber, Device, Group, Job, RoomLabel, WiringBox, are_exempt, refuse,
+  BoxNumber, CircuitNumber, Device, End, Group, Job, RoomLabel, Run, WiringBox, are_exempt, refuse,
 }
 import ./rooms { Rooms }
+import ./routes { routes_of }
 
 const no_box = "There's no box here."
 
@@ -103,23 +104,53 @@ pub fn set_group(edit job: Job, at: Point, group: Group) {
   }
 }
 
-// Removes the panel, box or label that's here. A box of several switches loses just its last one.
+fn end_at(job: Job, at: Point) -> End { job.end_at(at) else refuse(no_box) }
+
+// This replaces any run that already joins the two.
+pub fn add_run(edit job: Job, from: Point, bends: [Point], to: Point) {
+  run = Run { from: end_at(job, from), to: end_at(job, to), bends: copy bends }
+  job.runs.retain(other => not (other.touches(run.from) and other.touches(run.to)))
+  job.runs.push(run)
+}
+
+pub fn add_home_run(edit job: Job, at: Point) {
+  panel = job.panel else refuse("Place the panel first.")
+  add_run(edit job, panel, [], at)
+}
+
+pub fn cut_run(edit job: Job, from: Point, to: Point) {
+  (first, second) = (end_at(job, from), end_at(job, to))
+  index = job.runs.find_where(run => first != second and run.touches(first) and run.touches(second))
+    else refuse("No run joins those two.")
+  _ = job.runs.remove(index)
+}
+
+// Removes the panel or box that's here with its runs, or else a run or a label. A box of several
+// switches loses just its last one.
 pub fn remove_at(edit job: Job, at: Point) {
   if job.panel == at {
     job.panel = none
+    job.runs.retain(run => not run.touches(:panel))
     return
   }
 
-  edit box = job.box_at(at) else return remove_label(edit job, at)
+  edit box = job.box_at(at) else return remove_run_or_label(edit job, at)
   if box.device is :switches(wall, groups) and groups.size > 1 {
     box.device = :switches(wall, copy groups[..groups.size - 1])
     return
   }
 
+  end = End.box(box.number)
+  job.runs.retain(run => not run.touches(end))
   job.boxes.retain(other => other.at != at)
 }
 
-fn remove_label(edit job: Job, at: Point) {
+fn remove_run_or_label(edit job: Job, at: Point) {
+  if routes_of(job).find_last_where(route => route.has(at)) is some(newest) {
+    _ = job.runs.remove(newest)
+    return
+  }
+
   index =
     job.labels.find_where(label => label.at == at) else refuse("There's nothing here to delete.")
   _ = job.labels.remove(index)

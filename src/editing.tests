@@ -72,3 +72,31 @@ test "the check refuses what couldn't be built" {
     message: "The panel would be off the sheet.",
   }
 }
+
+test "drawing a run again replaces it, and a box takes its runs with it" {
+  var job = Job { ..room(), panel: Point { x: 3, y: 3 } }
+  add_outlet(edit job, corner, 1)
+  add_box(edit job, middle, 1, :junction)
+  add_home_run(edit job, corner)
+  add_run(edit job, corner, [], middle)
+  bend = Point { x: 1, y: 2 }
+  add_run(edit job, middle, [bend], corner)
+  home_run = Run { from: :panel, to: :box(1) }
+  expect job.runs == [home_run, Run { from: :box(2), to: :box(1), bends: [bend] }]
+
+  remove_at(edit job, middle)
+  expect job.runs == [home_run]
+  remove_at(edit job, Point { x: 3, y: 3 })
+  expect job.runs.is_empty()
+}
+
+test "the check refuses a run that leads nowhere, or is there twice" {
+  var job = Job { ..room(), panel: middle }
+  add_outlet(edit job, corner, 1)
+  home_run = Run { from: :panel, to: :box(1) }
+  expect Job { ..job, runs: [Run { from: :panel, to: :box(2) }] }.check() fails Refusal { .. }
+  expect Job { ..job, runs: [Run { from: :box(1), to: :box(1) }] }.check() fails Refusal { .. }
+  expect Job { ..job, runs: [home_run, Run { from: :box(1), to: :panel }] }.check() fails Refusal {
+    ..,
+  }
+}

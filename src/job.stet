@@ -18,6 +18,12 @@ pub type Device = outlet(wall: Side) | switches(wall: Side, groups: Gangs) | lam
 
 pub data WiringBox { number: BoxNumber, at: Point, circuit: CircuitNumber, device: Device }
 
+pub type End = panel | box(BoxNumber)
+
+// One cable. A run with an end at the panel is a home run, and lands on the breaker of the circuit
+// that its box is in.
+pub data Run { from: End, to: End, bends: List<Point> = [] }
+
 // Names the room that it's in. An exempt room, such as a closet, needs no outlets.
 pub data RoomLabel { at: Point, name: Text = "", is_exempt: Bool = false }
 
@@ -26,6 +32,7 @@ pub data Job {
   labels: List<RoomLabel> = [],
   panel: Point? = none,
   boxes: List<WiringBox> = [],
+  runs: List<Run> = [],
   limits: Limits = Limits {},
 }
 
@@ -84,6 +91,19 @@ pub fn Job.box_at(self, point: Point) -> edit WiringBox? {
   @boxes.first_where(box => box.at == point)
 }
 
+pub fn Job.end_at(self, point: Point) -> End? {
+  if @panel == point { :panel } else { :box(try @box_at(point)?.number) }
+}
+
+// Returns the square of everything that a run can end at.
+pub fn Job.places(self) -> Map<End, Point> {
+  var places = Map.of(@boxes, box => (End.box(box.number), box.at))
+  if @panel is some(panel) { places[:panel] = panel }
+  places
+}
+
+pub fn Run.touches(self, end: End) -> Bool { @from == end or @to == end }
+
 // Fails unless the job could be built as it's drawn. Each edit and each file has to pass this, so
 // other code relies on it. Unfinished or mistaken wiring does pass, and is flagged instead.
 pub fn Job.check(self) {
@@ -111,6 +131,20 @@ pub fn Job.check(self) {
     if Set.of(groups).size < groups.size {
       refuse("{name} would have two switches for the same lamps.")
     }
+  }
+
+  @check_runs()
+}
+
+fn Job.check_runs(self) {
+  places = @places()
+  var joined = Set<(End, End)>()
+  for run in @runs {
+    if not places.has(run.from) or not places.has(run.to) { refuse("A run would end at nothing.") }
+    if run.from == run.to { refuse("A run has to end at another box.") }
+    if not run.bends.all(bend => bend.is_on_sheet()) { refuse("A run would leave the sheet.") }
+    if joined.has((run.from, run.to)) { refuse("Two runs would join the same two boxes.") }
+    joined.extend([(run.from, run.to), (run.to, run.from)])
   }
 }
 

@@ -28,6 +28,7 @@ const commands: List<(Char, Command)> = [
   ('l', :lamp),
   ('j', :junction),
   ('p', :panel),
+  ('h', :home_run),
   ('r', :turn),
   ('a', :set_circuit),
   ('g', :set_group),
@@ -120,7 +121,8 @@ fn hint_line(app: App, hints: Str) {
 
 fn key_hints(app: App) -> Text {
   match app.tool {
-    :idle => "w walls  d doorway  o outlet  s switch  l lamp  p panel  x delete  u undo"
+    :idle => "w walls  d doorway  o outlet  s switch  l lamp  c cable  x delete  u undo"
+    :run(_, _) => "Run: Space bends. At a box, Enter ends, c carries on and x cuts. Esc cancels."
     :move(_) => "Move to the new place, then Enter. Esc cancels."
     :stroke(stroke, from) => {
       size = stroke_size(Area.between(from, app.cursor), is_outline: stroke is :walls)
@@ -156,6 +158,7 @@ fn command_keys(edit app: App) {
   if is_typed('d') { app.start_stroke(:doorway) }
   if is_typed('e') { app.start_stroke(:erase) }
   if is_typed('m') { app.start_move() }
+  if is_typed('c') { app.start_run() }
   for (letter, command) in commands {
     if is_typed(letter) { app.perform(command) }
   }
@@ -172,4 +175,12 @@ fn command_keys(edit app: App) {
 fn tool_keys(edit app: App) {
   if ui.is_pressed(:enter) { app.finish_tool() }
   if ui.is_pressed(:escape) { app.cancel_tool() }
+  if app.tool is not :run(_, _) { return }
+
+  if is_typed(' ') { app.add_bend() }
+  if is_typed('x') { app.cut_run() }
+  if is_typed('c') {
+    app.finish_tool()
+    if app.tool is :idle { app.start_run() }
+  }
 }

@@ -123,3 +123,26 @@ test "a room can be named, and made exempt" {
   screen = tester.press("k")
   expect screen.contains("quiet den (exempt)") and not screen.contains("×")
 }
+
+test "a run is drawn through its bends, and can be cut from its ends or its middle" {
+  var tester = Tester.with_room()
+  _ = tester.at(10, 5, "kl")
+  _ = tester.at(3, 1, "oc")
+  expect tester.at(3, 3, "\r").contains("There's no box here.")
+  _ = tester.press(" ")
+  screen = tester.at(10, 5, "\r")
+  expect screen.contains("└─────────────┐") and tester.screen.app.job.runs.size == 1
+
+  expect not tester.press("c\tx").contains("└")
+  expect tester.press("u").contains("└")
+  expect not tester.at(6, 3, "x").contains("└")
+}
+
+test "c ends one run and starts the next, and h draws a home run" {
+  var tester = Tester.with_room()
+  for x in [4, 8, 12] { _ = tester.at(x, 1, "o") }
+  expect tester.press("h").contains("Place the panel first.")
+  _ = tester.at(1, 5, "p\thc\tc\t\r")
+  expect tester.screen.app.job.runs.map(run => (run.from, run.to))
+    == [(:panel, :box(1)), (:box(1), :box(2)), (:box(2), :box(3))]
+}
