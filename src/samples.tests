@@ -1,5 +1,7 @@
-// Plans for tests.
+// Plans and jobs for tests.
 import json
+import ./grid { Point }
+import ./job { CircuitNumber, Device, End, Job, Run, WiringBox }
 import ./plan { Plan }
 
 // The first row begins at (0, 0).
@@ -22,4 +24,26 @@ pub fn generated_plan(patches: [Patch; 30]) -> Plan {
   var rows: List<Text> = ["########"]
   for row in patches.chunks(6) { rows.push("#" + row.map(patch => patch.mark).join("") + "#") }
   plan_of(rows + ["########"])
+}
+
+// Returns a job whose boxes are numbered from 1, and stand 2 feet apart along a wall to their
+// north. In `runs`, 0 is the panel.
+pub fn wired(boxes: [(CircuitNumber, Device)], runs: [(Int, Int)]) -> Job {
+  var job = Job { plan: plan_of(["#".repeat(boxes.size * 4 + 1)]), panel: Point { x: 0, y: 1 } }
+  for index, (circuit, device) in boxes {
+    job.boxes.push(WiringBox {
+      number: index + 1,
+      at: Point { x: (index + 1) * 4, y: 1 },
+      circuit,
+      device,
+    })
+  }
+
+  job.runs = runs.map(((from, to)) => Run { from: end(from), to: end(to) })
+  job.check() catch refusal { panic("a bad sample: {refusal.message}") }
+  job
+}
+
+fn end(number: Int) -> End {
+  if number == 0 { :panel } else { :box(number) }
 }
