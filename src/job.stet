@@ -102,6 +102,27 @@ pub fn Job.places(self) -> Map<End, Point> {
   places
 }
 
+// Returns each box's position in `boxes`.
+pub fn Job.box_indexes(self) -> Map<End, Size> {
+  var indexes = Map<End, Size>()
+  for index, box in @boxes { indexes[:box(box.number)] = index }
+  indexes
+}
+
+// Returns the positions in `runs` of those that end at each place.
+pub fn Job.runs_by_end(self) -> Map<End, List<Size>> {
+  var runs_at = Map<End, List<Size>>()
+  for index, run in @runs {
+    for end in [run.from, run.to] { runs_at.get_or_insert(end, []).push(index) }
+  }
+
+  runs_at
+}
+
+pub fn Run.other_end(self, end: End) -> End {
+  if @from == end { @to } else { @from }
+}
+
 pub fn Run.touches(self, end: End) -> Bool { @from == end or @to == end }
 
 // Fails unless the job could be built as it's drawn. Each edit and each file has to pass this, so

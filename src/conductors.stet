@@ -1,0 +1,94 @@
+// Works out which insulated conductors each run of a branch needs.
+//
+// Each conductor joins a set of boxes, and so it's in every run between them. For a group of lamps,
+// the hot goes to the first switch, a pair of travelers goes from each switch to the next, and a
+// switched leg goes from the last switch to the lamps.
+import ./branches { Branch }
+import ./job { Group }
+
+pub type Conductor =
+  | hot
+  | neutral
+  | travelers(Group, pair: Size)  // A run that has these lists them twice, once for each wire.
+  | switched(Group)
+  | spare
+
+// No cable has fewer.
+pub const fewest_conductors = 2
+
+// `conductors` is for the run to each stop, and `chains` has each group's switches in their order.
+pub data Wiring { conductors: List<List<Conductor>>, chains: Map<Group, List<Size>> }
+
+pub fn wire(branch: Branch, has_neutral_at_switches: Bool) -> Wiring {
+  switched_groups = Set.of(branch.stops.flat_map(stop => {
+    if stop.device is :switches(_, groups) { groups } else { [] }
+  }))
+
+  // A lamp that has no switch is wired to stay on, and a junction box at a dead end is kept ready
+  // for whatever is added to it.
+  parents = Set.of(branch.stops.map(stop => stop.parent))
+  var needs_hot: List<Size> = [0], needs_neutral: List<Size> = [0]
+  for index, stop in branch.stops {
+    (is_hot, is_neutral) = match stop.device {
+      :outlet(_) => (true, true)
+      :lamp(group) => (not switched_groups.has(group), true)
+      :switches(_, _) => (false, has_neutral_at_switches)
+      :junction => (not parents.has(index), not parents.has(index))
+    }
+
+    if is_hot { needs_hot.push(index) }
+    if is_neutral { needs_neutral.push(index) }
+  }
+
+  var wiring = Wiring { conductors: List.filled(branch.stops.size, []), chains: Map() }
+  var hot = branch.span(needs_hot), switching = List<(Set<Size>, Conductor)>()
+  for group in switched_groups.keys().sorted() {
+    lamps = branch.stops_with(device => device == :lamp(group))
+    switches = branch.stops_with(device => device is :switches(_, groups) and groups.has(group))
+    chain = best_chain(branch, switches, lamps, hot)
+    hot.add_all(branch.span([0, chain[0]]))
+    for pair in 0..chain.size - 1 {
+      for _ in 0..2 {
+        switching.push((branch.span(chain[pair..pair + 2]), :travelers(group, pair)))
+      }
+    }
+
+    switching.push((switched_leg(branch, chain, lamps), :switched(group)))
+    wiring.chains[group] = chain
+  }
+
+  wiring.conductors[0] = [:hot, :neutral]
+  for (stops, conductor) in [(hot, Conductor.hot), (branch.span(needs_neutral), :neutral)]
+      + switching {
+    for stop in stops { wiring.conductors[stop].push(conductor) }
+  }
+
+  for edit run in wiring.conductors { run.grow_to(fewest_conductors, :spare) }
+  wiring
+}
+
+fn switched_leg(branch: Branch, chain: [Size], lamps: [Size]) -> Set<Size> {
+  branch.span(chain.last_items(1) + lamps)
+}
+
+// Tries each pair of switches as the first and the last, with the rest between them in the branch's
+// order, and returns the chain that takes the fewest conductors.
+fn best_chain(branch: Branch, switches: [Size], lamps: [Size], hot: Set<Size>) -> List<Size> {
+  var best = copy switches, fewest = added_conductors(branch, switches, lamps, hot)
+  for first in switches {
+    for last in switches {
+      if first == last { continue }
+      chain = [first] + switches.filter(switch => switch != first and switch != last) + [last]
+      count = added_conductors(branch, chain, lamps, hot)
+      if count < fewest { (best, fewest) = (chain, count) }
+    }
+  }
+
+  best
+}
+
+fn added_conductors(branch: Branch, chain: [Size], lamps: [Size], hot: Set<Size>) -> Int {
+  var count = branch.span([0, chain[0]]).count(stop => not hot.has(stop))
+  for pair in 0..chain.size - 1 { count += 2 * branch.span(chain[pair..pair + 2]).size }
+  count + switched_leg(branch, chain, lamps).size
+}

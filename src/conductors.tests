@@ -1,0 +1,136 @@
+import ./branches { Stop }
+import ./job { Device }
+
+const outlet = Device.outlet(:north)
+const lamp = Device.lamp(1)
+const switch = Device.switches(:north, [1])
+
+// Each device comes with its parent.
+fn branch_of(stops: [(Device, Size)]) -> Branch {
+  Branch {
+    breaker: 1,
+    stops: List.filled_by(stops.size, i => Stop {
+      box: i,
+      device: stops[i].0,
+      run: i,
+      parent: stops[i].1,
+    }),
+  }
+}
+
+fn counts(stops: [(Device, Size)], neutrals: Bool = false) -> List<Int> {
+  wire(branch_of(stops), neutrals).conductors.map(run => Int(run.size))
+}
+
+// The counts in these tests are the ones in any book of wiring diagrams.
+test "one switch" {
+  expect counts([(switch, 0), (lamp, 0), (lamp, 1)]) == [2, 2, 2]
+  expect counts([(lamp, 0), (switch, 0)]) == [2, 2]
+  expect counts([(lamp, 0), (switch, 0)], neutrals: true) == [2, 3]
+  expect counts([(switch, 0), (lamp, 0), (outlet, 1)]) == [2, 3, 2]
+  expect counts([(lamp, 0), (lamp, 0), (switch, 1)]) == [2, 3, 2]
+}
+
+test "a lamp controlled from two places" {
+  expect counts([(switch, 0), (switch, 0), (lamp, 1)]) == [2, 3, 2]
+  expect counts([(switch, 0), (lamp, 0), (switch, 1)]) == [2, 3, 3]
+  expect counts([(switch, 0), (lamp, 0), (switch, 0)]) == [2, 2, 3]
+  expect counts([(lamp, 0), (switch, 0), (switch, 1)]) == [2, 2, 3]
+  expect counts([(lamp, 0), (switch, 0), (switch, 1)], neutrals: true) == [2, 3, 4]
+  expect counts([(lamp, 0), (switch, 0), (switch, 0)]) == [2, 3, 3]
+  expect counts([(switch, 0), (lamp, 0), (lamp, 1), (switch, 2)]) == [2, 3, 4, 3]
+  expect counts([(switch, 0), (switch, 0), (lamp, 1), (outlet, 1)]) == [2, 4, 2, 2]
+}
+
+test "the hot goes to whichever switch takes less wire" {
+  expect counts([(:junction, 0), (switch, 0), (lamp, 1), (switch, 0)]) == [2, 3, 2, 3]
+}
+
+test "a lamp controlled from three places" {
+  expect counts([(switch, 0), (switch, 0), (switch, 1), (lamp, 2)]) == [2, 3, 3, 2]
+}
+
+test "two switches in a box share their hot and neutral" {
+  wiring = wire(branch_of([(:switches(:north, [1, 2]), 0), (lamp, 0), (:lamp(2), 1)]), true)
+  expect wiring.conductors
+    == [[:hot, :neutral], [:neutral, :switched(1), :switched(2)], [:neutral, :switched(2)]]
+}
+
+test "a cable's unused conductor is a spare" {
+  expect wire(branch_of([(outlet, 0), (switch, 0)]), false).conductors[1] == [:hot, :spare]
+}
+
+table Choice  | device: Device {
+  an_outlet   | outlet
+  lamp_a      | lamp
+  lamp_b      | Device.lamp(2)
+  switch_a    | switch
+  switch_b    | Device.switches(:north, [2])
+  switch_both | Device.switches(:north, [1, 2])
+  a_junction  | Device.junction
+}
+
+// Whether a wire gets from one stop to another, through runs that each have `wires` of it.
+fn carries(
+  branch: Branch,
+  wiring: Wiring,
+  conductor: Conductor,
+  from: Size,
+  to: Size,
+  wires: Int = 1,
+) -> Bool {
+  var joined = Set.of([from])
+  for _ in branch.stops {
+    for index, stop in branch.stops {
+      is_present = wiring.conductors[index].count(each => each == conductor) == wires
+      if is_present and (joined.has(index) or joined.has(stop.parent)) {
+        joined.extend([index, stop.parent])
+      }
+    }
+  }
+
+  joined.has(to)
+}
+
+// This checks the wires as an electrician would, by ringing each one out from end to end. A chain
+// of switches with two whole travelers between each pair changes over whenever any one is flipped.
+test "every outlet is live, and every switch works its lamps" (
+  picks: [(Choice, u8); 9],
+  size: u8,
+  neutrals: Bool,
+) {
+  branch = branch_of(List.filled_by(1 + size % 9, i => (picks[i].0.device, picks[i].1 % max(i, 1))))
+  wiring = wire(branch, neutrals)
+  expect wiring.conductors[0] == [:hot, :neutral] and wiring.conductors.all(run => run.size >= 2)
+
+  for index, stop in branch.stops {
+    has_hot = carries(branch, wiring, :hot, 0, index)
+    has_neutral = carries(branch, wiring, :neutral, 0, index)
+    match stop.device {
+      :outlet(_) => expect has_hot and has_neutral
+      :switches(_, groups) => {
+        expect has_neutral or not neutrals
+        expect groups.all(group => wiring.chains[group].count(each => each == index) == 1)
+      }
+      :lamp(group) => match wiring.chains.get(group)?.last() {
+        some(last) => expect has_neutral and carries(branch, wiring, :switched(group), last, index)
+        none => expect has_neutral and has_hot
+      }
+      :junction => {}
+    }
+  }
+
+  for group, chain in wiring.chains {
+    expect carries(branch, wiring, :hot, 0, chain[0])
+    for pair in 0..chain.size - 1 {
+      expect carries(
+        branch,
+        wiring,
+        :travelers(group, pair),
+        chain[pair],
+        chain[pair + 1],
+        wires: 2,
+      )
+    }
+  }
+}
