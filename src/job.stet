@@ -1,7 +1,7 @@
 // One house with its markup. This is all that the user enters, and the rest is worked out from it.
 import json { Json }
 import ./grid { Point, Side }
-import ./limits { Limits }
+import ./limits { Gauge, Limits }
 import ./plan { Plan }
 
 pub type BoxNumber = Int where 1 <= it <= 1_000_000_000
@@ -18,6 +18,15 @@ pub type Device = outlet(wall: Side) | switches(wall: Side, groups: Gangs) | lam
 
 pub data WiringBox { number: BoxNumber, at: Point, circuit: CircuitNumber, device: Device }
 
+pub table Rating | amps: Int | gauge: Gauge {
+  amps_15        | 15        | :awg_14
+  amps_20        | 20        | :awg_12
+  amps_30        | 30        | :awg_10
+}
+
+// A circuit has the number of its breaker.
+pub data Circuit { number: CircuitNumber, name: Text = "", rating: Rating = :amps_15 }
+
 pub type End = panel | box(BoxNumber)
 
 // One cable. A run with an end at the panel is a home run, and lands on the breaker of the circuit
@@ -33,6 +42,7 @@ pub data Job {
   panel: Point? = none,
   boxes: List<WiringBox> = [],
   runs: List<Run> = [],
+  circuits: List<Circuit> = [],  // Only those that the user has named or rated.
   limits: Limits = Limits {},
 }
 
@@ -91,6 +101,10 @@ pub fn Job.box_at(self, point: Point) -> edit WiringBox? {
   @boxes.first_where(box => box.at == point)
 }
 
+pub fn Job.circuit(self, number: CircuitNumber) -> Circuit {
+  @circuits.first_where(circuit => circuit.number == number) else Circuit { number }
+}
+
 pub fn Job.end_at(self, point: Point) -> End? {
   if @panel == point { :panel } else { :box(try @box_at(point)?.number) }
 }
@@ -129,6 +143,9 @@ pub fn Run.touches(self, end: End) -> Bool { @from == end or @to == end }
 // other code relies on it. Unfinished or mistaken wiring does pass, and is flagged instead.
 pub fn Job.check(self) {
   if not @labels.all(label => label.at.is_on_sheet()) { refuse("A label would be off the sheet.") }
+  if Set.of(@circuits.map(circuit => circuit.number)).size < @circuits.size {
+    refuse("Two circuits have the same number.")
+  }
 
   var numbers = Set<BoxNumber>(), taken = Set<Point>()
   if @panel is some(panel) {

@@ -1,0 +1,50 @@
+import ./branches { find_branches }
+import ./grid { Area }
+import ./job { Circuit, Device }
+import ./samples { wired }
+import ./tracing { trace_feeds }
+
+const outlet = Device.outlet(:north)
+
+fn cables_for(job: Job) -> List<Cable> { cables_of(job, find_branches(job, trace_feeds(job))) }
+
+// The boxes are 24 inches apart, and each end has a tail of 12.
+fn two_outlets() -> Job { wired([(1, outlet), (1, outlet)], [(0, 1), (1, 2)]) }
+
+test "a run along a wall climbs only from one box's height to the other's" {
+  expect cables_for(two_outlets()).map(cable => cable.inches) == [24 + (60 - 16) + 24, 24 + 24]
+}
+
+test "a run goes overhead to cross the floor" {
+  var job = two_outlets()
+  job.runs[1].bends = [Point { x: 4, y: 3 }]
+  expect cables_for(job)[1].inches == 48 + 2 * (96 - 16) + 24
+}
+
+test "a run goes overhead to pass a doorway" {
+  var job = two_outlets()
+  job.plan.open_doorway(Area { left: 6, top: 0, right: 6, bottom: 0 })
+  expect cables_for(job)[1].inches == 24 + 2 * (96 - 16) + 24
+}
+
+test "the gauge suits the breaker that really feeds the run" {
+  var job = wired([(2, outlet), (1, outlet), (1, outlet)], [(0, 1), (1, 2), (2, 3)])
+  job.circuits = [Circuit { number: 2, rating: :amps_20 }]
+  expect cables_for(job).map(cable => cable.kind()) == ["12/2", "12/2", "12/2"]
+}
+
+test "conductors aren't known on a run that's unfed, crossed or in a loop" {
+  boxes: List<(CircuitNumber, Device)> = [(1, outlet), (1, outlet), (2, outlet)]
+  expect cables_for(wired(boxes, [(0, 1), (2, 3)])).map(cable => cable.is_known) == [true, false]
+  expect cables_for(wired(boxes, [(0, 1), (0, 3), (1, 3)])).all(cable => not cable.is_known)
+  expect cables_for(wired(boxes, [(0, 1), (0, 2), (1, 2)])).all(cable => not cable.is_known)
+}
+
+test "totals are by kind, with waste, in whole feet" {
+  switch = Device.switches(:north, [1])
+  job = wired([(1, switch), (1, switch), (1, :lamp(1))], [(0, 1), (1, 2), (2, 3)])
+  expect totals(cables_for(job), job.limits) == [
+    CableTotal { kind: "14/2", runs: 2, inches: 60 + 96, feet_to_buy: 15 },
+    CableTotal { kind: "14/3", runs: 1, inches: 48, feet_to_buy: 5 },
+  ]
+}
