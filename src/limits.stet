@@ -5,6 +5,10 @@ pub type Inches = Int where 0 <= it <= 1200, "must be from 0 to 100 feet"
 
 pub type Percent = Int where 0 <= it <= 100, "must be from 0 to 100"
 
+pub type Count = Int where 0 <= it <= 100, "must be from 0 to 100"
+pub type CubicInches = Decimal(2)
+pub type Volume = CubicInches where 0 < it <= 10_000, "must be above 0 and at most 10,000"
+
 pub table Gauge | awg: Int {
   awg_14        | 14
   awg_12        | 12
@@ -22,4 +26,32 @@ pub data Limits {
   tail: Inches = 12,  // The cable that's left to work with at each end of a run.
   waste_percent: Percent = 10,
   has_neutral_at_switches: Bool = true,
+
+  // The room that one conductor takes in a box.
+  awg_14_volume: Volume = 2,
+  awg_12_volume: Volume = 2.25,
+  awg_10_volume: Volume = 2.5,
+
+  // What else is in a box counts as this many conductors.
+  device_allowances: Count = 2,
+  lamp_allowances: Count = 0,
+  clamp_allowances: Count = 1,
+  grounds_per_allowance: Count = 4,  // Each ground beyond these counts as a quarter.
+
+  // The sizes that are in stock.
+  one_gang_boxes: List<Volume> = [18, 20.3, 22.5],
+  two_gang_boxes: List<Volume> = [32, 35],
+  three_gang_boxes: List<Volume> = [44, 53],
+  four_gang_boxes: List<Volume> = [60],
+  ceiling_boxes: List<Volume> = [15.5, 20, 22.5],
+  junction_boxes: List<Volume> = [21, 30.3, 42],
+}
+
+// In hundredths of a cubic inch.
+pub fn Limits.volume_of(self, gauge: Gauge) -> Int {
+  match gauge {
+    :awg_14 => @awg_14_volume.units
+    :awg_12 => @awg_12_volume.units
+    :awg_10 => @awg_10_volume.units
+  }
 }
