@@ -1,8 +1,8 @@
 // The editor's state, and what each command does to it. This module knows nothing about the screen.
-import ./coverage { Coverage }
 import ./editing
 import ./grid { Area, Point, Side }
 import ./job { CircuitNumber, Group, Job, Refusal }
+import ./takeoff { Takeoff }
 
 pub table Stroke | title: Str {
   walls          | "Walls"
@@ -34,7 +34,7 @@ pub type Command =
 
 pub type App {
   pub readonly job: Frozen<Job>,
-  pub readonly coverage: Frozen<Coverage>,
+  pub readonly takeoff: Frozen<Takeoff>,
   past: List<Frozen<Job>> = [],
   undone: List<Frozen<Job>> = [],
   pub readonly cursor: Point = Point { x: 0, y: 0 },
@@ -49,12 +49,12 @@ pub type App {
 }
 
 pub fn App.new(take job: Job) -> App {
-  App { coverage: Frozen.of(Coverage.of(job)), job: Frozen.of(job) }
+  App { takeoff: Frozen.of(Takeoff.of(job)), job: Frozen.of(job) }
 }
 
 // Returns the job that this one replaces.
 fn App.show_job(edit self, take job: Frozen<Job>) -> Frozen<Job> {
-  @coverage = Frozen.of(Coverage.of(job.value))
+  @takeoff = Frozen.of(Takeoff.of(job.value))
   replace(edit @job, job)
 }
 

@@ -3,9 +3,9 @@ import arrays
 import extra/tui { Color, Frame, Style, display_width }
 import ./app { App }
 import ./grid { Area, Point, Side }
-import ./job { CircuitNumber, End, Job, RoomLabel, WiringBox, group_letter }
+import ./job { CircuitNumber, Job, RoomLabel, WiringBox, group_letter }
 import ./plan { Plan, Square }
-import ./routes { routes_of, squares_through }
+import ./routes { squares_through }
 import ./spacing { Gap }
 
 // A cell is about twice as tall as it's wide, so both of these keep a square square.
@@ -71,7 +71,7 @@ pub fn draw(edit frame: Frame, app: App, viewport: Viewport) {
   area = viewport.area(frame.columns, frame.rows)
   var marks = Map<Point, Mark>()
   mark_runs(edit marks, app, area)
-  mark_gaps(edit marks, app.coverage.gaps)
+  mark_gaps(edit marks, app.takeoff.coverage.gaps)
   mark_tool(edit marks, app, area)
   mark_boxes(edit marks, app.job.value)
 
@@ -144,15 +144,12 @@ table half_blocks(top: Square, bottom: Square) -> Str {
 
 // The runs of the box under the cursor are bold, and go on top.
 fn mark_runs(edit marks: Map<Point, Mark>, app: App, visible: Area) {
-  circuits = Map.of(app.job.boxes, box => (End.box(box.number), box.circuit))
   selected = app.job.end_at(app.cursor)
-  routes = routes_of(app.job.value)
   for is_top in [false, true] {
-    for index, run in app.job.runs {
-      if (selected is some(end) and run.touches(end)) != is_top { continue }
-      circuit = circuits.get(run.to) else circuits[run.from]
-      style = Style { color: circuit_color(circuit), bold: is_top }
-      mark_route(edit marks, app.job.plan, routes[index], style, visible)
+    for cable in app.takeoff.cables {
+      if (selected == cable.from or selected == cable.to) != is_top { continue }
+      style = Style { color: circuit_color(cable.circuit), bold: is_top }
+      mark_route(edit marks, app.job.plan, cable.route, style, visible)
     }
   }
 }

@@ -6,6 +6,7 @@ pub type Inches = Int where 0 <= it <= 1200, "must be from 0 to 100 feet"
 pub type Percent = Int where 0 <= it <= 100, "must be from 0 to 100"
 
 pub type Count = Int where 0 <= it <= 100, "must be from 0 to 100"
+pub type Amount = Int where 0 <= it <= 100_000, "must be from 0 to 100,000"
 pub type CubicInches = Decimal(2)
 pub type Volume = CubicInches where 0 < it <= 10_000, "must be above 0 and at most 10,000"
 
@@ -26,6 +27,13 @@ pub data Limits {
   tail: Inches = 12,  // The cable that's left to work with at each end of a run.
   waste_percent: Percent = 10,
   has_neutral_at_switches: Bool = true,
+  most_conductors: Count = 4,  // In one cable, apart from its ground.
+
+  panel_spaces: Amount = 24,
+  volts: Amount = 120,
+  outlet_load: Amount = 180,  // In volt-amps.
+  lamp_load: Amount = 100,
+  max_load_percent: Percent = 80,
 
   // The room that one conductor takes in a box.
   awg_14_volume: Volume = 2,

@@ -98,12 +98,12 @@ fn status_bar(app: App) {
 }
 
 fn room_summary(app: App) -> Text {
-  room = app.coverage.room_at(app.cursor) else return ""
+  room = app.takeoff.coverage.room_at(app.cursor) else return ""
   if room.is_measured { room.name } else { "{room.name} (exempt)" }
 }
 
 fn describe_gap(app: App) -> Text {
-  gap = app.coverage.gaps.first_where(gap => gap.faces.any(face => face.at == app.cursor))
+  gap = app.takeoff.coverage.gaps.first_where(gap => gap.faces.any(face => face.at == app.cursor))
     else return ""
   "{feet_and_inches(gap.inches)} of wall is out of reach of an outlet"
 }

@@ -1,0 +1,34 @@
+// What each breaker feeds, and how heavily it's loaded.
+import ./job { Circuit, CircuitNumber, Job }
+import ./tracing { Feed }
+
+// `boxes` are positions in the job's list. The load and the most that's allowed are in volt-amps.
+pub data Breaker { circuit: Circuit, boxes: List<Size>, load: Int, max_load: Int }
+
+// Lists every circuit that has a box or a setting, in order. A box is counted on the breaker that
+// it traces to, whichever circuit it was meant for.
+pub fn breakers_of(job: Job, feeds: [Feed]) -> List<Breaker> {
+  limits = job.limits
+  numbers = Set.of(job.boxes.map(box => box.circuit) + job.circuits.map(circuit => circuit.number))
+  numbers.keys().sorted().map(number => {
+    circuit = job.circuit(number)
+    boxes = boxes_fed_by(number, feeds)
+    load = boxes.sum(box => match job.boxes[box].device {
+      :outlet(_) => Int(limits.outlet_load)
+      :lamp(_) => limits.lamp_load
+      :switches(_, _) | :junction => 0
+    })
+
+    max_load = circuit.rating.amps * limits.volts * limits.max_load_percent / 100
+    Breaker { circuit, boxes, load, max_load }
+  })
+}
+
+fn boxes_fed_by(number: CircuitNumber, feeds: [Feed]) -> List<Size> {
+  var boxes = List<Size>()
+  for index, feed in feeds {
+    if feed == :fed(number) { boxes.push(index) }
+  }
+
+  boxes
+}

@@ -1,0 +1,122 @@
+// Everything that's worked out from a job, and the flags for what's wrong with it.
+import ./branches { Branch, find_branches }
+import ./cables { Cable, cables_of }
+import ./coverage { Coverage }
+import ./fill { Fill, fill_of }
+import ./grid { Point }
+import ./job { Group, Job }
+import ./schedule { Breaker, breakers_of }
+import ./tracing { Feed, is_true_feed, trace_feeds }
+
+// A box, a run or a gap is a position in its list.
+pub type Flag =
+  | feed(box: Size)  // It isn't fed by its own circuit's breaker, and by that alone.
+  | wiring_loop(run: Size)
+  | no_switch(box: Size, Group)
+  | no_lamp(box: Size, Group)
+  | split_group(box: Size, Group)
+  | overfull(box: Size)
+  | too_many_conductors(run: Size)
+  | overloaded(breaker: Size)
+  | no_space(breaker: Size)
+  | loose_end(Point)
+  | gap(Size)
+
+// `feeds` and `fills` go with the job's boxes, and `cables` with its runs.
+pub type Takeoff {
+  pub readonly coverage: Coverage,
+  pub readonly feeds: List<Feed>,
+  pub readonly cables: List<Cable>,
+  pub readonly fills: List<Fill>,
+  pub readonly breakers: List<Breaker>,
+  pub readonly flags: List<Flag>,
+}
+
+pub fn Takeoff.of(job: Job) -> Takeoff {
+  // Every device traces back to exactly one breaker, which is its circuit's, or it's flagged.
+  claim every i in 0..job.boxes.size { is_soundly_fed(job, i) or result.flags.has(:feed(i)) }
+
+  coverage = Coverage.of(job)
+  feeds = trace_feeds(job)
+  branches = find_branches(job, feeds)
+  cables = cables_of(job, branches)
+  fills = fills_of(job, cables)
+  breakers = breakers_of(job, feeds)
+  flags = feed_flags(job, feeds)
+    + branches.filter_map(branch => branch.closing_run.map(run => Flag.wiring_loop(run)))
+    + group_flags(job, branches)
+    + limit_flags(job, cables, fills, breakers)
+    + coverage.rooms.loose_ends(job.plan).map(point => Flag.loose_end(point))
+    + List.filled_by(coverage.gaps.size, gap => Flag.gap(gap))
+  Takeoff { coverage, feeds, cables, fills, breakers, flags }
+}
+
+spec fn is_soundly_fed(job: Job, box: Size) -> Bool {
+  box < job.boxes.size and is_true_feed(job, job.boxes[box].number, :fed(job.boxes[box].circuit))
+}
+
+fn fills_of(job: Job, cables: [Cable]) -> List<Fill> {
+  job.boxes.map(box => fill_of(box, job.circuit(box.circuit).rating.gauge, cables, job.limits))
+}
+
+fn feed_flags(job: Job, feeds: [Feed]) -> List<Flag> {
+  require feeds.size == job.boxes.size
+  claim every i in 0..feeds.size {
+    result.has(:feed(i)) == (feeds[i] != :fed(job.boxes[i].circuit))
+  }
+
+  var flags = List<Flag>()
+  for index, box in job.boxes {
+    if feeds[index] != :fed(box.circuit) { flags.push(:feed(index)) }
+  }
+
+  flags
+}
+
+// A group works only if it has a lamp and a switch, and they're all on one branch.
+fn group_flags(job: Job, branches: [Branch]) -> List<Flag> {
+  var branch_of = Map<Size, Size>()
+  for index, branch in branches {
+    for stop in branch.stops { branch_of[stop.box] = index }
+  }
+
+  var members = Map<Group, List<Size>>()
+  for index, box in job.boxes {
+    for group in box.device.groups() { members.get_or_insert(group, []).push(index) }
+  }
+
+  var flags = List<Flag>()
+  for group, boxes in members {
+    lamp_count = boxes.count(box => job.boxes[box].device is :lamp(_))
+    if lamp_count == 0 { flags.push(:no_lamp(boxes[0], group)) }
+    if lamp_count == boxes.size { flags.push(:no_switch(boxes[0], group)) }
+
+    // A box that's on no branch has a flag already.
+    wired = boxes.filter(box => branch_of.has(box))
+    if wired.first_where(box => branch_of[box] != branch_of[wired[0]]) is some(stray) {
+      flags.push(:split_group(stray, group))
+    }
+  }
+
+  flags
+}
+
+fn limit_flags(job: Job, cables: [Cable], fills: [Fill], breakers: [Breaker]) -> List<Flag> {
+  var flags = List<Flag>()
+  for index, fill in fills {
+    if fill.size is none { flags.push(:overfull(index)) }
+  }
+
+  for index, cable in cables {
+    if cable.conductors.size > job.limits.most_conductors {
+      flags.push(:too_many_conductors(index))
+    }
+  }
+
+  for index, breaker in breakers {
+    if breaker.load > breaker.max_load { flags.push(:overloaded(index)) }
+    if breaker.circuit.number > job.limits.panel_spaces { flags.push(:no_space(index)) }
+  }
+
+  flags
+}

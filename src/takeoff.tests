@@ -1,0 +1,91 @@
+import ./job { Circuit, CircuitNumber, Device }
+import ./limits { Limits }
+import ./samples { wired }
+
+const outlet = Device.outlet(:north)
+const lamp = Device.lamp(1)
+const switch = Device.switches(:north, [1])
+
+// The samples' one wall stands outdoors, so its two ends are left out.
+fn flags_of(job: Job) -> List<Flag> {
+  Takeoff.of(job).flags.filter(flag => flag is not :loose_end(_))
+}
+
+fn in_a_row(devices: [Device]) -> Job {
+  wired(
+    devices.map(device => (CircuitNumber(1), device)),
+    List.filled_by(devices.size, i => (Int(i), i + 1)),
+  )
+}
+
+test "sound wiring has no flags" { expect flags_of(in_a_row([outlet, switch, lamp])).is_empty() }
+
+test "a box is flagged if it's on no breaker, on two or on the wrong one" {
+  expect flags_of(wired([(1, outlet), (1, outlet)], [(0, 1)])) == [:feed(1)]
+  expect flags_of(wired([(1, outlet), (2, outlet)], [(0, 1), (1, 2)])) == [:feed(1)]
+  expect flags_of(wired([(1, outlet), (2, outlet)], [(0, 1), (1, 2), (2, 0)]))
+    == [:feed(0), :feed(1)]
+}
+
+test "a loop is flagged" {
+  expect flags_of(wired([(1, outlet), (1, outlet)], [(0, 1), (1, 2), (2, 0)])) == [:wiring_loop(2)]
+}
+
+test "a group needs a lamp and a switch, on one branch" {
+  expect flags_of(in_a_row([lamp])) == [:no_switch(0, 1)]
+  expect flags_of(in_a_row([outlet, switch])) == [:no_lamp(1, 1)]
+  expect flags_of(wired([(1, switch), (1, lamp)], [(0, 1), (0, 2)])) == [:split_group(1, 1)]
+}
+
+test "a cable or a box that isn't in stock is flagged" {
+  job = in_a_row([switch, switch, lamp])
+  expect flags_of(Job { ..job, limits: Limits { most_conductors: 3 } }).is_empty()
+  expect flags_of(Job { ..job, limits: Limits { most_conductors: 2 } }) == [:too_many_conductors(1)]
+  expect flags_of(Job { ..job, limits: Limits { ceiling_boxes: [7.99] } }) == [:overfull(2)]
+}
+
+test "a breaker may be loaded up to its limit" {
+  expect flags_of(in_a_row(List.filled(8, outlet))).is_empty()
+  nine = in_a_row(List.filled(9, outlet))
+  expect flags_of(nine) == [:overloaded(0)]
+  expect flags_of(Job { ..nine, circuits: [Circuit { number: 1, rating: :amps_20 }] }).is_empty()
+}
+
+test "a load is counted on the breaker that really feeds it" {
+  job = wired([(1, outlet), (2, lamp), (2, outlet)], [(0, 1), (1, 2)])
+  expect Takeoff.of(job).breakers.map(breaker => breaker.load) == [180 + 100, 0]
+}
+
+test "a circuit needs a space in the panel" {
+  expect flags_of(wired([(24, outlet), (25, outlet)], [(0, 1), (0, 2)])) == [:no_space(1)]
+}
+
+type Place = Int where 0 <= it <= 6
+
+test "however boxes are joined, every wire is counted at both ends" (
+  picks: [(Bool, u8); 6],
+  pairs: List<(Place, Place)>,
+) {
+  devices = [outlet, lamp, switch, :junction, :lamp(2), :switches(:north, [2, 1])]
+  runs = Set.of(pairs.filter(((a, b)) => a != b).map(((a, b)) => (Int(min(a, b)), Int(max(a, b)))))
+    .keys()
+  job = wired(
+    picks.map(
+      ((is_first, pick)) => (CircuitNumber(if is_first { 1 } else { 2 }), devices[pick % 6])
+    ),
+    runs,
+  )
+  takeoff = Takeoff.of(job)
+
+  wires_in_boxes = takeoff.fills.sum(fill => fill.insulated + fill.grounds)
+  expect wires_in_boxes == takeoff.cables.sum(cable => {
+    (cable.conductors.size + 1) * if cable.from is :panel { 1 } else { 2 }
+  })
+
+  // A count is never a guess unless something says so.
+  has_loop = takeoff.flags.any(flag => flag is :wiring_loop(_))
+  for cable in takeoff.cables {
+    :box(number) = cable.to else panic("the panel is always the first end here")
+    expect cable.is_known or has_loop or takeoff.flags.has(:feed(number - 1))
+  }
+}
