@@ -8,6 +8,7 @@ import ./plan { Plan }
 import ./routes { routes_of }
 
 pub data Cable {
+  name: Text,  // Such as O3-S4.
   from: End,
   to: End,
   circuit: CircuitNumber,
@@ -26,6 +27,8 @@ pub data Cable {
 // As it's sold, such as 14/3.
 pub fn Cable.kind(self) -> Text { "{@gauge.awg}/{@conductors.size}" }
 
+pub fn Cable.middle(self) -> Point { @route[@route.size / 2] }
+
 // Returns a Cable for each of the job's runs.
 pub fn cables_of(job: Job, branches: [Branch]) -> List<Cable> {
   indexes = job.box_indexes()
@@ -40,6 +43,7 @@ pub fn cables_of(job: Job, branches: [Branch]) -> List<Cable> {
     is_overhead = not route.all(point => is_along_wall(job.plan, point))
     heights = ends.map(end => height_of(job, end))
     cables.push(Cable {
+      name: ends.map(end => end.map(box => job.boxes[box].name()) else "Panel").join("-"),
       from: run.from,
       to: run.to,
       circuit,

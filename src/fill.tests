@@ -5,6 +5,7 @@ const outlet = Device.outlet(:north)
 
 fn cable(from: End, to: BoxNumber, conductors: Size, gauge: Gauge = :awg_14) -> Cable {
   Cable {
+    name: "",
     from,
     to: :box(to),
     circuit: 1,

@@ -1,0 +1,199 @@
+// The panel schedule, the cable totals, the box sizes and the flags, as tables for the screen and
+// for printing.
+import unicode { Align }
+import ./cables { totals }
+import ./fill { Fill, shape_of }
+import ./grid { Point, feet_and_inches, squares_as_length }
+import ./job { Device, Job }
+import ./takeoff { Takeoff }
+import ./wording { conductor_list, cubic_inches, explain }
+
+// `summary` goes above the table. `at` is where a row's subject is on the plan.
+pub data Sheet { title: Text, summary: List<Text>, heading: Text, rows: List<Row> }
+pub data Row { text: Text, at: Point? }
+
+pub fn printout(job: Job, takeoff: Takeoff) -> Text {
+  sheets = [
+    flag_sheet(job, takeoff),
+    panel_sheet(job, takeoff),
+    cable_sheet(job, takeoff),
+    box_sheet(job, takeoff),
+  ]
+  sheets.map(sheet => sheet.text()).join("\n")
+}
+
+pub fn Sheet.text(self) -> Text {
+  var lines: List<Text> = [@title.upper_ascii()] + @summary
+  if not @rows.is_empty() { lines += ["", @heading] + @rows.map(row => row.text) }
+  lines.join("\n") + "\n"
+}
+
+fn sheet(
+  title: Str,
+  summary: [Text],
+  columns: [(Str, Align)],
+  rows: [(List<Text>, Point?)],
+) -> Sheet {
+  cells = [columns.map(((heading, _)) => "{heading}")] + rows.map(((row, _)) => row)
+  lines = unicode.format_table(cells, columns.map(((_, align)) => align)).lines()
+  Sheet {
+    title,
+    summary: copy summary,
+    heading: lines[0],
+    rows: List.filled_by(rows.size, index => Row { text: lines[index + 1], at: rows[index].1 }),
+  }
+}
+
+fn aligned(rows: [List<Text>], alignments: [Align]) -> List<Text> {
+  unicode.format_table(rows, alignments).lines().map(line => "{line}")
+}
+
+pub fn flag_sheet(job: Job, takeoff: Takeoff) -> Sheet {
+  var summary: List<Text> = ["{takeoff.flags.size.with_noun("flag", "flags")}."]
+  details = takeoff.coverage.details
+  if details.is_empty() { summary.push("No room is closed, so no wall was measured.") }
+  exempt = details.filter(room => not room.is_measured).map(room => room.name)
+  if not exempt.is_empty() {
+    summary.append(aligned([["Not measured: {exempt.join(", ")}."]], []))
+  }
+
+  rows = takeoff.flags.map(flag => {
+    (at, sentence) = explain(flag, job, takeoff)
+    place = at.map(point => "{squares_as_length(point.x)}, {squares_as_length(point.y)}")
+    cells: List<Text> = [place else "", sentence]
+    (cells, at)
+  })
+
+  sheet("Flags", summary, [("At x, y", :right), ("What's wrong", :left)], rows)
+}
+
+const panel_columns: List<(Str, Align)> = [
+  ("No.", :right),
+  ("Amps", :right),
+  ("AWG", :right),
+  ("Outlets", :right),
+  ("Lamps", :right),
+  ("Switches", :right),
+  ("Load VA", :right),
+  ("Limit", :right),
+  ("Serves", :left),
+]
+
+// There's a row for each of the takeoff's breakers.
+pub fn panel_sheet(job: Job, takeoff: Takeoff) -> Sheet {
+  load = takeoff.breakers.sum(breaker => breaker.load)
+  var summary: List<Text> = [
+    "{takeoff.breakers.size.with_noun("circuit", "circuits")}, {load.with_commas()} VA in all.",
+  ]
+  untraced = takeoff.feeds.count(feed => feed is not :fed(_))
+  if untraced > 0 {
+    summary.push("This leaves out {untraced.with_noun("box", "boxes")} not on exactly one breaker.")
+  }
+
+  rows = takeoff.breakers.map(breaker => {
+    circuit = breaker.circuit
+    boxes = breaker.boxes.map(box => job.boxes[box])
+    rooms = Set.of(boxes.map(box => takeoff.coverage.place_name(box.at))).keys().join(", ")
+    cells: List<Text> = [
+      "{circuit.number}",
+      "{circuit.rating.amps}",
+      "{circuit.rating.gauge.awg}",
+      "{boxes.count(box => box.device is :outlet(_))}",
+      "{boxes.count(box => box.device is :lamp(_))}",
+      "{boxes.sum(box => if box.device is :switches(_, groups) { groups.size } else { 0 })}",
+      "{breaker.load}",
+      "{breaker.max_load}",
+      [circuit.name, rooms].filter(part => not part.is_empty()).join(": "),
+    ]
+
+    (cells, boxes.first()?.at)
+  })
+
+  sheet("Panel schedule", summary, panel_columns, rows)
+}
+
+const cable_columns: List<(Str, Align)> = [
+  ("Circuit", :right),
+  ("Run", :left),
+  ("Cable", :left),
+  ("Length", :right),
+  ("Path", :left),
+  ("Conductors besides the ground", :left),
+]
+
+const guess_note = "? marks a guess: a run that isn't on a sound branch counts as 2 conductors."
+
+pub fn cable_sheet(job: Job, takeoff: Takeoff) -> Sheet {
+  total_rows: List<List<Text>> = totals(takeoff.cables, job.limits).map(total => [
+    total.kind,
+    total.runs.with_noun("run", "runs"),
+    feet_and_inches(total.inches),
+    "buy {total.feet_to_buy} ft, with {job.limits.waste_percent}% for waste",
+  ])
+
+  var summary = aligned(total_rows, [:left, :left, :right])
+  if takeoff.cables.is_empty() { summary.push("No runs.") }
+  if takeoff.cables.any(cable => not cable.is_known) { summary.push(guess_note) }
+
+  rows = takeoff.cables.sorted_by(cable => cable.circuit).map(cable => {
+    cells: List<Text> = [
+      "{cable.circuit}",
+      cable.name,
+      cable.kind() + guess_mark(cable.is_known),
+      feet_and_inches(cable.inches),
+      if cable.is_overhead { "ceiling" } else { "wall" },
+      if cable.is_known { conductor_list(cable.conductors) } else { "" },
+    ]
+
+    (cells, some(cable.middle()))
+  })
+
+  sheet("Cable", summary, cable_columns, rows)
+}
+
+pub fn guess_mark(is_known: Bool) -> Str {
+  if is_known { "" } else { "?" }
+}
+
+const box_columns: List<(Str, Align)> = [
+  ("Box", :left),
+  ("Holds", :left),
+  ("Wires", :right),
+  ("Grounds", :right),
+  ("Cu in", :right),
+  ("Use", :left),
+  ("Room", :left),
+]
+
+pub fn box_sheet(job: Job, takeoff: Takeoff) -> Sheet {
+  guessed = Set.of(takeoff.cables
+    .filter(cable => not cable.is_known)
+    .flat_map(cable => [cable.from, cable.to]))
+  var counts = Map<Text, Int>(), rows = List<(List<Text>, Point?)>()
+  for index, box in job.boxes {
+    fill = takeoff.fills[index]
+    counts.increment(box_to_use(box.device, fill))
+    cells: List<Text> = [
+      box.name(),
+      box.device.description(),
+      "{fill.insulated + fill.grounds}{guess_mark(not guessed.has(:box(box.number)))}",
+      "{fill.grounds}",
+      cubic_inches(fill.needed),
+      box_to_use(box.device, fill),
+      takeoff.coverage.place_name(box.at),
+    ]
+
+    rows.push((cells, box.at))
+  }
+
+  total_rows: List<List<Text>> = counts.keys().sorted().map(kind => ["{counts[kind]}", kind])
+  var summary = aligned(total_rows, [:right])
+  summary.push(if rows.is_empty() { "No boxes." } else { "A box's wires include its grounds." })
+  if not guessed.is_empty() { summary.push(guess_note) }
+  sheet("Boxes", summary, box_columns, rows)
+}
+
+pub fn box_to_use(device: Device, fill: Fill) -> Text {
+  size = fill.size else return "{shape_of(device)}, none in stock"
+  "{shape_of(device)} {size.text().without_trailing_zeros()} cu in"
+}

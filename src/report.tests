@@ -1,0 +1,92 @@
+import ./editing
+import ./grid { Area }
+import ./job { Circuit }
+import ./samples { wired }
+
+fn point(x: Int, y: Int) -> Point { Point { x, y } }
+
+// A hall of 10 feet by 4, with a switch at each doorway for its lamp, and an outlet on one wall.
+fn hall() -> Job {
+  var job = Job {
+    panel: point(1, 1),
+    circuits: [Circuit { number: 3, name: "Lights", rating: :amps_20 }],
+  }
+
+  job.plan.build_walls(Area { left: 0, top: 0, right: 21, bottom: 9 })
+  job.plan.open_doorway(Area { left: 0, top: 4, right: 21, bottom: 8 })
+  editing.name_room(edit job, point(9, 6), "Hall")
+  editing.add_switch(edit job, point(1, 3), 3, 1)
+  editing.add_switch(edit job, point(20, 3), 3, 1)
+  editing.add_box(edit job, point(10, 4), 3, :lamp(1))
+  editing.add_outlet(edit job, point(10, 1), 3)
+  editing.add_home_run(edit job, point(1, 3))
+  editing.add_run(edit job, point(1, 3), [], point(20, 3))
+  editing.add_run(edit job, point(20, 3), [], point(10, 4))
+  editing.add_run(edit job, point(10, 1), [], point(1, 3))
+  job
+}
+
+// Each figure here was checked by hand.
+test "the whole printout" {
+  job = hall()
+  expect printout(job, Takeoff.of(job)) == """
+    FLAGS
+    4 flags.
+
+        At x, y  What's wrong
+     0'6", 1'6"  S1 needs 24.75 cu in, and no 1-gang box in stock is that large.
+     5'0", 4'0"  Hall: 10'0" of wall is out of reach of an outlet.
+     0'6", 1'6"  Hall: 0'3" of wall is out of reach of an outlet.
+    10'0", 1'6"  Hall: 0'9" of wall is out of reach of an outlet.
+
+    PANEL SCHEDULE
+    1 circuit, 280 VA in all.
+
+    No.  Amps  AWG  Outlets  Lamps  Switches  Load VA  Limit  Serves
+      3    20   12        1      1         2      280   1920  Lights: Hall
+
+    CABLE
+    12/2  3 runs  25'8"  buy 29 ft, with 10% for waste
+    12/3  1 run   19'6"  buy 22 ft, with 10% for waste
+
+    Circuit  Run       Cable  Length  Path     Conductors besides the ground
+          3  Panel-S1  12/2     4'0"  wall     hot, neutral
+          3  S1-S2     12/3    19'6"  ceiling  neutral, 2 travelers a
+          3  S2-L3     12/2    11'6"  ceiling  neutral, switched a
+          3  O4-S1     12/2    10'2"  wall     hot, neutral
+
+    BOXES
+    1  1-gang 18 cu in
+    1  1-gang 20.3 cu in
+    1  1-gang, none in stock
+    1  ceiling 15.5 cu in
+    A box's wires include its grounds.
+
+    Box  Holds     Wires  Grounds  Cu in  Use                    Room
+    S1   switch a     10        3  24.75  1-gang, none in stock  Hall
+    S2   switch a      7        2  20.25  1-gang 20.3 cu in      Hall
+    L3   lamp a        3        1   9.00  ceiling 15.5 cu in     Hall
+    O4   outlet        3        1  13.50  1-gang 18 cu in        Hall
+
+    """
+}
+
+test "what can't be traced is left off the schedule, and its counts are marked as guesses" {
+  job = wired([(1, :outlet(:north)), (1, :lamp(1))], [(1, 2)])
+  text = printout(job, Takeoff.of(job))
+  expect text.contains("O1 doesn't trace back to a breaker.")
+  expect text.contains("This leaves out 2 boxes") and text.contains("14/2?") and text.contains("3?")
+  expect text.contains("No room is closed")
+}
+
+test "an empty job can be printed" {
+  expect printout(Job {}, Takeoff.of(Job {})).contains("No boxes.")
+}
+
+test "an exempt room is named, and a name can't hold a terminal's commands" {
+  var job = hall()
+  editing.name_room(edit job, point(9, 6), "Hall\x1b[2J\n")
+  editing.toggle_exemption(edit job, point(9, 6))
+  text = printout(job, Takeoff.of(job))
+  expect text.contains("Not measured: Hall") and not text.contains("\x1b")
+}

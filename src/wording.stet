@@ -1,0 +1,89 @@
+// Puts flags and conductors into words.
+import ./conductors { Conductor }
+import ./grid { Point, feet_and_inches }
+import ./job { Job, group_letter }
+import ./limits { CubicInches }
+import ./takeoff { Flag, Takeoff }
+import ./fill { shape_of }
+
+pub fn cubic_inches(hundredths: Int) -> Text { CubicInches.units(hundredths).text() }
+
+pub fn conductor_list(conductors: [Conductor]) -> Text {
+  var names = conductors.map(conductor => match conductor {
+    :hot => "hot"
+    :neutral => "neutral"
+    :spare => "spare"
+    :switched(group) => "switched {group_letter(group)}"
+    :travelers(group, _) => {
+      count = conductors.count(other => other is :travelers(its_group, _) and its_group == group)
+      "{count} travelers {group_letter(group)}"
+    }
+  })
+
+  names.dedup()
+  names.join(", ")
+}
+
+// Returns the square that a flag is about, and a sentence that says what's wrong.
+pub fn explain(flag: Flag, job: Job, takeoff: Takeoff) -> (Point?, Text) {
+  limits = job.limits
+  match flag {
+    :feed(box) => about_box(job, box, match takeoff.feeds[box] {
+      :unfed => "doesn't trace back to a breaker"
+      :fed(breaker) => "is in circuit {job.boxes[box].circuit}, but is wired to breaker {breaker}"
+      :crossed(a, b) => "is fed by both breaker {min(a, b)} and breaker {max(a, b)}"
+    })
+    :no_switch(box, group) =>
+      about_box(job, box, "is in group {group_letter(group)}, which has no switch")
+    :no_lamp(box, group) =>
+      about_box(job, box, "switches group {group_letter(group)}, which has no lamp")
+    :split_group(box, group) => {
+      about_box(job, box, "is on another home run from the rest of group {group_letter(group)}")
+    }
+    :overfull(box) => {
+      (needed, shape) = (cubic_inches(takeoff.fills[box].needed), shape_of(job.boxes[box].device))
+      about_box(job, box, "needs {needed} cu in, and no {shape} box in stock is that large")
+    }
+    :wiring_loop(run) =>
+      about_run(job, takeoff, run, "closes a loop, so its branch can't be worked out")
+    :too_many_conductors(run) => {
+      count = takeoff.cables[run].conductors.size
+      about_run(
+        job,
+        takeoff,
+        run,
+        "needs {count} conductors, and the limit is {limits.most_conductors}",
+      )
+    }
+    :overloaded(index) => {
+      breaker = takeoff.breakers[index]
+      (
+        job.panel,
+        "Circuit {breaker.circuit.number} carries {breaker.load} VA, and the limit is {breaker.max_load}.",
+      )
+    }
+    :no_space(index) => {
+      number = takeoff.breakers[index].circuit.number
+      (job.panel, "Circuit {number} doesn't fit in a panel of {limits.panel_spaces} spaces.")
+    }
+    :loose_end(point) =>
+      (point, "A wall stops short outdoors. A room that isn't closed isn't measured.")
+    :gap(index) => {
+      gap = takeoff.coverage.gaps[index]
+      room = takeoff.coverage.details[gap.room].name
+      (
+        gap.faces[gap.faces.size / 2].at,
+        "{room}: {feet_and_inches(gap.inches)} of wall is out of reach of an outlet.",
+      )
+    }
+  }
+}
+
+fn about_box(job: Job, box: Size, predicate: Str) -> (Point?, Text) {
+  (job.boxes[box].at, "{job.boxes[box].name()} {predicate}.")
+}
+
+fn about_run(job: Job, takeoff: Takeoff, run: Size, predicate: Str) -> (Point?, Text) {
+  cable = takeoff.cables[run]
+  (cable.middle(), "The run {cable.name} {predicate}.")
+}
