@@ -1,4 +1,6 @@
 // What the screen shows, and what each key does.
+part plan_page
+
 import extra/term_ui as ui
 import extra/tui { Key, Style }
 import ./app { App, Command }
@@ -11,30 +13,6 @@ pub data Screen { app: App, viewport: Viewport = Viewport {}, prompt: Prompt? = 
 // A question that's open in a dialog, with the answer so far.
 pub data Prompt { question: Question, answer: Text = "" }
 pub type Question = room_name
-
-// Each direction's arrow, and the key that takes a long step that way, as Shift and the arrow do.
-const moves: List<(Side, Key, Key)> = [
-  (:north, :up, :page_up),
-  (:south, :down, :page_down),
-  (:west, :left, :home),
-  (:east, :right, :end),
-]
-
-const long_step = 4
-
-const commands: List<(Char, Command)> = [
-  ('o', :outlet),
-  ('s', :switch),
-  ('l', :lamp),
-  ('j', :junction),
-  ('p', :panel),
-  ('h', :home_run),
-  ('r', :turn),
-  ('a', :set_circuit),
-  ('g', :set_group),
-  ('x', :remove),
-  ('k', :toggle_exemption),
-]
 
 const warning_style = Style { color: :red, bold: true }
 
@@ -68,119 +46,7 @@ fn prompt_dialog(edit screen: Screen) {
 
 fn is_typed(letter: Char) -> Bool { ui.is_pressed(:char(letter)) }
 
-fn plan_page(edit screen: Screen) {
-  ui.with_size((columns, rows) => {
-    screen.viewport.follow(screen.app.cursor, columns, rows)
-    ui.canvas((edit frame) => drawing.draw(edit frame, screen.app, screen.viewport))
-  })
-
-  status_bar(screen.app)
-  ui.label(describe_square(screen.app))
-  hint_line(screen.app, key_hints(screen.app))
-
-  if is_typed('z') {
-    screen.viewport.zoom = if screen.viewport.zoom is :close { :far } else { :close }
-  }
-
-  cursor_keys(edit screen.app)
-  if screen.app.tool is :idle and is_typed('n') { screen.prompt = Prompt { question: :room_name } }
-  if screen.app.tool is :idle { command_keys(edit screen.app) } else { tool_keys(edit screen.app) }
-}
-
-fn status_bar(app: App) {
-  ui.row(gap: 2, style: Style { reverse: true }, () => {
-    color = drawing.circuit_color(app.circuit)
-    ui.label(" [ Circuit {app.circuit} ] ", style: Style { color })
-    ui.label("< Lamps {group_letter(app.group)} >")
-    ui.label(room_summary(app), width: :fill)
-    ui.label("x {squares_as_length(app.cursor.x)}  y {squares_as_length(app.cursor.y)} ")
-  })
-}
-
-fn room_summary(app: App) -> Text {
-  room = app.takeoff.coverage.room_at(app.cursor) else return ""
-  if room.is_measured { room.name } else { "{room.name} (exempt)" }
-}
-
-fn describe_gap(app: App) -> Text {
-  gap = app.takeoff.coverage.gaps.first_where(gap => gap.faces.any(face => face.at == app.cursor))
-    else return ""
-  "{feet_and_inches(gap.inches)} of wall is out of reach of an outlet"
-}
-
-fn describe_square(app: App) -> Text {
-  if app.job.panel == app.cursor { return "The panel" }
-  box = app.job.box_at(app.cursor) else return describe_gap(app)
-  "{box.name()} {box.device.description()}, circuit {box.circuit}"
-}
-
 fn hint_line(app: App, hints: Str) {
   if app.notice.is_empty() { return ui.label(hints, style: Style { dim: true }) }
   ui.label(app.notice, style: warning_style)
-}
-
-fn key_hints(app: App) -> Text {
-  match app.tool {
-    :idle => "w walls  d doorway  o outlet  s switch  l lamp  c cable  x delete  u undo"
-    :run(_, _) => "Run: Space bends. At a box, Enter ends, c carries on and x cuts. Esc cancels."
-    :move(_) => "Move to the new place, then Enter. Esc cancels."
-    :stroke(stroke, from) => {
-      size = stroke_size(Area.between(from, app.cursor), is_outline: stroke is :walls)
-      "{stroke.title}: {size}. Move to the other end, then Enter. Esc cancels."
-    }
-  }
-}
-
-fn stroke_size(area: Area, is_outline: Bool) -> Text {
-  (width, height) = (area.width(), area.height())
-  if width == 1 or height == 1 { return squares_as_length(max(width, height)) }
-  if not is_outline {
-    return "{squares_as_length(width)} by {squares_as_length(height)}"
-  }
-
-  "{squares_as_length(width - 2)} by {squares_as_length(height - 2)} inside"
-}
-
-fn cursor_keys(edit app: App) {
-  for (side, arrow, long_key) in moves {
-    if ui.is_pressed(arrow) { app.move_cursor(side, 1) }
-    if ui.is_pressed(arrow, mods: :shift) or ui.is_pressed(long_key) {
-      app.move_cursor(side, long_step)
-    }
-  }
-
-  if ui.is_pressed(:tab) { app.visit_box(1) }
-  if ui.is_pressed(:tab, mods: :shift) { app.visit_box(-1) }
-}
-
-fn command_keys(edit app: App) {
-  if is_typed('w') { app.start_stroke(:walls) }
-  if is_typed('d') { app.start_stroke(:doorway) }
-  if is_typed('e') { app.start_stroke(:erase) }
-  if is_typed('m') { app.start_move() }
-  if is_typed('c') { app.start_run() }
-  for (letter, command) in commands {
-    if is_typed(letter) { app.perform(command) }
-  }
-
-  if is_typed('[') { app.step_circuit(-1) }
-  if is_typed(']') { app.step_circuit(1) }
-  if is_typed('<') or is_typed(',') { app.step_group(-1) }
-  if is_typed('>') or is_typed('.') { app.step_group(1) }
-  if is_typed('G') { app.start_group() }
-  if is_typed('u') { app.undo() }
-  if is_typed('U') { app.redo() }
-}
-
-fn tool_keys(edit app: App) {
-  if ui.is_pressed(:enter) { app.finish_tool() }
-  if ui.is_pressed(:escape) { app.cancel_tool() }
-  if app.tool is not :run(_, _) { return }
-
-  if is_typed(' ') { app.add_bend() }
-  if is_typed('x') { app.cut_run() }
-  if is_typed('c') {
-    app.finish_tool()
-    if app.tool is :idle { app.start_run() }
-  }
 }
