@@ -1,7 +1,7 @@
 // The editor's state, and what each command does to it. This module knows nothing about the screen.
 import ./editing
 import ./grid { Area, Point, Side }
-import ./job { CircuitNumber, Group, Job, Refusal }
+import ./job { Circuit, CircuitNumber, Group, Job, Refusal }
 import ./takeoff { Takeoff }
 
 pub table Stroke | title: Str {
@@ -98,6 +98,8 @@ pub fn App.move_cursor(edit self, side: Side, squares: Int) {
   if target.is_on_sheet() { @cursor = target }
 }
 
+pub fn App.go_to(edit self, point: Point) { @cursor = point }
+
 // Goes to the next box in the order that they were placed, or with -1, to the one before.
 pub fn App.visit_box(edit self, step: Int) {
   var stops = @job.boxes.map(box => box.at)
@@ -140,6 +142,10 @@ pub fn App.perform(edit self, command: Command) {
     :toggle_exemption => editing.toggle_exemption(edit job, at)
     :name_room(name) => editing.name_room(edit job, at, name)
   })
+}
+
+pub fn App.set_up_circuit(edit self, circuit: Circuit) {
+  _ = @change((edit job) => editing.set_up_circuit(edit job, circuit))
 }
 
 pub fn App.start_stroke(edit self, stroke: Stroke) { @tool = :stroke(stroke, @cursor) }

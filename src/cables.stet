@@ -27,6 +27,8 @@ pub data Cable {
 // As it's sold, such as 14/3.
 pub fn Cable.kind(self) -> Text { "{@gauge.awg}/{@conductors.size}" }
 
+pub fn Cable.touches(self, end: End) -> Bool { @from == end or @to == end }
+
 pub fn Cable.middle(self) -> Point { @route[@route.size / 2] }
 
 // Returns a Cable for each of the job's runs.

@@ -7,6 +7,7 @@ import ./job { CircuitNumber, Job, RoomLabel, WiringBox, group_letter }
 import ./plan { Plan, Square }
 import ./routes { squares_through }
 import ./spacing { Gap }
+import ./takeoff { Flag }
 
 // A cell is about twice as tall as it's wide, so both of these keep a square square.
 pub table Zoom | columns_per_square: Int | squares_per_row: Int {
@@ -26,6 +27,7 @@ fn Mark.is_box(self) -> Bool { @first is 'A'..='Z' }
 const margin = 2
 
 const gap_style = Style { color: :red, bold: true }
+const flagged_style = Style { color: :red, bold: true, underline: true }
 const tool_style = Style { color: :cyan }
 const cursor_style = Style { color: :cyan, reverse: true, bold: true }
 
@@ -73,7 +75,7 @@ pub fn draw(edit frame: Frame, app: App, viewport: Viewport) {
   mark_runs(edit marks, app, area)
   mark_gaps(edit marks, app.takeoff.coverage.gaps)
   mark_tool(edit marks, app, area)
-  mark_boxes(edit marks, app.job.value)
+  mark_boxes(edit marks, app.job.value, app.takeoff.flags)
 
   zoom = viewport.zoom
   draw_labels(edit frame, app.job.labels, area, zoom)
@@ -193,9 +195,11 @@ fn mark_gaps(edit marks: Map<Point, Mark>, gaps: [Gap]) {
   }
 }
 
-fn mark_boxes(edit marks: Map<Point, Mark>, job: Job) {
-  for box in job.boxes {
-    style = Style { color: circuit_color(box.circuit), bold: true }
+fn mark_boxes(edit marks: Map<Point, Mark>, job: Job, flags: [Flag]) {
+  flagged = Set.of(flags.filter_map(flag => flag.box()))
+  for index, box in job.boxes {
+    color = circuit_color(box.circuit)
+    style = if flagged.has(index) { flagged_style } else { Style { color, bold: true } }
     marks[box.at] = Mark { first: box.device.letter(), second: box_detail(box), style }
   }
 

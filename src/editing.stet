@@ -2,7 +2,8 @@
 // copy, and keep that only if it passes `Job.check`.
 import ./grid { Point, Side }
 import ./job {
-  BoxNumber, CircuitNumber, Device, End, Group, Job, RoomLabel, Run, WiringBox, are_exempt, refuse,
+  BoxNumber, Circuit, CircuitNumber, Device, End, Group, Job, RoomLabel, Run, WiringBox, are_exempt,
+  refuse,
 }
 import ./rooms { Rooms }
 import ./routes { routes_of }
@@ -92,6 +93,12 @@ fn mount(edit job: Job, at: Point, preferred: Side) {
 pub fn set_circuit(edit job: Job, at: Point, circuit: CircuitNumber) {
   edit box = job.box_at(at) else refuse(no_box)
   box.circuit = circuit
+}
+
+pub fn set_up_circuit(edit job: Job, circuit: Circuit) {
+  job.circuits.retain(other => other.number != circuit.number)
+  if circuit != Circuit { number: circuit.number } { job.circuits.push(circuit) }
+  job.circuits.sort_by(each => each.number)
 }
 
 // In a box of several switches, this changes the last one.

@@ -24,6 +24,8 @@ pub table Rating | amps: Int | gauge: Gauge {
   amps_30        | 30        | :awg_10
 }
 
+pub fn Rating.next(self) -> Rating { Rating.all[(Int(self) + 1) % Rating.all.size] }
+
 // A circuit has the number of its breaker.
 pub data Circuit { number: CircuitNumber, name: Text = "", rating: Rating = :amps_15 }
 

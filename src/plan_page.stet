@@ -32,7 +32,7 @@ fn plan_page(edit screen: Screen) {
   })
 
   status_bar(screen.app)
-  ui.label(describe_square(screen.app))
+  detail_lines(screen.app)
   hint_line(screen.app, key_hints(screen.app))
 
   if is_typed('z') {
@@ -59,16 +59,52 @@ fn room_summary(app: App) -> Text {
   if room.is_measured { room.name } else { "{room.name} (exempt)" }
 }
 
-fn describe_gap(app: App) -> Text {
-  gap = app.takeoff.coverage.gaps.first_where(gap => gap.faces.any(face => face.at == app.cursor))
-    else return ""
-  "{feet_and_inches(gap.inches)} of wall is out of reach of an outlet"
+// Returns two lines about what's under the cursor.
+fn describe_square(app: App) -> (Text, Text) {
+  (job, takeoff) = (app.job, app.takeoff)
+  if job.panel == app.cursor {
+    home_runs = job.runs.count(run => run.touches(:panel))
+    return ("The panel, with {home_runs.with_noun("home run", "home runs")}", "")
+  }
+
+  if job.boxes.find_where(box => box.at == app.cursor) is some(index) {
+    return describe_box(app, index)
+  }
+
+  if takeoff.coverage.gaps.first_where(gap => gap.faces.any(face => face.at == app.cursor))
+      is some(gap) {
+    return ("{feet_and_inches(gap.inches)} of wall is out of reach of an outlet", "")
+  }
+
+  cable = takeoff.cables.last_where(cable => cable.route.has(app.cursor)) else return ("", "")
+  kind = cable.kind() + guess_mark(cable.is_known)
+  (
+    "Run {cable.name}, circuit {cable.circuit}: {kind}, {feet_and_inches(cable.inches)}",
+    if cable.is_known { conductor_list(cable.conductors) + ", ground" } else { "" },
+  )
 }
 
-fn describe_square(app: App) -> Text {
-  if app.job.panel == app.cursor { return "The panel" }
-  box = app.job.box_at(app.cursor) else return describe_gap(app)
-  "{box.name()} {box.device.description()}, circuit {box.circuit}"
+fn describe_box(app: App, index: Size) -> (Text, Text) {
+  (box, fill) = (app.job.boxes[index], app.takeoff.fills[index])
+  cables = app.takeoff.cables.filter(cable => cable.touches(:box(box.number)))
+  wires = (fill.insulated + fill.grounds).with_noun("wire", "wires")
+  mark = guess_mark(cables.all(cable => cable.is_known))
+  (
+    "{box.name()} {box.device.description()}, circuit {box.circuit}: {wires}{mark}, "
+      + "{cubic_inches(fill.needed)} cu in, use {box_to_use(box.device, fill)}",
+    cables.map(cable => "{cable.name} {cable.kind()}{guess_mark(cable.is_known)}").join("   "),
+  )
+}
+
+// A flag on the box under the cursor takes the place of the second line.
+fn detail_lines(app: App) {
+  (first, second) = describe_square(app)
+  ui.label(first)
+  index = app.job.boxes.find_where(box => box.at == app.cursor)
+  match app.takeoff.flags.first_where(flag => index is not none and flag.box() == index) {
+    some(flag) => ui.label(explain(flag, app.job.value, app.takeoff.value).1, style: warning_style)
+    none => ui.label(second)
+  }
 }
 
 fn key_hints(app: App) -> Text {
@@ -120,8 +156,6 @@ fn command_keys(edit app: App) {
   if is_typed('<') or is_typed(',') { app.step_group(-1) }
   if is_typed('>') or is_typed('.') { app.step_group(1) }
   if is_typed('G') { app.start_group() }
-  if is_typed('u') { app.undo() }
-  if is_typed('U') { app.redo() }
 }
 
 fn tool_keys(edit app: App) {

@@ -22,6 +22,15 @@ pub type Flag =
   | loose_end(Point)
   | gap(Size)
 
+pub fn Flag.box(self) -> Size? {
+  match self {
+    :feed(box) | :no_switch(box, _) | :no_lamp(box, _) | :split_group(box, _) | :overfull(box) =>
+      box
+    :wiring_loop(_) | :too_many_conductors(_) | :overloaded(_) | :no_space(_) => none
+    :loose_end(_) | :gap(_) => none
+  }
+}
+
 // `feeds` and `fills` go with the job's boxes, and `cables` with its runs.
 pub type Takeoff {
   pub readonly coverage: Coverage,

@@ -1,20 +1,45 @@
 // What the screen shows, and what each key does.
-part plan_page
+part plan_page, sheet_pages
 
 import extra/term_ui as ui
 import extra/tui { Key, Style }
 import ./app { App, Command }
 import ./drawing { Viewport }
 import ./grid { Area, Side, feet_and_inches, squares_as_length }
-import ./job { group_letter }
+import ./job { Circuit, group_letter }
+import ./report { Sheet, box_to_use, guess_mark }
+import ./wording { conductor_list, cubic_inches, explain }
 
-pub data Screen { app: App, viewport: Viewport = Viewport {}, prompt: Prompt? = none }
+pub table Page | key: Char | title: Str {
+  plan         | '1'       | "Plan"
+  flags        | '2'       | "Flags"
+  panel        | '3'       | "Panel"
+  cable        | '4'       | "Cable"
+  boxes        | '5'       | "Boxes"
+}
+
+pub data Screen {
+  app: App,
+  page: Page = :plan,
+  viewport: Viewport = Viewport {},
+  rows: Map<Page, Size> = Map(),  // The row that's selected on each page.
+  first_column: Size = 0,         // How far the table is scrolled sideways.
+  prompt: Prompt? = none,
+}
 
 // A question that's open in a dialog, with the answer so far.
 pub data Prompt { question: Question, answer: Text = "" }
-pub type Question = room_name
+pub type Question = room_name | circuit_name(Circuit)
 
 const warning_style = Style { color: :red, bold: true }
+
+fn Screen.row(self) -> Size { @rows.get(@page) else 0 }
+
+fn Screen.turn_to(edit self, page: Page) {
+  @app.cancel_tool()
+  @page = page
+  @first_column = 0
+}
 
 pub fn show(edit screen: Screen) {
   // A notice lasts until the next key.
@@ -23,25 +48,71 @@ pub fn show(edit screen: Screen) {
     false
   })
 
-  plan_page(edit screen)
+  page_titles(screen)
+  (job, takeoff) = (screen.app.job, screen.app.takeoff)
+  match screen.page {
+    :plan => plan_page(edit screen)
+    :flags => sheet_page(edit screen, report.flag_sheet(job.value, takeoff.value))
+    :panel => panel_page(edit screen)
+    :cable => sheet_page(edit screen, report.cable_sheet(job.value, takeoff.value))
+    :boxes => sheet_page(edit screen, report.box_sheet(job.value, takeoff.value))
+  }
+
+  for page in Page.all {
+    if is_typed(page.key) { screen.turn_to(page) }
+  }
+
+  if screen.page is not :plan and ui.is_pressed(:escape) { screen.turn_to(:plan) }
+  if screen.app.tool is :idle {
+    if is_typed('u') { screen.app.undo() }
+    if is_typed('U') { screen.app.redo() }
+  }
+
   if is_typed('q') { ui.quit() }
   prompt_dialog(edit screen)
+}
+
+fn page_titles(screen: Screen) {
+  flag_count = screen.app.takeoff.flags.size
+  ui.row(
+    () => for page in Page.all {
+      is_warning = page is :flags and flag_count > 0
+      count = if is_warning { " ({flag_count})" } else { "" }
+      style = if is_warning { warning_style } else { Style {} }
+      ui.label(" {page.key} {page.title}{count} ", style: Style {
+        ..style,
+        reverse: page == screen.page,
+      })
+    }
+  )
 }
 
 fn prompt_dialog(edit screen: Screen) {
   edit prompt = screen.prompt else return
   var is_closed = false
-  ui.dialog("prompt", "Name of this room", () => {
+  ui.dialog("prompt", prompt.question.title(), () => {
     if ui.text_input("answer", edit prompt.answer) {
-      screen.app.perform(:name_room(prompt.answer.trim()))
+      answer = prompt.answer.trim()
+      match prompt.question {
+        :room_name => screen.app.perform(:name_room(answer))
+        :circuit_name(circuit) => screen.app.set_up_circuit(Circuit { ..circuit, name: answer })
+      }
+
       is_closed = true
     }
 
-    ui.label("Enter accepts. Esc cancels.", style: Style { dim: true })
+    ui.label("Enter accepts. Ctrl-U clears. Esc cancels.", style: Style { dim: true })
     if ui.is_pressed(:escape) { is_closed = true }
   })
 
   if is_closed { screen.prompt = none }
+}
+
+fn Question.title(self) -> Text {
+  match self {
+    :room_name => "Name of this room"
+    :circuit_name(circuit) => "Name of circuit {circuit.number}"
+  }
 }
 
 fn is_typed(letter: Char) -> Bool { ui.is_pressed(:char(letter)) }

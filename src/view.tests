@@ -146,3 +146,47 @@ test "c ends one run and starts the next, and h draws a home run" {
   expect tester.screen.app.job.runs.map(run => (run.from, run.to))
     == [(:panel, :box(1)), (:box(1), :box(2)), (:box(2), :box(3))]
 }
+
+// The room, with a lamp that's controlled from both sides of the doorway.
+fn Tester.with_lamp() -> Tester {
+  var tester = Tester.with_room()
+  _ = tester.at(1, 1, "kp")
+  _ = tester.at(1, 8, "sh")
+  _ = tester.at(7, 8, "s")
+  _ = tester.at(10, 4, "l\t\tc\tc\t\r")
+  tester
+}
+
+test "the plan describes the box or the run under the cursor" {
+  var tester = Tester.with_lamp()
+  screen = tester.at(7, 8)
+  expect screen.contains("S2 switch a, circuit 1: 7 wires, 18.00 cu in, use 1-gang 18 cu in")
+  expect screen.contains("S1-S2 14/3   S2-L3 14/2")
+  expect tester.at(4, 8).contains("neutral, 2 travelers a, ground")
+  expect tester.at(12, 1, "o").contains("O4 doesn't trace back to a breaker.")
+}
+
+test "each table has a page" {
+  var tester = Tester.with_lamp()
+  expect tester.press("2").contains("0 flags.")
+  expect tester.press("3").contains("1 circuit, 100 VA in all.")
+  expect tester.press("4").contains("14/3  1 run")
+  expect tester.press("5").contains("1  ceiling 15.5 cu in")
+  expect tester.press(escape).contains("La")
+}
+
+test "Enter on a flag finds it on the plan" {
+  var tester = Tester.with_lamp()
+  _ = tester.at(12, 1, "o")
+  _ = tester.at(16, 1, "o")
+  expect tester.at(5, 5, "2").contains("Flags (2)")
+  expect tester.press("\x1b[B\r").contains("O5 outlet")
+}
+
+test "a circuit is named and rated on the panel's page" {
+  var tester = Tester.with_lamp()
+  screen = tester.press("3rnLights 1\r")
+  expect screen.contains("1    20   12") and screen.contains("Lights 1: Room 1")
+  expect tester.press("4").contains("12/3")
+  expect tester.press("uu").contains("14/3")
+}

@@ -44,16 +44,10 @@ pub fn explain(flag: Flag, job: Job, takeoff: Takeoff) -> (Point?, Text) {
       (needed, shape) = (cubic_inches(takeoff.fills[box].needed), shape_of(job.boxes[box].device))
       about_box(job, box, "needs {needed} cu in, and no {shape} box in stock is that large")
     }
-    :wiring_loop(run) =>
-      about_run(job, takeoff, run, "closes a loop, so its branch can't be worked out")
+    :wiring_loop(run) => about_run(takeoff, run, "closes a loop, so its branch can't be worked out")
     :too_many_conductors(run) => {
       count = takeoff.cables[run].conductors.size
-      about_run(
-        job,
-        takeoff,
-        run,
-        "needs {count} conductors, and the limit is {limits.most_conductors}",
-      )
+      about_run(takeoff, run, "needs {count} conductors, and the limit is {limits.most_conductors}")
     }
     :overloaded(index) => {
       breaker = takeoff.breakers[index]
@@ -83,7 +77,7 @@ fn about_box(job: Job, box: Size, predicate: Str) -> (Point?, Text) {
   (job.boxes[box].at, "{job.boxes[box].name()} {predicate}.")
 }
 
-fn about_run(job: Job, takeoff: Takeoff, run: Size, predicate: Str) -> (Point?, Text) {
+fn about_run(takeoff: Takeoff, run: Size, predicate: Str) -> (Point?, Text) {
   cable = takeoff.cables[run]
   (cable.middle(), "The run {cable.name} {predicate}.")
 }

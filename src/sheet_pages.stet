@@ -1,0 +1,40 @@
+// The pages that show the report's tables.
+part of view
+
+const sideways_step = 8
+
+fn panel_page(edit screen: Screen) {
+  sheet = report.panel_sheet(screen.app.job.value, screen.app.takeoff.value)
+  sheet_page(edit screen, sheet, "n name  r rating")
+  circuit = screen.app.takeoff.breakers.get(screen.row())?.circuit else return
+  if is_typed('r') {
+    screen.app.set_up_circuit(Circuit { ..circuit, rating: circuit.rating.next() })
+  }
+
+  if is_typed('n') {
+    screen.prompt = Prompt { question: :circuit_name(circuit), answer: circuit.name }
+  }
+}
+
+fn sheet_page(edit screen: Screen, sheet: Sheet, more_hints: Str = "") {
+  for line in sheet.summary { ui.label(line) }
+  ui.separator()
+  first_column = screen.first_column
+  if not sheet.rows.is_empty() {
+    ui.label(sheet.heading, style: Style { bold: true }, first_column: first_column)
+  }
+
+  row = ui.list(screen.page.name, sheet.rows.size, screen.row(), takes_focus: false, index => {
+    ui.label(sheet.rows[index].text, first_column: first_column)
+  })
+
+  screen.rows[screen.page] = row
+  hint_line(screen.app, "Enter finds it on the plan  ←→ scroll  u undo  {more_hints}")
+
+  if ui.is_pressed(:left) { screen.first_column = max(first_column - sideways_step, 0) }
+  if ui.is_pressed(:right) { screen.first_column += sideways_step }
+  if sheet.rows.get(row)?.at is some(point) and ui.is_pressed(:enter) {
+    screen.app.go_to(point)
+    screen.turn_to(:plan)
+  }
+}
