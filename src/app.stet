@@ -2,6 +2,7 @@
 import ./editing
 import ./grid { Area, Point, Side }
 import ./job { Circuit, CircuitNumber, Group, Job, Refusal }
+import ./limit_entry { Limit }
 import ./takeoff { Takeoff }
 
 pub table Stroke | title: Str {
@@ -146,6 +147,11 @@ pub fn App.perform(edit self, command: Command) {
 
 pub fn App.set_up_circuit(edit self, circuit: Circuit) {
   _ = @change((edit job) => editing.set_up_circuit(edit job, circuit))
+}
+
+// Returns false if the text is refused.
+pub fn App.enter_limit(edit self, limit: Limit, text: Str) -> Bool {
+  @change((edit job) => limit.enter(text, edit job.limits))
 }
 
 pub fn App.start_stroke(edit self, stroke: Stroke) { @tool = :stroke(stroke, @cursor) }

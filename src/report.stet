@@ -5,6 +5,8 @@ import ./cables { totals }
 import ./fill { Fill, shape_of }
 import ./grid { Point, feet_and_inches, squares_as_length }
 import ./job { Device, Job }
+import ./limit_entry { Limit }
+import ./limits { Limits }
 import ./takeoff { Takeoff }
 import ./wording { conductor_list, cubic_inches, explain }
 
@@ -18,6 +20,7 @@ pub fn printout(job: Job, takeoff: Takeoff) -> Text {
     panel_sheet(job, takeoff),
     cable_sheet(job, takeoff),
     box_sheet(job, takeoff),
+    limit_sheet(job.limits),
   ]
   sheets.map(sheet => sheet.text()).join("\n")
 }
@@ -196,4 +199,12 @@ pub fn box_sheet(job: Job, takeoff: Takeoff) -> Sheet {
 pub fn box_to_use(device: Device, fill: Fill) -> Text {
   size = fill.size else return "{shape_of(device)}, none in stock"
   "{shape_of(device)} {size.text().without_trailing_zeros()} cu in"
+}
+
+// There's a row for each Limit.
+pub fn limit_sheet(limits: Limits) -> Sheet {
+  var rows = List<(List<Text>, Point?)>()
+  for limit in Limit.all { rows.push(([limit.title, limit.value_in(limits)], none)) }
+  summary: List<Text> = ["Everything is worked out from these. Check them against your own code."]
+  sheet("Limits", summary, [("Limit", :left), ("Value", :left)], rows)
 }

@@ -29,7 +29,10 @@ fn hall() -> Job {
 // Each figure here was checked by hand.
 test "the whole printout" {
   job = hall()
-  expect printout(job, Takeoff.of(job)) == """
+  (tables, some(limits)) =
+    printout(job, Takeoff.of(job)).cut_text("\nLIMITS\n") else panic("the limits are missing")
+  expect limits.contains(`Farthest from an outlet, along the wall          6'0"`)
+  expect tables == """
     FLAGS
     4 flags.
 

@@ -2,10 +2,11 @@
 part of view
 
 const sideways_step = 8
+const finding_hint = "Enter finds it on the plan"
 
 fn panel_page(edit screen: Screen) {
   sheet = report.panel_sheet(screen.app.job.value, screen.app.takeoff.value)
-  sheet_page(edit screen, sheet, "n name  r rating")
+  sheet_page(edit screen, sheet, "n name  r rating  {finding_hint}")
   circuit = screen.app.takeoff.breakers.get(screen.row())?.circuit else return
   if is_typed('r') {
     screen.app.set_up_circuit(Circuit { ..circuit, rating: circuit.rating.next() })
@@ -16,7 +17,18 @@ fn panel_page(edit screen: Screen) {
   }
 }
 
-fn sheet_page(edit screen: Screen, sheet: Sheet, more_hints: Str = "") {
+fn limits_page(edit screen: Screen) {
+  sheet_page(edit screen, report.limit_sheet(screen.app.job.limits), "Enter changes it")
+  if ui.is_pressed(:enter) {
+    limit = Limit.all[screen.row()]
+    screen.prompt = Prompt {
+      question: :limit(limit),
+      answer: limit.value_in(screen.app.job.limits),
+    }
+  }
+}
+
+fn sheet_page(edit screen: Screen, sheet: Sheet, hints: Str = finding_hint) {
   for line in sheet.summary { ui.label(line) }
   ui.separator()
   first_column = screen.first_column
@@ -29,7 +41,7 @@ fn sheet_page(edit screen: Screen, sheet: Sheet, more_hints: Str = "") {
   })
 
   screen.rows[screen.page] = row
-  hint_line(screen.app, "Enter finds it on the plan  ←→ scroll  u undo  {more_hints}")
+  hint_line(screen.app, "{hints}  arrows scroll  u undo")
 
   if ui.is_pressed(:left) { screen.first_column = max(first_column - sideways_step, 0) }
   if ui.is_pressed(:right) { screen.first_column += sideways_step }

@@ -7,6 +7,7 @@ import ./app { App, Command }
 import ./drawing { Viewport }
 import ./grid { Area, Side, feet_and_inches, squares_as_length }
 import ./job { Circuit, group_letter }
+import ./limit_entry { Limit }
 import ./report { Sheet, box_to_use, guess_mark }
 import ./wording { conductor_list, cubic_inches, explain }
 
@@ -16,6 +17,7 @@ pub table Page | key: Char | title: Str {
   panel        | '3'       | "Panel"
   cable        | '4'       | "Cable"
   boxes        | '5'       | "Boxes"
+  limits       | '6'       | "Limits"
 }
 
 pub data Screen {
@@ -29,7 +31,7 @@ pub data Screen {
 
 // A question that's open in a dialog, with the answer so far.
 pub data Prompt { question: Question, answer: Text = "" }
-pub type Question = room_name | circuit_name(Circuit)
+pub type Question = room_name | circuit_name(Circuit) | limit(Limit)
 
 const warning_style = Style { color: :red, bold: true }
 
@@ -56,6 +58,7 @@ pub fn show(edit screen: Screen) {
     :panel => panel_page(edit screen)
     :cable => sheet_page(edit screen, report.cable_sheet(job.value, takeoff.value))
     :boxes => sheet_page(edit screen, report.box_sheet(job.value, takeoff.value))
+    :limits => limits_page(edit screen)
   }
 
   for page in Page.all {
@@ -90,28 +93,34 @@ fn page_titles(screen: Screen) {
 fn prompt_dialog(edit screen: Screen) {
   edit prompt = screen.prompt else return
   var is_closed = false
-  ui.dialog("prompt", prompt.question.title(), () => {
+  ui.dialog("prompt", prompt.question.title(), width: :fixed(56), () => {
     if ui.text_input("answer", edit prompt.answer) {
-      answer = prompt.answer.trim()
-      match prompt.question {
-        :room_name => screen.app.perform(:name_room(answer))
-        :circuit_name(circuit) => screen.app.set_up_circuit(Circuit { ..circuit, name: answer })
-      }
-
-      is_closed = true
+      is_closed = prompt.question.answer(edit screen.app, prompt.answer.trim())
     }
 
-    ui.label("Enter accepts. Ctrl-U clears. Esc cancels.", style: Style { dim: true })
+    hint_line(screen.app, "Enter accepts. Ctrl-U clears. Esc cancels.")
     if ui.is_pressed(:escape) { is_closed = true }
   })
 
   if is_closed { screen.prompt = none }
 }
 
+// Returns false if the user should try another answer.
+fn Question.answer(self, edit app: App, answer: Str) -> Bool {
+  match self {
+    :room_name => app.perform(:name_room(answer))
+    :circuit_name(circuit) => app.set_up_circuit(Circuit { ..circuit, name: answer })
+    :limit(limit) => return app.enter_limit(limit, answer)
+  }
+
+  true
+}
+
 fn Question.title(self) -> Text {
   match self {
     :room_name => "Name of this room"
     :circuit_name(circuit) => "Name of circuit {circuit.number}"
+    :limit(limit) => limit.title
   }
 }
 

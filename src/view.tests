@@ -190,3 +190,11 @@ test "a circuit is named and rated on the panel's page" {
   expect tester.press("4").contains("12/3")
   expect tester.press("uu").contains("14/3")
 }
+
+test "a limit is typed in, and the plan is measured again" {
+  var tester = Tester.with_room()
+  expect tester.at(10, 1, "o").contains("×")
+  expect tester.press("6\r\x15far\r").contains("Enter a length from 1' to 100'")
+  expect tester.press("\x1520'\r").contains(`20'0"`) and tester.screen.prompt is none
+  expect not tester.press("1").contains("×")
+}
