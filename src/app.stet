@@ -36,6 +36,7 @@ pub type Command =
 pub type App {
   pub readonly job: Frozen<Job>,
   pub readonly takeoff: Frozen<Takeoff>,
+  pub readonly revision: Int = 0,  // This goes up whenever the job changes, even by an undo.
   past: List<Frozen<Job>> = [],
   undone: List<Frozen<Job>> = [],
   pub readonly cursor: Point = Point { x: 0, y: 0 },
@@ -56,6 +57,7 @@ pub fn App.new(take job: Job) -> App {
 // Returns the job that this one replaces.
 fn App.show_job(edit self, take job: Frozen<Job>) -> Frozen<Job> {
   @takeoff = Frozen.of(Takeoff.of(job.value))
+  @revision += 1
   replace(edit @job, job)
 }
 

@@ -48,7 +48,7 @@ pub data Job {
   limits: Limits = Limits {},
 }
 
-pub Job is Json
+pub Job is Json { is_saved = true }
 
 // Why a change wasn't made, as a sentence for the user.
 pub data Refusal { message: Text }

@@ -1,44 +1,124 @@
-// outlets
+// outlets FILE [--from OTHER] [--print]
 //
-// Lays out the wiring of a house on the terminal.
+// Lays out the wiring of a house on the terminal. The job is saved in FILE as it changes.
 import cli
 import io
+import json
 import screen_io { ScreenIo }
+import system
 import terminal
 import extra/term_ui as ui
 import ./app { App }
 import ./job { Job }
+import ./job_file { JobFile, Unreadable }
+import ./report
+import ./takeoff { Takeoff }
 import ./view { Screen }
 
-// Lays out the outlets, lamps and switches of a house.
-data Options is cli.Cli {}
+// Lays out the outlets, lamps and switches of a house, and saves the job in FILE.
+data Options {
+  file: cli.File,
+  from: cli.File?,  // start a new job as a copy of this one
+  print: Bool,      // print the flags, panel schedule, cable totals and box sizes, and stop
+} where from is none or not print, "--from and --print can't be used together"
+
+Options is cli.Cli { file as "FILE", from as "--from OTHER", print as "--print" }
 
 // How long the program has to finish after a signal such as SIGTERM.
 const time_to_stop = 5s
 
+const save_interval = 250ms
+
+type Failure { message: Text }
+
+// `saved_revision` is the revision of the job that needs no saving.
+type State { screen: Screen, file: JobFile, saved_revision: Int? }
+
+fn State.is_saved(self) -> Bool { @saved_revision == @screen.app.revision }
+
+fn State.save(edit self, path: Path) {
+  @file.save(path, @screen.app.job.value)
+  @saved_revision = @screen.app.revision
+  @screen.save_problem = none
+}
+
+// The work goes on after a failure, with a warning in sight, and the save is tried again.
+fn autosave(edit state: State, path: Path) {
+  if not state.is_saved() and ui.every("save", save_interval) {
+    state.save(path) catch e { state.screen.save_problem = e.unquoted() }
+  }
+}
+
+fn open(options: Options) -> State {
+  file = JobFile.open(options.file.path())
+  existing = file.job()
+  other = options.from else return State {
+    screen: Screen { app: App.new(existing else Job {}) },
+    file,
+    saved_revision: 0,
+  }
+
+  if existing is not none {
+    fail Failure { message: "--from starts a new job, and that file has one already" }
+  }
+
+  State { screen: Screen { app: App.new(job_file.read(other.path())) }, file, saved_revision: none }
+}
+
+fn edit_job(options: Options) -> ui.Ending {
+  path = options.file.path()
+  var state = open(options)
+  ending = run_on_screen(edit state, path)
+
+  if not state.is_saved() {
+    state.save(path) catch e {
+      Console.print(json.encode(state.screen.app.job.value))
+      fail Failure { message: "can't save the job, so it's printed above: {e.unquoted()}" }
+    }
+  }
+
+  ending
+}
+
 // Takes over the terminal, runs the view until it ends, and then puts the terminal back.
-fn run_on_screen(edit state: Screen) -> ui.Ending {
+fn run_on_screen(edit state: State, path: Path) -> ui.Ending {
+  options = ui.Options { uses_mouse: false, uses_alt: false }
   (ending, received) = terminal.full_screen(time_to_stop, screen => with ScreenIo = screen.io() {
-    ui.run(edit state, (edit draft, edit provider) => with ui.View = edit provider {
-      view.show(edit draft)
+    ui.run(edit state, options, (edit draft, edit provider) => with ui.View = edit provider {
+      view.show(edit draft.screen)
+      autosave(edit draft, path)
     })
-  })
+  }) catch e {
+    fail Failure { message: "can't use the terminal: {e}" }
+  }
 
   // If a signal stopped the program, it exits by that signal once main has returned.
   if received is some(signal) { Signals.exit_with_signal(signal) }
   ending
 }
 
-fn main() -> u8 {
-  _ = cli.read<Options>("outlets") catch e { return cli.report(e) }
-  var state = Screen { app: App.new(Job {}) }
-  ending = run_on_screen(edit state) catch e {
-    return io.report(1, "outlets: can't use the terminal: {e}")
+fn run(options: Options) -> u8 {
+  if options.print {
+    job = job_file.read(options.file.path())
+    io.write_stdout(report.printout(job, Takeoff.of(job)))
+    return 0
   }
 
-  // Save the user's work however it ended, but act on what they chose only after a quit.
-  match ending {
+  match edit_job(options) {
     :quit => 0
     :interrupted => 130  // as a shell reports Ctrl-C
+  }
+}
+
+fn main() -> u8 {
+  options = cli.read<Options>("outlets") catch e { return cli.report(e) }
+  run(options) catch e {
+    message = match e {
+      Failure(failure) => failure.message
+      Unreadable(unreadable) => "that file doesn't hold a job: {unreadable.reason}"
+      io.Error(problem) => problem.unquoted()
+    }
+
+    io.report(1, "outlets: {system.unquoted_line(message)}")
   }
 }

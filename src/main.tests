@@ -1,38 +1,159 @@
-// These tests run the real main on a fake terminal. Time is simulated, so waiting takes no time.
-import sockets { FakeSignals }
-import system { FakeEnv, FakeLog, FakeStdin, FakeStdout }
-import unix { FakeTerminal }
-
-with Env = FakeEnv.new(),
-  Log = FakeLog.new(),
-  Signals = FakeSignals.new(),
-  Stdin = FakeStdin { input: [], stays_open: true },
-  Stdout, Console = FakeStdout.new(),
-  Terminal = FakeTerminal.new()
-
-test "q quits, and the terminal is put back" {
-  // If the q were lost, the program would rightly keep running.
-  run_as_written()
-  Stdin.after(1s, "w")
-  Stdin.after(2s, "q")
-  expect main() == 0 and Terminal.mode is :normal
-  expect Stdout.out.contains("Walls")
+// These tests run the real main on a simulated machine, where waiting takes no time.
+import extra/tui
+import server/scenarios {
+  HostProcess, becomes_true, read_file, run_command, start_command, write_file,
 }
 
-test "Ctrl-C isn't a success" {
-  run_as_written()
-  Stdin.after(1s, "\x03")
-  expect main() == 130
+const right = "\x1b[C"
+
+fn screen(process: HostProcess) -> Text {
+  var pane = tui.Pane.new(80, 24, 0)
+  _ = pane.push(process.terminal_output().bytes)
+  pane.frame(0).text()
 }
 
-test "the terminal is put back after SIGTERM" {
-  run_as_written()  // If the signal were lost, the program would rightly keep running.
-  Signals.after(1s, :term)
-  _ = main()
-  expect Terminal.mode is :normal and Signals.exit_signal == :term
+// Types the keys, and waits for the screen to show the text.
+fn press(process: HostProcess, keys: Str, expected: Str) {
+  process.type_text(keys)
+  expect becomes_true(2s, () => screen(process).contains(expected))
 }
 
-test "it says so if there's no terminal" {
-  Terminal.attached = false
-  expect main() == 1 and Log.lines.any(line => line.contains("can't use the terminal"))
+fn start(arguments: Str) -> HostProcess {
+  process = start_command(arguments, has_terminal: true)
+  press(process, "", "1 Plan")
+  process
+}
+
+fn quit(process: HostProcess) -> Int? {
+  process.type_text("q")
+  process.wait_for_exit(5s)
+}
+
+fn saved_boxes(name: Str) -> List<Text> {
+  saved = read_file(name) else return []
+  job = json.decode<Job>(saved) catch e { panic("the saved job is damaged: {e}") }
+  job.boxes.map(box => box.name())
+}
+
+// Whether it has left the full screen.
+fn is_put_back(process: HostProcess) -> Bool { process.terminal_output().contains("\x1b[?1049l") }
+
+fn on_machine(scene: fn()) { scenarios.run(main, autostart: false, scene) }
+
+test "a job is saved at once on quitting, opens again and can be printed" with scenarios {
+  on_machine(() => {
+    first = start("a.json")
+    first.type_text("l")
+    expect quit(first) == 0 and saved_boxes("a.json") == ["L1"] and is_put_back(first)
+
+    second = start("a.json")
+    press(second, right + "j", "J2 junction")
+    expect quit(second) == 0
+
+    printed = run_command("a.json --print")
+    expect printed.exit_code == 0 and printed.stdout.contains("J2 doesn't trace back to a breaker.")
+  })
+}
+
+test "changes and undos are saved as they're made, so a kill loses nothing" with scenarios {
+  on_machine(() => {
+    process = start("a.json")
+    process.type_text("l{right}l")
+    expect becomes_true(1s, () => saved_boxes("a.json") == ["L1", "L2"])
+    process.type_text("u")
+    expect becomes_true(1s, () => saved_boxes("a.json") == ["L1"])
+    process.signal(:kill)
+    expect saved_boxes("a.json") == ["L1"]
+  })
+}
+
+test "the last change is saved after Ctrl-C or a signal" with scenarios {
+  on_machine(() => {
+    interrupted = start("a.json")
+    interrupted.type_text("l\x03")
+    expect interrupted.wait_for_exit(5s) == 130 and saved_boxes("a.json") == ["L1"]
+
+    terminated = start("b.json")
+    press(terminated, "j", "J1 junction")
+    terminated.signal(:term)
+    _ = terminated.wait_for_exit(10s)
+    expect saved_boxes("b.json") == ["J1"] and is_put_back(terminated) and is_put_back(interrupted)
+  })
+}
+
+test "of two copies that change one job, one saves, and the other says that it can't"
+    with scenarios {
+  on_machine(() => {
+    (first, second) = (start("a.json"), start("a.json"))
+    first.type_text("l")
+    second.type_text("j")
+    expect becomes_true(2s, () => [first, second].any(each => screen(each).contains("NOT SAVED")))
+    (winner, loser) = if saved_boxes("a.json") == ["L1"] {
+      (first, second)
+    } else {
+      (second, first)
+    }
+
+    saved = saved_boxes("a.json")
+    expect quit(winner) == 0 and quit(loser) == 1
+    expect saved_boxes("a.json") == saved and saved.size == 1
+    expect loser.terminal_output().contains(`"boxes":[{"number":1`)
+  })
+}
+
+test "a full disk is reported, and the save is made once there's room" with scenarios {
+  on_machine(() => {
+    process = start("a.json")
+    scenarios.main_host().edit_disk(disk => disk.free_bytes = 0)
+    press(process, "l", "NOT SAVED")
+    scenarios.main_host().edit_disk(disk => disk.free_bytes = 1 << 20)
+    expect becomes_true(2s, () => not screen(process).contains("NOT SAVED"))
+    expect saved_boxes("a.json") == ["L1"] and quit(process) == 0
+  })
+}
+
+test "--from copies a job, but never over another" with scenarios {
+  on_machine(() => {
+    original = start("a.json")
+    original.type_text("l")
+    expect quit(original) == 0
+    expect quit(start("b.json --from a.json")) == 0 and saved_boxes("b.json") == ["L1"]
+
+    changed = start("b.json")
+    changed.type_text(right + "j")
+    expect quit(changed) == 0 and saved_boxes("a.json") == ["L1"]
+
+    again = run_command("b.json --from a.json")
+    expect again.exit_code == 1 and again.stderr.contains("has one already")
+    expect saved_boxes("b.json") == ["L1", "J2"]
+  })
+}
+
+test "a file that isn't a sound job is left alone" with scenarios {
+  contents = each(
+    "shopping list",
+    `{"name":"another program's"}`,
+    `{"plan":{"rows":["#?#"]}}`,
+    `{"plan":{"corner":{"x":500,"y":0},"rows":["##"]}}`,
+    `{"panel":{"x":9223372036854775807,"y":0}}`,
+    `{"runs":[{"from":"panel","to":{"box":1}}]}`,
+    `{"limits":{"reach":0}}`,
+  )
+
+  on_machine(() => {
+    write_file("a.json", contents)
+    result = run_command("a.json")
+    expect result.exit_code == 1 and result.stderr.contains("doesn't hold a job")
+    expect read_file("a.json") == contents
+  })
+}
+
+test "it says so if there's no terminal, or nothing to print" with scenarios {
+  on_machine(() => {
+    editing = run_command("a.json")
+    expect editing.exit_code == 1 and editing.stderr.contains("can't use the terminal")
+    printing = run_command("a.json --print")
+    expect printing.exit_code == 1 and printing.stderr.contains("no such file")
+    expect read_file("a.json") is none
+  })
 }

@@ -27,6 +27,7 @@ pub data Screen {
   rows: Map<Page, Size> = Map(),  // The row that's selected on each page.
   first_column: Size = 0,         // How far the table is scrolled sideways.
   prompt: Prompt? = none,
+  save_problem: Text? = none,
 }
 
 // A question that's open in a dialog, with the answer so far.
@@ -51,6 +52,10 @@ pub fn show(edit screen: Screen) {
   })
 
   page_titles(screen)
+  if screen.save_problem is some(problem) {
+    ui.text("NOT SAVED: {problem}", style: Style { ..warning_style, reverse: true })
+  }
+
   (job, takeoff) = (screen.app.job, screen.app.takeoff)
   match screen.page {
     :plan => plan_page(edit screen)

@@ -1,0 +1,38 @@
+// Reads and saves a job, as JSON.
+import file_changes { Snapshot }
+import io
+import json
+import ./job { Job }
+
+// What the file held when we last read or wrote it. A save is refused if it holds anything else.
+pub type JobFile { known: Snapshot, attempted: List<u8>? = none }
+
+pub data Unreadable { reason: Text }
+
+pub fn JobFile.open(path: Path) -> JobFile { JobFile { known: file_changes.snapshot(path) } }
+
+// Returns none if there's no file yet.
+pub fn JobFile.job(self) -> Job? { decode(try @known.bytes) }
+
+pub fn read(path: Path) -> Job { decode(io.read(path)) }
+
+fn decode(bytes: [u8]) -> Job {
+  job = json.decode_saved<Job>(bytes) catch e { fail Unreadable { reason: "{e}" } }
+  job.check() catch refusal { fail Unreadable { reason: refusal.message } }
+  job
+}
+
+pub fn encode(job: Job) -> Text { json.pretty(json.encode(job)) + "\n" }
+
+pub fn JobFile.save(edit self, path: Path, job: Job) {
+  // A save that failed may have reached the file anyway, and that isn't somebody else's change.
+  if @attempted is not none {
+    current = file_changes.snapshot(path)
+    if current.bytes == @attempted { @known = current }
+  }
+
+  bytes = encode(job).into_bytes()
+  @attempted = bytes
+  @known.replace_if_unchanged(path, bytes)
+  self = JobFile { known: Snapshot { bytes } }
+}
