@@ -9,6 +9,7 @@ pub table Stroke | title: Str {
   walls          | "Walls"
   doorway        | "Doorway"
   erase          | "Erase"
+  circuit        | "Put in this circuit"
 }
 
 // A command that has been started at one square, and will be finished at another.
@@ -30,6 +31,7 @@ pub type Command =
   | set_circuit
   | set_group
   | remove
+  | clear_wiring
   | toggle_exemption
   | name_room(Text)
 
@@ -46,7 +48,7 @@ pub type App {
   pub readonly circuit: CircuitNumber = 1,
   pub readonly group: Group = 1,
 
-  // Why the last key did nothing, or else empty.
+  // A warning about the last key, such as why it did nothing, or else empty.
   pub notice: Text = "",
 }
 
@@ -142,9 +144,14 @@ pub fn App.perform(edit self, command: Command) {
     :set_circuit => editing.set_circuit(edit job, at, circuit)
     :set_group => editing.set_group(edit job, at, group)
     :remove => editing.remove_at(edit job, at)
+    :clear_wiring => editing.clear_wiring(edit job)
     :toggle_exemption => editing.toggle_exemption(edit job, at)
     :name_room(name) => editing.name_room(edit job, at, name)
   })
+
+  if command is :clear_wiring {
+    @notice = "All the wiring is cleared. Press u to bring it back."
+  }
 }
 
 pub fn App.set_up_circuit(edit self, circuit: Circuit) {
@@ -183,12 +190,13 @@ pub fn App.cancel_tool(edit self) { @tool = :idle }
 
 // If the change is refused, the tool stays in hand, to be finished somewhere else.
 pub fn App.finish_tool(edit self) {
-  (tool, at) = (@tool, @cursor)
+  (tool, at, circuit) = (@tool, @cursor, @circuit)
   is_done = @change((edit job) => match tool {
     :idle => {}
     :stroke(:walls, from) => job.plan.build_walls(Area.between(from, at))
     :stroke(:doorway, from) => job.plan.open_doorway(Area.between(from, at))
     :stroke(:erase, from) => job.plan.erase(Area.between(from, at))
+    :stroke(:circuit, from) => editing.set_circuits(edit job, Area.between(from, at), circuit)
     :move(from) => editing.move_box(edit job, from, at)
     :run(from, bends) => editing.add_run(edit job, from, bends, at)
   })

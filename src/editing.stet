@@ -1,6 +1,6 @@
 // The changes that can be made to a job. Each may leave it half changed or unsound, so make it on a
 // copy, and keep that only if it passes `Job.check`.
-import ./grid { Point, Side }
+import ./grid { Area, Point, Side }
 import ./job {
   BoxNumber, Circuit, CircuitNumber, Device, End, Group, Job, RoomLabel, Run, WiringBox, are_exempt,
   refuse,
@@ -94,6 +94,15 @@ pub fn set_circuit(edit job: Job, at: Point, circuit: CircuitNumber) {
   edit box = job.box_at(at) else refuse(no_box)
   box.circuit = circuit
 }
+
+pub fn set_circuits(edit job: Job, area: Area, circuit: CircuitNumber) {
+  for edit box in job.boxes {
+    if area.has(box.at) { box.circuit = circuit }
+  }
+}
+
+// Leaves the house, the panel and the limits, to be marked up again.
+pub fn clear_wiring(edit job: Job) { job = Job { ..job, boxes: [], runs: [], circuits: [] } }
 
 pub fn set_up_circuit(edit job: Job, circuit: Circuit) {
   job.circuits.retain(other => other.number != circuit.number)

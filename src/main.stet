@@ -77,6 +77,11 @@ fn edit_job(options: Options) -> ui.Ending {
     }
   }
 
+  app = state.screen.app
+  if state.screen.wants_printout {
+    io.write_stdout(report.printout(app.job.value, app.takeoff.value))
+  }
+
   ending
 }
 

@@ -157,3 +157,11 @@ test "it says so if there's no terminal, or nothing to print" with scenarios {
     expect read_file("a.json") is none
   })
 }
+
+test "P quits and prints" with scenarios {
+  on_machine(() => {
+    process = start("a.json")
+    process.type_text("lP")
+    expect process.wait_for_exit(5s) == 0 and process.terminal_output().contains("PANEL SCHEDULE")
+  })
+}

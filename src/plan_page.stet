@@ -22,6 +22,7 @@ const commands: List<(Char, Command)> = [
   ('a', :set_circuit),
   ('g', :set_group),
   ('x', :remove),
+  ('X', :clear_wiring),
   ('k', :toggle_exemption),
 ]
 
@@ -48,7 +49,7 @@ fn status_bar(app: App) {
   ui.row(gap: 2, style: Style { reverse: true }, () => {
     color = drawing.circuit_color(app.circuit)
     ui.label(" [ Circuit {app.circuit} ] ", style: Style { color })
-    ui.label("< Lamps {group_letter(app.group)} >")
+    ui.label("< Group {group_letter(app.group)} >")
     ui.label(room_summary(app), width: :fill)
     ui.label("x {squares_as_length(app.cursor.x)}  y {squares_as_length(app.cursor.y)} ")
   })
@@ -114,7 +115,7 @@ fn key_hints(app: App) -> Text {
     :move(_) => "Move to the new place, then Enter. Esc cancels."
     :stroke(stroke, from) => {
       size = stroke_size(Area.between(from, app.cursor), is_outline: stroke is :walls)
-      "{stroke.title}: {size}. Move to the other end, then Enter. Esc cancels."
+      "{stroke.title}: {size}. Enter at the far end. Esc cancels."
     }
   }
 }
@@ -145,6 +146,7 @@ fn command_keys(edit app: App) {
   if is_typed('w') { app.start_stroke(:walls) }
   if is_typed('d') { app.start_stroke(:doorway) }
   if is_typed('e') { app.start_stroke(:erase) }
+  if is_typed('A') { app.start_stroke(:circuit) }
   if is_typed('m') { app.start_move() }
   if is_typed('c') { app.start_run() }
   for (letter, command) in commands {

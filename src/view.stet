@@ -1,5 +1,5 @@
 // What the screen shows, and what each key does.
-part plan_page, sheet_pages
+part help_page, plan_page, sheet_pages
 
 import extra/term_ui as ui
 import extra/tui { Key, Style }
@@ -18,6 +18,7 @@ pub table Page | key: Char | title: Str {
   cable        | '4'       | "Cable"
   boxes        | '5'       | "Boxes"
   limits       | '6'       | "Limits"
+  help         | '?'       | "Help"
 }
 
 pub data Screen {
@@ -28,6 +29,7 @@ pub data Screen {
   first_column: Size = 0,         // How far the table is scrolled sideways.
   prompt: Prompt? = none,
   save_problem: Text? = none,
+  wants_printout: Bool = false,
 }
 
 // A question that's open in a dialog, with the answer so far.
@@ -64,6 +66,7 @@ pub fn show(edit screen: Screen) {
     :cable => sheet_page(edit screen, report.cable_sheet(job.value, takeoff.value))
     :boxes => sheet_page(edit screen, report.box_sheet(job.value, takeoff.value))
     :limits => limits_page(edit screen)
+    :help => help_page()
   }
 
   for page in Page.all {
@@ -77,6 +80,11 @@ pub fn show(edit screen: Screen) {
   }
 
   if is_typed('q') { ui.quit() }
+  if is_typed('P') {
+    screen.wants_printout = true
+    ui.quit()
+  }
+
   prompt_dialog(edit screen)
 }
 

@@ -1,4 +1,5 @@
 // A Session runs the view with no terminal.
+import json
 import extra/tui { Frame }
 import ./grid { Point }
 import ./job { Job }
@@ -197,4 +198,44 @@ test "a limit is typed in, and the plan is measured again" {
   expect tester.press("6\r\x15far\r").contains("Enter a length from 1' to 100'")
   expect tester.press("\x1520'\r").contains(`20'0"`) and tester.screen.prompt is none
   expect not tester.press("1").contains("×")
+}
+
+test "A puts the boxes of a rectangle in the current circuit" {
+  var tester = Tester.with_lamp()
+  _ = tester.at(1, 7, "]A")
+  _ = tester.at(9, 8, "\r")
+  expect tester.screen.app.job.boxes.map(box => box.circuit) == [2, 2, 1]
+}
+
+test "X clears the wiring and keeps the house" {
+  var tester = Tester.with_lamp()
+  screen = tester.press("X")
+  expect screen.contains("Press u to bring it back") and screen.contains("████")
+  expect not screen.contains("La") and tester.press("u").contains("La")
+}
+
+test "the help fits on a screen of 80 by 24" {
+  var tester = Tester.new()
+  screen = tester.press("?")
+  expect help_text.lines().all(line => screen.contains(line))
+}
+
+const any_keys: List<Text> = "wdeAosljphrmaxgGkXcuUz[]<> 123456?n\r\t\x1b".char_list()
+    .map(key => "{key}")
+  + ["\x1b[A", "\x1b[B", "\x1b[C", "\x1b[D", "c\t\r", "\t\t", "\x1b[Cs", "\x1b[Bl"]
+
+test "no keys, on any screen, make a job that wouldn't open again or can't be undone" (
+  choices: [u8; 40],
+  columns: u8,
+  rows: u8,
+) {
+  var tester = Tester.with_lamp()
+  tester.session.resize((Int(columns) % 100, Int(rows) % 30))
+  for choice in choices { _ = tester.press(any_keys[choice % any_keys.size]) }
+
+  job = tester.screen.app.job.value
+  job.check()
+  expect json.decode<Job>(json.encode(job)) == job
+  for _ in 0..100 { tester.screen.app.undo() }
+  expect tester.screen.app.job.value == Job {}
 }
