@@ -41,7 +41,7 @@ pub type App {
   pub readonly revision: Int = 0,  // This goes up whenever the job changes, even by an undo.
   past: List<Frozen<Job>> = [],
   undone: List<Frozen<Job>> = [],
-  pub readonly cursor: Point = Point { x: 0, y: 0 },
+  pub readonly cursor: Point,
   pub readonly tool: Tool = :idle,
 
   // What new boxes, lamps and switches join.
@@ -53,7 +53,12 @@ pub type App {
 }
 
 pub fn App.new(take job: Job) -> App {
-  App { takeoff: Frozen.of(Takeoff.of(job)), job: Frozen.of(job) }
+  cursor = job.plan.bounds().map(area => Point { x: area.left, y: area.top })
+  App {
+    cursor: cursor else Point { x: 0, y: 0 },
+    takeoff: Frozen.of(Takeoff.of(job)),
+    job: Frozen.of(job),
+  }
 }
 
 // Returns the job that this one replaces.

@@ -23,6 +23,8 @@ data Mark { first: Char, second: Char = ' ', style: Style }
 
 fn Mark.is_box(self) -> Bool { @first is 'A'..='Z' }
 
+fn Mark.is_cable(self) -> Bool { @first is '─'..='┼' }
+
 // How many squares are kept in sight beyond the cursor.
 const margin = 2
 
@@ -52,6 +54,12 @@ fn Viewport.area(self, columns: Size, rows: Size) -> Area {
     right: @corner.x + columns / @zoom.columns_per_square - 1,
     bottom: @corner.y + rows * @zoom.squares_per_row - 1,
   }
+}
+
+// Shows the house from its top left corner, so that as much of it as possible is in sight.
+pub fn Viewport.of(plan: Plan, zoom: Zoom) -> Viewport {
+  bounds = plan.bounds() else return Viewport { zoom }
+  Viewport { corner: Point { x: bounds.left - margin, y: bounds.top - margin }, zoom }
 }
 
 // Scrolls as little as it takes to show the cursor.
@@ -96,7 +104,7 @@ pub fn draw(edit frame: Frame, app: App, viewport: Viewport) {
 
 fn draw_labels(edit frame: Frame, labels: [RoomLabel], area: Area, zoom: Zoom) {
   for label in labels {
-    text = if label.is_exempt { "({label.name})" } else { label.name }
+    text = if label.is_exempt and not label.name.is_empty() { "({label.name})" } else { label.name }
     column = (label.at.x - area.left) * zoom.columns_per_square - display_width(text) / 2
     row = (label.at.y - area.top).floor_div(zoom.squares_per_row)
     frame.put(column, row, text, Style { dim: true, italic: true })
@@ -129,7 +137,10 @@ fn far_cell(app: App, marks: Map<Point, Mark>, upper: Point) -> (Text, Style) {
   }
 
   has_wall = top is :wall or bottom is :wall
-  shown = [upper, lower].filter_map(point => marks.get(point)).max_by(mark => mark.is_box())
+  shown = [upper, lower]
+    .filter_map(point => marks.get(point))
+    .filter(mark => not (has_wall and mark.is_cable()))
+    .max_by(mark => (mark.is_box(), not mark.is_cable()))
   mark = shown else return (half_blocks(top, bottom), Style { dim: not has_wall })
 
   // A mark that shares its cell with a wall fills the cell, so that the wall has no hole in it.
@@ -170,9 +181,11 @@ fn mark_route(
       route[index - 1] == point.step(side) or route[index + 1] == point.step(side)
     })
 
+    piece = line_piece(north, east, south, west)
+    under = marks.get(point) else bare_mark(:floor)
     marks[point] = Mark {
-      first: line_piece(north, east, south, west),
-      second: if east { '─' } else { ' ' },
+      first: if (piece, under.first) is ('│', '─') | ('─', '│') { '┼' } else { piece },
+      second: if east or under.second == '─' { '─' } else { ' ' },
       style: Style { ..style, reverse: plan.at(point) is :wall },
     }
   }

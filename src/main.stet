@@ -8,7 +8,6 @@ import screen_io { ScreenIo }
 import system
 import terminal
 import extra/term_ui as ui
-import ./app { App }
 import ./job { Job }
 import ./job_file { JobFile, Unreadable }
 import ./report
@@ -52,17 +51,14 @@ fn autosave(edit state: State, path: Path) {
 fn open(options: Options) -> State {
   file = JobFile.open(options.file.path())
   existing = file.job()
-  other = options.from else return State {
-    screen: Screen { app: App.new(existing else Job {}) },
-    file,
-    saved_revision: 0,
-  }
+  other = options.from
+    else return State { screen: Screen.new(existing else Job {}), file, saved_revision: 0 }
 
   if existing is not none {
     fail Failure { message: "--from starts a new job, and that file has one already" }
   }
 
-  State { screen: Screen { app: App.new(job_file.read(other.path())) }, file, saved_revision: none }
+  State { screen: Screen.new(job_file.read(other.path())), file, saved_revision: none }
 }
 
 fn edit_job(options: Options) -> ui.Ending {

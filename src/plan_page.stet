@@ -37,7 +37,8 @@ fn plan_page(edit screen: Screen) {
   hint_line(screen.app, key_hints(screen.app))
 
   if is_typed('z') {
-    screen.viewport.zoom = if screen.viewport.zoom is :close { :far } else { :close }
+    zoom = if screen.viewport.zoom is :close { Zoom.far } else { :close }
+    screen.viewport = Viewport.of(screen.app.job.plan, zoom)
   }
 
   cursor_keys(edit screen.app)

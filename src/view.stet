@@ -4,9 +4,9 @@ part help_page, plan_page, sheet_pages
 import extra/term_ui as ui
 import extra/tui { Key, Style }
 import ./app { App, Command }
-import ./drawing { Viewport }
+import ./drawing { Viewport, Zoom }
 import ./grid { Area, Side, feet_and_inches, squares_as_length }
-import ./job { Circuit, group_letter }
+import ./job { Circuit, Job, group_letter }
 import ./limit_entry { Limit }
 import ./report { Sheet, box_to_use, guess_mark }
 import ./wording { conductor_list, cubic_inches, explain }
@@ -24,7 +24,7 @@ pub table Page | key: Char | title: Str {
 pub data Screen {
   app: App,
   page: Page = :plan,
-  viewport: Viewport = Viewport {},
+  viewport: Viewport,
   rows: Map<Page, Size> = Map(),  // The row that's selected on each page.
   first_column: Size = 0,         // How far the table is scrolled sideways.
   prompt: Prompt? = none,
@@ -37,6 +37,12 @@ pub data Prompt { question: Question, answer: Text = "" }
 pub type Question = room_name | circuit_name(Circuit) | limit(Limit)
 
 const warning_style = Style { color: :red, bold: true }
+
+// A house that's already drawn opens zoomed out, to show all of it.
+pub fn Screen.new(job: Job) -> Screen {
+  zoom = if job.plan.bounds() is none { Zoom.close } else { :far }
+  Screen { app: App.new(job), viewport: Viewport.of(job.plan, zoom) }
+}
 
 fn Screen.row(self) -> Size { @rows.get(@page) else 0 }
 

@@ -9,7 +9,7 @@ const escape = "\x1b"
 type Tester { screen: Screen, session: ui.Session }
 
 fn Tester.new(size: (Int, Int) = (80, 24)) -> Tester {
-  Tester { screen: Screen { app: App.new(Job {}) }, session: ui.Session.new(size) }
+  Tester { screen: Screen.new(Job {}), session: ui.Session.new(size) }
 }
 
 // Types the keys, and returns the text on the screen.
@@ -238,4 +238,21 @@ test "no keys, on any screen, make a job that wouldn't open again or can't be un
   expect json.decode<Job>(json.encode(job)) == job
   for _ in 0..100 { tester.screen.app.undo() }
   expect tester.screen.app.job.value == Job {}
+}
+
+test "a house that's far from the middle of the sheet opens in sight" {
+  var job = Job {}
+  job.plan.build_walls(Area { left: 200, top: -300, right: 260, bottom: -272 })
+  var tester = Tester { screen: Screen.new(job), session: ui.Session.new((80, 24)) }
+  expect tester.press("").lines().count(line => line.contains("█") or line.contains("▀")) == 15
+}
+
+test "runs that cross are both drawn, and at the far zoom a run doesn't hide a wall" {
+  var tester = Tester.with_room()
+  _ = tester.at(3, 8, "kj")
+  _ = tester.at(15, 8, "jc\t\r")
+  _ = tester.at(12, 11, "j")
+  _ = tester.at(12, 4, "jc")
+  expect tester.at(12, 11, "\r").contains("──┼──")
+  expect tester.press("z").contains("▄▄▄▄▄▄▄▄J")
 }
