@@ -5,12 +5,15 @@
   a wall is one square thick, and a box sits at the middle of its square.
 - **Does every switch box need a neutral?** The spec doesn't say, and it changes the count on a
   switch loop. It's one of the limits, and starts at yes, which never comes out a wire short.
+- **Does an outlet that isn't wired yet cover its wall?** It does, since outlets are placed before
+  their cable. It has a flag of its own until it traces to a breaker.
 - **Is a breaker more than one pole?** The spec names only outlets, lamps and switches, so every
   circuit is a single-pole one, and no two circuits share a cable or a box.
 
 ## Rules that must always hold
 1. A stretch of a room's wall is shown as a gap exactly when no outlet is within my limit of it,
-   measured along the wall and around corners, and never across a doorway or through a wall.
+   measured along the wall and around corners, and never across a doorway or through a wall. The
+   exceptions are the rooms that I exempt, and walls shorter than my limit.
 2. Every device traces back to exactly one breaker, or it's flagged.
 3. Each run has the conductors to make the house work: outlets are always live, and each of a
    lamp's switches turns it on and off, whatever the others are set to.
@@ -18,3 +21,43 @@
 5. I'm never told to use a box that's too small for what's in it.
 6. My markup isn't lost: it's saved as I go, and never over a file that the program couldn't read
    or that somebody else has changed.
+
+## Other rules
+The house:
+- A job is one floor, on a sheet that's 500 feet square. Walls run north-south or east-west, and a
+  window counts as wall.
+- Only closed rooms are measured. A wall that stops short outdoors is flagged, since it may leave a
+  room open. An opening with a corner on both sides is taken for a porch.
+- A room is exempt if it has a label and all of its labels are exempt, so check it after you erase a
+  wall. The flags' table names the exempt rooms.
+- An edit that would leave a box inside a wall, or with no wall behind it, is refused.
+
+Circuits:
+- A home run lands on the breaker of its box's circuit. A breaker may have several.
+- A breaker is 15, 20 or 30 amps, and its cable is 14, 12 or 10 AWG. Circuits go up to 999.
+- The schedule counts a device on the breaker that it's wired to, and leaves out one that's on none
+  or on several.
+
+Runs:
+- A lamp may have any number of switches, but they and their lamps have to hang from one home run.
+  The hot and the switched leg go to the two switches that take the fewest conductors.
+- A lamp with no switch is flagged, and wired to stay on. A junction box at a dead end gets a hot and
+  a neutral. Outlets aren't switched.
+- A run is one cable, of at least 2 conductors and a ground. One that needs more than the limit is
+  flagged, and isn't split in two.
+- Runs that are on no breaker, on two, or on a branch with a loop count as 2 conductors, and are
+  marked with `?`.
+- Each leg of a run goes east or west first. A run that keeps to a wall all the way, with no doorway,
+  goes through the studs. Any other goes up to the ceiling and back down. Lamps and junction boxes
+  are at the ceiling.
+
+Boxes:
+- A box's volume is each insulated conductor at its own gauge, and then the allowances at the
+  largest gauge in the box. Pigtails aren't counted. No box is stocked for over four switches.
+- A new box's number is one more than the highest in the job.
+
+Files:
+- A change is saved within a quarter of a second, and at the end. A new job has no file until its
+  first change. Undo goes back as far as when the job was opened.
+- While a save fails, the screen says so. If the last one fails too, the job is printed as JSON, which
+  can be put in a file and opened, and the exit code is 1.

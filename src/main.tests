@@ -5,6 +5,7 @@ import server/scenarios {
 }
 
 const right = "\x1b[C"
+const cottage: [u8] = embed "../examples/cottage.json"
 
 fn screen(process: HostProcess) -> Text {
   var pane = tui.Pane.new(80, 24, 0)
@@ -163,5 +164,15 @@ test "P quits and prints" with scenarios {
     process = start("a.json")
     process.type_text("lP")
     expect process.wait_for_exit(5s) == 0 and process.terminal_output().contains("PANEL SCHEDULE")
+  })
+}
+
+test "the README's example opens and prints" with scenarios {
+  on_machine(() => {
+    write_file("cottage.json", cottage)
+    process = start("lot.json --from cottage.json")
+    press(process, "", "Flags (5)")
+    expect quit(process) == 0
+    expect run_command("lot.json --print").stdout.contains("3 circuits, 2,100 VA in all.")
   })
 }
