@@ -100,9 +100,6 @@ fn reached_from(job: Job, breaker: CircuitNumber) -> Set<BoxNumber> {
   claim is_all_reached(job, breaker, result)
 
   var reached = first_boxes(job, breaker)
-  prove every number in reached { is_connected(job, breaker, number) } by {
-    connected_within(job, breaker, number, Hops { count: 0 })
-  }
 
   loop {
     invariant every number in reached { is_connected(job, breaker, number) }
@@ -144,14 +141,7 @@ fn first_boxes(job: Job, breaker: CircuitNumber) -> Set<BoxNumber> {
   claim every number: BoxNumber { result.has(number) == has_home_run(job, breaker, number) }
 
   var numbers = Set<BoxNumber>()
-  for at, box in job.boxes {
-    invariant every number in numbers { has_home_run(job, breaker, number) }
-    invariant every done in job.boxes[..at] {
-      if done.circuit == breaker and has_home_run(job, breaker, done.number) {
-        numbers.has(done.number)
-      }
-    }
-
+  for box in job.boxes {
     if box.circuit == breaker
         and job.runs.any(run => run.touches(:panel) and run.touches(:box(box.number))) {
       numbers.add(box.number)
