@@ -1,5 +1,4 @@
 // Draws the floor plan on a frame of terminal cells.
-import arrays
 import extra/tui { Color, Frame, Style, display_width }
 import ./app { App }
 import ./grid { Area, Point, Side }
@@ -177,10 +176,9 @@ fn mark_route(
   for index in 1..route.size - 1 {
     point = route[index]
     if not visible.has(point) { continue }
-    [north, east, south, west] = arrays.map([Side.north, :east, :south, :west], side => {
-      route[index - 1] == point.step(side) or route[index + 1] == point.step(side)
-    })
-
+    neighbors = [route[index - 1], route[index + 1]]
+    (north, south) = (neighbors.has(point.step(:north)), neighbors.has(point.step(:south)))
+    (east, west) = (neighbors.has(point.step(:east)), neighbors.has(point.step(:west)))
     piece = line_piece(north, east, south, west)
     under = marks.get(point) else bare_mark(:floor)
     marks[point] = Mark {
