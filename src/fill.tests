@@ -60,3 +60,17 @@ test "the stock needn't be in order, and may run out" {
   expect fill(outlet, cables, Limits { one_gang_boxes: [30, 11.99, 12.5] }).size == 12.5
   expect fill(outlet, cables, Limits { one_gang_boxes: [11.99] }).size is none
 }
+
+// The claims take these two lookups on trust.
+test "each device has its own stock, and each gauge its own volume" {
+  devices = [
+    outlet,
+    :switches(:north, [1]),
+    :switches(:north, [1, 2, 3]),
+    :switches(:north, [1, 2, 3, 4]),
+    :lamp(1),
+    :junction,
+  ]
+  expect devices.map(device => fill(device, []).size) == [18, 18, 44, 60, 15.5, 21]
+  expect Gauge.all.map(gauge => Limits {}.volume_of(gauge)) == [200, 225, 250]
+}
