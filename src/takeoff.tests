@@ -89,3 +89,32 @@ test "however boxes are joined, every wire is counted at both ends" (
     expect cable.is_known or has_loop or takeoff.flags.has(:feed(number - 1))
   }
 }
+
+// Box 1 has the home run.
+fn on_one_home_run(devices: [Device], runs: [(Int, Int)], neutrals: Bool = true) -> Takeoff {
+  job = wired(devices.map(device => (CircuitNumber(1), device)), [(0, 1)] + runs)
+  Takeoff.of(Job { ..job, limits: Limits { has_neutral_at_switches: neutrals } })
+}
+
+// The kinds of the runs after the home run.
+fn Takeoff.kinds(self) -> List<Text> { @cables[1..].map(cable => cable.kind()) }
+
+// A box's wires with its grounds, and the hundredths of a cubic inch that it needs.
+fn Takeoff.count_in(self, number: Int) -> (Int, Int) {
+  fill = @fills[number - 1]
+  (fill.insulated + fill.grounds, fill.needed)
+}
+
+test "a lamp at the second of two switches takes three conductors between them" {
+  expect on_one_home_run([switch, switch, lamp], [(1, 2), (2, 3)]).kinds() == ["14/3", "14/2"]
+}
+
+test "four switches are chained without doubling back" {
+  takeoff = on_one_home_run(
+    [switch, switch, switch, switch, lamp],
+    [(1, 2), (1, 3), (3, 4), (2, 5)],
+    neutrals: false,
+  )
+  expect takeoff.kinds() == ["14/3", "14/3", "14/3", "14/2"]
+  expect takeoff.count_in(4) == (4, 1400)
+}
