@@ -71,20 +71,38 @@ fn switched_leg(branch: Branch, chain: [Size], lamps: [Size]) -> Set<Size> {
   branch.span(chain.last_items(1) + lamps)
 }
 
-// Tries each pair of switches as the first and the last, with the rest between them in the branch's
-// order, and returns the chain that takes the fewest conductors.
+// Returns the chain that takes the fewest conductors.
 fn best_chain(branch: Branch, switches: [Size], lamps: [Size], hot: Set<Size>) -> List<Size> {
-  var best = copy switches, fewest = added_conductors(branch, switches, lamps, hot)
-  for first in switches {
-    for last in switches {
-      if first == last { continue }
-      chain = [first] + switches.filter(switch => switch != first and switch != last) + [last]
-      count = added_conductors(branch, chain, lamps, hot)
-      if count < fewest { (best, fewest) = (chain, count) }
-    }
-  }
+  chains =
+    ends_to_try(switches).map(((first, last)) => order_between(branch, switches, first, last))
+  chains.min_by(chain => added_conductors(branch, chain, lamps, hot)) else panic("there's a switch")
+}
 
-  best
+// In a group with more switches than this, only so many are tried at each end of the chain.
+const most_ends = 6
+
+// Returns the choices of a first and a last switch.
+fn ends_to_try(switches: [Size]) -> List<(Size, Size)> {
+  if switches is [only] { return [(only, only)] }
+  lasts = switches.last_items(most_ends).reversed()
+  switches.first_items(most_ends)
+    .flat_map(first => lasts.filter(last => last != first).map(last => (first, last)))
+}
+
+// Orders the switches so that the travelers go once along the way from `first` to `last`, and once
+// out and back along each side road that has a switch. No order with those ends can put fewer in
+// any run, so the ends are all that there is to choose.
+fn order_between(branch: Branch, switches: [Size], first: Size, last: Size) -> List<Size> {
+  if first == last { return [first] }
+  between = switches.filter(switch => switch != first and switch != last).map(switch => {
+    // This grows with how far along the way the switch's side road turns off.
+    turning = branch.span([first, switch]).size - branch.span([switch, last]).size
+
+    // Depth-first order keeps a side road together, if it starts at `first` and wraps around.
+    (turning, switch < first, switch)
+  })
+
+  [first] + between.sorted().map(((_, _, switch)) => switch) + [last]
 }
 
 fn added_conductors(branch: Branch, chain: [Size], lamps: [Size], hot: Set<Size>) -> Int {
