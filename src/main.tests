@@ -176,3 +176,21 @@ test "the README's example opens and prints" with scenarios {
     expect run_command("lot.json --print").stdout.contains("3 circuits, 2,100 VA in all.")
   })
 }
+
+test "the README's example has these cables and boxes" with scenarios {
+  on_machine(() => {
+    write_file("cottage.json", cottage)
+    printed = run_command("cottage.json --print").stdout
+    expect printed.contains("""
+      14/2  11 runs  125'0"  buy 138 ft, with 10% for waste
+      14/4  2 runs    44'6"  buy 49 ft, with 10% for waste
+      12/2  5 runs    97'6"  buy 108 ft, with 10% for waste
+      """)
+    expect printed.contains("""
+      10  1-gang 18 cu in
+       3  1-gang 20.3 cu in
+       2  1-gang, none in stock
+       3  ceiling 15.5 cu in
+      """)
+  })
+}

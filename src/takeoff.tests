@@ -118,3 +118,34 @@ test "four switches are chained without doubling back" {
   expect takeoff.kinds() == ["14/3", "14/3", "14/3", "14/2"]
   expect takeoff.count_in(4) == (4, 1400)
 }
+
+test "a lamp worked from two places shares the hot that goes on to another switch" {
+  for (a, b) in [(1, 2), (2, 1)] {
+    takeoff = on_one_home_run(
+      [:switches(:north, [a]), :lamp(a), :switches(:north, [1, 2]), :lamp(b)],
+      [(1, 2), (1, 3), (3, 4)],
+    )
+    expect takeoff.kinds() == ["14/2", "14/4", "14/2"]
+    expect takeoff.cables[2].conductors == [:hot, :neutral, :travelers(a, 0), :travelers(a, 0)]
+    expect takeoff.count_in(1) == (11, 2400) and takeoff.count_in(3) == (8, 2400)
+    expect takeoff.flags.filter(flag => flag is not :loose_end(_)) == [:overfull(0)]
+  }
+}
+
+test "the hot is shared with a switch in a box farther on" {
+  takeoff = on_one_home_run(
+    [switch, lamp, switch, :switches(:north, [2]), :lamp(2)],
+    [(1, 2), (1, 3), (3, 4), (4, 5)],
+  )
+  expect takeoff.kinds() == ["14/2", "14/4", "14/2", "14/2"]
+  expect takeoff.count_in(3) == (8, 2000) and takeoff.fills[2].size == 20.3
+}
+
+test "a lamp worked from three places shares the hot too" {
+  takeoff = on_one_home_run(
+    [switch, lamp, switch, :switches(:north, [1, 2]), :lamp(2)],
+    [(1, 2), (1, 3), (3, 4), (4, 5)],
+    neutrals: false,
+  )
+  expect takeoff.kinds() == ["14/2", "14/4", "14/4", "14/2"]
+}
