@@ -95,12 +95,7 @@ fn carries(
 
 // This checks the wires as an electrician would, by ringing each one out from end to end. A chain
 // of switches with two whole travelers between each pair changes over whenever any one is flipped.
-test "every outlet is live, and every switch works its lamps" (
-  picks: [(Choice, u8); 9],
-  size: u8,
-  neutrals: Bool,
-) {
-  branch = branch_of(List.filled_by(1 + size % 9, i => (picks[i].0.device, picks[i].1 % max(i, 1))))
+fn ring_out(branch: Branch, neutrals: Bool) {
   wiring = wire(branch, neutrals)
   expect wiring.conductors[0] == [:hot, :neutral] and wiring.conductors.all(run => run.size >= 2)
 
@@ -134,6 +129,15 @@ test "every outlet is live, and every switch works its lamps" (
       )
     }
   }
+}
+
+test "every outlet is live, and every switch works its lamps" (
+  picks: [(Choice, u8); 9],
+  size: u8,
+  neutrals: Bool,
+) {
+  branch = branch_of(List.filled_by(1 + size % 9, i => (picks[i].0.device, picks[i].1 % max(i, 1))))
+  ring_out(branch, neutrals)
 }
 
 // A slow model of the rule for ordering switches. It shares no code with `wire`.
@@ -243,12 +247,79 @@ fn drawn_branch(seed: u64, sizes: [Size]) -> List<(Device, Size)> {
 
 type GroupSize = Int where 1 <= it <= 4
 
+// Leaves out the groups that would make more than twelve switches that share their lamps.
+fn within_limit(sizes: [GroupSize]) -> List<Size> {
+  var kept = List<Size>()
+  for size in sizes {
+    if size == 1 or kept.filter(each => each > 1).sum() + size <= 12 { kept.push(size) }
+  }
+
+  kept
+}
+
+fn total_and_largest(wiring: [Int]) -> (Int, Int) { (wiring.sum(), wiring.max() else 0) }
+
+fn expect_fewest(stops: [(Device, Size)], neutrals: Bool) {
+  wirings = every_wiring(branch_of(stops), neutrals)
+  chosen = counts(stops, neutrals)
+  expect total_and_largest(chosen) == wirings.map(wiring => total_and_largest(wiring)).min()
+  expect wirings.has(chosen)
+}
+
 test "no other order of a lamp's switches takes fewer conductors" (
   seed: u64,
   size: GroupSize,
   neutrals: Bool,
 ) {
-  stops = drawn_branch(seed, [size])
-  fewest = every_wiring(branch_of(stops), neutrals).map(wiring => wiring.sum()).min()
-  expect counts(stops, neutrals).sum() == fewest
+  expect_fewest(drawn_branch(seed, [size]), neutrals)
+}
+
+test "no other orders of all the lamps' switches take fewer conductors, or a smaller cable" (
+  seed: u64,
+  sizes: [GroupSize; 7],
+  groups: u8,
+  neutrals: Bool,
+) {
+  set_time_limit(120s)
+  expect_fewest(drawn_branch(seed, within_limit(sizes[..2 + groups % 6])), neutrals)
+}
+
+test "the fewest are found for twelve switches, besides those that have a lamp to themselves" {
+  set_time_limit(120s)
+  mixes: List<List<Size>> = [[4, 4, 4], [3, 3, 3, 3], [2, 2, 2, 2, 2, 2], [2, 3, 3, 4]]
+  for sizes in mixes {
+    for seed in 0..10 {
+      expect_fewest(drawn_branch(u64(seed), sizes + [1, 1]), seed % 2 == 0)
+    }
+  }
+}
+
+test "giving the groups other letters changes no run's count" (
+  seed: u64,
+  sizes: [GroupSize; 7],
+  letters_seed: u64,
+  neutrals: Bool,
+) {
+  stops = drawn_branch(seed, within_limit(sizes))
+  var letters: List<Group> = [1, 2, 3, 4, 5, 6, 7, 8], rng = random.new(letters_seed)
+  rng.shuffle(edit letters)
+  relettered = stops.map(((device, parent)) => match device {
+    :lamp(group) => (Device.lamp(letters[group - 1]), parent)
+    :switches(wall, groups) => {
+      (Device.switches(wall, groups.map(group => letters[group - 1]).sorted()), parent)
+    }
+    :outlet(_) | :junction => (device, parent)
+  })
+
+  expect counts(relettered, neutrals) == counts(stops, neutrals)
+}
+
+type LargeGroupSize = Int where 1 <= it <= 9
+
+test "the wiring works, however many switches there are" (
+  seed: u64,
+  sizes: [LargeGroupSize; 6],
+  neutrals: Bool,
+) {
+  ring_out(branch_of(drawn_branch(seed, sizes.map(size => Size(size)))), neutrals)
 }
