@@ -9,6 +9,9 @@
   their cable. It has a flag of its own until it traces to a breaker.
 - **Is a breaker more than one pole?** The spec names only outlets, lamps and switches, so every
   circuit is a single-pole one, and no two circuits share a cable or a box.
+- **Do the switches of a group with no lamp count toward the limit of twelve?** They do, if there are
+  two or more on the home run. They're flagged, but they're chained like any others, so their order
+  has to be chosen too.
 
 ## Rules that must always hold
 1. A stretch of a room's wall is shown as a gap exactly when no outlet is within my limit of it,
@@ -21,6 +24,9 @@
 5. I'm never told to use a box that's too small for what's in it.
 6. My markup isn't lost: it's saved as I go, and never over a file that the program couldn't read
    or that somebody else has changed.
+7. Within README.md's limit on switches, no other order of the switches on a home run takes fewer
+   conductors, summed over its runs, or as few with a smaller largest cable.
+8. Within that limit, giving the groups other letters changes no cable's kind and no box's count.
 
 ## Other rules
 The house:
@@ -40,7 +46,8 @@ Circuits:
 
 Runs:
 - A lamp may have any number of switches, but they and their lamps have to hang from one home run.
-  The hot and the switched leg go to the two switches that take the fewest conductors.
+- A tie that rule 7 leaves is settled by where the boxes are on the branch, so drawing the same runs
+  in another order can settle it another way.
 - A lamp with no switch is flagged, and wired to stay on. A junction box at a dead end gets a hot and
   a neutral. Outlets aren't switched.
 - A run is one cable, of at least 2 conductors and a ground. One that needs more than the limit is

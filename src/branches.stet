@@ -67,13 +67,3 @@ pub fn Branch.span(self, terminals: [Size]) -> Set<Size> {
 
   span
 }
-
-// Returns the positions of the stops whose devices pass the test.
-pub fn Branch.stops_with(self, is_wanted: fn(Device) -> Bool) -> List<Size> {
-  var found = List<Size>()
-  for index, stop in @stops {
-    if is_wanted(stop.device) { found.push(index) }
-  }
-
-  found
-}

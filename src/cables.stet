@@ -1,6 +1,7 @@
 // Works out the cable for each run: its conductors, its gauge and its length.
 import ./branches { Branch }
-import ./conductors { Conductor, fewest_conductors, wire }
+import ./chains { fewest_conductors }
+import ./conductors { Conductor, wire }
 import ./grid { Point, Side, inches_per_square }
 import ./job { CircuitNumber, End, Job }
 import ./limits { Gauge, Limits }
