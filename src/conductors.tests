@@ -266,12 +266,37 @@ fn expect_fewest(stops: [(Device, Size)], neutrals: Bool) {
   expect wirings.has(chosen)
 }
 
+// It takes five switches before the order of those on one side road can matter.
+type LoneGroupSize = Int where 1 <= it <= 6
+
 test "no other order of a lamp's switches takes fewer conductors" (
   seed: u64,
-  size: GroupSize,
+  size: LoneGroupSize,
   neutrals: Bool,
 ) {
   expect_fewest(drawn_branch(seed, [size]), neutrals)
+}
+
+// The chain is from stop 4 to stop 9. Stops 0 and 11 are both behind the junction, and stop 6 comes
+// between them in the branch's order.
+test "the travelers go back toward the home run only once" {
+  to_first: List<(Device, Size)> = [
+    (switch, 0),
+    (:junction, 0),
+    (:junction, 1),
+    (:junction, 2),
+    (switch, 3),
+    (outlet, 4),
+  ]
+  to_last: List<(Device, Size)> = [
+    (switch, 1),
+    (:junction, 1),
+    (:junction, 7),
+    (switch, 8),
+    (lamp, 9),
+    (switch, 0),
+  ]
+  expect_fewest(to_first + to_last, false)
 }
 
 test "no other orders of all the lamps' switches take fewer conductors, or a smaller cable" (
