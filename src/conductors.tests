@@ -1,23 +1,11 @@
 import random
-import ./branches { Stop }
+import ./drawn_branches { GroupSize, branch_of, drawn_branch, within_limit }
+import ./every_order { expect_fewest }
 import ./job { Device }
 
 const outlet = Device.outlet(:north)
 const lamp = Device.lamp(1)
 const switch = Device.switches(:north, [1])
-
-// Each device comes with its parent.
-fn branch_of(stops: [(Device, Size)]) -> Branch {
-  Branch {
-    breaker: 1,
-    stops: List.filled_by(stops.size, i => Stop {
-      box: i,
-      device: stops[i].0,
-      run: i,
-      parent: stops[i].1,
-    }),
-  }
-}
 
 fn counts(stops: [(Device, Size)], neutrals: Bool = false) -> List<Int> {
   wire(branch_of(stops), neutrals).conductors.map(run => Int(run.size))
@@ -140,130 +128,8 @@ test "every outlet is live, and every switch works its lamps" (
   ring_out(branch, neutrals)
 }
 
-// A slow model of the rule for ordering switches. It shares no code with `wire`.
-
-fn is_at_or_beyond(branch: Branch, stop: Size, run: Size) -> Bool {
-  stop == run or (stop != 0 and is_at_or_beyond(branch, branch.stops[stop].parent, run))
-}
-
-// A wire is in a run if it joins boxes on both sides of it.
-fn wires_in(branch: Branch, run: Size, joined: [Size]) -> Int {
-  beyond = joined.count(stop => is_at_or_beyond(branch, stop, run))
-  if 0 < beyond < joined.size { 1 } else { 0 }
-}
-
-fn every_order(stops: [Size]) -> List<List<Size>> {
-  if stops.is_empty() { return [[]] }
-  stops.flat_map(first => {
-    every_order(stops.filter(stop => stop != first)).map(rest => [first] + rest)
-  })
-}
-
-// The boxes that the hot joins, and the number of other wires in each run.
-type Layout { live: List<Size>, others: List<Int> }
-
-// Returns the conductors in each run, for every way that the switches could be chained.
-fn every_wiring(branch: Branch, neutrals: Bool) -> List<List<Int>> {
-  var switches = Map<Group, List<Size>>(), lamps = Map<Group, List<Size>>()
-  var live: List<Size> = [0], with_neutral: List<Size> = [0]
-  for index, stop in branch.stops {
-    is_dead_end = not branch.stops.any(other => other.parent == index)
-    if stop.device is :outlet(_) or (stop.device is :junction and is_dead_end) {
-      live.push(index)
-      with_neutral.push(index)
-    }
-
-    if stop.device is :lamp(group) {
-      lamps.get_or_insert(group, []).push(index)
-      with_neutral.push(index)
-    }
-
-    if stop.device is :switches(_, groups) {
-      for group in groups { switches.get_or_insert(group, []).push(index) }
-      if neutrals { with_neutral.push(index) }
-    }
-  }
-
-  for group, stops in lamps {
-    if not switches.has(group) { live.extend(stops) }
-  }
-
-  runs = branch.stops.size
-  var layouts: List<Layout> = [
-    Layout { live, others: List.filled_by(runs, run => wires_in(branch, run, with_neutral)) },
-  ]
-  for group, stops in switches {
-    layouts = every_order(stops).flat_map(order => {
-      leg = order.last_items(1) + (lamps.get(group) else [])
-      added = List.filled_by(runs, run => {
-        var count = wires_in(branch, run, leg)
-        for i in 1..order.size { count += 2 * wires_in(branch, run, [order[i - 1], order[i]]) }
-        count
-      })
-
-      layouts.map(layout => Layout {
-        live: layout.live + [order[0]],
-        others: List.filled_by(runs, run => layout.others[run] + added[run]),
-      })
-    })
-  }
-
-  layouts.map(layout => {
-    List.filled_by(runs, run => max(2, layout.others[run] + wires_in(branch, run, layout.live)))
-  })
-}
-
-// Draws a branch of any shape. It has a group for each of `sizes`, with that many switches, which
-// may share their boxes. Most of the other boxes are lamps, though a group may get none.
-fn drawn_branch(seed: u64, sizes: [Size]) -> List<(Device, Size)> {
-  var rng = random.new(seed)
-  size = (sizes.max() else 0) + 1 + rng.below(sizes.sum() + 3)
-  var places = List.filled_by(size, stop => stop), gangs = List.filled(size, List<Group>())
-  for index, count in sizes {
-    rng.shuffle(edit places)
-    for stop in places[..count] { gangs[stop].push(index + 1) }
-  }
-
-  // Stops are in depth-first order, so each hangs from the one before it or from one above that.
-  var stops = List<(Device, Size)>(), parent: Size = 0
-  for stop, groups in gangs {
-    while parent != 0 and rng.below(3) == 0 { parent = stops[parent].1 }
-    device: Device = if not groups.is_empty() {
-      :switches(:north, groups)
-    } else {
-      match rng.below(6) {
-        0 => outlet
-        1 => :junction
-        else => :lamp(1 + rng.below(sizes.size + 1))
-      }
-    }
-
-    stops.push((device, parent))
-    parent = stop
-  }
-
-  stops
-}
-
-type GroupSize = Int where 1 <= it <= 4
-
-// Leaves out the groups that would make more than twelve switches that share their lamps.
-fn within_limit(sizes: [GroupSize]) -> List<Size> {
-  var kept = List<Size>()
-  for size in sizes {
-    if size == 1 or kept.filter(each => each > 1).sum() + size <= 12 { kept.push(size) }
-  }
-
-  kept
-}
-
-fn total_and_largest(wiring: [Int]) -> (Int, Int) { (wiring.sum(), wiring.max() else 0) }
-
-fn expect_fewest(stops: [(Device, Size)], neutrals: Bool) {
-  wirings = every_wiring(branch_of(stops), neutrals)
-  chosen = counts(stops, neutrals)
-  expect total_and_largest(chosen) == wirings.map(wiring => total_and_largest(wiring)).min()
-  expect wirings.has(chosen)
+fn expect_wired_with_fewest(stops: [(Device, Size)], neutrals: Bool) {
+  expect_fewest(stops, neutrals, counts(stops, neutrals))
 }
 
 // It takes five switches before the order of those on one side road can matter.
@@ -274,7 +140,7 @@ test "no other order of a lamp's switches takes fewer conductors" (
   size: LoneGroupSize,
   neutrals: Bool,
 ) {
-  expect_fewest(drawn_branch(seed, [size]), neutrals)
+  expect_wired_with_fewest(drawn_branch(seed, [size]), neutrals)
 }
 
 // The chain is from stop 4 to stop 9. Stops 0 and 11 are both behind the junction, and stop 6 comes
@@ -296,7 +162,7 @@ test "the travelers go back toward the home run only once" {
     (lamp, 9),
     (switch, 0),
   ]
-  expect_fewest(to_first + to_last, false)
+  expect_wired_with_fewest(to_first + to_last, false)
 }
 
 test "no other orders of all the lamps' switches take fewer conductors, or a smaller cable" (
@@ -306,7 +172,7 @@ test "no other orders of all the lamps' switches take fewer conductors, or a sma
   neutrals: Bool,
 ) {
   set_time_limit(120s)
-  expect_fewest(drawn_branch(seed, within_limit(sizes[..2 + groups % 6])), neutrals)
+  expect_wired_with_fewest(drawn_branch(seed, within_limit(sizes[..2 + groups % 6])), neutrals)
 }
 
 test "the fewest are found for twelve switches, besides those that have a lamp to themselves" {
@@ -314,7 +180,7 @@ test "the fewest are found for twelve switches, besides those that have a lamp t
   mixes: List<List<Size>> = [[4, 4, 4], [3, 3, 3, 3], [2, 2, 2, 2, 2, 2], [2, 3, 3, 4]]
   for sizes in mixes {
     for seed in 0..10 {
-      expect_fewest(drawn_branch(u64(seed), sizes + [1, 1]), seed % 2 == 0)
+      expect_wired_with_fewest(drawn_branch(u64(seed), sizes + [1, 1]), seed % 2 == 0)
     }
   }
 }
