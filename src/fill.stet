@@ -12,46 +12,50 @@ pub data Fill {
 
 // `gauge` is that of the box's circuit, which counts even before a cable gets there.
 pub fn fill_of(box: WiringBox, gauge: Gauge, cables: [Cable], limits: Limits) -> Fill {
-  // Every conductor that enters is counted, and so is each cable's ground.
-  claim result.insulated
-    == cables.sum(cable => if enters(cable, box) { cable.conductors.size } else { 0 })
-  claim result.grounds == cables.count(cable => enters(cable, box))
-
-  // There's room for each of those conductors, and for the device, the clamps and the grounds.
-  claim result.needed
-    >= cables.sum(cable => {
-      if enters(cable, box) { cable.conductors.size * limits.volume_of(cable.gauge) } else { 0 }
-    }) + whole_allowances(box.device, result.grounds, limits) * limits.volume_of(gauge)
-
-  // The box is the smallest in stock that's large enough, and there's one unless all are too small.
-  claim match result.size {
-    some(size) => stock_for(box.device, limits).has(size)
-      and size.units >= result.needed
-      and every other in stock_for(box.device, limits) {
-        other.units < result.needed or size <= other
-      }
-    none => every other in stock_for(box.device, limits) { other.units < result.needed }
-  }
+  claim counts_every_wire(result, box, cables)
+  claim has_exact_volume(result, box, gauge, cables, limits)
+  claim has_smallest_box(result, box.device, limits)
 
   end = End.box(box.number)
   var insulated = 0, grounds = 0, needed = 0, largest = limits.volume_of(gauge)
-  for cable in cables {
+  spec var largest_gauge = gauge
+  for at, cable in cables {
+    invariant grounds == grounds_in(box, cables[..at])
+    invariant needed == conductors_volume(box, cables[..at], limits)
+    invariant largest >= room_for(gauge, limits)
+    invariant every done in cables[..at] {
+      if enters(done, box) { room_for(done.gauge, limits) <= largest }
+    }
+
+    invariant largest == room_for(largest_gauge, limits)
+    invariant is_in_box(largest_gauge, box, gauge, cables)
+
     if cable.from != end and cable.to != end { continue }
     insulated += cable.conductors.size
     grounds += 1
     needed += cable.conductors.size * limits.volume_of(cable.gauge)
+    spec largest_gauge = if room_for(cable.gauge, limits) > largest {
+      cable.gauge
+    } else {
+      largest_gauge
+    }
+
     largest = max(largest, limits.volume_of(cable.gauge))
+  }
+
+  prove every each: Gauge {
+    if is_in_box(each, box, gauge, cables) { room_for(each, limits) <= largest }
   }
 
   extra_grounds = max(grounds - limits.grounds_per_allowance, 0)
   needed += whole_allowances(box.device, grounds, limits) * largest
   needed += (extra_grounds * largest).ceil_div(4)
+  prove quarter_allowances(box.device, grounds, limits)
+    == 4 * whole_allowances(box.device, grounds, limits) + extra_grounds
+  prove holds_all(needed, box, largest_gauge, cables, limits)
+  prove not holds_all(needed - 1, box, largest_gauge, cables, limits)
   size = stock_for(box.device, limits).filter(volume => volume.units >= needed).min()
   Fill { insulated, grounds, needed, size }
-}
-
-spec fn enters(cable: Cable, box: WiringBox) -> Bool {
-  (cable.from is :box(a) and a == box.number) or (cable.to is :box(b) and b == box.number)
 }
 
 // An allowance is the room that one of the box's largest conductors takes.
@@ -67,6 +71,8 @@ fn whole_allowances(device: Device, grounds: Int, limits: Limits) -> Int {
 }
 
 fn stock_for(device: Device, limits: Limits) -> List<Volume> {
+  claim every size: Volume { result.has(size) == is_stocked(size, device, limits) }
+
   match device {
     :lamp(_) => limits.ceiling_boxes
     :junction => limits.junction_boxes
@@ -89,4 +95,104 @@ pub fn shape_of(device: Device) -> Text {
     :lamp(_) => "ceiling"
     :junction => "junction"
   }
+}
+
+// The rest of this file is what the claims mean. It calls none of the code above, so that a slip in
+// one can't change the other.
+
+// Every conductor that enters is counted, and so is each cable's ground.
+pub spec fn counts_every_wire(fill: Fill, box: WiringBox, cables: [Cable]) -> Bool {
+  fill.insulated == cables.sum(cable => if enters(cable, box) { cable.conductors.size } else { 0 })
+    and fill.grounds == grounds_in(box, cables)
+}
+
+// The volume is enough whichever of the box's gauges the allowances are taken at, and it's the
+// least whole number of hundredths that is.
+pub spec fn has_exact_volume(
+  fill: Fill,
+  box: WiringBox,
+  gauge: Gauge,
+  cables: [Cable],
+  limits: Limits,
+) -> Bool {
+  (every each: Gauge {
+    if is_in_box(each, box, gauge, cables) { holds_all(fill.needed, box, each, cables, limits) }
+  })
+    and any each: Gauge {
+      is_in_box(each, box, gauge, cables)
+        and not holds_all(fill.needed - 1, box, each, cables, limits)
+    }
+}
+
+// The box is the smallest in stock that's large enough, and there's one unless all are too small.
+pub spec fn has_smallest_box(fill: Fill, device: Device, limits: Limits) -> Bool {
+  match fill.size {
+    some(size) => is_stocked(size, device, limits)
+      and size.units >= fill.needed
+      and every other: Volume {
+        if is_stocked(other, device, limits) { other.units < fill.needed or size <= other }
+      }
+    none => every other: Volume {
+      if is_stocked(other, device, limits) { other.units < fill.needed }
+    }
+  }
+}
+
+spec fn enters(cable: Cable, box: WiringBox) -> Bool {
+  (cable.from is :box(a) and a == box.number) or (cable.to is :box(b) and b == box.number)
+}
+
+pub spec fn is_in_box(gauge: Gauge, box: WiringBox, circuit_gauge: Gauge, cables: [Cable]) -> Bool {
+  gauge == circuit_gauge or any cable in cables { enters(cable, box) and cable.gauge == gauge }
+}
+
+// Whether this volume has room for each insulated conductor at its own gauge, and for the device,
+// the clamps and the grounds at the gauge `largest`.
+pub spec fn holds_all(
+  volume: Int,
+  box: WiringBox,
+  largest: Gauge,
+  cables: [Cable],
+  limits: Limits,
+) -> Bool {
+  quarters = quarter_allowances(box.device, grounds_in(box, cables), limits)
+  4 * volume >= 4 * conductors_volume(box, cables, limits) + quarters * room_for(largest, limits)
+}
+
+spec fn conductors_volume(box: WiringBox, cables: [Cable], limits: Limits) -> Int {
+  cables.sum(cable => {
+    if enters(cable, box) { cable.conductors.size * room_for(cable.gauge, limits) } else { 0 }
+  })
+}
+
+spec fn grounds_in(box: WiringBox, cables: [Cable]) -> Int {
+  cables.count(cable => enters(cable, box))
+}
+
+spec fn quarter_allowances(device: Device, grounds: Int, limits: Limits) -> Int {
+  for_lamp = if device is :lamp(_) { limits.lamp_allowances } else { 0 }
+  for_grounds = if grounds == 0 { 0 } else { 4 + max(grounds - limits.grounds_per_allowance, 0) }
+  4 * (gangs_in(device) * limits.device_allowances + for_lamp + limits.clamp_allowances)
+    + for_grounds
+}
+
+// The outlets or switches that stand side by side in the box.
+spec fn gangs_in(device: Device) -> Int {
+  if device is :switches(_, groups) { return groups.size }
+  if device is :outlet(_) { 1 } else { 0 }
+}
+
+spec fn room_for(gauge: Gauge, limits: Limits) -> Int {
+  if gauge.awg == 14 { return limits.awg_14_volume.units }
+  if gauge.awg == 12 { limits.awg_12_volume.units } else { limits.awg_10_volume.units }
+}
+
+spec fn is_stocked(size: Volume, device: Device, limits: Limits) -> Bool {
+  gangs = gangs_in(device)
+  (gangs == 1 and limits.one_gang_boxes.has(size))
+    or (gangs == 2 and limits.two_gang_boxes.has(size))
+    or (gangs == 3 and limits.three_gang_boxes.has(size))
+    or (gangs == 4 and limits.four_gang_boxes.has(size))
+    or (device is :lamp(_) and limits.ceiling_boxes.has(size))
+    or (device is :junction and limits.junction_boxes.has(size))
 }

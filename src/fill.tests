@@ -61,7 +61,6 @@ test "the stock needn't be in order, and may run out" {
   expect fill(outlet, cables, Limits { one_gang_boxes: [11.99] }).size is none
 }
 
-// The claims take these two lookups on trust.
 test "each device has its own stock, and each gauge its own volume" {
   devices = [
     outlet,
