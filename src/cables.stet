@@ -32,8 +32,15 @@ pub fn Cable.touches(self, end: End) -> Bool { @from == end or @to == end }
 
 pub fn Cable.middle(self) -> Point { @route[@route.size / 2] }
 
-// Returns a Cable for each of the job's runs.
+pub spec fn has_cable_for_each_run(job: Job, cables: [Cable]) -> Bool {
+  cables.size == job.runs.size and every i in 0..cables.size {
+    cables[i].from == job.runs[i].from and cables[i].to == job.runs[i].to
+  }
+}
+
 pub fn cables_of(job: Job, branches: [Branch]) -> List<Cable> {
+  claim has_cable_for_each_run(job, result)
+
   indexes = job.box_indexes()
   var cables = List<Cable>()
   for index, route in routes_of(job) {

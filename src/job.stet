@@ -104,7 +104,19 @@ pub fn Job.box_at(self, point: Point) -> edit WiringBox? {
 }
 
 pub fn Job.circuit(self, number: CircuitNumber) -> Circuit {
+  claim result.rating.gauge == gauge_for(self, number)
+
   @circuits.first_where(circuit => circuit.number == number) else Circuit { number }
+}
+
+// The gauge of wire that a circuit's breaker calls for. A breaker is 15 amps until it's rated.
+pub spec fn gauge_for(job: Job, number: CircuitNumber) -> Gauge {
+  circuit = job.circuits.first_where(each => each.number == number) else return :awg_14
+  match circuit.rating {
+    :amps_15 => :awg_14
+    :amps_20 => :awg_12
+    :amps_30 => :awg_10
+  }
 }
 
 pub fn Job.end_at(self, point: Point) -> End? {

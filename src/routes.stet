@@ -22,6 +22,8 @@ pub fn squares_through(from: Point, bends: [Point], to: Point) -> List<Point> {
 
 // Returns the squares of each of the job's runs.
 pub fn routes_of(job: Job) -> List<List<Point>> {
+  claim result.size == job.runs.size
+
   places = job.places()
   job.runs.map(run => squares_through(places[run.from], run.bends, places[run.to]))
 }

@@ -1,10 +1,13 @@
 // Everything that's worked out from a job, and the flags for what's wrong with it.
 import ./branches { Branch, find_branches }
-import ./cables { Cable, cables_of }
+import ./cables { Cable, cables_of, has_cable_for_each_run }
 import ./coverage { Coverage }
-import ./fill { Fill, fill_of }
+import ./fill {
+  Fill, counts_every_wire, fill_of, has_exact_volume, has_smallest_box, holds_all, is_in_box,
+}
 import ./grid { Point }
-import ./job { Group, Job }
+import ./job { Group, Job, gauge_for }
+import ./limits { Gauge }
 import ./schedule { Breaker, breakers_of }
 import ./tracing { Feed, is_true_feed, trace_feeds }
 
@@ -45,6 +48,19 @@ pub fn Takeoff.of(job: Job) -> Takeoff {
   // Every device traces back to exactly one breaker, which is its circuit's, or it's flagged.
   claim every i in 0..job.boxes.size { is_soundly_fed(job, i) or result.flags.has(:feed(i)) }
 
+  // Every run has its cable, and every box is counted and sized from the cables that end at it.
+  claim has_cable_for_each_run(job, result.cables)
+  claim has_fill_for_each_box(job, result.cables, result.fills)
+
+  // The box that I'm told to use is never too small. If I'm told of none, that's flagged.
+  claim every i in 0..job.boxes.size {
+    match result.fills[i].size {
+      some(size) =>
+        is_large_enough(size.units, job, i, result.cables) and not result.flags.has(:overfull(i))
+      none => result.flags.has(:overfull(i))
+    }
+  }
+
   coverage = Coverage.of(job)
   feeds = trace_feeds(job)
   branches = find_branches(job, feeds)
@@ -52,11 +68,10 @@ pub fn Takeoff.of(job: Job) -> Takeoff {
   fills = fills_of(job, cables)
   breakers = breakers_of(job, feeds)
   flags = feed_flags(job, feeds)
-    + branches.filter_map(branch => branch.closing_run.map(run => Flag.wiring_loop(run)))
+    + loop_flags(branches)
     + group_flags(job, branches)
     + limit_flags(job, cables, fills, breakers)
-    + coverage.rooms.loose_ends(job.plan).map(point => Flag.loose_end(point))
-    + List.filled_by(coverage.gaps.size, gap => Flag.gap(gap))
+    + wall_flags(job, coverage)
   Takeoff { coverage, feeds, cables, fills, breakers, flags }
 }
 
@@ -64,12 +79,32 @@ spec fn is_soundly_fed(job: Job, box: Size) -> Bool {
   box < job.boxes.size and is_true_feed(job, job.boxes[box].number, :fed(job.boxes[box].circuit))
 }
 
+spec fn has_fill_for_each_box(job: Job, cables: [Cable], fills: [Fill]) -> Bool {
+  fills.size == job.boxes.size and every i, box in job.boxes {
+    counts_every_wire(fills[i], box, cables)
+      and has_exact_volume(fills[i], box, gauge_for(job, box.circuit), cables, job.limits)
+      and has_smallest_box(fills[i], box.device, job.limits)
+  }
+}
+
+spec fn is_large_enough(volume: Int, job: Job, index: Size, cables: [Cable]) -> Bool {
+  box = job.boxes.get(index) else return false
+  every gauge: Gauge {
+    if is_in_box(gauge, box, gauge_for(job, box.circuit), cables) {
+      holds_all(volume, box, gauge, cables, job.limits)
+    }
+  }
+}
+
 fn fills_of(job: Job, cables: [Cable]) -> List<Fill> {
+  claim has_fill_for_each_box(job, cables, result)
+
   job.boxes.map(box => fill_of(box, job.circuit(box.circuit).rating.gauge, cables, job.limits))
 }
 
 fn feed_flags(job: Job, feeds: [Feed]) -> List<Flag> {
   require feeds.size == job.boxes.size
+  claim every flag in result { flag is :feed(_) }
   claim every i in 0..feeds.size {
     result.has(:feed(i)) == (feeds[i] != :fed(job.boxes[i].circuit))
   }
@@ -82,8 +117,18 @@ fn feed_flags(job: Job, feeds: [Feed]) -> List<Flag> {
   flags
 }
 
+fn loop_flags(branches: [Branch]) -> List<Flag> {
+  claim every flag in result { flag is :wiring_loop(_) }
+
+  branches.filter_map(branch => branch.closing_run.map(run => Flag.wiring_loop(run)))
+}
+
 // A group works only if it has a lamp and a switch, and they're all on one branch.
 fn group_flags(job: Job, branches: [Branch]) -> List<Flag> {
+  claim every flag in result {
+    flag is :no_lamp(_, _) | :no_switch(_, _) | :split_group(_, _)
+  }
+
   var branch_of = Map<Size, Size>()
   for index, branch in branches {
     for stop in branch.stops { branch_of[stop.box] = index }
@@ -111,6 +156,8 @@ fn group_flags(job: Job, branches: [Branch]) -> List<Flag> {
 }
 
 fn limit_flags(job: Job, cables: [Cable], fills: [Fill], breakers: [Breaker]) -> List<Flag> {
+  claim every i in 0..fills.size { result.has(:overfull(i)) == (fills[i].size is none) }
+
   var flags = List<Flag>()
   for index, fill in fills {
     if fill.size is none { flags.push(:overfull(index)) }
@@ -128,4 +175,11 @@ fn limit_flags(job: Job, cables: [Cable], fills: [Fill], breakers: [Breaker]) ->
   }
 
   flags
+}
+
+fn wall_flags(job: Job, coverage: Coverage) -> List<Flag> {
+  claim every flag in result { flag is :loose_end(_) | :gap(_) }
+
+  coverage.rooms.loose_ends(job.plan).map(point => Flag.loose_end(point))
+    + List.filled_by(coverage.gaps.size, gap => Flag.gap(gap))
 }
