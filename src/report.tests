@@ -1,6 +1,6 @@
 import ./editing
 import ./grid { Area }
-import ./job { Circuit }
+import ./job { Circuit, CircuitNumber, Rating }
 import ./samples { wired }
 
 fn point(x: Int, y: Int) -> Point { Point { x, y } }
@@ -92,4 +92,75 @@ test "an exempt room is named, and a name can't hold a terminal's commands" {
   editing.toggle_exemption(edit job, point(9, 6))
   text = printout(job, Takeoff.of(job))
   expect text.contains("Not measured: Hall") and not text.contains("\x1b")
+}
+
+fn cells_of(row: Row) -> List<Text> {
+  row.text.split_text("  ").map(cell => "{cell.trim()}").filter(cell => not cell.is_empty())
+}
+
+// A cable as it's printed, such as "O1-S2  14/3?".
+data PrintedCable { ends: List<Text>, awg: Int, conductors: Int, is_guess: Bool }
+
+fn printed_cable(row: Row) -> PrintedCable {
+  [_, name, kind, ..] = cells_of(row) else panic("a short row: {row.text}")
+  numbers = kind.trim_suffix("?").split('/').filter_map(number => number.to_int())
+  PrintedCable {
+    ends: name.split('-').map(end => "{end}"),
+    awg: numbers[0],
+    conductors: numbers[1],
+    is_guess: kind.ends_with("?"),
+  }
+}
+
+// What's in each kind of box counts as this many conductors, and these are its sizes in stock.
+table Sample | device: Device                  | allowances: Int | stock: List<Int> {
+  an_outlet  | Device.outlet(:north)           | 3               | [1800, 2030, 2250]
+  a_switch   | Device.switches(:north, [1])    | 3               | [1800, 2030, 2250]
+  two_gangs  | Device.switches(:north, [1, 2]) | 5               | [3200, 3500]
+  a_lamp     | Device.lamp(1)                  | 1               | [1550, 2000, 2250]
+  a_junction | Device.junction                 | 1               | [2100, 3030, 4200]
+}
+
+table hundredths_for(awg: Int) -> Int {
+  14   => 200
+  12   => 225
+  else => 250
+}
+
+type Place = Int where 0 <= it <= 7
+
+// The claims end at the takeoff. This works each box out again from the printed cables.
+test "each printed box has room for the printed cables that end at it" (
+  picks: [(Bool, Sample); 7],
+  ratings: [Rating; 2],
+  pairs: List<(Place, Place)>,
+) {
+  runs = Set.of(pairs.filter(((a, b)) => a != b).map(((a, b)) => (Int(min(a, b)), Int(max(a, b)))))
+  boxes =
+    picks.map(((is_first, sample)) => (CircuitNumber(if is_first { 1 } else { 2 }), sample.device))
+  var job = wired(boxes, runs.keys())
+  job.circuits = List.filled_by(2, i => Circuit { number: i + 1, rating: ratings[i] })
+
+  takeoff = Takeoff.of(job)
+  cables = cable_sheet(job, takeoff).rows.map(row => printed_cable(row))
+  (box_rows, flags) = (box_sheet(job, takeoff).rows, flag_sheet(job, takeoff).text())
+  expect cables.size == runs.size and box_rows.size == picks.size
+
+  for index, (_, sample) in picks {
+    [name, _, wires, grounds, volume, to_use, _] = cells_of(box_rows[index]) else panic("a bad row")
+    entering = cables.filter(cable => cable.ends.has(name))
+    mark = if entering.any(cable => cable.is_guess) { "?" } else { "" }
+    expect wires == "{entering.sum(cable => cable.conductors + 1)}{mark}"
+    expect grounds == "{entering.size}"
+
+    gauges = entering.map(cable => cable.awg) + [14 - 2 * Int(ratings[boxes[index].0 - 1])]
+    quarters = 4 * (sample.allowances + min(entering.size, 1)) + max(entering.size - 4, 0)
+    needed = entering.sum(cable => cable.conductors * hundredths_for(cable.awg))
+      + (quarters * hundredths_for(gauges.min() else panic("there's the circuit's"))).ceil_div(4)
+    expect volume == "{needed / 100}.{(needed % 100).zero_pad(2)}"
+
+    size = sample.stock.first_where(each => each >= needed)
+    expect flags.contains("{name} needs {volume} cu in") == (size is none)
+    expect to_use.ends_with(size.map(each => " {F64(each) / 100.0} cu in") else "none in stock")
+  }
 }
