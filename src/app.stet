@@ -1,7 +1,7 @@
 // The editor's state, and what each command does to it. This module knows nothing about the screen.
 import ./editing
 import ./grid { Area, Point, Side }
-import ./job { Circuit, CircuitNumber, Group, Job, Refusal }
+import ./job { Circuit, CircuitNumber, Group, Job, Refusal, has_no_repeats }
 import ./limit_entry { Limit }
 import ./takeoff { Takeoff }
 
@@ -51,8 +51,13 @@ pub type App {
   // A warning about the last key, such as why it did nothing, or else empty.
   pub notice: Text = "",
 }
+  claim has_no_repeats(@job.value)
+  claim every job in @past { has_no_repeats(job.value) }
+  claim every job in @undone { has_no_repeats(job.value) }
 
 pub fn App.new(take job: Job) -> App {
+  proved require has_no_repeats(job)
+
   cursor = job.plan.bounds().map(area => Point { x: area.left, y: area.top })
   App {
     cursor: cursor else Point { x: 0, y: 0 },
@@ -63,6 +68,8 @@ pub fn App.new(take job: Job) -> App {
 
 // Returns the job that this one replaces.
 fn App.show_job(edit self, take job: Frozen<Job>) -> Frozen<Job> {
+  proved require has_no_repeats(job.value)
+
   @takeoff = Frozen.of(Takeoff.of(job.value))
   @revision += 1
   replace(edit @job, job)

@@ -153,9 +153,23 @@ pub fn Run.other_end(self, end: End) -> End {
 
 pub fn Run.touches(self, end: End) -> Bool { @from == end or @to == end }
 
+// No two boxes have one number, and no box has two switches for the same lamps. This is the part of
+// `Job.check` that the proofs rely on.
+pub spec fn has_no_repeats(job: Job) -> Bool {
+  (every j in 0..job.boxes.size {
+    every i in 0..j { job.boxes[i].number != job.boxes[j].number }
+  }) and every box in job.boxes { has_distinct_gangs(box.device) }
+}
+
+pub spec fn has_distinct_gangs(device: Device) -> Bool {
+  if device is :switches(_, groups) { groups.all_distinct(group => group) } else { true }
+}
+
 // Fails unless the job could be built as it's drawn. Each edit and each file has to pass this, so
 // other code relies on it. Unfinished or mistaken wiring does pass, and is flagged instead.
 pub fn Job.check(self) {
+  claim if succeeds { has_no_repeats(self) }
+
   if not @labels.all(label => label.at.is_on_sheet()) { refuse("A label would be off the sheet.") }
   if Set.of(@circuits.map(circuit => circuit.number)).size < @circuits.size {
     refuse("Two circuits have the same number.")
@@ -167,7 +181,15 @@ pub fn Job.check(self) {
     taken.add(panel)
   }
 
-  for box in @boxes {
+  for at, box in @boxes {
+    invariant every done in @boxes[..at] {
+      numbers.has(done.number) and has_distinct_gangs(done.device)
+    }
+
+    invariant every j in 0..at {
+      every i in 0..j { @boxes[i].number != @boxes[j].number }
+    }
+
     name = box.name()
     if numbers.has(box.number) { refuse("Two boxes have the number {box.number}.") }
     if taken.has(box.at) { refuse("That would put two boxes on one square.") }
