@@ -1,7 +1,7 @@
 // The editor's state, and what each command does to it. This module knows nothing about the screen.
 import ./editing
 import ./grid { Area, Point, Side }
-import ./job { Circuit, CircuitNumber, Group, Job, Refusal, has_no_repeats }
+import ./job { Circuit, CircuitNumber, Group, Job, Refusal, is_well_formed }
 import ./limit_entry { Limit }
 import ./takeoff { Takeoff }
 
@@ -51,12 +51,12 @@ pub type App {
   // A warning about the last key, such as why it did nothing, or else empty.
   pub notice: Text = "",
 }
-  claim has_no_repeats(@job.value)
-  claim every job in @past { has_no_repeats(job.value) }
-  claim every job in @undone { has_no_repeats(job.value) }
+  claim is_well_formed(@job.value)
+  claim every job in @past { is_well_formed(job.value) }
+  claim every job in @undone { is_well_formed(job.value) }
 
 pub fn App.new(take job: Job) -> App {
-  proved require has_no_repeats(job)
+  proved require is_well_formed(job)
 
   cursor = job.plan.bounds().map(area => Point { x: area.left, y: area.top })
   App {
@@ -68,7 +68,7 @@ pub fn App.new(take job: Job) -> App {
 
 // Returns the job that this one replaces.
 fn App.show_job(edit self, take job: Frozen<Job>) -> Frozen<Job> {
-  proved require has_no_repeats(job.value)
+  proved require is_well_formed(job.value)
 
   @takeoff = Frozen.of(Takeoff.of(job.value))
   @revision += 1

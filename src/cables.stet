@@ -1,5 +1,5 @@
 // Works out the cable for each run: its conductors, its gauge and its length.
-import ./branches { Branch }
+import ./branches { Branch, are_branches_of }
 import ./chains { fewest_conductors }
 import ./conductors { Conductor, wire }
 import ./grid { Point, Side, inches_per_square }
@@ -39,6 +39,7 @@ pub spec fn has_cable_for_each_run(job: Job, cables: [Cable]) -> Bool {
 }
 
 pub fn cables_of(job: Job, branches: [Branch]) -> List<Cable> {
+  proved require are_branches_of(job, branches)
   claim has_cable_for_each_run(job, result)
 
   indexes = job.box_indexes()

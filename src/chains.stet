@@ -2,7 +2,7 @@
 //
 // The groups on a branch have to be chosen together. They share one hot, so a first switch is
 // cheaper if the hot already goes there for another group.
-import ./branches { Branch }
+import ./branches { Branch, is_tree }
 import ./job { Group }
 
 // No cable has fewer.
@@ -25,6 +25,8 @@ type Members { group: Group, switches: List<Size> = [], lamps: List<Size> = [] }
 // Returns a chain for each group that has a switch. `hot` and `neutral` are the runs that have
 // those however the switches are chained.
 pub fn choose_chains(branch: Branch, hot: Set<Size>, neutral: Set<Size>) -> Map<Group, Chain> {
+  proved require is_tree(branch.stops)
+
   var tally = Tally.new(branch, hot, neutral), chains = Map<Group, Chain>()
   var shared = List<Members>()
   for members in switched_groups(branch) {
@@ -76,6 +78,8 @@ fn has_few_choices(groups: [Members]) -> Bool {
 }
 
 fn chains_to_try(branch: Branch, members: Members) -> List<Chain> {
+  proved require is_tree(branch.stops)
+
   ends_to_try(members.switches).map(((first, last)) => {
     Chain.new(branch, order_between(branch, members.switches, first, last), members.lamps)
   })
@@ -92,6 +96,8 @@ fn ends_to_try(switches: [Size]) -> List<(Size, Size)> {
 // out and back along each side road that has a switch. No order with those ends can put fewer in
 // any run, so the ends are all that there is to choose.
 fn order_between(branch: Branch, switches: [Size], first: Size, last: Size) -> List<Size> {
+  proved require is_tree(branch.stops)
+
   between = switches.filter(switch => switch != first and switch != last).map(switch => {
     // This grows with how far along the way the switch's side road turns off.
     turning = branch.span([first, switch]).size - branch.span([switch, last]).size
@@ -104,6 +110,8 @@ fn order_between(branch: Branch, switches: [Size], first: Size, last: Size) -> L
 }
 
 fn Chain.new(branch: Branch, take switches: List<Size>, lamps: [Size]) -> Chain {
+  proved require is_tree(branch.stops)
+
   Chain {
     travelers: List.filled_by(switches.size - 1, pair => branch.span(switches[pair..pair + 2])),
     switched_leg: branch.span(switches.last_items(1) + lamps),

@@ -3,7 +3,7 @@
 // Each conductor joins a set of boxes, and so it's in every run between them. For a group of lamps,
 // the hot goes to the first switch, a pair of travelers goes from each switch to the next, and a
 // switched leg goes from the last switch to the lamps.
-import ./branches { Branch }
+import ./branches { Branch, is_tree }
 import ./chains { choose_chains, fewest_conductors }
 import ./job { Group }
 
@@ -18,6 +18,8 @@ pub type Conductor =
 pub data Wiring { conductors: List<List<Conductor>>, chains: Map<Group, List<Size>> }
 
 pub fn wire(branch: Branch, has_neutral_at_switches: Bool) -> Wiring {
+  proved require is_tree(branch.stops)
+
   switched_groups = Set.of(branch.stops.flat_map(stop => {
     if stop.device is :switches(_, groups) { groups } else { [] }
   }))

@@ -125,6 +125,8 @@ pub fn Job.end_at(self, point: Point) -> End? {
 
 // Returns the square of everything that a run can end at.
 pub fn Job.places(self) -> Map<End, Point> {
+  claim every end, _ in result { is_a_place(self, end) }
+
   var places = Map.of(@boxes, box => (End.box(box.number), box.at))
   if @panel is some(panel) { places[:panel] = panel }
   places
@@ -132,19 +134,38 @@ pub fn Job.places(self) -> Map<End, Point> {
 
 // Returns each box's position in `boxes`.
 pub fn Job.box_indexes(self) -> Map<End, Size> {
+  claim are_box_indexes(self, result)
+
   var indexes = Map<End, Size>()
   for index, box in @boxes { indexes[:box(box.number)] = index }
   indexes
 }
 
+pub spec fn are_box_indexes(job: Job, indexes: Map<End, Size>) -> Bool {
+  (every end, box in indexes { box < job.boxes.size and end == end_of(job, box) })
+    and every box in 0..job.boxes.size { indexes.has(end_of(job, box)) }
+}
+
 // Returns the positions in `runs` of those that end at each place.
 pub fn Job.runs_by_end(self) -> Map<End, List<Size>> {
+  claim are_runs_by_end(@runs, result)
+
   var runs_at = Map<End, List<Size>>()
   for index, run in @runs {
-    for end in [run.from, run.to] { runs_at.get_or_insert(end, []).push(index) }
+    invariant are_runs_by_end(@runs[..index], runs_at)
+
+    runs_at.get_or_insert(run.from, []).push(index)
+    runs_at.get_or_insert(run.to, []).push(index)
   }
 
   runs_at
+}
+
+pub spec fn are_runs_by_end(runs: [Run], runs_at: Map<End, List<Size>>) -> Bool {
+  every end: End, run: Size {
+    (runs_at.get(end) is some(listed) and listed.has(run))
+      == (run < runs.size and (runs[run].from == end or runs[run].to == end))
+  }
 }
 
 pub fn Run.other_end(self, end: End) -> End {
@@ -153,12 +174,23 @@ pub fn Run.other_end(self, end: End) -> End {
 
 pub fn Run.touches(self, end: End) -> Bool { @from == end or @to == end }
 
-// No two boxes have one number, and no box has two switches for the same lamps. This is the part of
-// `Job.check` that the proofs rely on.
-pub spec fn has_no_repeats(job: Job) -> Bool {
+// No two boxes have one number, no box has two switches for the same lamps, and no run ends at a
+// box that isn't there. This is the part of `Job.check` that the proofs rely on.
+pub spec fn is_well_formed(job: Job) -> Bool {
   (every j in 0..job.boxes.size {
     every i in 0..j { job.boxes[i].number != job.boxes[j].number }
-  }) and every box in job.boxes { has_distinct_gangs(box.device) }
+  })
+    and (every box in job.boxes { has_distinct_gangs(box.device) })
+    and every run in job.runs { is_a_place(job, run.from) and is_a_place(job, run.to) }
+}
+
+spec fn is_a_place(job: Job, end: End) -> Bool {
+  end is :panel or any i in 0..job.boxes.size { end == end_of(job, i) }
+}
+
+// The box at this position in the job's list, as the end of a run.
+pub spec fn end_of(job: Job, box: Int) -> End {
+  if 0 <= box < job.boxes.size { :box(job.boxes[box].number) } else { :panel }
 }
 
 pub spec fn has_distinct_gangs(device: Device) -> Bool {
@@ -168,7 +200,7 @@ pub spec fn has_distinct_gangs(device: Device) -> Bool {
 // Fails unless the job could be built as it's drawn. Each edit and each file has to pass this, so
 // other code relies on it. Unfinished or mistaken wiring does pass, and is flagged instead.
 pub fn Job.check(self) {
-  claim if succeeds { has_no_repeats(self) }
+  claim if succeeds { is_well_formed(self) }
 
   if not @labels.all(label => label.at.is_on_sheet()) { refuse("A label would be off the sheet.") }
   if Set.of(@circuits.map(circuit => circuit.number)).size < @circuits.size {
@@ -211,6 +243,10 @@ pub fn Job.check(self) {
 }
 
 fn Job.check_runs(self) {
+  claim if succeeds {
+    every run in @runs { is_a_place(self, run.from) and is_a_place(self, run.to) }
+  }
+
   places = @places()
   var joined = Set<(End, End)>()
   for run in @runs {

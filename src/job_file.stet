@@ -2,7 +2,7 @@
 import file_changes { Snapshot }
 import io
 import json
-import ./job { Job, has_no_repeats }
+import ./job { Job, is_well_formed }
 
 // What the file held when we last read or wrote it. A save is refused if it holds anything else.
 pub type JobFile { known: Snapshot, attempted: List<u8>? = none }
@@ -17,7 +17,7 @@ pub fn JobFile.job(self) -> Job? { decode(try @known.bytes) }
 pub fn read(path: Path) -> Job { decode(io.read(path)) }
 
 fn decode(bytes: [u8]) -> Job {
-  claim if succeeds { has_no_repeats(result) }
+  claim if succeeds { is_well_formed(result) }
 
   job = json.decode_saved<Job>(bytes) catch e { fail Unreadable { reason: "{e}" } }
   job.check() catch refusal { fail Unreadable { reason: refusal.message } }

@@ -6,7 +6,7 @@ import ./fill {
   Fill, counts_every_wire, fill_of, has_exact_volume, has_smallest_box, holds_all, is_in_box,
 }
 import ./grid { Point }
-import ./job { Group, Job, gauge_for, has_no_repeats }
+import ./job { Group, Job, gauge_for, is_well_formed }
 import ./limits { Gauge }
 import ./schedule { Breaker, breakers_of }
 import ./tracing { Feed, is_true_feed, trace_feeds }
@@ -45,7 +45,7 @@ pub type Takeoff {
 }
 
 pub fn Takeoff.of(job: Job) -> Takeoff {
-  proved require has_no_repeats(job)
+  proved require is_well_formed(job)
 
   // Every device traces back to exactly one breaker, which is its circuit's, or it's flagged.
   claim every i in 0..job.boxes.size { is_soundly_fed(job, i) or result.flags.has(:feed(i)) }

@@ -1,12 +1,12 @@
 // Follows the runs from each breaker, to find which breakers can make each box live.
-import ./job { BoxNumber, CircuitNumber, End, Job, Run }
+import ./job { BoxNumber, CircuitNumber, End, Job, Run, end_of, is_well_formed }
 
 // A box that's crossed is on at least these two breakers.
 pub type Feed = unfed | fed(CircuitNumber) | crossed(CircuitNumber, CircuitNumber)
 
 spec data Hops { count: Int }
 
-spec fn joins(run: Run, a: End, b: End) -> Bool {
+pub spec fn joins(run: Run, a: End, b: End) -> Bool {
   (run.from == a and run.to == b) or (run.from == b and run.to == a)
 }
 
@@ -43,10 +43,26 @@ pub spec fn is_true_feed(job: Job, number: BoxNumber, feed: Feed) -> Bool {
   }
 }
 
+pub spec fn are_true_feeds(job: Job, feeds: [Feed]) -> Bool {
+  feeds.size == job.boxes.size
+    and every i in 0..feeds.size { is_true_feed(job, job.boxes[i].number, feeds[i]) }
+}
+
+// Whether the box at this position in the job's list is on this breaker, and on no other.
+pub spec fn is_fed_by(job: Job, box: Int, breaker: CircuitNumber) -> Bool {
+  0 <= box < job.boxes.size and is_true_feed(job, job.boxes[box].number, :fed(breaker))
+}
+
+// Whether a run goes straight from one of these boxes to the other.
+pub spec fn are_neighbors(job: Job, a: Int, b: Int) -> Bool {
+  0 <= a < job.boxes.size
+    and 0 <= b < job.boxes.size
+    and any run in job.runs { joins(run, end_of(job, a), end_of(job, b)) }
+}
+
 // Returns a Feed for each of the job's boxes.
 pub fn trace_feeds(job: Job) -> List<Feed> {
-  claim result.size == job.boxes.size
-  claim every i in 0..result.size { is_true_feed(job, job.boxes[i].number, result[i]) }
+  claim are_true_feeds(job, result)
 
   var reached = Map<CircuitNumber, Set<BoxNumber>>()
   for at, box in job.boxes {
@@ -209,6 +225,90 @@ proof fn breaker_has_a_box(job: Job, breaker: CircuitNumber, number: BoxNumber) 
   if every box in job.boxes { box.circuit != breaker } {
     prove every hops: Hops { not leads_to(job, breaker, number, hops.count) } by {
       nothing_is_missed(job, breaker, Set<BoxNumber>(), number, hops.count)
+    }
+  }
+}
+
+pub proof fn neighbors_share_a_breaker(job: Job, a: Int, b: Int, breaker: CircuitNumber) {
+  require are_neighbors(job, a, b)
+  claim is_fed_by(job, a, breaker) == is_fed_by(job, b, breaker)
+
+  (first, second) = (job.boxes[a].number, job.boxes[b].number)
+  if job.runs.find_where(run => joins(run, :box(first), :box(second))) is some(at) {
+    prove every other: CircuitNumber {
+      is_connected(job, other, first) == is_connected(job, other, second)
+    } by {
+      if job.runs[at].from == :box(first) {
+        ends_are_alike(job, other, at, first, second)
+      } else {
+        ends_are_alike(job, other, at, second, first)
+      }
+    }
+  }
+}
+
+// Whether each box that's on one breaker is marked, if it has a home run or a marked neighbor.
+pub spec fn has_spread_fully(job: Job, feeds: [Feed], is_marked: [Bool]) -> Bool {
+  feeds.size == job.boxes.size
+    and is_marked.size == job.boxes.size
+    and (every box in 0..job.boxes.size {
+      if feeds[box] is :fed(_) and any run in job.runs { joins(run, :panel, end_of(job, box)) } {
+        is_marked[box]
+      }
+    })
+    and every a in 0..job.boxes.size {
+      every b in 0..job.boxes.size {
+        if is_marked[a] and are_neighbors(job, a, b) { is_marked[b] }
+      }
+    }
+}
+
+pub proof fn fed_boxes_are_marked(
+  job: Job,
+  feeds: [Feed],
+  is_marked: [Bool],
+  box: Size,
+  breaker: CircuitNumber,
+) {
+  require is_well_formed(job), are_true_feeds(job, feeds), has_spread_fully(job, feeds, is_marked)
+  require is_fed_by(job, box, breaker)
+  claim is_marked[box]
+
+  prove every hops: Hops {
+    if leads_to(job, breaker, job.boxes[box].number, hops.count) { is_marked[box] }
+  } by {
+    marked_within(job, feeds, is_marked, box, breaker, hops.count)
+  }
+}
+
+proof fn marked_within(
+  job: Job,
+  feeds: [Feed],
+  is_marked: [Bool],
+  box: Int,
+  breaker: CircuitNumber,
+  hops: Int,
+) {
+  require is_well_formed(job), are_true_feeds(job, feeds), has_spread_fully(job, feeds, is_marked)
+  require is_fed_by(job, box, breaker), leads_to(job, breaker, job.boxes[box].number, hops)
+  claim is_marked[box]
+  decreases hops
+
+  prove feeds[box] is :fed(_)
+
+  if not has_home_run(job, breaker, job.boxes[box].number) {
+    prove any other in 0..job.boxes.size {
+      are_neighbors(job, other, box) and leads_to(job, breaker, job.boxes[other].number, hops - 1)
+    }
+
+    prove every other in 0..job.boxes.size {
+      if are_neighbors(job, other, box)
+          and leads_to(job, breaker, job.boxes[other].number, hops - 1) {
+        is_marked[other]
+      }
+    } by {
+      neighbors_share_a_breaker(job, other, box, breaker)
+      marked_within(job, feeds, is_marked, other, breaker, hops - 1)
     }
   }
 }

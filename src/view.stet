@@ -6,7 +6,7 @@ import extra/tui { Key, Style }
 import ./app { App, Command }
 import ./drawing { Viewport, Zoom }
 import ./grid { Area, Side, feet_and_inches, squares_as_length }
-import ./job { Circuit, Job, group_letter, has_no_repeats }
+import ./job { Circuit, Job, group_letter, is_well_formed }
 import ./limit_entry { Limit }
 import ./report { Sheet, box_to_use, guess_mark }
 import ./wording { conductor_list, cubic_inches, explain }
@@ -40,7 +40,7 @@ const warning_style = Style { color: :red, bold: true }
 
 // A house that's already drawn opens zoomed out, to show all of it.
 pub fn Screen.new(job: Job) -> Screen {
-  proved require has_no_repeats(job)
+  proved require is_well_formed(job)
 
   zoom = if job.plan.bounds() is none { Zoom.close } else { :far }
   Screen { app: App.new(job), viewport: Viewport.of(job.plan, zoom) }
