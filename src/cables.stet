@@ -3,7 +3,7 @@ import ./branches { Branch, are_branches_of }
 import ./chains { fewest_conductors }
 import ./conductors { Conductor, wire }
 import ./grid { Point, Side, inches_per_square }
-import ./job { CircuitNumber, End, Job }
+import ./job { CircuitNumber, End, Job, is_well_formed }
 import ./limits { Gauge, Limits }
 import ./plan { Plan }
 import ./routes { routes_of }
@@ -39,7 +39,7 @@ pub spec fn has_cable_for_each_run(job: Job, cables: [Cable]) -> Bool {
 }
 
 pub fn cables_of(job: Job, branches: [Branch]) -> List<Cable> {
-  proved require are_branches_of(job, branches)
+  proved require is_well_formed(job), are_branches_of(job, branches)
   claim has_cable_for_each_run(job, result)
 
   indexes = job.box_indexes()

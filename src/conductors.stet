@@ -5,7 +5,7 @@
 // switched leg goes from the last switch to the lamps.
 import ./branches { Branch, is_tree }
 import ./chains { choose_chains, fewest_conductors }
-import ./job { Group }
+import ./job { Group, has_distinct_gangs }
 
 pub type Conductor =
   | hot
@@ -18,7 +18,8 @@ pub type Conductor =
 pub data Wiring { conductors: List<List<Conductor>>, chains: Map<Group, List<Size>> }
 
 pub fn wire(branch: Branch, has_neutral_at_switches: Bool) -> Wiring {
-  proved require is_tree(branch.stops)
+  proved require is_tree(branch.stops),
+    every stop in branch.stops { has_distinct_gangs(stop.device) }
 
   switched_groups = Set.of(branch.stops.flat_map(stop => {
     if stop.device is :switches(_, groups) { groups } else { [] }
