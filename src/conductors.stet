@@ -3,9 +3,11 @@
 // Each conductor joins a set of boxes, and so it's in every run between them. For a group of lamps,
 // the hot goes to the first switch, a pair of travelers goes from each switch to the next, and a
 // switched leg goes from the last switch to the lamps.
-import ./branches { Branch, is_tree }
-import ./chains { choose_chains, fewest_conductors }
-import ./job { Group, has_distinct_gangs }
+import ./branches { Branch, Stop, covers, is_between, is_tree }
+import ./chains {
+  Chain, are_switches_of, choose_chains, fewest_conductors, has_switch, is_chain_of, is_switched,
+}
+import ./job { Device, Group, has_distinct_gangs }
 
 pub type Conductor =
   | hot
@@ -20,16 +22,26 @@ pub data Wiring { conductors: List<List<Conductor>>, chains: Map<Group, List<Siz
 pub fn wire(branch: Branch, has_neutral_at_switches: Bool) -> Wiring {
   proved require is_tree(branch.stops),
     every stop in branch.stops { has_distinct_gangs(stop.device) }
+  claim is_working(branch.stops, result, has_neutral_at_switches)
 
   switched_groups = Set.of(branch.stops.flat_map(stop => {
     if stop.device is :switches(_, groups) { groups } else { [] }
   }))
+
+  prove every group in switched_groups { is_switched(branch.stops, group) }
 
   // A lamp that has no switch is wired to stay on, and a junction box at a dead end is kept ready
   // for whatever is added to it.
   parents = Set.of(branch.stops.map(stop => stop.parent))
   var needs_hot: List<Size> = [0], needs_neutral: List<Size> = [0]
   for index, stop in branch.stops {
+    invariant needs_hot.has(0) and needs_neutral.has(0)
+    invariant every done in 0..index {
+      (needs_hot.has(done) or not is_always_live(branch.stops, branch.stops[done].device))
+        and (needs_neutral.has(done)
+          or not takes_neutral(branch.stops[done].device, has_neutral_at_switches))
+    }
+
     (is_hot, is_neutral) = match stop.device {
       :outlet(_) => (true, true)
       :lamp(group) => (not switched_groups.has(group), true)
@@ -43,26 +55,207 @@ pub fn wire(branch: Branch, has_neutral_at_switches: Bool) -> Wiring {
 
   var hot = branch.span(needs_hot)
   neutral = branch.span(needs_neutral)
+  prove every stop in needs_hot { covers(branch.stops, hot, 0, stop) }
+  prove every stop in needs_neutral { covers(branch.stops, neutral, 0, stop) }
   chains = choose_chains(branch, hot, neutral)
 
+  spec always_hot = hot
+  groups = chains.keys().sorted()
+  for at, group in groups {
+    invariant every run in always_hot { hot.has(run) }
+    invariant every done in groups[..at] { covers(branch.stops, hot, 0, chains[done].switches[0]) }
+
+    hot.add_all(branch.span([0, chains[group].switches[0]]))
+  }
+
   var wiring = Wiring { conductors: List.filled(branch.stops.size, []), chains: Map() }
-  var switching = List<(Set<Size>, Conductor)>()
-  for group in chains.keys().sorted() {
-    chain = chains[group]
-    hot.add_all(branch.span([0, chain.switches[0]]))
-    for pair, stops in chain.travelers {
-      for _ in 0..2 { switching.push((stops, :travelers(group, pair))) }
+  wiring.conductors[0] = [:hot, :neutral]
+  lay(edit wiring.conductors, hot, :hot)
+  lay(edit wiring.conductors, neutral, :neutral)
+
+  spec powered = wiring.conductors
+  prove is_in_each(powered, hot, :hot, 1) and is_in_each(powered, neutral, :neutral, 1)
+  prove every stop in needs_hot { is_carried(branch.stops, powered, :hot, 1, 0, stop) }
+  prove every stop in needs_neutral { is_carried(branch.stops, powered, :neutral, 1, 0, stop) }
+  prove is_powered(branch.stops, powered, has_neutral_at_switches)
+  for at, group in groups {
+    invariant keeps_all(powered, wiring.conductors)
+    invariant every done in groups[..at] {
+      wiring.chains.get(done) == chains[done].switches
+        and is_laid(wiring.conductors, done, chains[done])
     }
 
-    switching.push((chain.switched_leg, :switched(group)))
-    wiring.chains[group] = chain.switches
+    lay_chain(edit wiring.conductors, group, chains[group])
+    wiring.chains[group] = chains[group].switches
   }
 
-  wiring.conductors[0] = [:hot, :neutral]
-  for (stops, conductor) in [(hot, Conductor.hot), (neutral, :neutral)] + switching {
-    for stop in stops { wiring.conductors[stop].push(conductor) }
+  prove every group, _ in chains { groups.has(group) }
+  prove every group in groups { wiring.chains.get(group) == chains[group].switches }
+  add_spares(edit wiring.conductors)
+  prove keeps_all(powered, wiring.conductors)
+  prove is_powered(branch.stops, wiring.conductors, has_neutral_at_switches)
+  prove every group in groups { is_laid(wiring.conductors, group, chains[group]) }
+  prove every group in groups {
+    is_chained(branch.stops, wiring.conductors, group, chains[group].switches)
+  } by {
+    laid_chain_works(branch.stops, wiring.conductors, hot, group, chains[group])
   }
 
-  for edit run in wiring.conductors { run.grow_to(fewest_conductors, :spare) }
   wiring
+}
+
+// Adds one conductor to the run to each of these stops.
+fn lay(edit runs: List<List<Conductor>>, stops: Set<Size>, conductor: Conductor) {
+  claim keeps_all(old runs, runs)
+  claim every run in 0..runs.size {
+    if stops.has(run) {
+      runs[run].count_of(conductor) > (old runs)[run].count_of(conductor)
+    }
+  }
+
+  for stop in stops {
+    invariant keeps_all(old runs, runs)
+    invariant every run in 0..runs.size {
+      if stops.has(run) and not _rest.has(run) {
+        runs[run].count_of(conductor) > (old runs)[run].count_of(conductor)
+      }
+    }
+
+    runs[stop].push(conductor)
+  }
+}
+
+fn lay_chain(edit runs: List<List<Conductor>>, group: Group, chain: Chain) {
+  claim keeps_all(old runs, runs) and is_laid(runs, group, chain)
+
+  for pair, stops in chain.travelers {
+    invariant keeps_all(old runs, runs)
+    invariant every done in 0..pair {
+      is_in_each(runs, chain.travelers[done], :travelers(group, done), 2)
+    }
+
+    lay(edit runs, stops, :travelers(group, pair))
+    lay(edit runs, stops, :travelers(group, pair))
+  }
+
+  lay(edit runs, chain.switched_leg, :switched(group))
+}
+
+fn add_spares(edit runs: List<List<Conductor>>) {
+  claim keeps_all(old runs, runs)
+
+  for edit run in runs { run.grow_to(fewest_conductors, :spare) }
+}
+
+// The rest of this file is what the claims mean.
+
+// Whether the branch is powered, and each group that has a switch is chained as `wiring` says.
+pub spec fn is_working(stops: [Stop], wiring: Wiring, has_neutral_at_switches: Bool) -> Bool {
+  is_powered(stops, wiring.conductors, has_neutral_at_switches) and every group: Group {
+    if is_switched(stops, group) {
+      wiring.chains.get(group) is some(switches)
+        and is_chained(stops, wiring.conductors, group, switches)
+    }
+  }
+}
+
+// The home run brings a hot and a neutral, and they go on to each stop that needs them.
+pub spec fn is_powered(
+  stops: [Stop],
+  runs: [List<Conductor>],
+  has_neutral_at_switches: Bool,
+) -> Bool {
+  runs.size == stops.size
+    and runs.size > 0
+    and runs[0].count_of(:hot) >= 1
+    and runs[0].count_of(:neutral) >= 1
+    and every stop in 0..stops.size {
+      (if is_always_live(stops, stops[stop].device) { is_carried(stops, runs, :hot, 1, 0, stop) })
+        and if takes_neutral(stops[stop].device, has_neutral_at_switches) {
+          is_carried(stops, runs, :neutral, 1, 0, stop)
+        }
+    }
+}
+
+spec fn is_always_live(stops: [Stop], device: Device) -> Bool {
+  device is :outlet(_) or (device is :lamp(group) and not is_switched(stops, group))
+}
+
+pub spec fn takes_neutral(device: Device, has_neutral_at_switches: Bool) -> Bool {
+  device is :outlet(_) | :lamp(_) or (device is :switches(_, _) and has_neutral_at_switches)
+}
+
+// The hot gets to the first switch, two travelers go from each to the next, and the switched leg
+// goes from the last to each lamp.
+pub spec fn is_chained(
+  stops: [Stop],
+  runs: [List<Conductor>],
+  group: Group,
+  switches: [Size],
+) -> Bool {
+  switches.size > 0
+    and are_switches_of(stops, group, switches)
+    and is_carried(stops, runs, :hot, 1, 0, switches[0])
+    and (every pair: Size {
+      if pair + 1 < switches.size {
+        is_carried(stops, runs, :travelers(group, pair), 2, switches[pair], switches[pair + 1])
+      }
+    })
+    and every lamp in 0..stops.size {
+      if stops[lamp].device == :lamp(group) {
+        is_carried(stops, runs, :switched(group), 1, switches[switches.size - 1], lamp)
+      }
+    }
+}
+
+// Whether every run between two stops has this many wires of a conductor.
+pub spec fn is_carried(
+  stops: [Stop],
+  runs: [List<Conductor>],
+  conductor: Conductor,
+  wires: Int,
+  a: Int,
+  b: Int,
+) -> Bool {
+  every run in 0..runs.size {
+    if is_between(stops, run, a, b) { runs[run].count_of(conductor) >= wires }
+  }
+}
+
+spec fn keeps_all(before: [List<Conductor>], after: [List<Conductor>]) -> Bool {
+  before.size == after.size and every run in 0..after.size {
+    every conductor: Conductor {
+      after[run].count_of(conductor) >= before[run].count_of(conductor)
+    }
+  }
+}
+
+spec fn is_in_each(
+  runs: [List<Conductor>],
+  stops: Set<Size>,
+  conductor: Conductor,
+  wires: Int,
+) -> Bool {
+  every run in 0..runs.size {
+    if stops.has(run) { runs[run].count_of(conductor) >= wires }
+  }
+}
+
+spec fn is_laid(runs: [List<Conductor>], group: Group, chain: Chain) -> Bool {
+  is_in_each(runs, chain.switched_leg, :switched(group), 1)
+    and every pair in 0..chain.travelers.size {
+      is_in_each(runs, chain.travelers[pair], :travelers(group, pair), 2)
+    }
+}
+
+proof fn laid_chain_works(
+  stops: [Stop],
+  runs: [List<Conductor>],
+  hot: Set<Size>,
+  group: Group,
+  chain: Chain,
+) {
+  require is_chain_of(stops, group, chain), is_laid(runs, group, chain)
+  require covers(stops, hot, 0, chain.switches[0]), is_in_each(runs, hot, :hot, 1)
+  claim is_chained(stops, runs, group, chain.switches)
 }
