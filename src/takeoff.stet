@@ -1,6 +1,6 @@
 // Everything that's worked out from a job, and the flags for what's wrong with it.
 import ./branches { Branch, find_branches }
-import ./cables { Cable, cables_of, has_cable_for_each_run }
+import ./cables { Cable, cables_of, has_cable_for_each_run, has_right_gauge }
 import ./coverage { Coverage }
 import ./fill {
   Fill, counts_every_wire, fill_of, has_exact_volume, has_smallest_box, holds_all, is_in_box,
@@ -52,6 +52,7 @@ pub fn Takeoff.of(job: Job) -> Takeoff {
 
   // Every run has its cable, and every box is counted and sized from the cables that end at it.
   claim has_cable_for_each_run(job, result.cables)
+  claim every cable in result.cables { has_right_gauge(job, cable) }
   claim has_fill_for_each_box(job, result.cables, result.fills)
 
   // The box that I'm told to use is never too small. If I'm told of none, that's flagged.
