@@ -1,5 +1,5 @@
 // Everything that's worked out from a job, and the flags for what's wrong with it.
-import ./branches { Branch, find_branches }
+import ./branches { Branch, are_branches_of, find_branches }
 import ./cables { Cable, cables_of, has_cable_for_each_run, has_right_gauge }
 import ./coverage { Coverage }
 import ./fill {
@@ -9,7 +9,10 @@ import ./grid { Point }
 import ./job { Group, Job, gauge_for, is_well_formed }
 import ./limits { Gauge }
 import ./schedule { Breaker, breakers_of }
-import ./tracing { Feed, is_true_feed, trace_feeds }
+import ./tracing { Feed, is_fed_by, trace_feeds }
+import ./working {
+  has_member, house_works, is_in_group, is_split, is_supplied, is_switching_right, is_worked_out,
+}
 
 // A box, a run or a gap is a position in its list.
 pub type Flag =
@@ -48,7 +51,25 @@ pub fn Takeoff.of(job: Job) -> Takeoff {
   proved require is_well_formed(job)
 
   // Every device traces back to exactly one breaker, which is its circuit's, or it's flagged.
-  claim every i in 0..job.boxes.size { is_soundly_fed(job, i) or result.flags.has(:feed(i)) }
+  claim every i in 0..job.boxes.size {
+    is_fed_by(job, i, job.boxes[i].circuit) or result.flags.has(:feed(i))
+  }
+
+  // A box's cables are worked out, unless it's flagged or a loop is.
+  claim every i in 0..job.boxes.size {
+    is_worked_out(job, result.cables, i)
+      or result.flags.has(:feed(i))
+      or has_loop_flag(result.flags)
+  }
+
+  // The cables that are worked out make the house work, but for a group that's flagged as split.
+  claim every i in 0..job.boxes.size {
+    if is_worked_out(job, result.cables, i) { is_supplied(job, result.cables, i) }
+  }
+
+  claim every group: Group {
+    is_switching_right(job, result.cables, group) or has_split_flag(result.flags, group)
+  }
 
   // Every run has its cable, and every box is counted and sized from the cables that end at it.
   claim has_cable_for_each_run(job, result.cables)
@@ -70,16 +91,24 @@ pub fn Takeoff.of(job: Job) -> Takeoff {
   cables = cables_of(job, branches)
   fills = fills_of(job, cables)
   breakers = breakers_of(job, feeds)
-  flags = feed_flags(job, feeds)
-    + loop_flags(branches)
-    + group_flags(job, branches)
-    + limit_flags(job, cables, fills, breakers)
-    + wall_flags(job, coverage)
+  flags = joined([
+    feed_flags(job, feeds),
+    loop_flags(branches),
+    group_flags(job, branches),
+    limit_flags(job, cables, fills, breakers),
+    wall_flags(job, coverage),
+  ])
+
+  proof house_works(job, branches, cables)
   Takeoff { coverage, feeds, cables, fills, breakers, flags }
 }
 
-spec fn is_soundly_fed(job: Job, box: Size) -> Bool {
-  box < job.boxes.size and is_true_feed(job, job.boxes[box].number, :fed(job.boxes[box].circuit))
+spec fn has_loop_flag(flags: [Flag]) -> Bool {
+  any flag in flags { flag is :wiring_loop(_) }
+}
+
+spec fn has_split_flag(flags: [Flag], group: Group) -> Bool {
+  any flag in flags { flag is :split_group(_, split) and split == group }
 }
 
 spec fn has_fill_for_each_box(job: Job, cables: [Cable], fills: [Fill]) -> Bool {
@@ -105,6 +134,20 @@ fn fills_of(job: Job, cables: [Cable]) -> List<Fill> {
   job.boxes.map(box => fill_of(box, job.circuit(box.circuit).rating.gauge, cables, job.limits))
 }
 
+fn joined(kinds: [List<Flag>]) -> List<Flag> {
+  claim every kind in kinds {
+    every flag in kind { result.has(flag) }
+  }
+
+  claim every flag in result {
+    any kind in kinds { kind.has(flag) }
+  }
+
+  var flags = List<Flag>()
+  for kind in kinds { flags.extend(kind) }
+  flags
+}
+
 fn feed_flags(job: Job, feeds: [Feed]) -> List<Flag> {
   require feeds.size == job.boxes.size
   claim every flag in result { flag is :feed(_) }
@@ -122,40 +165,89 @@ fn feed_flags(job: Job, feeds: [Feed]) -> List<Flag> {
 
 fn loop_flags(branches: [Branch]) -> List<Flag> {
   claim every flag in result { flag is :wiring_loop(_) }
+  claim has_loop_flag(result) == any branch in branches { branch.closing_run is not none }
 
   branches.filter_map(branch => branch.closing_run.map(run => Flag.wiring_loop(run)))
 }
 
 // A group works only if it has a lamp and a switch, and they're all on one branch.
 fn group_flags(job: Job, branches: [Branch]) -> List<Flag> {
+  proved require are_branches_of(job, branches)
   claim every flag in result {
     flag is :no_lamp(_, _) | :no_switch(_, _) | :split_group(_, _)
   }
 
+  claim every group: Group {
+    if is_split(job, branches, group) { has_split_flag(result, group) }
+  }
+
   var branch_of = Map<Size, Size>()
   for index, branch in branches {
-    for stop in branch.stops { branch_of[stop.box] = index }
+    invariant every done in 0..index {
+      every stop in branches[done].stops { branch_of.get(stop.box) == done }
+    }
+
+    for at, stop in branch.stops {
+      invariant every done in 0..index {
+        every each in branches[done].stops { branch_of.get(each.box) == done }
+      }
+
+      invariant every done in branch.stops[..at] { branch_of.get(done.box) == index }
+
+      branch_of[stop.box] = index
+    }
   }
 
   var members = Map<Group, List<Size>>()
   for index, box in job.boxes {
-    for group in box.device.groups() { members.get_or_insert(group, []).push(index) }
+    invariant lists_members(job, members, index)
+
+    groups = box.device.groups()
+    for at, group in groups {
+      invariant lists_members(job, members, index)
+      invariant every done in groups[..at] { members.get(done) is some(boxes) and boxes.has(index) }
+
+      members.get_or_insert(group, []).push(index)
+    }
   }
 
   var flags = List<Flag>()
   for group, boxes in members {
+    invariant every flag in flags {
+      flag is :no_lamp(_, _) | :no_switch(_, _) | :split_group(_, _)
+    }
+
+    invariant every done, _ in members {
+      if not _rest.has(done) and is_split(job, branches, done) { has_split_flag(flags, done) }
+    }
+
     lamp_count = boxes.count(box => job.boxes[box].device is :lamp(_))
     if lamp_count == 0 { flags.push(:no_lamp(boxes[0], group)) }
     if lamp_count == boxes.size { flags.push(:no_switch(boxes[0], group)) }
 
     // A box that's on no branch has a flag already.
     wired = boxes.filter(box => branch_of.has(box))
+    prove every i in 0..branches.size {
+      if has_member(job, branches[i], group) {
+        any box in wired { branch_of.get(box) == i }
+      }
+    }
+
     if wired.first_where(box => branch_of[box] != branch_of[wired[0]]) is some(stray) {
       flags.push(:split_group(stray, group))
     }
   }
 
   flags
+}
+
+// Whether each of the first `count` boxes is listed under its groups.
+spec fn lists_members(job: Job, members: Map<Group, List<Size>>, count: Int) -> Bool {
+  every box: Size, group: Group {
+    if box < count and is_in_group(job, box, group) {
+      members.get(group) is some(boxes) and boxes.has(box)
+    }
+  }
 }
 
 fn limit_flags(job: Job, cables: [Cable], fills: [Fill], breakers: [Breaker]) -> List<Flag> {
