@@ -1,10 +1,13 @@
 // Finds the rooms that a plan's walls enclose, and follows the walls around each one.
-import ./grid { Area, Point, Side }
+import ./grid { Area, Point, Side, sheet_edge }
 import ./plan { Plan }
 
 // A room is a patch of floor that walls and doorways cut off from the outdoors. They're numbered
 // from 0, in reading order.
 pub type Rooms { area: Area, regions: List<Region>, pub readonly count: Size = 0 }
+  claim -sheet_edge - 1 <= @area.left <= @area.right <= sheet_edge + 1
+  claim -sheet_edge - 1 <= @area.top <= @area.bottom <= sheet_edge + 1
+  claim @regions.size == (@area.right - @area.left + 1) * (@area.bottom - @area.top + 1)
 
 type Region = unknown | outdoors | room(u32)
 
@@ -29,7 +32,17 @@ pub fn Rooms.find(plan: Plan) -> Rooms {
 
 // Returns none outdoors, and in a wall or a doorway.
 pub fn Rooms.at(self, point: Point) -> Size? {
+  claim never panics
+  claim result == room_of(self, point.x, point.y)
+
   if @area.has(point) and @regions[@index(point)] is :room(number) { Size(number) } else { none }
+}
+
+pub spec fn room_of(rooms: Rooms, x: Int, y: Int) -> Size? {
+  area = rooms.area
+  if not (area.left <= x <= area.right and area.top <= y <= area.bottom) { return none }
+  region = rooms.regions.get((y - area.top) * (area.right - area.left + 1) + (x - area.left))
+  if region is some(:room(number)) { Size(number) } else { none }
 }
 
 fn Rooms.index(self, point: Point) -> Int {

@@ -50,9 +50,13 @@ pub type Takeoff {
 pub fn Takeoff.of(job: Job) -> Takeoff {
   proved require is_well_formed(job)
 
-  // Every device traces back to exactly one breaker, which is its circuit's, or it's flagged.
+  // The gaps are those that `Coverage.of` finds, and each is flagged.
+  claim result.coverage.gaps == Coverage.of(job).gaps
+  claim every gap in 0..result.coverage.gaps.size { result.flags.has(:gap(gap)) }
+
+  // Every device traces back to exactly one breaker, which is its circuit's, or else it's flagged.
   claim every i in 0..job.boxes.size {
-    is_fed_by(job, i, job.boxes[i].circuit) or result.flags.has(:feed(i))
+    is_fed_by(job, i, job.boxes[i].circuit) != result.flags.has(:feed(i))
   }
 
   // A box's cables are worked out, unless it's flagged or a loop is.
@@ -91,13 +95,11 @@ pub fn Takeoff.of(job: Job) -> Takeoff {
   cables = cables_of(job, branches)
   fills = fills_of(job, cables)
   breakers = breakers_of(job, feeds)
-  flags = joined([
-    feed_flags(job, feeds),
-    loop_flags(branches),
-    group_flags(job, branches),
-    limit_flags(job, cables, fills, breakers),
-    wall_flags(job, coverage),
-  ])
+  flags = all_flags(job, coverage, feeds, branches, cables, fills, breakers)
+
+  prove every i in 0..feeds.size {
+    is_fed_by(job, i, job.boxes[i].circuit) == (feeds[i] == :fed(job.boxes[i].circuit))
+  }
 
   proof house_works(job, branches, cables)
   Takeoff { coverage, feeds, cables, fills, breakers, flags }
@@ -132,6 +134,36 @@ fn fills_of(job: Job, cables: [Cable]) -> List<Fill> {
   claim has_fill_for_each_box(job, cables, result)
 
   job.boxes.map(box => fill_of(box, job.circuit(box.circuit).rating.gauge, cables, job.limits))
+}
+
+fn all_flags(
+  job: Job,
+  coverage: Coverage,
+  feeds: [Feed],
+  branches: [Branch],
+  cables: [Cable],
+  fills: [Fill],
+  breakers: [Breaker],
+) -> List<Flag> {
+  proved require feeds.size == job.boxes.size, are_branches_of(job, branches)
+  claim every i in 0..feeds.size {
+    result.has(:feed(i)) == (feeds[i] != :fed(job.boxes[i].circuit))
+  }
+
+  claim every i in 0..fills.size { result.has(:overfull(i)) == (fills[i].size is none) }
+  claim every gap in 0..coverage.gaps.size { result.has(:gap(gap)) }
+  claim every branch in branches { branch.closing_run is none or has_loop_flag(result) }
+  claim every group: Group {
+    if is_split(job, branches, group) { has_split_flag(result, group) }
+  }
+
+  joined([
+    feed_flags(job, feeds),
+    loop_flags(branches),
+    group_flags(job, branches),
+    limit_flags(job, cables, fills, breakers),
+    wall_flags(job, coverage),
+  ])
 }
 
 fn joined(kinds: [List<Flag>]) -> List<Flag> {
@@ -251,6 +283,7 @@ spec fn lists_members(job: Job, members: Map<Group, List<Size>>, count: Int) -> 
 }
 
 fn limit_flags(job: Job, cables: [Cable], fills: [Fill], breakers: [Breaker]) -> List<Flag> {
+  claim every flag in result { flag is not :feed(_) }
   claim every i in 0..fills.size { result.has(:overfull(i)) == (fills[i].size is none) }
 
   var flags = List<Flag>()
@@ -274,6 +307,7 @@ fn limit_flags(job: Job, cables: [Cable], fills: [Fill], breakers: [Breaker]) ->
 
 fn wall_flags(job: Job, coverage: Coverage) -> List<Flag> {
   claim every flag in result { flag is :loose_end(_) | :gap(_) }
+  claim every gap in 0..coverage.gaps.size { result.has(:gap(gap)) }
 
   coverage.rooms.loose_ends(job.plan).map(point => Flag.loose_end(point))
     + List.filled_by(coverage.gaps.size, gap => Flag.gap(gap))
