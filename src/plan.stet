@@ -28,12 +28,21 @@ fn fits_on_sheet(corner: Point, rows: [Row]) -> Bool {
 pub fn Plan.new() -> Plan { Plan {} }
 
 pub fn Plan.at(self, point: Point) -> Square {
+  claim result == square_at(self, point.x, point.y)
+
   row = @rows.get(point.y - @corner.y) else return :floor
   match row.get(point.x - @corner.x) {
     some('#') => :wall
     some('D') => :doorway
     else => :floor
   }
+}
+
+pub spec fn square_at(plan: Plan, x: Int, y: Int) -> Square {
+  (column, row) = (x - plan.corner.x, y - plan.corner.y)
+  if not (0 <= row < plan.rows.size and 0 <= column < plan.rows[row].size) { return :floor }
+  mark = plan.rows[row][column]
+  if mark == '#' { :wall } else if mark == 'D' { :doorway } else { :floor }
 }
 
 // Returns an area that holds every wall and doorway, or none if there aren't any.

@@ -1,6 +1,10 @@
 // Finds the rooms that a plan's walls enclose, and follows the walls around each one.
 import ./grid { Area, Point, Side, sheet_edge }
 import ./plan { Plan }
+import ./walls {
+  behind, follows, is_face, is_floor, is_on_a_line, is_unbroken, is_wall, is_wall_line,
+  one_face_precedes, share_no_face,
+}
 
 // A room is a patch of floor that walls and doorways cut off from the outdoors. They're numbered
 // from 0, in reading order.
@@ -75,16 +79,42 @@ pub data Face { at: Point, side: Side }
 pub data WallLine { room: Size, faces: List<Face>, is_ring: Bool }
 
 pub fn Rooms.wall_lines(self, plan: Plan) -> List<WallLine> {
+  proved require every x: Int, y: Int { room_of(self, x, y) is none or is_floor(plan, x, y) }
+
+  // Each line follows a wall around its corners, from doorway to doorway or all the way around.
+  claim every line in result { is_wall_line(plan, line) }
+
+  // Each face of a room's wall is on exactly one line.
+  claim every face: Face {
+    if is_wall(plan, face) and room_of(self, face.at.x, face.at.y) is not none {
+      is_on_a_line(result, face)
+    }
+  }
+
+  claim share_no_face(result)
+
   var lines = List<WallLine>(), seen = Set<Face>()
-  for y in @area.top..=@area.bottom {
-    for x in @area.left..=@area.right {
+  for y in @area.top..@area.bottom + 1 {
+    invariant are_lines_of(plan, lines, seen)
+    invariant has_seen_up_to(self, plan, seen, @area.left, y)
+
+    for x in @area.left..@area.right + 1 {
+      invariant are_lines_of(plan, lines, seen)
+      invariant has_seen_up_to(self, plan, seen, x, y)
+
       room = @at(Point { x, y }) else continue
-      for side in Side.all {
+      for at, side in Side.all {
+        invariant are_lines_of(plan, lines, seen)
+        invariant has_seen_up_to(self, plan, seen, x, y)
+        invariant every done in Side.all[..at] {
+          if is_face(plan, Face { at: Point { x, y }, side: done }) {
+            seen.has(Face { at: Point { x, y }, side: done })
+          }
+        }
+
         start = Face { at: Point { x, y }, side }
         if plan.at(start.at.step(side)) is :floor or seen.has(start) { continue }
-        faces = walk_around(plan, start)
-        seen.extend(faces)
-        lines.append(split_at_doorways(plan, room, faces))
+        add_lines(edit lines, edit seen, plan, room, start)
       }
     }
   }
@@ -92,17 +122,91 @@ pub fn Rooms.wall_lines(self, plan: Plan) -> List<WallLine> {
   lines
 }
 
+// Adds the lines that are passed on a walk from `start`.
+fn add_lines(
+  edit lines: List<WallLine>,
+  edit seen: Set<Face>,
+  plan: Plan,
+  room: Size,
+  start: Face,
+) {
+  proved require are_lines_of(plan, lines, seen), is_face(plan, start), not seen.has(start)
+  claim are_lines_of(plan, lines, seen)
+  claim seen.has(start) and every face in old seen { seen.has(face) }
+
+  faces = walk_around(plan, start)
+  prove every i in 0..faces.size { not seen.has(faces[i]) }
+  prove every a: Face {
+    every i in 0..faces.size {
+      if follows(plan, a, faces[i]) { faces.has(a) }
+    }
+  } by {
+    one_face_precedes(plan, a, faces[if i == 0 { faces.size - 1 } else { i - 1 }], faces[i])
+  }
+
+  seen.extend(faces)
+  lines.append(split_at_doorways(plan, room, faces))
+}
+
+// The faces that have been seen make whole walks, and those of wall are on the lines.
+spec fn are_lines_of(plan: Plan, lines: [WallLine], seen: Set<Face>) -> Bool {
+  (every line in lines {
+    is_wall_line(plan, line) and every face in line.faces { seen.has(face) }
+  })
+    and share_no_face(lines)
+    and (every face in seen {
+      if is_wall(plan, face) { is_on_a_line(lines, face) }
+    })
+    and every a: Face, b: Face {
+      if seen.has(b) and follows(plan, a, b) { seen.has(a) }
+    }
+}
+
+spec fn has_seen_up_to(rooms: Rooms, plan: Plan, seen: Set<Face>, x: Int, y: Int) -> Bool {
+  every face: Face {
+    if is_face(plan, face)
+        and room_of(rooms, face.at.x, face.at.y) is not none
+        and (face.at.y < y or (face.at.y == y and face.at.x < x)) {
+      seen.has(face)
+    }
+  }
+}
+
+spec fn is_whole_walk(plan: Plan, faces: [Face]) -> Bool {
+  is_unbroken(plan, faces)
+    and follows(plan, faces[faces.size - 1], faces[0])
+    and faces.all_distinct(face => face)
+}
+
 // Walks with one hand on the wall, past any doorways, until it's back at the start.
 fn walk_around(plan: Plan, start: Face) -> List<Face> {
+  proved require is_face(plan, start)
+  claim is_whole_walk(plan, result) and result[0] == start
+
   var faces = List<Face>(), face = start
   loop {
+    invariant is_face(plan, face) and faces.all_distinct(each => each) and not faces.has(face)
+    invariant if faces.is_empty() {
+      face == start
+    } else {
+      faces[0] == start and is_unbroken(plan, faces) and follows(plan, faces[faces.size - 1], face)
+    }
+
     faces.push(face)
     face = next_face(plan, face)
     if face == start { return faces }
+    prove every i in 1..faces.size {
+      if faces[i] == face { faces[i - 1] == faces[faces.size - 1] }
+    } by {
+      one_face_precedes(plan, faces[i - 1], faces[faces.size - 1], face)
+    }
   }
 }
 
 fn next_face(plan: Plan, face: Face) -> Face {
+  proved require is_face(plan, face)
+  claim follows(plan, face, result)
+
   heading = face.side.turned_right()
   ahead = face.at.step(heading)
   beyond = ahead.step(face.side)
@@ -118,19 +222,55 @@ fn next_face(plan: Plan, face: Face) -> Face {
 fn is_doorway(plan: Plan, face: Face) -> Bool { plan.at(face.at.step(face.side)) is :doorway }
 
 fn split_at_doorways(plan: Plan, room: Size, faces: [Face]) -> List<WallLine> {
+  proved require is_whole_walk(plan, faces)
+  claim are_pieces_of(plan, result, room, faces)
+  claim every face in faces {
+    if is_wall(plan, face) { is_on_a_line(result, face) }
+  }
+
   first = faces.find_where(face => is_doorway(plan, face))
     else return [WallLine { room, faces: copy faces, is_ring: true }]
 
-  // Starting at a doorway keeps the wall that the walk began on in one piece.
-  from_doorway = faces[first..] + faces[..first]
-  var lines = List<WallLine>()
-  for piece in from_doorway.split_where(face => is_doorway(plan, face)) {
-    if not piece.is_empty() {
-      lines.push(WallLine { room, faces: copy piece, is_ring: false })
+  // Going from a doorway around to the same one keeps the wall that the walk began on in one piece.
+  lap = faces[first..] + faces[..first + 1]
+  prove lap.size == faces.size + 1 and every i in 0..lap.size {
+    lap[i] == faces[if first + i < faces.size { first + i } else { first + i - faces.size }]
+  }
+
+  prove is_unbroken(plan, lap) and lap[1..].all_distinct(face => face)
+  prove every j in 0..faces.size {
+    lap[if j >= first { j - first } else { j - first + faces.size }] == faces[j]
+  }
+
+  var lines = List<WallLine>(), doorway = 0
+  for at in 1..lap.size {
+    invariant 0 <= doorway < at and behind(plan, lap[doorway]) is :doorway
+    invariant every i in doorway + 1..at { is_wall(plan, lap[i]) }
+    invariant are_pieces_of(plan, lines, room, faces)
+    invariant every i in 1..lap.size {
+      is_on_a_line(lines, lap[i]) == (i < doorway and is_wall(plan, lap[i]))
     }
+
+    if not is_doorway(plan, lap[at]) { continue }
+    if at > doorway + 1 {
+      line = WallLine { room, faces: copy lap[doorway + 1..at], is_ring: false }
+      prove follows(plan, lap[doorway], line.faces[0])
+        and follows(plan, line.faces[line.faces.size - 1], lap[at])
+      prove is_wall_line(plan, line)
+      prove every i in 1..lap.size { line.faces.has(lap[i]) == (doorway < i < at) }
+      lines.push(line)
+    }
+
+    doorway = at
   }
 
   lines
+}
+
+spec fn are_pieces_of(plan: Plan, lines: [WallLine], room: Size, faces: [Face]) -> Bool {
+  share_no_face(lines) and every line in lines {
+    is_wall_line(plan, line) and line.room == room and every face in line.faces { faces.has(face) }
+  }
 }
 
 // Returns the squares where a wall stops short outdoors. A room with a piece of its outside wall
