@@ -3,6 +3,7 @@ import ./grid { Point, inches_per_square }
 import ./job { Job, are_exempt }
 import ./rooms { Face, Rooms, WallLine, room_of }
 import ./spacing { Gap, gaps_along, is_gap_of, length_of, misses_nothing }
+import ./walls { are_rooms_of }
 
 pub data RoomDetails { name: Text, is_measured: Bool }
 
@@ -13,6 +14,8 @@ pub type Coverage {
 }
 
 pub fn Coverage.of(job: Job) -> Coverage {
+  claim are_rooms_of(job.plan, result.rooms)
+
   // The gaps are just the stretches that no outlet reaches, on the walls that have to be measured.
   claim are_gaps_of(
     result.gaps,

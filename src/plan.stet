@@ -47,6 +47,11 @@ pub spec fn square_at(plan: Plan, x: Int, y: Int) -> Square {
 
 // Returns an area that holds every wall and doorway, or none if there aren't any.
 pub fn Plan.bounds(self) -> Area? {
+  claim every x: Int, y: Int {
+    square_at(self, x, y) is :floor
+      or (result is some(area) and area.left <= x <= area.right and area.top <= y <= area.bottom)
+  }
+
   width = try @rows.map(row => row.size).max()
   if width == 0 { return none }
   Area.between(@corner, Point { x: @corner.x + width - 1, y: @corner.y + @rows.size - 1 })

@@ -2,8 +2,9 @@
 import ./grid { Area, Point, Side, sheet_edge }
 import ./plan { Plan }
 import ./walls {
-  behind, follows, is_face, is_floor, is_on_a_line, is_unbroken, is_wall, is_wall_line,
-  one_face_precedes, share_no_face,
+  are_rooms_of, can_walk, is_in_the_open, is_one_patch, stop_only_at_walls, walk_begins,
+  walk_goes_on, walk_stays_in_its_room, behind, follows, is_face, is_floor, is_on_a_line,
+  is_unbroken, is_wall, is_wall_line, one_face_precedes, share_no_face,
 }
 
 // A room is a patch of floor that walls and doorways cut off from the outdoors. They're numbered
@@ -16,22 +17,142 @@ pub type Rooms { area: Area, regions: List<Region>, pub readonly count: Size = 0
 type Region = unknown | outdoors | room(u32)
 
 pub fn Rooms.find(plan: Plan) -> Rooms {
+  claim are_rooms_of(plan, result)
+
   walls = plan.bounds() else Area { left: 0, top: 0, right: 0, bottom: 0 }
 
   // The border lets the outdoors reach all the way around the house.
   area = walls.with_border()
+  corner = Point { x: area.left, y: area.top }
   var rooms = Rooms { area, regions: List.filled(area.width() * area.height(), Region.unknown) }
-  rooms.flood(plan, Point { x: area.left, y: area.top }, :outdoors)
-  for y in walls.top..=walls.bottom {
-    for x in walls.left..=walls.right {
+  prove every x: Int, y: Int { is_floor(plan, x, y) or is_inside(walls, x, y) }
+  prove every x: Int, y: Int { region_at(rooms, x, y) is :unknown }
+  rooms.flood(plan, corner, :outdoors)
+  proof border_is_outdoors(rooms, plan, walls)
+
+  for y in walls.top..walls.bottom + 1 {
+    invariant is_flooded_up_to(rooms, plan, walls, walls.left, y)
+
+    for x in walls.left..walls.right + 1 {
+      invariant is_flooded_up_to(rooms, plan, walls, x, y)
+
       if rooms.is_unknown_floor(plan, Point { x, y }) {
+        spec before = rooms
         rooms.flood(plan, Point { x, y }, :room(u32(rooms.count)))
         rooms.count += 1
+        prove is_one_patch(plan, rooms, before.count, Point { x, y })
+        prove every room in 0..before.count {
+          every start: Point {
+            if is_one_patch(plan, before, room, start) { is_one_patch(plan, rooms, room, start) }
+          }
+        }
       }
     }
   }
 
+  prove is_in_the_open(plan, corner.x, corner.y)
+  prove every x: Int, y: Int { is_inside(walls, x, y) or is_in_the_open(plan, x, y) }
+  prove stop_only_at_walls(plan, rooms)
   rooms
+}
+
+spec fn is_inside(area: Area, x: Int, y: Int) -> Bool {
+  area.left <= x <= area.right and area.top <= y <= area.bottom
+}
+
+spec fn is_bordered(area: Area, walls: Area) -> Bool {
+  area.left == walls.left - 1
+    and area.right == walls.right + 1
+    and area.top == walls.top - 1
+    and area.bottom == walls.bottom + 1
+}
+
+// What's known when the search for rooms has come to this square.
+spec fn is_flooded_up_to(rooms: Rooms, plan: Plan, walls: Area, next_x: Int, next_y: Int) -> Bool {
+  corner = Point { x: rooms.area.left, y: rooms.area.top }
+  is_bordered(rooms.area, walls)
+    and is_settled(rooms, plan)
+    and (every x: Int, y: Int {
+      match region_at(rooms, x, y) {
+        :unknown => not is_inside(rooms.area, x, y)
+          or (is_inside(walls, x, y)
+            and (not is_floor(plan, x, y) or y > next_y or (y == next_y and x >= next_x)))
+        :outdoors => can_walk(plan, corner, x, y)
+        :room(number) => number < rooms.count and is_inside(walls, x, y)
+      }
+    })
+    and every room in 0..rooms.count {
+      any start: Point { is_one_patch(plan, rooms, room, start) }
+    }
+}
+
+// No flood has stopped short of a wall.
+spec fn is_settled(rooms: Rooms, plan: Plan) -> Bool {
+  every x: Int, y: Int {
+    region_at(rooms, x, y) is :unknown
+      or (is_floor(plan, x, y) and every side: Side { has_spread(rooms, plan, x, y, side) })
+  }
+}
+
+spec fn has_spread(rooms: Rooms, plan: Plan, x: Int, y: Int, side: Side) -> Bool {
+  if is_inside(rooms.area, x + side.dx, y + side.dy) and is_floor(plan, x + side.dx, y + side.dy) {
+    region_at(rooms, x + side.dx, y + side.dy) == region_at(rooms, x, y)
+  }
+}
+
+// Only unknown floor that can be walked to from `start` has changed, and it's now in `region`.
+spec fn is_flooded_from(
+  before: Rooms,
+  after: Rooms,
+  plan: Plan,
+  start: Point,
+  region: Region,
+) -> Bool {
+  after.area == before.area
+    and after.count == before.count
+    and region_at(after, start.x, start.y) == region
+    and every x: Int, y: Int {
+      region_at(after, x, y) == region_at(before, x, y)
+        or (region_at(before, x, y) is :unknown
+          and region_at(after, x, y) == region
+          and is_floor(plan, x, y)
+          and can_walk(plan, start, x, y))
+    }
+}
+
+proof fn border_is_outdoors(rooms: Rooms, plan: Plan, walls: Area) {
+  require is_bordered(rooms.area, walls),
+    is_settled(rooms, plan),
+    region_at(rooms, rooms.area.left, rooms.area.top) is :outdoors
+  require every x: Int, y: Int { is_floor(plan, x, y) or is_inside(walls, x, y) }
+  claim every x: Int, y: Int {
+    if is_inside(rooms.area, x, y) and not is_inside(walls, x, y) {
+      region_at(rooms, x, y) is :outdoors
+    }
+  } by {
+    border_square_is_outdoors(rooms, plan, walls, x, y)
+  }
+}
+
+proof fn border_square_is_outdoors(rooms: Rooms, plan: Plan, walls: Area, x: Int, y: Int) {
+  require is_bordered(rooms.area, walls),
+    is_settled(rooms, plan),
+    region_at(rooms, rooms.area.left, rooms.area.top) is :outdoors
+  require every across: Int, down: Int {
+    is_floor(plan, across, down) or is_inside(walls, across, down)
+  }
+
+  require is_inside(rooms.area, x, y), not is_inside(walls, x, y)
+  claim region_at(rooms, x, y) is :outdoors
+  decreases x - rooms.area.left + y - rooms.area.top
+
+  if x > rooms.area.left and (y == rooms.area.top or y == rooms.area.bottom) {
+    border_square_is_outdoors(rooms, plan, walls, x - 1, y)
+    prove has_spread(rooms, plan, x - 1, y, :east)
+  } else if y > rooms.area.top {
+    border_square_is_outdoors(rooms, plan, walls, x, y - 1)
+    prove has_spread(rooms, plan, x, y - 1, :south)
+  }
 }
 
 // Returns none outdoors, and in a wall or a doorway.
@@ -43,10 +164,17 @@ pub fn Rooms.at(self, point: Point) -> Size? {
 }
 
 pub spec fn room_of(rooms: Rooms, x: Int, y: Int) -> Size? {
+  if region_at(rooms, x, y) is :room(number) { Size(number) } else { none }
+}
+
+spec fn region_at(rooms: Rooms, x: Int, y: Int) -> Region {
+  opaque
+
+  claim is_inside(rooms.area, x, y) or result is :unknown
+
   area = rooms.area
-  if not (area.left <= x <= area.right and area.top <= y <= area.bottom) { return none }
-  region = rooms.regions.get((y - area.top) * (area.right - area.left + 1) + (x - area.left))
-  if region is some(:room(number)) { Size(number) } else { none }
+  if not is_inside(area, x, y) { return :unknown }
+  rooms.regions.get((y - area.top) * (area.right - area.left + 1) + (x - area.left)) else :unknown
 }
 
 fn Rooms.index(self, point: Point) -> Int {
@@ -54,21 +182,80 @@ fn Rooms.index(self, point: Point) -> Int {
 }
 
 fn Rooms.is_unknown_floor(self, plan: Plan, point: Point) -> Bool {
+  claim result
+    == (is_inside(@area, point.x, point.y)
+      and region_at(self, point.x, point.y) is :unknown
+      and is_floor(plan, point.x, point.y))
+
   @area.has(point) and @regions[@index(point)] is :unknown and plan.at(point) is :floor
 }
 
+fn Rooms.mark(edit self, point: Point, region: Region) {
+  proved require is_inside(@area, point.x, point.y)
+  claim @area == old @area and @count == old @count
+  claim every x: Int, y: Int {
+    region_at(self, x, y)
+      == if x == point.x and y == point.y { region } else { region_at(old self, x, y) }
+  }
+
+  prove every x: Int, y: Int {
+    if is_inside(@area, x, y) and (x != point.x or y != point.y) {
+      (y - @area.top) * (@area.right - @area.left + 1) + (x - @area.left)
+        != (point.y - @area.top) * (@area.right - @area.left + 1) + (point.x - @area.left)
+    }
+  } by {
+    index_splits(y - @area.top, x - @area.left, @area.right - @area.left + 1)
+    index_splits(point.y - @area.top, point.x - @area.left, @area.right - @area.left + 1)
+  }
+
+  @regions[@index(point)] = region
+}
+
 fn Rooms.flood(edit self, plan: Plan, start: Point, region: Region) {
+  proved require is_settled(self, plan), region is not :unknown, is_inside(@area, start.x, start.y)
+  proved require region_at(self, start.x, start.y) is :unknown, is_floor(plan, start.x, start.y)
+  claim is_settled(self, plan) and is_flooded_from(old self, self, plan, start, region)
+
   var pending: List<Point> = [start]
-  @regions[@index(start)] = region
+  proof walk_begins(plan, start)
+  @mark(start, region)
   while pending.pop() is some(point) {
-    for side in Side.all {
+    invariant is_flooded_from(old self, self, plan, start, region)
+    invariant every each in pending { is_new(old self, self, each.x, each.y) }
+    invariant every x: Int, y: Int {
+      if is_new(old self, self, x, y) and not pending.has(Point { x, y }) {
+        every side: Side { has_spread(self, plan, x, y, side) }
+      }
+    }
+
+    for at, side in Side.all {
+      invariant is_flooded_from(old self, self, plan, start, region)
+      invariant is_new(old self, self, point.x, point.y)
+      invariant every each in pending { is_new(old self, self, each.x, each.y) }
+      invariant every x: Int, y: Int {
+        if is_new(old self, self, x, y)
+            and not pending.has(Point { x, y })
+            and Point { x, y } != point {
+          every each: Side { has_spread(self, plan, x, y, each) }
+        }
+      }
+
+      invariant every done in Side.all[..at] { has_spread(self, plan, point.x, point.y, done) }
+
       next = point.step(side)
+      prove region_at(old self, next.x, next.y) is :unknown
+        or has_spread(old self, plan, next.x, next.y, side.turned_right().turned_right())
       if @is_unknown_floor(plan, next) {
-        @regions[@index(next)] = region
+        proof walk_goes_on(plan, start, point, side)
+        @mark(next, region)
         pending.push(next)
       }
     }
   }
+}
+
+spec fn is_new(before: Rooms, after: Rooms, x: Int, y: Int) -> Bool {
+  region_at(after, x, y) != region_at(before, x, y)
 }
 
 // One square's width of wall, as it's seen from the floor square `at` by looking toward `side`.
@@ -79,7 +266,7 @@ pub data Face { at: Point, side: Side }
 pub data WallLine { room: Size, faces: List<Face>, is_ring: Bool }
 
 pub fn Rooms.wall_lines(self, plan: Plan) -> List<WallLine> {
-  proved require every x: Int, y: Int { room_of(self, x, y) is none or is_floor(plan, x, y) }
+  proved require stop_only_at_walls(plan, self)
 
   // Each line follows a wall around its corners, from doorway to doorway or all the way around.
   claim every line in result { is_wall_line(plan, line) }
@@ -92,19 +279,22 @@ pub fn Rooms.wall_lines(self, plan: Plan) -> List<WallLine> {
   }
 
   claim share_no_face(result)
+  claim every line in result {
+    every face in line.faces { room_of(self, face.at.x, face.at.y) == line.room }
+  }
 
   var lines = List<WallLine>(), seen = Set<Face>()
   for y in @area.top..@area.bottom + 1 {
-    invariant are_lines_of(plan, lines, seen)
+    invariant are_lines_of(plan, self, lines, seen)
     invariant has_seen_up_to(self, plan, seen, @area.left, y)
 
     for x in @area.left..@area.right + 1 {
-      invariant are_lines_of(plan, lines, seen)
+      invariant are_lines_of(plan, self, lines, seen)
       invariant has_seen_up_to(self, plan, seen, x, y)
 
       room = @at(Point { x, y }) else continue
       for at, side in Side.all {
-        invariant are_lines_of(plan, lines, seen)
+        invariant are_lines_of(plan, self, lines, seen)
         invariant has_seen_up_to(self, plan, seen, x, y)
         invariant every done in Side.all[..at] {
           if is_face(plan, Face { at: Point { x, y }, side: done }) {
@@ -114,7 +304,7 @@ pub fn Rooms.wall_lines(self, plan: Plan) -> List<WallLine> {
 
         start = Face { at: Point { x, y }, side }
         if plan.at(start.at.step(side)) is :floor or seen.has(start) { continue }
-        add_lines(edit lines, edit seen, plan, room, start)
+        @add_lines(edit lines, edit seen, plan, room, start)
       }
     }
   }
@@ -123,15 +313,17 @@ pub fn Rooms.wall_lines(self, plan: Plan) -> List<WallLine> {
 }
 
 // Adds the lines that are passed on a walk from `start`.
-fn add_lines(
+fn Rooms.add_lines(
+  self,
   edit lines: List<WallLine>,
   edit seen: Set<Face>,
   plan: Plan,
   room: Size,
   start: Face,
 ) {
-  proved require are_lines_of(plan, lines, seen), is_face(plan, start), not seen.has(start)
-  claim are_lines_of(plan, lines, seen)
+  proved require are_lines_of(plan, self, lines, seen), is_face(plan, start), not seen.has(start)
+  proved require stop_only_at_walls(plan, self), room_of(self, start.at.x, start.at.y) == room
+  claim are_lines_of(plan, self, lines, seen)
   claim seen.has(start) and every face in old seen { seen.has(face) }
 
   faces = walk_around(plan, start)
@@ -144,14 +336,20 @@ fn add_lines(
     one_face_precedes(plan, a, faces[if i == 0 { faces.size - 1 } else { i - 1 }], faces[i])
   }
 
+  prove every i in 0..faces.size { room_of(self, faces[i].at.x, faces[i].at.y) == room } by {
+    walk_stays_in_its_room(plan, self, faces, room, i)
+  }
+
   seen.extend(faces)
   lines.append(split_at_doorways(plan, room, faces))
 }
 
 // The faces that have been seen make whole walks, and those of wall are on the lines.
-spec fn are_lines_of(plan: Plan, lines: [WallLine], seen: Set<Face>) -> Bool {
+spec fn are_lines_of(plan: Plan, rooms: Rooms, lines: [WallLine], seen: Set<Face>) -> Bool {
   (every line in lines {
-    is_wall_line(plan, line) and every face in line.faces { seen.has(face) }
+    is_wall_line(plan, line) and every face in line.faces {
+      seen.has(face) and room_of(rooms, face.at.x, face.at.y) == line.room
+    }
   })
     and share_no_face(lines)
     and (every face in seen {

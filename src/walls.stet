@@ -1,6 +1,7 @@
-// What a wall line is, in terms of the plan's geometry alone. Only claims use this.
+// What a wall line and a room are, in terms of the plan's geometry alone. Only claims use this.
+import ./grid { Point, Side }
 import ./plan { Plan, Square, square_at }
-import ./rooms { Face, WallLine }
+import ./rooms { Face, Rooms, WallLine, room_of }
 
 // An unbroken length of wall. Each face meets the next, and it has either come back to its start,
 // or has a doorway at both ends.
@@ -81,4 +82,125 @@ pub spec fn share_no_face(lines: [WallLine]) -> Bool {
 pub proof fn one_face_precedes(plan: Plan, a: Face, other: Face, b: Face) {
   require follows(plan, a, b), follows(plan, other, b)
   claim a == other
+}
+
+// The rooms are the patches of floor that can't be walked to from outdoors.
+pub spec fn are_rooms_of(plan: Plan, rooms: Rooms) -> Bool {
+  stop_only_at_walls(plan, rooms)
+    and (every x: Int, y: Int {
+      if is_floor(plan, x, y) and room_of(rooms, x, y) is none { is_outdoors(plan, x, y) }
+    })
+    and (every x: Int, y: Int {
+      if room_of(rooms, x, y) is some(room) { room < rooms.count }
+    })
+    and every room in 0..rooms.count {
+      any start: Point { is_one_patch(plan, rooms, room, start) }
+    }
+}
+
+// A room is all floor, and takes in any floor that's next to it.
+pub spec fn stop_only_at_walls(plan: Plan, rooms: Rooms) -> Bool {
+  every x: Int, y: Int {
+    if room_of(rooms, x, y) is some(room) {
+      is_floor(plan, x, y) and every side: Side {
+        if is_floor(plan, x + side.dx, y + side.dy) {
+          room_of(rooms, x + side.dx, y + side.dy) == room
+        }
+      }
+    }
+  }
+}
+
+pub spec fn is_one_patch(plan: Plan, rooms: Rooms, room: Int, start: Point) -> Bool {
+  every x: Int, y: Int {
+    if room_of(rooms, x, y) is some(its) and its == room { can_walk(plan, start, x, y) }
+  }
+}
+
+pub spec fn is_outdoors(plan: Plan, x: Int, y: Int) -> Bool {
+  is_in_the_open(plan, x, y) or any start: Point {
+    is_in_the_open(plan, start.x, start.y) and can_walk(plan, start, x, y)
+  }
+}
+
+// Whether its whole row or its whole column is floor.
+pub spec fn is_in_the_open(plan: Plan, x: Int, y: Int) -> Bool {
+  (every across: Int { is_floor(plan, across, y) }) or every down: Int { is_floor(plan, x, down) }
+}
+
+pub spec fn can_walk(plan: Plan, start: Point, x: Int, y: Int) -> Bool {
+  any steps: Steps { is_within_steps(plan, start, x, y, steps.count) }
+}
+
+spec data Steps { count: Int }
+
+spec fn is_within_steps(plan: Plan, start: Point, x: Int, y: Int, steps: Int) -> Bool {
+  decreases steps
+
+  is_floor(plan, x, y)
+    and ((x == start.x and y == start.y)
+      or (steps > 0 and any side: Side {
+        is_within_steps(plan, start, x - side.dx, y - side.dy, steps - 1)
+      }))
+}
+
+proof fn walks_within(plan: Plan, start: Point, x: Int, y: Int, steps: Steps) {
+  require is_within_steps(plan, start, x, y, steps.count)
+  claim can_walk(plan, start, x, y)
+}
+
+pub proof fn walk_begins(plan: Plan, start: Point) {
+  require is_floor(plan, start.x, start.y)
+  claim can_walk(plan, start, start.x, start.y)
+
+  walks_within(plan, start, start.x, start.y, Steps { count: 0 })
+}
+
+pub proof fn walk_goes_on(plan: Plan, start: Point, from: Point, side: Side) {
+  require can_walk(plan, start, from.x, from.y), is_floor(plan, from.x + side.dx, from.y + side.dy)
+  claim can_walk(plan, start, from.x + side.dx, from.y + side.dy)
+
+  prove every steps: Steps {
+    if is_within_steps(plan, start, from.x, from.y, steps.count) {
+      can_walk(plan, start, from.x + side.dx, from.y + side.dy)
+    }
+  } by {
+    walks_within(plan, start, from.x + side.dx, from.y + side.dy, Steps {
+      count: max(steps.count, 0) + 1,
+    })
+  }
+}
+
+pub proof fn walk_stays_in_its_room(plan: Plan, rooms: Rooms, faces: [Face], room: Size, at: Int) {
+  require stop_only_at_walls(plan, rooms), is_unbroken(plan, faces), 0 <= at < faces.size
+  require room_of(rooms, faces[0].at.x, faces[0].at.y) == room
+  claim room_of(rooms, faces[at].at.x, faces[at].at.y) == room
+  decreases at
+
+  if at > 0 {
+    walk_stays_in_its_room(plan, rooms, faces, room, at - 1)
+    wall_stays_in_its_room(plan, rooms, faces[at - 1], faces[at], room)
+  }
+}
+
+proof fn wall_stays_in_its_room(plan: Plan, rooms: Rooms, a: Face, b: Face, room: Size) {
+  require stop_only_at_walls(plan, rooms),
+    follows(plan, a, b),
+    room_of(rooms, a.at.x, a.at.y) == room
+  claim room_of(rooms, b.at.x, b.at.y) == room
+
+  prove every x: Int, y: Int {
+    if room_of(rooms, x, y) == room {
+      (if is_floor(plan, x, y - 1) { room_of(rooms, x + Side.north.dx, y + Side.north.dy) == room })
+        and (if is_floor(plan, x + 1, y) {
+          room_of(rooms, x + Side.east.dx, y + Side.east.dy) == room
+        })
+        and (if is_floor(plan, x, y + 1) {
+          room_of(rooms, x + Side.south.dx, y + Side.south.dy) == room
+        })
+        and if is_floor(plan, x - 1, y) {
+          room_of(rooms, x + Side.west.dx, y + Side.west.dy) == room
+        }
+    }
+  }
 }
