@@ -52,6 +52,8 @@ pub type App {
   pub notice: Text = "",
 }
   claim is_well_formed(@job.value)
+  // What's shown is never left over from an earlier job.
+  claim identical(@takeoff.value, Takeoff.of(@job.value))
   claim every job in @past { is_well_formed(job.value) }
   claim every job in @undone { is_well_formed(job.value) }
 
