@@ -27,6 +27,20 @@ fn decode(bytes: [u8]) -> Job {
 pub fn encode(job: Job) -> Text { json.pretty(json.encode(job)) + "\n" }
 
 pub fn JobFile.save(edit self, path: Path, job: Job) {
+  // It only replaces what this program itself last read or wrote there, or tried to write.
+  claim never uses files except [files.read, Snapshot.replace_if_unchanged]
+  claim before Snapshot.replace_if_unchanged(expected, _, _, _) {
+    expected.bytes == old @known.bytes
+      or (old @attempted is not none and expected.bytes == old @attempted)
+  }
+
+  // It doesn't report success unless the job was written.
+  claim if succeeds {
+    any Snapshot.replace_if_unchanged(_, target, written, _) returned _ {
+      target == path and written == encode(job).bytes and @known.bytes == written
+    }
+  }
+
   // A save that failed may have reached the file anyway, and that isn't somebody else's change.
   if @attempted is not none {
     current = file_changes.snapshot(path)

@@ -23,6 +23,11 @@ data Options {
 
 Options is cli.Cli { file as "FILE", from as "--from OTHER", print as "--print" }
 
+// The one way to write a file is to save a job, and that never comes before the file has been read
+// as a job or found to be missing.
+claim never uses files except [files.read, JobFile.save]
+claim before JobFile.save(_, _, _) { JobFile.job returned _ }
+
 // How long the program has to finish after a signal such as SIGTERM.
 const time_to_stop = 5s
 
