@@ -62,19 +62,27 @@ test "a circuit needs a space in the panel" {
 
 type Place = Int where 0 <= it <= 6
 
+// The lower end comes first, and 0 is the panel.
+fn distinct_runs(pairs: [(Place, Place)]) -> List<(Int, Int)> {
+  Set.of(pairs.filter(((a, b)) => a != b).map(((a, b)) => (Int(min(a, b)), Int(max(a, b))))).keys()
+}
+
+// Six boxes on two circuits, joined in any way at all.
+fn tangled(picks: [(Bool, u8); 6], pairs: [(Place, Place)]) -> Job {
+  devices = [outlet, lamp, switch, :junction, :lamp(2), :switches(:north, [2, 1])]
+  wired(
+    picks.map(
+      ((is_first, pick)) => (CircuitNumber(if is_first { 1 } else { 2 }), devices[pick % 6])
+    ),
+    distinct_runs(pairs),
+  )
+}
+
 test "however boxes are joined, every wire is counted at both ends" (
   picks: [(Bool, u8); 6],
   pairs: List<(Place, Place)>,
 ) {
-  devices = [outlet, lamp, switch, :junction, :lamp(2), :switches(:north, [2, 1])]
-  runs = Set.of(pairs.filter(((a, b)) => a != b).map(((a, b)) => (Int(min(a, b)), Int(max(a, b)))))
-    .keys()
-  job = wired(
-    picks.map(
-      ((is_first, pick)) => (CircuitNumber(if is_first { 1 } else { 2 }), devices[pick % 6])
-    ),
-    runs,
-  )
+  job = tangled(picks, pairs)
   takeoff = Takeoff.of(job)
 
   wires_in_boxes = takeoff.fills.sum(fill => fill.insulated + fill.grounds)
@@ -148,4 +156,52 @@ test "a lamp worked from three places shares the hot too" {
     neutrals: false,
   )
   expect takeoff.kinds() == ["14/2", "14/4", "14/4", "14/2"]
+}
+
+// Returns the boxes that runs lead to from this one, without going through the panel.
+fn joined_to(first: Int, runs: [(Int, Int)]) -> Set<Int> {
+  var boxes = Set.of([first])
+  while runs.first_where(((a, b)) => a != 0 and boxes.has(a) != boxes.has(b)) is some((a, b)) {
+    boxes.extend([a, b])
+  }
+
+  boxes
+}
+
+// The claims excuse whatever is flagged, so they'd allow a flag on sound wiring.
+test "a loop or a split group is flagged only if there is one, and nothing else is a guess" (
+  picks: [(Bool, u8); 6],
+  pairs: List<(Place, Place)>,
+) {
+  job = tangled(picks, pairs)
+  runs = distinct_runs(pairs)
+  takeoff = Takeoff.of(job)
+
+  var loops = Set<Int>(), branches_by_group = Map<Group, Set<Int>>()
+  for box in job.boxes {
+    boxes = joined_to(box.number, runs)
+    its_runs = runs.filter(((_, to)) => boxes.has(to))
+    breakers =
+      Set.of(its_runs.filter(((from, _)) => from == 0).map(((_, to)) => job.boxes[to - 1].circuit))
+    is_sound = breakers.size == 1 and its_runs.size == boxes.size
+    expect takeoff.cables.all(
+      cable => not cable.touches(:box(box.number)) or cable.is_known == is_sound
+    )
+    if breakers.size != 1 { continue }
+
+    branch = boxes.keys().min() else panic("it has this box")
+    if not is_sound { loops.add(branch) }
+    for group in box.device.groups() { branches_by_group.get_or_insert(group, Set()).add(branch) }
+  }
+
+  flagged_loops = takeoff.flags.filter_map(flag => {
+    if flag is :wiring_loop(run) { joined_to(runs[run].1, runs).keys().min() } else { none }
+  })
+
+  expect flagged_loops.sorted() == loops.keys().sorted()
+
+  for group in [1, 2] {
+    is_flagged = takeoff.flags.any(flag => flag is :split_group(_, its) and its == group)
+    expect is_flagged == ((branches_by_group.get(group)?.size else 0) > 1)
+  }
 }
