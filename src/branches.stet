@@ -170,9 +170,6 @@ pub fn Branch.span(self, terminals: [Size]) -> Set<Size> {
   var span = Set<Size>()
   for i in 1..terminals.size {
     invariant every j in 1..i { covers(@stops, span, terminals[0], terminals[j]) }
-    invariant every run in span {
-      any j in 1..i { is_between(@stops, run, terminals[j - 1], terminals[j]) }
-    }
 
     // A stop comes after its parent, so the later of two is never above the other.
     var a = terminals[i - 1], b = terminals[i]

@@ -41,27 +41,16 @@ pub fn cables_of(job: Job, branches: [Branch]) -> List<Cable> {
 
   var cables = guessed_cables(job)
   for at, branch in branches {
-    invariant has_cable_for_each_run(job, cables)
-    invariant every cable in cables { has_right_gauge(job, cable) }
     invariant are_wired(job, branches[..at], cables)
 
     if branch.closing_run is not none { continue }
     wiring = wire(branch, job.limits.has_neutral_at_switches)
-    spec before = cables
     install(edit cables, job, branch, wiring)
     prove every done in 0..at {
       every stop in branches[done].stops { not has_run(branch, stop.run) }
     } by {
       no_run_is_shared(job, branches, done, at)
     }
-
-    prove every done in branches[..at] {
-      every its: Wiring {
-        if is_installed(before, done, its) { is_installed(cables, done, its) }
-      }
-    }
-
-    prove is_wired(job, branch, cables)
   }
 
   cables
@@ -136,7 +125,6 @@ fn install(edit cables: List<Cable>, job: Job, branch: Branch, wiring: Wiring) {
   }
 
   for index, stop in branch.stops {
-    invariant has_cable_for_each_run(job, cables)
     invariant index <= wiring.conductors.size and every done in 0..index {
       cables[branch.stops[done].run].is_known
         and cables[branch.stops[done].run].conductors == wiring.conductors[done]

@@ -180,16 +180,11 @@ fn order_between(branch: Branch, switches: [Size], first: Size, last: Size) -> L
     (turning, switch < first, switch)
   })
 
-  prove others.all_distinct(switch => switch)
   prove between.size == others.size and every i in 0..others.size { between[i].2 == others[i] }
-  prove between.all_distinct(place => place.2)
-  spec unsorted = between
   in_order = between.sorted()
   prove in_order.all_distinct(place => place.2)
   middle = in_order.map(((_, _, switch)) => switch)
-  prove middle.all_distinct(switch => switch)
   prove every stop in middle { others.has(stop) }
-  prove every place in unsorted { middle.has(place.2) }
   prove every stop in others { middle.has(stop) }
   [first] + middle + [last]
 }
@@ -218,8 +213,6 @@ fn cheapest(branch: Branch, tally: Tally, options: [List<Chain>]) -> Choice {
   if options.is_empty() { return Choice { cost: tally.cost(), picks: [] } }
   var best: Choice? = none
   for pick, chain in options[0] {
-    invariant if best is some(so_far) { so_far.picks.size == options.size }
-
     var with_chain = copy tally
     with_chain.add(branch, chain)
     rest = cheapest(branch, with_chain, options[1..])

@@ -129,7 +129,6 @@ fn lay_chain(edit runs: List<List<Conductor>>, group: Group, chain: Chain) {
   claim keeps_all(old runs, runs) and is_laid(runs, group, chain)
 
   for pair, stops in chain.travelers {
-    invariant keeps_all(old runs, runs)
     invariant every done in 0..pair {
       is_in_each(runs, chain.travelers[done], :travelers(group, done), 2)
     }

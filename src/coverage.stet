@@ -31,9 +31,7 @@ pub fn Coverage.of(job: Job) -> Coverage {
 
   var gaps = List<Gap>()
   lines = rooms.wall_lines(job.plan)
-  for at, line in lines {
-    invariant are_gaps_of(gaps, job, rooms, lines[..at], outlets)
-
+  for line in lines {
     is_long_enough = line.faces.size * inches_per_square >= job.limits.shortest_wall
     if is_long_enough and details[line.room].is_measured {
       gaps.append(gaps_along(line, outlets, job.limits.reach))
@@ -95,11 +93,6 @@ fn room_details(job: Job, rooms: Rooms) -> List<RoomDetails> {
       job.labels.has(label) and room_of(rooms, label.at.x, label.at.y) == room
     }
 
-    prove every label in job.labels {
-      if room_of(rooms, label.at.x, label.at.y) == room { labels.has(label) }
-    }
-
-    prove are_exempt(labels) == is_exempt(room, job, rooms)
     names = labels.map(label => label.name).filter(name => not name.is_empty())
     RoomDetails {
       name: if names.is_empty() { "Room {room + 1}" } else { names.join(" + ") },

@@ -22,10 +22,6 @@ pub fn fill_of(box: WiringBox, gauge: Gauge, cables: [Cable], limits: Limits) ->
   for at, cable in cables {
     invariant grounds == grounds_in(box, cables[..at])
     invariant needed == conductors_volume(box, cables[..at], limits)
-    invariant largest >= room_for(gauge, limits)
-    invariant every done in cables[..at] {
-      if enters(done, box) { room_for(done.gauge, limits) <= largest }
-    }
 
     invariant largest == room_for(largest_gauge, limits)
     invariant is_in_box(largest_gauge, box, gauge, cables)

@@ -148,10 +148,8 @@ proof fn border_square_is_outdoors(rooms: Rooms, plan: Plan, walls: Area, x: Int
 
   if x > rooms.area.left and (y == rooms.area.top or y == rooms.area.bottom) {
     border_square_is_outdoors(rooms, plan, walls, x - 1, y)
-    prove has_spread(rooms, plan, x - 1, y, :east)
   } else if y > rooms.area.top {
     border_square_is_outdoors(rooms, plan, walls, x, y - 1)
-    prove has_spread(rooms, plan, x, y - 1, :south)
   }
 }
 
@@ -198,16 +196,6 @@ fn Rooms.mark(edit self, point: Point, region: Region) {
       == if x == point.x and y == point.y { region } else { region_at(old self, x, y) }
   }
 
-  prove every x: Int, y: Int {
-    if is_inside(@area, x, y) and (x != point.x or y != point.y) {
-      (y - @area.top) * (@area.right - @area.left + 1) + (x - @area.left)
-        != (point.y - @area.top) * (@area.right - @area.left + 1) + (point.x - @area.left)
-    }
-  } by {
-    index_splits(y - @area.top, x - @area.left, @area.right - @area.left + 1)
-    index_splits(point.y - @area.top, point.x - @area.left, @area.right - @area.left + 1)
-  }
-
   @regions[@index(point)] = region
 }
 
@@ -217,7 +205,6 @@ fn Rooms.flood(edit self, plan: Plan, start: Point, region: Region) {
   claim is_settled(self, plan) and is_flooded_from(old self, self, plan, start, region)
 
   var pending: List<Point> = [start]
-  proof walk_begins(plan, start)
   @mark(start, region)
   while pending.pop() is some(point) {
     invariant is_flooded_from(old self, self, plan, start, region)
@@ -285,17 +272,11 @@ pub fn Rooms.wall_lines(self, plan: Plan) -> List<WallLine> {
 
   var lines = List<WallLine>(), seen = Set<Face>()
   for y in @area.top..@area.bottom + 1 {
-    invariant are_lines_of(plan, self, lines, seen)
-    invariant has_seen_up_to(self, plan, seen, @area.left, y)
-
     for x in @area.left..@area.right + 1 {
-      invariant are_lines_of(plan, self, lines, seen)
       invariant has_seen_up_to(self, plan, seen, x, y)
 
       room = @at(Point { x, y }) else continue
       for at, side in Side.all {
-        invariant are_lines_of(plan, self, lines, seen)
-        invariant has_seen_up_to(self, plan, seen, x, y)
         invariant every done in Side.all[..at] {
           if is_face(plan, Face { at: Point { x, y }, side: done }) {
             seen.has(Face { at: Point { x, y }, side: done })

@@ -25,7 +25,6 @@ pub fn gaps_along(line: WallLine, outlets: Set<Face>, reach: Reach) -> List<Gap>
   // A ring is measured from one of its outlets, so that its seam doesn't cut a gap in two.
   start = if line.is_ring { line.faces.find_where(face => outlets.has(face)) else 0 } else { 0 }
   faces = line.faces[start..] + line.faces[..start]
-  prove every i in 0..faces.size { faces[i] == line.faces[wrapped(start + i, faces.size)] }
 
   positions = outlet_positions(faces, outlets)
   stretches = out_of_reach(faces.size * inches_per_square, line.is_ring, positions, reach)
@@ -33,8 +32,6 @@ pub fn gaps_along(line: WallLine, outlets: Set<Face>, reach: Reach) -> List<Gap>
   prove every inch in 0..length {
     is_served(inch, length, line.is_ring, positions, reach)
       == is_reached(wrapped(offset + inch, length), line, outlets, reach)
-  } by {
-    start_makes_no_difference(line, outlets, reach, start, faces, positions, inch)
   }
 
   prove if line.is_ring and not positions.is_empty() {
@@ -49,7 +46,6 @@ pub fn gaps_along(line: WallLine, outlets: Set<Face>, reach: Reach) -> List<Gap>
     faces: copy faces[stretch.from / inches_per_square..stretch.to.ceil_div(inches_per_square)],
   })
 
-  prove every i in 0..gaps.size { has_its_faces(gaps[i], line) }
   prove every i in 0..gaps.size {
     is_whole_stretch(offset + stretches[i].from, offset + stretches[i].to, line, outlets, reach)
   } by {
@@ -69,8 +65,6 @@ fn outlet_positions(faces: [Face], outlets: Set<Face>) -> List<Size> {
 
   var positions = List<Size>()
   for index, face in faces {
-    invariant positions.is_sorted() and are_positions(positions, faces[..index], outlets)
-
     if outlets.has(face) {
       positions.push(index * inches_per_square + inches_per_square / 2)
     }
@@ -147,49 +141,6 @@ spec fn are_positions(positions: [Size], faces: [Face], outlets: Set<Face>) -> B
     }
 }
 
-proof fn start_makes_no_difference(
-  line: WallLine,
-  outlets: Set<Face>,
-  reach: Int,
-  start: Int,
-  faces: [Face],
-  positions: [Size],
-  inch: Int,
-) {
-  require 0 <= inch < length_of(line),
-    0 <= start < line.faces.size,
-    line.is_ring or start == 0,
-    reach >= 0
-  require faces.size == line.faces.size,
-    every i in 0..faces.size { faces[i] == line.faces[wrapped(start + i, faces.size)] }
-  require are_positions(positions, faces, outlets)
-  claim is_served(inch, length_of(line), line.is_ring, positions, reach)
-    == is_reached(wrapped(6 * start + inch, length_of(line)), line, outlets, reach)
-
-  length = length_of(line)
-  there = wrapped(6 * start + inch, length)
-  prove every i in 0..faces.size {
-    can_reach(inch, 6 * i + 3, length, line.is_ring, reach)
-      == can_reach(there, 6 * wrapped(start + i, faces.size) + 3, length, line.is_ring, reach)
-  }
-
-  prove every position in positions {
-    if can_reach(inch, position, length, line.is_ring, reach) {
-      is_reached(there, line, outlets, reach)
-    }
-  } by {
-    prove outlets.has(line.faces[wrapped(start + position / 6, faces.size)])
-  }
-
-  prove every j in 0..faces.size {
-    if outlets.has(line.faces[j]) and can_reach(there, 6 * j + 3, length, line.is_ring, reach) {
-      is_served(inch, length, line.is_ring, positions, reach)
-    }
-  } by {
-    prove outlets.has(faces[wrapped(j - start, faces.size)])
-  }
-}
-
 proof fn stretch_is_whole(
   line: WallLine,
   outlets: Set<Face>,
@@ -218,19 +169,6 @@ proof fn stretch_is_whole(
     outlets,
     reach,
   )
-
-  stretch = stretches[at]
-  prove every j in 0..stretches.size {
-    every i in 0..j { stretches[i].to < stretches[j].from }
-  }
-
-  prove not is_listed(stretch.from - 1, stretches) and not is_listed(stretch.to, stretches)
-  prove is_listed(stretch.from, stretches) and is_listed(stretch.to - 1, stretches)
-  prove every inch in offset + stretch.from..offset + stretch.to {
-    not is_reached(wrapped(inch, length_of(line)), line, outlets, reach)
-  } by {
-    prove is_listed(inch - offset, stretches)
-  }
 }
 
 // Whether all of the inch that begins at `inch` is within reach of an outlet at `outlet`.

@@ -97,10 +97,6 @@ pub fn Takeoff.of(job: Job) -> Takeoff {
   breakers = breakers_of(job, feeds)
   flags = all_flags(job, coverage, feeds, branches, cables, fills, breakers)
 
-  prove every i in 0..feeds.size {
-    is_fed_by(job, i, job.boxes[i].circuit) == (feeds[i] == :fed(job.boxes[i].circuit))
-  }
-
   proof house_works(job, branches, cables)
   Takeoff { coverage, feeds, cables, fills, breakers, flags }
 }

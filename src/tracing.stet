@@ -294,13 +294,7 @@ proof fn marked_within(
   claim is_marked[box]
   decreases hops
 
-  prove feeds[box] is :fed(_)
-
   if not has_home_run(job, breaker, job.boxes[box].number) {
-    prove any other in 0..job.boxes.size {
-      are_neighbors(job, other, box) and leads_to(job, breaker, job.boxes[other].number, hops - 1)
-    }
-
     prove every other in 0..job.boxes.size {
       if are_neighbors(job, other, box)
           and leads_to(job, breaker, job.boxes[other].number, hops - 1) {

@@ -152,8 +152,6 @@ proof fn walks_within(plan: Plan, start: Point, x: Int, y: Int, steps: Steps) {
 pub proof fn walk_begins(plan: Plan, start: Point) {
   require is_floor(plan, start.x, start.y)
   claim can_walk(plan, start, start.x, start.y)
-
-  walks_within(plan, start, start.x, start.y, Steps { count: 0 })
 }
 
 pub proof fn walk_goes_on(plan: Plan, start: Point, from: Point, side: Side) {
@@ -177,30 +175,5 @@ pub proof fn walk_stays_in_its_room(plan: Plan, rooms: Rooms, faces: [Face], roo
   claim room_of(rooms, faces[at].at.x, faces[at].at.y) == room
   decreases at
 
-  if at > 0 {
-    walk_stays_in_its_room(plan, rooms, faces, room, at - 1)
-    wall_stays_in_its_room(plan, rooms, faces[at - 1], faces[at], room)
-  }
-}
-
-proof fn wall_stays_in_its_room(plan: Plan, rooms: Rooms, a: Face, b: Face, room: Size) {
-  require stop_only_at_walls(plan, rooms),
-    follows(plan, a, b),
-    room_of(rooms, a.at.x, a.at.y) == room
-  claim room_of(rooms, b.at.x, b.at.y) == room
-
-  prove every x: Int, y: Int {
-    if room_of(rooms, x, y) == room {
-      (if is_floor(plan, x, y - 1) { room_of(rooms, x + Side.north.dx, y + Side.north.dy) == room })
-        and (if is_floor(plan, x + 1, y) {
-          room_of(rooms, x + Side.east.dx, y + Side.east.dy) == room
-        })
-        and (if is_floor(plan, x, y + 1) {
-          room_of(rooms, x + Side.south.dx, y + Side.south.dy) == room
-        })
-        and if is_floor(plan, x - 1, y) {
-          room_of(rooms, x + Side.west.dx, y + Side.west.dy) == room
-        }
-    }
-  }
+  if at > 0 { walk_stays_in_its_room(plan, rooms, faces, room, at - 1) }
 }

@@ -5,8 +5,6 @@ pub proof fn house_works(job: Job, branches: [Branch], cables: [Cable]) {
   require is_taken_off(job, branches, cables)
   claim every box in 0..job.boxes.size {
     is_worked_out(job, cables, box) == is_on_sound_branch(branches, box)
-  } by {
-    sound_branches_are_worked_out(job, branches, cables, box)
   }
 
   claim every box in 0..job.boxes.size {
@@ -50,30 +48,10 @@ pub spec fn is_split(job: Job, branches: [Branch], group: Group) -> Bool {
   }
 }
 
-proof fn sound_branches_are_worked_out(job: Job, branches: [Branch], cables: [Cable], box: Int) {
-  require is_taken_off(job, branches, cables)
-  claim is_worked_out(job, cables, box) == is_on_sound_branch(branches, box)
-
-  prove every branch in branches {
-    if branch.closing_run is none and is_on(branch.stops, box) { is_worked_out(job, cables, box) }
-  }
-
-  prove every branch in branches {
-    every run in 0..cables.size {
-      if 0 <= box < job.boxes.size
-          and has_run(branch, run)
-          and ends_at(cables[run], end_of(job, box)) {
-        is_on(branch.stops, box)
-      }
-    }
-  }
-}
-
 proof fn box_is_supplied(job: Job, branches: [Branch], cables: [Cable], box: Int) {
   require is_taken_off(job, branches, cables), is_worked_out(job, cables, box)
   claim is_supplied(job, cables, box)
 
-  sound_branches_are_worked_out(job, branches, cables, box)
   prove every branch in branches {
     every wiring: Wiring {
       every stop in 0..branch.stops.size {
@@ -93,20 +71,12 @@ proof fn group_is_switched_right(job: Job, branches: [Branch], cables: [Cable], 
 
   prove every box in 0..job.boxes.size {
     is_worked_out(job, cables, box) == is_on_sound_branch(branches, box)
-  } by {
-    sound_branches_are_worked_out(job, branches, cables, box)
   }
 
   match branches.find_where(
     branch => branch.closing_run is none and has_member(job, branch, group)
   ) {
-    none => {
-      prove every box in 0..job.boxes.size {
-        not (is_worked_out(job, cables, box) and is_in_group(job, box, group))
-      }
-
-      chain_is_found(job, cables, group, [])
-    }
+    none => { chain_is_found(job, cables, group, []) }
     some(at) => {
       prove every other in 0..branches.size {
         other == at or not has_member(job, branches[other], group)
@@ -161,7 +131,6 @@ proof fn branch_switches_right(
   if is_switched(stops, group) and wiring.chains.get(group) is some(switches) {
     chain_rings_out(job, cables, branch, wiring, group, switches)
   } else {
-    prove not is_switched(stops, group)
     prove every lamp in 0..stops.size {
       if stops[lamp].device == :lamp(group) {
         rings_out(cables, :hot, 1, :panel, place_of(job, branch, lamp))
@@ -304,16 +273,13 @@ proof fn rings_between(
   decreases a + b
 
   (from, to) = (place_of(job, branch, a), place_of(job, branch, b))
-  if a == b {
-    rings_within(cables, conductor, wires, from, to, Hops { count: 0 })
-  } else if a < b {
+  if a == b {} else if a < b {
     stop = branch.stops[b]
     prove is_between(branch.stops, b, a, b)
     rings_between(job, cables, branch, wiring, conductor, wires, a, stop.parent)
     extend_end(cables, conductor, wires, stop.run, from, place_of(job, branch, stop.parent), to)
   } else {
     stop = branch.stops[a]
-    prove is_between(branch.stops, a, a, b)
     rings_between(job, cables, branch, wiring, conductor, wires, stop.parent, b)
     extend_start(cables, conductor, wires, stop.run, from, place_of(job, branch, stop.parent), to)
   }
@@ -381,7 +347,6 @@ proof fn extend_start(
     }
   } by {
     start_earlier(cables, conductor, wires, run, from, via, to, hops.count)
-    rings_within(cables, conductor, wires, from, to, Hops { count: max(hops.count, 0) + 1 })
   }
 }
 
