@@ -1,4 +1,6 @@
 // Arranges the boxes that hang from each home run as a tree.
+part branches_proof
+
 import ./job {
   CircuitNumber, Device, End, Job, are_box_indexes, are_runs_by_end, end_of, is_well_formed,
 }
@@ -19,7 +21,8 @@ pub data Branch { breaker: CircuitNumber, stops: List<Stop> = [], closing_run: S
 pub fn find_branches(job: Job, feeds: [Feed]) -> List<Branch> {
   proved require is_well_formed(job), are_true_feeds(job, feeds)
 
-  // Each box that's fed by one breaker is on one branch, and no other box is on any.
+  // Each box that's fed by one breaker is on one branch, and no other box is on any. A branch is
+  // a tree of the runs that were drawn, in depth-first order.
   claim are_branches_of(job, result)
   claim every box in 0..job.boxes.size {
     every breaker: CircuitNumber {
@@ -195,6 +198,8 @@ pub fn Branch.span(self, terminals: [Size]) -> Set<Size> {
   span
 }
 
+// The rest of this file is what the claims mean.
+
 // Every stop but the first comes after its parent.
 pub spec fn is_tree(stops: [Stop]) -> Bool {
   stops.size > 0 and stops[0].parent == 0 and every i in 1..stops.size { stops[i].parent < i }
@@ -276,31 +281,4 @@ pub spec fn are_branches_of(job: Job, branches: [Branch]) -> Bool {
       every stop in branches[j].stops { not is_on(branches[i].stops, stop.box) }
     }
   }
-}
-
-spec fn are_newly_placed(stops: [Stop], before: [Bool], after: [Bool]) -> Bool {
-  before.size == after.size and every box in 0..after.size {
-    if is_on(stops, box) { after[box] and not before[box] } else { after[box] == before[box] }
-  }
-}
-
-// Each neighbor of a box that's placed is placed too, or is waiting to be.
-spec fn has_no_stray_neighbor(job: Job, is_placed: [Bool], pending: [Stop]) -> Bool {
-  every a in 0..is_placed.size {
-    every b in 0..is_placed.size {
-      if is_placed[a] and are_neighbors(job, a, b) { is_placed[b] or is_on(pending, b) }
-    }
-  }
-}
-
-// Whether these stops could be added to the branch, from the last to the first.
-spec fn can_follow(job: Job, branch: Branch, pending: [Stop]) -> Bool {
-  (every stop in pending {
-    stop.parent < branch.stops.size
-      and is_stop_of(job, branch.breaker, stop, end_of(job, branch.stops[stop.parent].box))
-      and is_next_in_order(branch.stops, stop.parent)
-  })
-    and every j in 0..pending.size {
-      every i in 0..j { pending[i].parent <= pending[j].parent }
-    }
 }

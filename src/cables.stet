@@ -1,5 +1,5 @@
 // Works out the cable for each run: its conductors, its gauge and its length.
-import ./branches { Branch, are_branches_of, is_branch_of, source_of }
+import ./branches { Branch, are_branches_of, is_branch_of }
 import ./chains { fewest_conductors }
 import ./conductors { Conductor, Wiring, is_working, wire }
 import ./grid { Point, Side, inches_per_square }
@@ -7,7 +7,7 @@ import ./job { CircuitNumber, End, Job, end_of, gauge_for, is_well_formed }
 import ./limits { Gauge, Limits }
 import ./plan { Plan }
 import ./routes { routes_of }
-import ./tracing { is_fed_by, joins }
+import ./tracing { is_fed_by }
 
 pub data Cable {
   name: Text,  // Such as O3-S4.
@@ -33,6 +33,7 @@ pub fn Cable.touches(self, end: End) -> Bool { @from == end or @to == end }
 
 pub fn Cable.middle(self) -> Point { @route[@route.size / 2] }
 
+// Returns a Cable for each of the job's runs.
 pub fn cables_of(job: Job, branches: [Branch]) -> List<Cable> {
   proved require is_well_formed(job), are_branches_of(job, branches)
   claim has_cable_for_each_run(job, result)
@@ -46,6 +47,8 @@ pub fn cables_of(job: Job, branches: [Branch]) -> List<Cable> {
     if branch.closing_run is not none { continue }
     wiring = wire(branch, job.limits.has_neutral_at_switches)
     install(edit cables, job, branch, wiring)
+
+    // That can't have overwritten an earlier branch's cable.
     prove every done in 0..at {
       every stop in branches[done].stops { not has_run(branch, stop.run) }
     } by {
@@ -113,6 +116,7 @@ fn heaviest_circuit(job: Job, ends: [Size?]) -> CircuitNumber {
     else panic("a run has a box at one end")
 }
 
+// Puts a sound branch's conductors in its cables.
 fn install(edit cables: List<Cable>, job: Job, branch: Branch, wiring: Wiring) {
   proved require is_well_formed(job), is_branch_of(job, branch), has_cable_for_each_run(job, cables)
   claim has_cable_for_each_run(job, cables) and is_installed(cables, branch, wiring)

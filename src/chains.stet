@@ -262,6 +262,8 @@ fn Tally.cost(self) -> (Int, Int) {
   (total, largest)
 }
 
+// The rest of this file is what the claims mean.
+
 pub spec fn has_switch(device: Device, group: Group) -> Bool {
   device is :switches(_, groups) and groups.has(group)
 }

@@ -3,9 +3,11 @@
 // Each conductor joins a set of boxes, and so it's in every run between them. For a group of lamps,
 // the hot goes to the first switch, a pair of travelers goes from each switch to the next, and a
 // switched leg goes from the last switch to the lamps.
+part conductors_proof
+
 import ./branches { Branch, Stop, covers, is_between, is_tree }
 import ./chains {
-  Chain, are_switches_of, choose_chains, fewest_conductors, has_switch, is_chain_of, is_switched,
+  Chain, are_switches_of, choose_chains, fewest_conductors, is_chain_of, is_switched,
 }
 import ./job { Device, Group, has_distinct_gangs }
 
@@ -59,6 +61,7 @@ pub fn wire(branch: Branch, has_neutral_at_switches: Bool) -> Wiring {
   prove every stop in needs_neutral { covers(branch.stops, neutral, 0, stop) }
   chains = choose_chains(branch, hot, neutral)
 
+  // The hot also goes to each group's first switch.
   spec always_hot = hot
   groups = chains.keys().sorted()
   for at, group in groups {
@@ -73,6 +76,7 @@ pub fn wire(branch: Branch, has_neutral_at_switches: Bool) -> Wiring {
   lay(edit wiring.conductors, hot, :hot)
   lay(edit wiring.conductors, neutral, :neutral)
 
+  // The branch is powered from here on, since conductors are only ever added.
   spec powered = wiring.conductors
   prove is_in_each(powered, hot, :hot, 1) and is_in_each(powered, neutral, :neutral, 1)
   prove every stop in needs_hot { is_carried(branch.stops, powered, :hot, 1, 0, stop) }
@@ -219,42 +223,4 @@ pub spec fn is_carried(
   every run in 0..runs.size {
     if is_between(stops, run, a, b) { runs[run].count_of(conductor) >= wires }
   }
-}
-
-spec fn keeps_all(before: [List<Conductor>], after: [List<Conductor>]) -> Bool {
-  before.size == after.size and every run in 0..after.size {
-    every conductor: Conductor {
-      after[run].count_of(conductor) >= before[run].count_of(conductor)
-    }
-  }
-}
-
-spec fn is_in_each(
-  runs: [List<Conductor>],
-  stops: Set<Size>,
-  conductor: Conductor,
-  wires: Int,
-) -> Bool {
-  every run in 0..runs.size {
-    if stops.has(run) { runs[run].count_of(conductor) >= wires }
-  }
-}
-
-spec fn is_laid(runs: [List<Conductor>], group: Group, chain: Chain) -> Bool {
-  is_in_each(runs, chain.switched_leg, :switched(group), 1)
-    and every pair in 0..chain.travelers.size {
-      is_in_each(runs, chain.travelers[pair], :travelers(group, pair), 2)
-    }
-}
-
-proof fn laid_chain_works(
-  stops: [Stop],
-  runs: [List<Conductor>],
-  hot: Set<Size>,
-  group: Group,
-  chain: Chain,
-) {
-  require is_chain_of(stops, group, chain), is_laid(runs, group, chain)
-  require covers(stops, hot, 0, chain.switches[0]), is_in_each(runs, hot, :hot, 1)
-  claim is_chained(stops, runs, group, chain.switches)
 }

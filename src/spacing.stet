@@ -1,4 +1,6 @@
 // Measures along a wall line for the stretches that no outlet reaches. Lengths are in inches.
+part spacing_proof
+
 import ./grid { inches_per_square }
 import ./rooms { Face, WallLine }
 
@@ -28,12 +30,15 @@ pub fn gaps_along(line: WallLine, outlets: Set<Face>, reach: Reach) -> List<Gap>
 
   positions = outlet_positions(faces, outlets)
   stretches = out_of_reach(faces.size * inches_per_square, line.is_ring, positions, reach)
+
+  // Where a ring is measured from makes no difference to which inches are reached.
   spec (length, offset) = (length_of(line), start * inches_per_square)
   prove every inch in 0..length {
     is_served(inch, length, line.is_ring, positions, reach)
       == is_reached(wrapped(offset + inch, length), line, outlets, reach)
   }
 
+  // The first outlet reaches both sides of the seam, since a reach is at least a foot.
   prove if line.is_ring and not positions.is_empty() {
     is_served(0, length, true, positions, reach)
       and is_served(length - 1, length, true, positions, reach)
@@ -128,47 +133,6 @@ pub spec fn misses_nothing(gaps: [Gap], line: WallLine, outlets: Set<Face>, reac
           or gap.from <= inch + length_of(line) < gap.from + gap.inches)
     }
   }
-}
-
-spec fn are_positions(positions: [Size], faces: [Face], outlets: Set<Face>) -> Bool {
-  (every position in positions {
-    position % 6 == 3 and position / 6 < faces.size and outlets.has(faces[position / 6])
-  })
-    and every i in 0..faces.size {
-      if outlets.has(faces[i]) {
-        any position in positions { position == 6 * i + 3 }
-      }
-    }
-}
-
-proof fn stretch_is_whole(
-  line: WallLine,
-  outlets: Set<Face>,
-  reach: Int,
-  offset: Int,
-  stretches: [Stretch],
-  at: Int,
-) {
-  require 0 <= at < stretches.size, 0 <= offset < length_of(line), line.is_ring or offset == 0
-  require every stretch in stretches { stretch.from < stretch.to <= length_of(line) }
-  require every i in 1..stretches.size { stretches[i - 1].to < stretches[i].from }
-  require every inch in 0..length_of(line) {
-    is_listed(inch, stretches)
-      == not is_reached(wrapped(offset + inch, length_of(line)), line, outlets, reach)
-  }
-
-  require if line.is_ring {
-    (not is_listed(0, stretches) and not is_listed(length_of(line) - 1, stretches))
-      or every inch in 0..length_of(line) { is_listed(inch, stretches) }
-  }
-
-  claim is_whole_stretch(
-    offset + stretches[at].from,
-    offset + stretches[at].to,
-    line,
-    outlets,
-    reach,
-  )
 }
 
 // Whether all of the inch that begins at `inch` is within reach of an outlet at `outlet`.

@@ -75,7 +75,8 @@ pub fn Takeoff.of(job: Job) -> Takeoff {
     is_switching_right(job, result.cables, group) or has_split_flag(result.flags, group)
   }
 
-  // Every run has its cable, and every box is counted and sized from the cables that end at it.
+  // Every run has its cable, at the right gauge, and every box is counted and sized from the cables
+  // that end at it.
   claim has_cable_for_each_run(job, result.cables)
   claim every cable in result.cables { has_right_gauge(job, cable) }
   claim has_fill_for_each_box(job, result.cables, result.fills)

@@ -2,10 +2,8 @@
 // claims on `Takeoff.of` use this. A box is a position in the job's list.
 part working_proof
 
-import ./branches { Branch, are_branches_of, is_between, is_branch_of, is_on, source_of }
-import ./cables {
-  Cable, are_wired, ends_at, has_cable_for_each_run, has_run, is_installed, is_wired,
-}
+import ./branches { Branch, are_branches_of, is_between, is_branch_of, is_on }
+import ./cables { Cable, are_wired, ends_at, has_cable_for_each_run, is_installed }
 import ./chains { has_switch, is_switched }
 import ./conductors { Conductor, Wiring, is_carried, is_chained, is_working }
 import ./job { End, Group, Job, end_of, is_well_formed }
