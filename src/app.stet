@@ -54,6 +54,10 @@ pub type App {
   claim is_well_formed(@job.value)
   // What's shown is never left over from an earlier job.
   claim identical(@takeoff.value, Takeoff.of(@job.value))
+  // No change to the job goes unnoticed by the code that saves it.
+  claim every method {
+    @revision > old @revision or (@revision == old @revision and identical(@job, old @job))
+  }
   claim every job in @past { is_well_formed(job.value) }
   claim every job in @undone { is_well_formed(job.value) }
 

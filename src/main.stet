@@ -41,6 +41,13 @@ type State { screen: Screen, file: JobFile, saved_revision: Int? }
 fn State.is_saved(self) -> Bool { @saved_revision == @screen.app.revision }
 
 fn State.save(edit self, path: Path) {
+  // The job only counts as saved once it has been.
+  claim if succeeds {
+    any JobFile.save(_, _, saved) returned _ { saved == @screen.app.job.value }
+  } else {
+    @saved_revision == old @saved_revision
+  }
+
   @file.save(path, @screen.app.job.value)
   @saved_revision = @screen.app.revision
   @screen.save_problem = none

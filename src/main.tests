@@ -68,6 +68,19 @@ test "changes and undos are saved as they're made, so a kill loses nothing" with
   })
 }
 
+test "a change that leaves the boxes alone is saved too, within a quarter of a second"
+    with scenarios {
+  on_machine(() => {
+    process = start("a.json")
+    for count in 1..=4 {
+      process.type_text("w{right}\r")
+
+      // The simulation may resume a task a little late.
+      expect becomes_true(270ms, () => read_file("a.json")?.contains("#".repeat(count + 1)) == true)
+    }
+  })
+}
+
 test "the last change is saved after Ctrl-C or a signal" with scenarios {
   on_machine(() => {
     interrupted = start("a.json")
