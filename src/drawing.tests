@@ -1,4 +1,4 @@
-import ./samples { Patch, generated_plan }
+import ./samples { Patch, generated_plan, wired }
 
 // The claims end at the takeoff's gaps. This follows them on to the screen.
 test "the plan has a cross on each square of a gap that has no box, and on no other" (
@@ -33,4 +33,11 @@ test "the plan has a cross on each square of a gap that has no box, and on no ot
           and squares.all(square => job.box_at(square) is none))
     }
   }
+}
+
+test "a box that's flagged stands out on the plan" {
+  job = wired(List.filled(3, (1, :junction)), [(0, 1), (1, 3)])
+  var marks = Map<Point, Mark>()
+  mark_boxes(edit marks, job, App.new(job).takeoff.flags)
+  expect job.boxes.map(box => marks[box.at].style == flagged_style) == [false, true, false]
 }

@@ -113,12 +113,12 @@ fn printed_cable(row: Row) -> PrintedCable {
 }
 
 // What's in each kind of box counts as this many conductors, and these are its sizes in stock.
-table Sample | device: Device                  | allowances: Int | stock: List<Int> {
-  an_outlet  | Device.outlet(:north)           | 3               | [1800, 2030, 2250]
-  a_switch   | Device.switches(:north, [1])    | 3               | [1800, 2030, 2250]
-  two_gangs  | Device.switches(:north, [1, 2]) | 5               | [3200, 3500]
-  a_lamp     | Device.lamp(1)                  | 1               | [1550, 2000, 2250]
-  a_junction | Device.junction                 | 1               | [2100, 3030, 4200]
+table Sample | device: Device                  | allowances: Int | shape: Str | stock: List<Int> {
+  an_outlet  | Device.outlet(:north)           | 3               | "1-gang"   | [1800, 2030, 2250]
+  a_switch   | Device.switches(:north, [1])    | 3               | "1-gang"   | [1800, 2030, 2250]
+  two_gangs  | Device.switches(:north, [1, 2]) | 5               | "2-gang"   | [3200, 3500]
+  a_lamp     | Device.lamp(1)                  | 1               | "ceiling"  | [1550, 2000, 2250]
+  a_junction | Device.junction                 | 1               | "junction" | [2100, 3030, 4200]
 }
 
 table hundredths_for(awg: Int) -> Int {
@@ -161,6 +161,7 @@ test "each printed box has room for the printed cables that end at it" (
 
     size = sample.stock.first_where(each => each >= needed)
     expect flags.contains("{name} needs {volume} cu in") == (size is none)
-    expect to_use.ends_with(size.map(each => " {F64(each) / 100.0} cu in") else "none in stock")
+    expect to_use
+      == sample.shape + (size.map(each => " {F64(each) / 100.0} cu in") else ", none in stock")
   }
 }

@@ -167,6 +167,14 @@ test "the plan describes the box or the run under the cursor" {
   expect tester.at(12, 1, "o").contains("O4 doesn't trace back to a breaker.")
 }
 
+test "the plan marks a box's count as a guess if its cables are" {
+  var tester = Tester.with_room()
+  _ = tester.at(3, 1, "o")
+  expect tester.press("").contains("O1 outlet, circuit 1: 0 wires, ")
+  _ = tester.at(9, 1, "oc")
+  expect tester.at(3, 1, "\r").contains("O1 outlet, circuit 1: 3 wires?, ")
+}
+
 test "each table has a page" {
   var tester = Tester.with_lamp()
   expect tester.press("2").contains("0 flags.")
