@@ -12,6 +12,9 @@
 - **Do the switches of a group with no lamp count toward the limit of twelve?** They do, if there are
   two or more on the home run. They're flagged, but they're chained like any others, so their order
   has to be chosen too.
+- **Does rule 5 hold for a box whose cables are a guess?** It holds for the cables as they're shown.
+  A run that's on no sound branch counts as 2 conductors, so its boxes may need more once it's mended.
+  Their counts are marked with `?`, but they're still given a size.
 
 ## Rules that must always hold
 1. A stretch of a room's wall is shown as a gap exactly when no outlet is within my limit of it,
@@ -53,7 +56,7 @@ Runs:
 - A run is one cable, of at least 2 conductors and a ground. One that needs more than the limit is
   flagged, and isn't split in two.
 - Runs that are on no breaker, on two, or on a branch with a loop count as 2 conductors, and are
-  marked with `?`.
+  marked with `?`. Such a run has the heavier gauge of its boxes' circuits.
 - Each leg of a run goes east or west first. A run that keeps to a wall all the way, with no doorway,
   goes through the studs. Any other goes up to the ceiling and back down. Lamps and junction boxes
   are at the ceiling.
@@ -61,6 +64,8 @@ Runs:
 Boxes:
 - A box's volume is each insulated conductor at its own gauge, and then the allowances at the
   largest gauge in the box. Pigtails aren't counted. No box is stocked for over four switches.
+- The largest gauge is the one that takes the most room by my limits, among those of the box's
+  cables and of its own circuit.
 - A new box's number is one more than the highest in the job.
 
 Files:
