@@ -78,10 +78,6 @@ proof fn group_is_switched_right(job: Job, branches: [Branch], cables: [Cable], 
   ) {
     none => { chain_is_found(job, cables, group, []) }
     some(at) => {
-      prove every other in 0..branches.size {
-        other == at or not has_member(job, branches[other], group)
-      }
-
       prove has_whole_group(job, cables, branches[at], group)
       prove every wiring: Wiring {
         if has_wiring(job, cables, branches[at], wiring) { is_switching_right(job, cables, group) }
