@@ -165,3 +165,19 @@ test "each printed box has room for the printed cables that end at it" (
       == sample.shape + (size.map(each => " {F64(each) / 100.0} cu in") else ", none in stock")
   }
 }
+
+test "the boxes and cable to buy are marked as guesses until they have their home run" {
+  switch = Device.switches(:north, [1])
+  boxes: List<(CircuitNumber, Device)> = [(1, switch), (1, switch), (1, :lamp(1))]
+  circuits: List<Circuit> = [Circuit { number: 1, rating: :amps_20 }]
+
+  mended = Job { ..wired(boxes, [(0, 1), (1, 2), (2, 3)]), circuits }
+  expect printout(mended, Takeoff.of(mended)).contains("\n2  1-gang 20.3 cu in\n")
+
+  unfed = Job { ..wired(boxes, [(1, 2), (2, 3)]), circuits }
+  text = printout(unfed, Takeoff.of(unfed))
+  expect text.contains("\n2  1-gang 18 cu in?\n") and text.contains("\n12/2?  2 runs")
+
+  bare = Job { ..wired(boxes, []), circuits }
+  expect printout(bare, Takeoff.of(bare)).contains("\n2  1-gang 18 cu in?\n")
+}
