@@ -181,3 +181,67 @@ test "the boxes and cable to buy are marked as guesses until they have their hom
   bare = Job { ..wired(boxes, []), circuits }
   expect printout(bare, Takeoff.of(bare)).contains("\n2  1-gang 18 cu in?\n")
 }
+
+// What may be wrong with the wiring of a branch.
+type Fault = sound | no_home_run | no_runs | looped
+
+// The runs of a branch of four boxes, of which the first has the number `first`.
+fn branch_runs(first: Int, parents: [u8; 3], fault: Fault) -> List<(Int, Int)> {
+  runs = List.filled_by(3, i => (first + parents[i] % (i + 1), first + i + 1))
+  match fault {
+    :sound => runs + [(0, first)]
+    :no_home_run => runs
+    :no_runs => []
+    :looped => runs + [(0, first), (0, first + 3)]
+  }
+}
+
+// Returns how many of each kind of box and runs of each kind of cable the totals are sure of.
+fn sure_totals(job: Job, takeoff: Takeoff) -> Map<Text, Int> {
+  var counts = Map<Text, Int>()
+  for line in box_sheet(job, takeoff).summary.filter(each => not each.contains("?")) {
+    (count, some(kind)) = line.trim().cut_text("  ") else continue
+    counts[kind] = count.to_int() else panic("a bad total: {line}")
+  }
+
+  for line in cable_sheet(job, takeoff).summary.filter(each => not each.contains("?")) {
+    (kind, some(rest)) = line.cut_text("  ") else continue
+    counts[kind] = rest.trim().cut(' ').0.to_int() else panic("a bad total: {line}")
+  }
+
+  counts
+}
+
+test "what's printed without a ? is still right once the wiring is mended" (
+  samples: [Sample; 8],
+  parents: [[u8; 3]; 2],
+  faults: [Fault; 2],
+  rating: Rating,
+) {
+  boxes = samples.map(sample => (CircuitNumber(1), sample.device))
+  circuits: List<Circuit> = [Circuit { number: 1, rating }]
+  runs = branch_runs(1, parents[0], faults[0]) + branch_runs(5, parents[1], faults[1])
+  mended_runs = branch_runs(1, parents[0], :sound) + branch_runs(5, parents[1], :sound)
+  job = Job { ..wired(boxes, runs), circuits }
+  mended = Job { ..wired(boxes, mended_runs), circuits }
+  (before, after) = (Takeoff.of(job), Takeoff.of(mended))
+  expect not printout(mended, after).contains("?")
+
+  mended_rows = box_sheet(mended, after).rows
+  for index, row in box_sheet(job, before).rows {
+    [_, _, wires, _, volume, to_use, _] = cells_of(row) else panic("a bad row")
+    for figure in [wires, volume, to_use] {
+      expect figure.ends_with("?") == (faults[index / 4] is not :sound)
+      expect figure.ends_with("?") or cells_of(mended_rows[index]).has(figure)
+    }
+  }
+
+  mended_totals = sure_totals(mended, after)
+  for kind, count in sure_totals(job, before) { expect count <= (mended_totals.get(kind) else 0) }
+
+  for line in flag_sheet(job, before).rows.map(row => cells_of(row)[1]) {
+    if line.contains("cu in") {
+      expect line.contains("?") or flag_sheet(mended, after).text().contains(line)
+    }
+  }
+}
