@@ -12,9 +12,8 @@
 - **Do the switches of a group with no lamp count toward the limit of twelve?** They do, if there are
   two or more on the home run. They're flagged, but they're chained like any others, so their order
   has to be chosen too.
-- **Does rule 5 hold for a box whose cables are a guess?** It holds for the cables as they're shown.
-  A run that's on no sound branch counts as 2 conductors, so its boxes may need more once it's mended.
-  Their counts are marked with `?`, but they're still given a size.
+- **Should a box that isn't on a sound branch get a size at all?** It gets one, from its cables as
+  they're shown, but that's marked `?` and totaled apart from the rest. It could be left blank instead.
 
 ## Rules that must always hold
 1. A stretch of a room's wall is shown as a gap exactly when no outlet is within my limit of it,
@@ -24,7 +23,8 @@
 3. Each run has the conductors to make the house work: outlets are always live, and each of a
    lamp's switches turns it on and off, whatever the others are set to.
 4. A box's count includes every conductor that enters it, with grounds and spares.
-5. I'm never told to use a box that's too small for what's in it.
+5. I'm never told to use a box that's too small for what's in it. A size that's only a guess is
+   marked `?`, wherever it's shown.
 6. My markup isn't lost: it's saved as I go, and never over a file that the program couldn't read
    or that somebody else has changed.
 7. Within README.md's limit on switches, no other order of the switches on a home run takes fewer
@@ -56,7 +56,7 @@ Runs:
 - A run is one cable, of at least 2 conductors and a ground. One that needs more than the limit is
   flagged, and isn't split in two.
 - Runs that are on no breaker, on two, or on a branch with a loop count as 2 conductors, and are
-  marked with `?`. Such a run has the heavier gauge of its boxes' circuits.
+  marked with `?` and totaled apart. Such a run has the heavier gauge of its boxes' circuits.
 - Each leg of a run goes east or west first. A run that keeps to a wall all the way, with no doorway,
   goes through the studs. Any other goes up to the ceiling and back down. Lamps and junction boxes
   are at the ceiling.
@@ -66,6 +66,7 @@ Boxes:
   largest gauge in the box. Pigtails aren't counted. No box is stocked for over four switches.
 - The largest gauge is the one that takes the most room by my limits, among those of the box's
   cables and of its own circuit.
+- A box's count, volume and size are guesses if it has no cable yet, or has one that's marked `?`.
 - A new box's number is one more than the highest in the job.
 
 Files:

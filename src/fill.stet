@@ -6,8 +6,9 @@ import ./limits { Gauge, Limits, Volume }
 pub data Fill {
   insulated: Int,
   grounds: Int,
-  needed: Int,    // In hundredths of a cubic inch, as a Volume's units are.
-  size: Volume?,  // None if no box in stock will do.
+  needed: Int,     // In hundredths of a cubic inch, as a Volume's units are.
+  size: Volume?,   // None if no box in stock will do.
+  is_known: Bool,  // All of this is a guess if the box has no cable yet, or one that's a guess.
 }
 
 // `gauge` is that of the box's circuit, which counts even before a cable gets there.
@@ -15,6 +16,7 @@ pub fn fill_of(box: WiringBox, gauge: Gauge, cables: [Cable], limits: Limits) ->
   claim counts_every_wire(result, box, cables)
   claim has_exact_volume(result, box, gauge, cables, limits)
   claim has_smallest_box(result, box.device, limits)
+  claim result.is_known == has_only_known_cables(box, cables)
 
   end = End.box(box.number)
   var insulated = 0, grounds = 0, needed = 0, largest = limits.volume_of(gauge)
@@ -51,7 +53,8 @@ pub fn fill_of(box: WiringBox, gauge: Gauge, cables: [Cable], limits: Limits) ->
   prove holds_all(needed, box, largest_gauge, cables, limits)
   prove not holds_all(needed - 1, box, largest_gauge, cables, limits)
   size = stock_for(box.device, limits).filter(volume => volume.units >= needed).min()
-  Fill { insulated, grounds, needed, size }
+  is_known = grounds > 0 and cables.all(cable => cable.is_known or not cable.touches(end))
+  Fill { insulated, grounds, needed, size, is_known }
 }
 
 // An allowance is the room that one of the box's largest conductors takes.
@@ -131,6 +134,12 @@ pub spec fn has_smallest_box(fill: Fill, device: Device, limits: Limits) -> Bool
     none => every other: Volume {
       if is_stocked(other, device, limits) { other.units < fill.needed }
     }
+  }
+}
+
+pub spec fn has_only_known_cables(box: WiringBox, cables: [Cable]) -> Bool {
+  (any cable in cables { enters(cable, box) }) and every cable in cables {
+    if enters(cable, box) { cable.is_known }
   }
 }
 

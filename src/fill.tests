@@ -32,7 +32,8 @@ test "an outlet with a cable in and a cable out" {
   cables = [cable(:panel, 1, 2), cable(:box(1), 2, 2), cable(:box(2), 3, 3)]
 
   // 4 conductors, 2 for the outlet, 1 for the grounds and 1 for clamps, at 2 cubic inches each.
-  expect fill(outlet, cables) == Fill { insulated: 4, grounds: 2, needed: 1600, size: 18 }
+  expect fill(outlet, cables)
+    == Fill { insulated: 4, grounds: 2, needed: 1600, size: 18, is_known: true }
 }
 
 test "a box that's exactly full will do" {
@@ -42,7 +43,7 @@ test "a box that's exactly full will do" {
 
 test "each switch in a box counts, and it takes a wider box" {
   expect fill(:switches(:north, [1, 2]), [cable(:panel, 1, 2)])
-    == Fill { insulated: 2, grounds: 1, needed: 1600, size: 32 }
+    == Fill { insulated: 2, grounds: 1, needed: 1600, size: 32, is_known: true }
   expect fill(:switches(:north, [1, 2, 3, 4, 5]), []).size is none
 }
 

@@ -79,9 +79,8 @@ fn describe_square(app: App) -> (Text, Text) {
   }
 
   cable = takeoff.cables.last_where(cable => cable.route.has(app.cursor)) else return ("", "")
-  kind = cable.kind() + guess_mark(cable.is_known)
   (
-    "Run {cable.name}, circuit {cable.circuit}: {kind}, {feet_and_inches(cable.inches)}",
+    "Run {cable.name}, circuit {cable.circuit}: {cable.kind()}, {feet_and_inches(cable.inches)}",
     if cable.is_known { conductor_list(cable.conductors) + ", ground" } else { "" },
   )
 }
@@ -90,11 +89,11 @@ fn describe_box(app: App, index: Size) -> (Text, Text) {
   (box, fill) = (app.job.boxes[index], app.takeoff.fills[index])
   cables = app.takeoff.cables.filter(cable => cable.touches(:box(box.number)))
   wires = (fill.insulated + fill.grounds).with_noun("wire", "wires")
-  mark = guess_mark(cables.all(cable => cable.is_known))
+  mark = guess_mark(fill.is_known)
   (
     "{box.name()} {box.device.description()}, circuit {box.circuit}: {wires}{mark}, "
-      + "{cubic_inches(fill.needed)} cu in, use {box_to_use(box.device, fill)}",
-    cables.map(cable => "{cable.name} {cable.kind()}{guess_mark(cable.is_known)}").join("   "),
+      + "{volume_needed(fill)} cu in, use {box_to_use(box.device, fill)}",
+    cables.map(cable => "{cable.name} {cable.kind()}").join("   "),
   )
 }
 

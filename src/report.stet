@@ -1,14 +1,14 @@
 // The panel schedule, the cable totals, the box sizes and the flags, as tables for the screen and
 // for printing.
 import unicode { Align }
-import ./cables { totals }
+import ./cables { guess_mark, totals }
 import ./fill { Fill, shape_of }
 import ./grid { Point, feet_and_inches, squares_as_length }
 import ./job { Device, Job }
 import ./limit_entry { Limit }
 import ./limits { Limits }
 import ./takeoff { Takeoff }
-import ./wording { conductor_list, cubic_inches, explain }
+import ./wording { conductor_list, explain, volume_needed }
 
 // `summary` goes above the table. `at` is where a row's subject is on the plan.
 pub data Sheet { title: Text, summary: List<Text>, heading: Text, rows: List<Row> }
@@ -124,8 +124,6 @@ const cable_columns: List<(Str, Align)> = [
   ("Conductors besides the ground", :left),
 ]
 
-const guess_note = "? marks a guess: a run that isn't on a sound branch counts as 2 conductors."
-
 pub fn cable_sheet(job: Job, takeoff: Takeoff) -> Sheet {
   total_rows: List<List<Text>> = totals(takeoff.cables, job.limits).map(total => [
     total.kind,
@@ -136,13 +134,15 @@ pub fn cable_sheet(job: Job, takeoff: Takeoff) -> Sheet {
 
   var summary = aligned(total_rows, [:left, :left, :right])
   if takeoff.cables.is_empty() { summary.push("No runs.") }
-  if takeoff.cables.any(cable => not cable.is_known) { summary.push(guess_note) }
+  if takeoff.cables.any(cable => not cable.is_known) {
+    summary.push("? marks a guess: a run that isn't on a sound branch counts as 2 conductors.")
+  }
 
   rows = takeoff.cables.sorted_by(cable => cable.circuit).map(cable => {
     cells: List<Text> = [
       "{cable.circuit}",
       cable.name,
-      cable.kind() + guess_mark(cable.is_known),
+      cable.kind(),
       feet_and_inches(cable.inches),
       if cable.is_overhead { "ceiling" } else { "wall" },
       if cable.is_known { conductor_list(cable.conductors) } else { "" },
@@ -152,10 +152,6 @@ pub fn cable_sheet(job: Job, takeoff: Takeoff) -> Sheet {
   })
 
   sheet("Cable", summary, cable_columns, rows)
-}
-
-pub fn guess_mark(is_known: Bool) -> Str {
-  if is_known { "" } else { "?" }
 }
 
 const box_columns: List<(Str, Align)> = [
@@ -169,9 +165,6 @@ const box_columns: List<(Str, Align)> = [
 ]
 
 pub fn box_sheet(job: Job, takeoff: Takeoff) -> Sheet {
-  guessed = Set.of(takeoff.cables
-    .filter(cable => not cable.is_known)
-    .flat_map(cable => [cable.from, cable.to]))
   var counts = Map<Text, Int>(), rows = List<(List<Text>, Point?)>()
   for index, box in job.boxes {
     fill = takeoff.fills[index]
@@ -179,9 +172,9 @@ pub fn box_sheet(job: Job, takeoff: Takeoff) -> Sheet {
     cells: List<Text> = [
       box.name(),
       box.device.description(),
-      "{fill.insulated + fill.grounds}{guess_mark(not guessed.has(:box(box.number)))}",
+      "{fill.insulated + fill.grounds}{guess_mark(fill.is_known)}",
       "{fill.grounds}",
-      cubic_inches(fill.needed),
+      volume_needed(fill),
       box_to_use(box.device, fill),
       takeoff.coverage.place_name(box.at),
     ]
@@ -192,13 +185,17 @@ pub fn box_sheet(job: Job, takeoff: Takeoff) -> Sheet {
   total_rows: List<List<Text>> = counts.keys().sorted().map(kind => ["{counts[kind]}", kind])
   var summary = aligned(total_rows, [:right])
   summary.push(if rows.is_empty() { "No boxes." } else { "A box's wires include its grounds." })
-  if not guessed.is_empty() { summary.push(guess_note) }
+  if takeoff.fills.any(fill => not fill.is_known) {
+    summary.push("? marks a guess: a box that isn't on a sound branch may need more room.")
+  }
+
   sheet("Boxes", summary, box_columns, rows)
 }
 
 pub fn box_to_use(device: Device, fill: Fill) -> Text {
-  size = fill.size else return "{shape_of(device)}, none in stock"
-  "{shape_of(device)} {size.text().without_trailing_zeros()} cu in"
+  (shape, mark) = (shape_of(device), guess_mark(fill.is_known))
+  size = fill.size else return "{shape}, none in stock{mark}"
+  "{shape} {size.text().without_trailing_zeros()} cu in{mark}"
 }
 
 // There's a row for each Limit.

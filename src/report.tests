@@ -149,7 +149,7 @@ test "each printed box has room for the printed cables that end at it" (
   for index, (_, sample) in picks {
     [name, _, wires, grounds, volume, to_use, _] = cells_of(box_rows[index]) else panic("a bad row")
     entering = cables.filter(cable => cable.ends.has(name))
-    mark = if entering.any(cable => cable.is_guess) { "?" } else { "" }
+    mark = if entering.is_empty() or entering.any(cable => cable.is_guess) { "?" } else { "" }
     expect wires == "{entering.sum(cable => cable.conductors + 1)}{mark}"
     expect grounds == "{entering.size}"
 
@@ -157,12 +157,14 @@ test "each printed box has room for the printed cables that end at it" (
     quarters = 4 * (sample.allowances + min(entering.size, 1)) + max(entering.size - 4, 0)
     needed = entering.sum(cable => cable.conductors * hundredths_for(cable.awg))
       + (quarters * hundredths_for(gauges.min() else panic("there's the circuit's"))).ceil_div(4)
-    expect volume == "{needed / 100}.{(needed % 100).zero_pad(2)}"
+    expect volume == "{needed / 100}.{(needed % 100).zero_pad(2)}{mark}"
 
     size = sample.stock.first_where(each => each >= needed)
     expect flags.contains("{name} needs {volume} cu in") == (size is none)
     expect to_use
-      == sample.shape + (size.map(each => " {F64(each) / 100.0} cu in") else ", none in stock")
+      == sample.shape
+        + (size.map(each => " {F64(each) / 100.0} cu in") else ", none in stock")
+        + mark
   }
 }
 

@@ -3,7 +3,8 @@ import ./branches { Branch, are_branches_of, find_branches }
 import ./cables { Cable, cables_of, has_cable_for_each_run, has_right_gauge }
 import ./coverage { Coverage }
 import ./fill {
-  Fill, counts_every_wire, fill_of, has_exact_volume, has_smallest_box, holds_all, is_in_box,
+  Fill, counts_every_wire, fill_of, has_exact_volume, has_only_known_cables, has_smallest_box,
+  holds_all, is_in_box,
 }
 import ./grid { Point }
 import ./job { Group, Job, gauge_for, is_well_formed }
@@ -90,6 +91,11 @@ pub fn Takeoff.of(job: Job) -> Takeoff {
     }
   }
 
+  // A box's size is marked as a guess, unless it comes from cables that make the house work.
+  claim every i in 0..job.boxes.size {
+    if result.fills[i].is_known { is_worked_out(job, result.cables, i) }
+  }
+
   coverage = Coverage.of(job)
   feeds = trace_feeds(job)
   branches = find_branches(job, feeds)
@@ -115,6 +121,7 @@ spec fn has_fill_for_each_box(job: Job, cables: [Cable], fills: [Fill]) -> Bool 
     counts_every_wire(fills[i], box, cables)
       and has_exact_volume(fills[i], box, gauge_for(job, box.circuit), cables, job.limits)
       and has_smallest_box(fills[i], box.device, job.limits)
+      and fills[i].is_known == has_only_known_cables(box, cables)
   }
 }
 

@@ -4,12 +4,13 @@ part help_page, plan_page, sheet_pages
 import extra/term_ui as ui
 import extra/tui { Key, Style }
 import ./app { App, Command }
+import ./cables { guess_mark }
 import ./drawing { Viewport, Zoom }
 import ./grid { Area, Side, feet_and_inches, squares_as_length }
 import ./job { Circuit, Job, group_letter, is_well_formed }
 import ./limit_entry { Limit }
-import ./report { Sheet, box_to_use, guess_mark }
-import ./wording { conductor_list, cubic_inches, explain }
+import ./report { Sheet, box_to_use }
+import ./wording { conductor_list, explain, volume_needed }
 
 pub table Page | key: Char | title: Str {
   plan         | '1'       | "Plan"

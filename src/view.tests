@@ -167,10 +167,11 @@ test "the plan describes the box or the run under the cursor" {
   expect tester.at(12, 1, "o").contains("O4 doesn't trace back to a breaker.")
 }
 
-test "the plan marks a box's count as a guess if its cables are" {
+test "the plan marks a box's count as a guess if its cables are, or if it has none" {
   var tester = Tester.with_room()
   _ = tester.at(3, 1, "o")
-  expect tester.press("").contains("O1 outlet, circuit 1: 0 wires, ")
+  expect tester.press("")
+    .contains("O1 outlet, circuit 1: 0 wires?, 6.00? cu in, use 1-gang 18 cu in?")
   _ = tester.at(9, 1, "oc")
   expect tester.at(3, 1, "\r").contains("O1 outlet, circuit 1: 3 wires?, ")
 }

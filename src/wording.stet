@@ -1,12 +1,15 @@
 // Puts flags and conductors into words.
+import ./cables { guess_mark }
 import ./conductors { Conductor }
 import ./grid { Point, feet_and_inches }
 import ./job { Job, group_letter }
 import ./limits { CubicInches }
 import ./takeoff { Flag, Takeoff }
-import ./fill { shape_of }
+import ./fill { Fill, shape_of }
 
-pub fn cubic_inches(hundredths: Int) -> Text { CubicInches.units(hundredths).text() }
+pub fn volume_needed(fill: Fill) -> Text {
+  CubicInches.units(fill.needed).text() + guess_mark(fill.is_known)
+}
 
 pub fn conductor_list(conductors: [Conductor]) -> Text {
   var names = conductors.map(conductor => match conductor {
@@ -41,7 +44,7 @@ pub fn explain(flag: Flag, job: Job, takeoff: Takeoff) -> (Point?, Text) {
       about_box(job, box, "is on another home run from the rest of group {group_letter(group)}")
     }
     :overfull(box) => {
-      (needed, shape) = (cubic_inches(takeoff.fills[box].needed), shape_of(job.boxes[box].device))
+      (needed, shape) = (volume_needed(takeoff.fills[box]), shape_of(job.boxes[box].device))
       about_box(job, box, "needs {needed} cu in, and no {shape} box in stock is that large")
     }
     :wiring_loop(run) => about_run(takeoff, run, "closes a loop, so its branch can't be worked out")
