@@ -265,3 +265,13 @@ test "runs that cross are both drawn, and at the far zoom a run doesn't hide a w
   expect tester.at(12, 11, "\r").contains("──┼──")
   expect tester.press("z").contains("▄▄▄▄▄▄▄▄J")
 }
+
+test "erasing an exempt closet's wall doesn't exempt the room beside it" {
+  var tester = Tester.with_room()
+  _ = tester.at(16, 0, "w")
+  _ = tester.at(16, 9, "\r")
+  expect tester.at(18, 4, "k").contains("(exempt)")
+  _ = tester.at(16, 1, "e")
+  screen = tester.at(16, 8, "\r")
+  expect screen.contains("××××") and not screen.contains("(exempt)")
+}
