@@ -37,8 +37,9 @@ The house:
   window counts as wall.
 - Only closed rooms are measured. A wall that stops short outdoors is flagged, since it may leave a
   room open. An opening with a corner on both sides is taken for a porch.
-- A room is exempt if it has a label and all of its labels are exempt, so check it after you erase a
-  wall. The flags' table names the exempt rooms.
+- A room is exempt if it has a label and all of its labels are exempt. It loses its exemption when a
+  change to the walls gives it floor that wasn't exempt, and only `k` or an undo brings that back. The
+  flags' table names the exempt rooms.
 - An edit that would leave a box inside a wall, or with no wall behind it, is refused.
 
 Circuits:

@@ -211,9 +211,11 @@ pub fn App.finish_tool(edit self) {
   (tool, at, circuit) = (@tool, @cursor, @circuit)
   is_done = @change((edit job) => match tool {
     :idle => {}
-    :stroke(:walls, from) => job.plan.build_walls(Area.between(from, at))
+    :stroke(:walls, from) =>
+      editing.redraw(edit job, (edit plan) => plan.build_walls(Area.between(from, at)))
     :stroke(:doorway, from) => job.plan.open_doorway(Area.between(from, at))
-    :stroke(:erase, from) => job.plan.erase(Area.between(from, at))
+    :stroke(:erase, from) =>
+      editing.redraw(edit job, (edit plan) => plan.erase(Area.between(from, at)))
     :stroke(:circuit, from) => editing.set_circuits(edit job, Area.between(from, at), circuit)
     :move(from) => editing.move_box(edit job, from, at)
     :run(from, bends) => editing.add_run(edit job, from, bends, at)

@@ -1,14 +1,38 @@
 // The changes that can be made to a job. Each may leave it half changed or unsound, so make it on a
 // copy, and keep that only if it passes `Job.check`.
+import ./coverage { Coverage }
 import ./grid { Area, Point, Side }
 import ./job {
   BoxNumber, Circuit, CircuitNumber, Device, End, Group, Job, RoomLabel, Run, WiringBox, are_exempt,
   refuse,
 }
+import ./plan { Plan }
 import ./rooms { Rooms }
 import ./routes { routes_of }
 
 const no_box = "There's no box here."
+
+// Changes the walls. A room loses its exemption if it takes in floor that wasn't exempt.
+pub fn redraw(edit job: Job, draw: fn(edit Plan)) {
+  (earlier_plan, earlier) = (copy job.plan, Coverage.of(job))
+  draw(edit job.plan)
+
+  area = job.plan.bounds() else return
+  rooms = Rooms.find(job.plan)
+  var measured = Set<Size>()
+  for y in area.top..=area.bottom {
+    for x in area.left..=area.right {
+      point = Point { x, y }
+      room = rooms.at(point) else continue
+      was_exempt = earlier.room_at(point)?.is_measured == false
+      if earlier_plan.at(point) is :floor and not was_exempt { measured.add(room) }
+    }
+  }
+
+  for edit label in job.labels {
+    if rooms.at(label.at) is some(room) and measured.has(room) { label.is_exempt = false }
+  }
+}
 
 // Replaces the labels of the room at this square with one label here.
 pub fn name_room(edit job: Job, at: Point, name: Str) {
