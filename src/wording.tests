@@ -1,4 +1,5 @@
 import ./editing
+import ./grid { Area }
 import ./samples { plan_of }
 
 test "a run's conductors are named for their own groups" {
@@ -25,4 +26,19 @@ test "each gap is given with its own room and length" {
     `Closet: 2'6" of wall is out of reach of an outlet.`,
     `Hall: 4'6" of wall is out of reach of an outlet.`,
   ]
+}
+
+test "a named room that's open to the outdoors is flagged, though no wall has a loose end" {
+  between_two_rooms: List<Text> = ["#########", "# #   # #", "#########"]
+  thick_walled: List<Text> = ["#########", "#########", "##     ##", "#########", "#########"]
+  closed = each(between_two_rooms, thick_walled)
+  middle = Point { x: 4, y: closed.size / 2 }
+  var job = Job { plan: plan_of(closed) }
+  editing.name_room(edit job, middle, "Kitchen")
+  job.plan.erase(Area { left: 3, top: 0, right: 5, bottom: middle.y })
+
+  takeoff = Takeoff.of(job)
+  expect takeoff.flags
+    .map(flag => explain(flag, job, takeoff))
+    .has((middle, "Kitchen is open to the outdoors, so it isn't measured."))
 }
