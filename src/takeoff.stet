@@ -7,15 +7,17 @@ import ./fill {
   holds_all, is_in_box,
 }
 import ./grid { Point }
-import ./job { Group, Job, gauge_for, is_well_formed }
+import ./job { Group, Job, RoomLabel, gauge_for, is_well_formed }
 import ./limits { Gauge }
+import ./rooms { Rooms, room_of }
 import ./schedule { Breaker, breakers_of }
 import ./tracing { Feed, is_fed_by, trace_feeds }
+import ./walls { is_floor }
 import ./working {
   has_member, house_works, is_in_group, is_split, is_supplied, is_switching_right, is_worked_out,
 }
 
-// A box, a run or a gap is a position in its list.
+// A box, a run, a label or a gap is a position in its list.
 pub type Flag =
   | feed(box: Size)  // It isn't fed by its own circuit's breaker, and by that alone.
   | wiring_loop(run: Size)
@@ -27,6 +29,7 @@ pub type Flag =
   | overloaded(breaker: Size)
   | no_space(breaker: Size)
   | loose_end(Point)
+  | open_room(label: Size)
   | gap(Size)
 
 pub fn Flag.box(self) -> Size? {
@@ -34,7 +37,7 @@ pub fn Flag.box(self) -> Size? {
     :feed(box) | :no_switch(box, _) | :no_lamp(box, _) | :split_group(box, _) | :overfull(box) =>
       box
     :wiring_loop(_) | :too_many_conductors(_) | :overloaded(_) | :no_space(_) => none
-    :loose_end(_) | :gap(_) => none
+    :loose_end(_) | :open_room(_) | :gap(_) => none
   }
 }
 
@@ -54,6 +57,11 @@ pub fn Takeoff.of(job: Job) -> Takeoff {
   // The gaps are those that `Coverage.of` finds, and each is flagged.
   claim result.coverage.gaps == Coverage.of(job).gaps
   claim every gap in 0..result.coverage.gaps.size { result.flags.has(:gap(gap)) }
+
+  // No room that I've labeled goes unmeasured without my knowing.
+  claim every i in 0..job.labels.size {
+    result.flags.has(:open_room(i)) == is_left_outdoors(job.labels[i], job, result.coverage.rooms)
+  }
 
   // Every device traces back to exactly one breaker, which is its circuit's, or else it's flagged.
   claim every i in 0..job.boxes.size {
@@ -106,6 +114,12 @@ pub fn Takeoff.of(job: Job) -> Takeoff {
 
   proof house_works(job, branches, cables)
   Takeoff { coverage, feeds, cables, fills, breakers, flags }
+}
+
+spec fn is_left_outdoors(label: RoomLabel, job: Job, rooms: Rooms) -> Bool {
+  not label.is_exempt
+    and is_floor(job.plan, label.at.x, label.at.y)
+    and room_of(rooms, label.at.x, label.at.y) is none
 }
 
 spec fn has_loop_flag(flags: [Flag]) -> Bool {

@@ -65,6 +65,11 @@ pub fn explain(flag: Flag, job: Job, takeoff: Takeoff) -> (Point?, Text) {
     }
     :loose_end(point) =>
       (point, "A wall stops short outdoors. A room that isn't closed isn't measured.")
+    :open_room(index) => {
+      label = job.labels[index]
+      room = if label.name.is_empty() { "This room" } else { label.name }
+      (label.at, "{room} is open to the outdoors, so it isn't measured.")
+    }
     :gap(index) => {
       gap = takeoff.coverage.gaps[index]
       room = takeoff.coverage.details[gap.room].name
