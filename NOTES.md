@@ -5,6 +5,10 @@
   a wall is one square thick, and a box sits at the middle of its square.
 - **Does every switch box need a neutral?** The spec doesn't say, and it changes the count on a
   switch loop. It's one of the limits, and starts at yes, which never comes out a wire short.
+- **Should an open space with no name be flagged?** If its opening has a corner on both sides, or is in
+  a wall that's thicker than one square, it's taken for a porch, and is neither measured nor flagged.
+  Flagging them all would flag every real porch too. A named one is always flagged, unless it's exempt
+  or a wall was built over its label.
 - **Does an outlet that isn't wired yet cover its wall?** It does, since outlets are placed before
   their cable. It has a flag of its own until it traces to a breaker.
 - **Is a breaker more than one pole?** The spec names only outlets, lamps and switches, so every
@@ -35,8 +39,9 @@
 The house:
 - A job is one floor, on a sheet that's 500 feet square. Walls run north-south or east-west, and a
   window counts as wall.
-- Only closed rooms are measured. A wall that stops short outdoors is flagged, since it may leave a
-  room open. An opening with a corner on both sides is taken for a porch.
+- Only closed rooms are measured. A wall one square thick that stops short outdoors is flagged, since
+  it may leave a room open. So is a room's label that's left outdoors, unless it's exempt, and `x`
+  deletes it.
 - A room is exempt if it has a label and all of its labels are exempt. It loses its exemption when a
   change to the walls gives it floor that wasn't exempt, and only `k` or an undo brings that back. The
   flags' table names the exempt rooms.

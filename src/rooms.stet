@@ -333,6 +333,6 @@ pub fn Rooms.loose_ends(self, plan: Plan) -> List<Point> {
   ends
 }
 
-fn Rooms.is_outdoors(self, plan: Plan, point: Point) -> Bool {
+pub fn Rooms.is_outdoors(self, plan: Plan, point: Point) -> Bool {
   plan.at(point) is :floor and @at(point) is none
 }

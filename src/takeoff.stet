@@ -58,7 +58,7 @@ pub fn Takeoff.of(job: Job) -> Takeoff {
   claim result.coverage.gaps == Coverage.of(job).gaps
   claim every gap in 0..result.coverage.gaps.size { result.flags.has(:gap(gap)) }
 
-  // No room that I've labeled goes unmeasured without my knowing.
+  // A room that I've named and haven't exempted is flagged if it's open, and so isn't measured.
   claim every i in 0..job.labels.size {
     result.flags.has(:open_room(i)) == is_left_outdoors(job.labels[i], job, result.coverage.rooms)
   }
@@ -170,6 +170,10 @@ fn all_flags(
 
   claim every i in 0..fills.size { result.has(:overfull(i)) == (fills[i].size is none) }
   claim every gap in 0..coverage.gaps.size { result.has(:gap(gap)) }
+  claim every i in 0..job.labels.size {
+    result.has(:open_room(i)) == is_left_outdoors(job.labels[i], job, coverage.rooms)
+  }
+
   claim every branch in branches { branch.closing_run is none or has_loop_flag(result) }
   claim every group: Group {
     if is_split(job, branches, group) { has_split_flag(result, group) }
@@ -180,6 +184,7 @@ fn all_flags(
     loop_flags(branches),
     group_flags(job, branches),
     limit_flags(job, cables, fills, breakers),
+    open_room_flags(job, coverage.rooms),
     wall_flags(job, coverage),
   ])
 }
@@ -301,7 +306,10 @@ spec fn lists_members(job: Job, members: Map<Group, List<Size>>, count: Int) -> 
 }
 
 fn limit_flags(job: Job, cables: [Cable], fills: [Fill], breakers: [Breaker]) -> List<Flag> {
-  claim every flag in result { flag is not :feed(_) }
+  claim every flag in result {
+    flag is :overfull(_) | :too_many_conductors(_) | :overloaded(_) | :no_space(_)
+  }
+
   claim every i in 0..fills.size { result.has(:overfull(i)) == (fills[i].size is none) }
 
   var flags = List<Flag>()
@@ -318,6 +326,23 @@ fn limit_flags(job: Job, cables: [Cable], fills: [Fill], breakers: [Breaker]) ->
   for index, breaker in breakers {
     if breaker.load > breaker.max_load { flags.push(:overloaded(index)) }
     if breaker.circuit.number > job.limits.panel_spaces { flags.push(:no_space(index)) }
+  }
+
+  flags
+}
+
+// A label is only ever put in a closed room, so one that's outdoors has lost a piece of its wall.
+fn open_room_flags(job: Job, rooms: Rooms) -> List<Flag> {
+  claim every flag in result { flag is :open_room(_) }
+  claim every i in 0..job.labels.size {
+    result.has(:open_room(i)) == is_left_outdoors(job.labels[i], job, rooms)
+  }
+
+  var flags = List<Flag>()
+  for index, label in job.labels {
+    if not label.is_exempt and rooms.is_outdoors(job.plan, label.at) {
+      flags.push(:open_room(index))
+    }
   }
 
   flags
