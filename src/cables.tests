@@ -1,7 +1,7 @@
 import ./branches { find_branches }
 import ./grid { Area }
 import ./job { Circuit, Device }
-import ./samples { wired }
+import ./samples { plan_of, wired }
 import ./tracing { trace_feeds }
 
 const outlet = Device.outlet(:north)
@@ -25,6 +25,23 @@ test "a run goes overhead to pass a doorway" {
   var job = two_outlets()
   job.plan.open_doorway(Area { left: 6, top: 0, right: 6, bottom: 0 })
   expect cables_for(job)[1].inches == 24 + 2 * (96 - 16) + 24
+}
+
+test "a run stays in its wall if a box is beside a doorway that it doesn't pass" {
+  var job = two_outlets()
+  job.plan = plan_of(["#########", "         D", "         D"])
+  expect cables_for(job)[1].inches == 24 + 24
+}
+
+test "a run goes overhead to pass a narrow opening, or to cross a narrow passage" {
+  var job = two_outlets()
+  job.plan = plan_of(["#####  ##"])
+  expect cables_for(job)[1].inches == 24 + 2 * (96 - 16) + 24
+
+  job.plan = plan_of(["#########", "", "", "#########"])
+  job.boxes[1].at.y = 2
+  job.boxes[1].device = :outlet(:south)
+  expect cables_for(job)[1].inches == 30 + 2 * (96 - 16) + 24
 }
 
 test "the gauge suits the breaker that really feeds the run" {
