@@ -1,6 +1,7 @@
 import ./branches { find_branches }
 import ./grid { Area }
-import ./job { Circuit, Device }
+import ./job { Circuit, Device, Run, WiringBox }
+import ./rooms { Face, Rooms }
 import ./samples { plan_of, wired }
 import ./tracing { trace_feeds }
 
@@ -42,6 +43,41 @@ test "a run goes overhead to pass a narrow opening, or to cross a narrow passage
   job.boxes[1].at.y = 2
   job.boxes[1].device = :outlet(:south)
   expect cables_for(job)[1].inches == 30 + 2 * (96 - 16) + 24
+}
+
+type RoomSide = Int where 3 <= it <= 6
+
+// `faces` go once around the room, so this knows what a run passes without looking at its route.
+test "a run around a room is in the studs exactly when the wall that it follows is unbroken" (
+  width: RoomSide,
+  height: RoomSide,
+  holes: [(u8, Bool); 3],
+  ends: [u8; 2],
+  is_reversed: Bool,
+) {
+  var job = Job {}
+  job.plan.build_walls(Area { left: 0, top: 0, right: width + 1, bottom: height + 1 })
+  faces = Rooms.find(job.plan).wall_lines(job.plan)[0].faces
+  for (pick, is_doorway) in holes {
+    face = faces[pick % faces.size]
+    hole = Area.between(face.at.step(face.side), face.at.step(face.side))
+    if is_doorway { job.plan.open_doorway(hole) } else { job.plan.erase(hole) }
+  }
+
+  var passed =
+    (faces + faces)[ends[0] % faces.size..].first_items(1 + ends[1] % faces.size).map(face => face)
+  if is_reversed { passed.reverse() }
+  is_unbroken = passed.all(face => job.plan.at(face.at.step(face.side)) is :wall)
+  job.boxes = [outlet_on(passed[0], 1), outlet_on(passed[passed.size - 1], 2)]
+  job.runs = [Run { from: :box(1), to: :box(2), bends: passed.map(face => face.at) }]
+
+  // The editor refuses an outlet with no wall behind it, and two on one square.
+  job.check() catch _ { return }
+  expect cables_for(job)[0].is_overhead == not is_unbroken
+}
+
+fn outlet_on(face: Face, number: Int) -> WiringBox {
+  WiringBox { number, at: face.at, circuit: 1, device: :outlet(face.side) }
 }
 
 test "the gauge suits the breaker that really feeds the run" {
