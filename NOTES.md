@@ -63,9 +63,9 @@ Runs:
   flagged, and isn't split in two.
 - Runs that are on no breaker, on two, or on a branch with a loop count as 2 conductors, and are
   marked with `?` and totaled apart. Such a run has the heavier gauge of its boxes' circuits.
-- Each leg of a run goes east or west first. A run that keeps to a wall all the way, with no doorway,
-  goes through the studs. Any other goes up to the ceiling and back down. Lamps and junction boxes
-  are at the ceiling.
+- Each leg of a run goes east or west first. A run goes through the studs if one unbroken wall is
+  beside it all the way, from the wall of one box to that of the other, and it goes through no doorway.
+  Any other goes up to the ceiling and back down. Lamps and junction boxes are at the ceiling.
 
 Boxes:
 - A box's volume is each insulated conductor at its own gauge, and then the allowances at the

@@ -2,11 +2,10 @@
 import ./branches { Branch, are_branches_of, is_branch_of }
 import ./chains { fewest_conductors }
 import ./conductors { Conductor, Wiring, is_working, wire }
-import ./grid { Point, Side, inches_per_square }
+import ./grid { Point, inches_per_square }
 import ./job { CircuitNumber, End, Job, end_of, gauge_for, is_well_formed }
 import ./limits { Gauge, Limits }
-import ./plan { Plan }
-import ./routes { routes_of }
+import ./routes { keeps_to_wall, routes_of }
 import ./tracing { is_fed_by }
 
 pub data Cable {
@@ -88,7 +87,8 @@ fn guessed_cables(job: Job) -> List<Cable> {
       }
     }
 
-    is_overhead = not route.all(point => is_along_wall(job.plan, point))
+    mounts = ends.map(end => job.boxes[try end].device.wall())
+    is_overhead = not keeps_to_wall(job.plan, route, mounts[0], mounts[1])
     heights = ends.map(end => height_of(job, end))
     cables.push(Cable {
       name: ends.map(end => end.map(box => job.boxes[box].name()) else "Panel").join("-"),
@@ -151,15 +151,6 @@ fn install(edit cables: List<Cable>, job: Job, branch: Branch, wiring: Wiring) {
     cable.conductors = wiring.conductors[index]
     cable.is_known = true
   }
-}
-
-// Whether a cable here can be in the studs. Corners count, but it can't get past a doorway.
-fn is_along_wall(plan: Plan, point: Point) -> Bool {
-  if plan.at(point) is not :floor { return plan.at(point) is :wall }
-  neighbors = Side.all.map(side => plan.at(point.step(side)))
-  if neighbors.has(:doorway) { return false }
-  neighbors.has(:wall)
-    or Side.all.any(side => plan.at(point.step(side).step(side.turned_right())) is :wall)
 }
 
 // `box` is none for the panel.

@@ -32,6 +32,11 @@ pub fn Point.step(self, side: Side, squares: Int = 1) -> Point {
 // The distance by the grid's lines, which is how cable runs.
 pub fn Point.squares_to(self, other: Point) -> Int { (@x - other.x).abs() + (@y - other.y).abs() }
 
+// Whether the two squares share a side or a corner.
+pub fn Point.touches(self, other: Point) -> Bool {
+  (@x - other.x).abs() <= 1 and (@y - other.y).abs() <= 1
+}
+
 pub fn Point.is_on_sheet(self) -> Bool {
   -sheet_edge <= @x <= sheet_edge and -sheet_edge <= @y <= sheet_edge
 }

@@ -1,6 +1,7 @@
 // Where each cable run lies on the plan.
-import ./grid { Point }
+import ./grid { Point, Side }
 import ./job { Job }
+import ./plan { Plan }
 
 // Returns every square along the way. Each leg goes east or west first, and then north or south.
 pub fn squares_through(from: Point, bends: [Point], to: Point) -> List<Point> {
@@ -26,6 +27,36 @@ pub fn routes_of(job: Job) -> List<List<Point>> {
 
   places = job.places()
   job.runs.map(run => squares_through(places[run.from], run.bends, places[run.to]))
+}
+
+// Whether a cable can go through the studs, which takes one unbroken wall beside the whole route.
+// `from` and `to` are the walls that its boxes are mounted on, and none stands for any wall nearby.
+pub fn keeps_to_wall(plan: Plan, route: [Point], from: Side?, to: Side?) -> Bool {
+  // These are the squares of wall that the cable can have got to.
+  var studs = walls_at_end(plan, route[0], from)
+  for point in route {
+    nearby = walls_around(plan, point)
+    while nearby.first_where(wall => not studs.has(wall) and studs.any(stud => stud.touches(wall)))
+        is some(next) {
+      studs.push(next)
+    }
+
+    studs.retain(stud => nearby.has(stud))
+    if studs.is_empty() or plan.at(point) is :doorway { return false }
+  }
+
+  walls_at_end(plan, route[route.size - 1], to).any(wall => studs.has(wall))
+}
+
+fn walls_at_end(plan: Plan, at: Point, mount: Side?) -> List<Point> {
+  if mount is some(side) { [at.step(side)] } else { walls_around(plan, at) }
+}
+
+// Of this square and the eight around it, returns those that are wall.
+fn walls_around(plan: Plan, point: Point) -> List<Point> {
+  List
+    .filled_by(9, i => Point { x: point.x + i % 3 - 1, y: point.y + i / 3 - 1 })
+    .filter(square => plan.at(square) is :wall)
 }
 
 test "a route goes across and then down, through each bend" {
