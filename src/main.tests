@@ -207,3 +207,11 @@ test "the README's example has these cables and boxes" with scenarios {
       """)
   })
 }
+
+test "the last change is saved before Ctrl-Z suspends the program" with scenarios {
+  on_machine(() => {
+    process = start("a.json")
+    process.type_text("l\x1a")
+    expect becomes_true(270ms, () => saved_boxes("a.json") == ["L1"])
+  })
+}
