@@ -215,3 +215,12 @@ test "the last change is saved before Ctrl-Z suspends the program" with scenario
     expect becomes_true(270ms, () => saved_boxes("a.json") == ["L1"])
   })
 }
+
+test "whichever control key follows a change, and wherever, it's saved in time" with scenarios {
+  (key, to_dialog_tool_or_page) = (each(0..32), each("", "n", "w", "6"))
+  on_machine(() => {
+    process = start("a.json")
+    process.type_text("l{to_dialog_tool_or_page}{Char(u8(key))}")
+    expect becomes_true(270ms, () => saved_boxes("a.json") == ["L1"])
+  })
+}
