@@ -76,7 +76,7 @@ Boxes:
 - A new box's number is one more than the highest in the job.
 
 Files:
-- A change is saved within a quarter of a second, and at the end. A blank job has no file until its
+- A change is saved within a quarter of a second, at Ctrl-Z and at the end. A blank job has no file until its
   first change. Undo goes back as far as when the job was opened.
 - While a save fails, the screen says so. If the last one fails too, the job is printed as JSON, which
   can be put in a file and opened, and the exit code is 1.

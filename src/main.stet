@@ -55,7 +55,16 @@ fn State.save(edit self, path: Path) {
 
 // The work goes on after a failure, with a warning in sight, and the save is tried again.
 fn autosave(edit state: State, path: Path) {
-  if not state.is_saved() and ui.every("save", save_interval) {
+  if state.is_saved() { return }
+  var is_due = ui.every("save", save_interval)
+
+  // Ctrl-Z goes on to suspend the program, and the timer with it.
+  ui.intercept_keys(event => {
+    if event is :key(:char('z'), :ctrl) { is_due = true }
+    false
+  })
+
+  if is_due {
     state.save(path) catch e { state.screen.save_problem = e.unquoted() }
   }
 }
