@@ -2,7 +2,8 @@
 import json
 import extra/tui { Frame }
 import ./grid { Point }
-import ./job { Job }
+import ./job { CircuitNumber, Device, Job, RoomLabel }
+import ./samples { plan_of, wired }
 
 const escape = "\x1b"
 
@@ -274,4 +275,43 @@ test "erasing an exempt closet's wall doesn't exempt the room beside it" {
   _ = tester.at(16, 1, "e")
   screen = tester.at(16, 8, "\r")
   expect screen.contains("××××") and not screen.contains("(exempt)")
+}
+
+fn Tester.with_job(job: Job, size: (Int, Int) = (80, 24)) -> Tester {
+  job.check() catch refusal { panic("a bad sample: {refusal.message}") }
+  Tester { screen: Screen.new(job), session: ui.Session.new(size) }
+}
+
+// A row of exempt rooms.
+fn closets(names: [Text]) -> Job {
+  wall = "#".repeat(2 * names.size + 1)
+  Job {
+    plan: plan_of([wall, "# ".repeat(names.size) + "#", wall]),
+    labels: List.filled_by(names.size, i => RoomLabel {
+      at: Point { x: 2 * i + 1, y: 1 },
+      name: names[i],
+      is_exempt: true,
+    }),
+  }
+}
+
+// Each box has one more switch than the last, and so a total of its own.
+fn kinds_of_box(count: Size) -> Job {
+  wired(
+    List.filled_by(
+      count,
+      i => (CircuitNumber(1), Device.switches(:north, List.filled_by(i + 1, group => group + 1))),
+    ),
+    [],
+  )
+}
+
+test "the last of many exempt rooms can be read" {
+  var tester = Tester.with_job(closets(List.filled(6, "Linen closet") + ["Kitchen"]))
+  expect tester.press("2" + "\x1b[C".repeat(3)).contains("Kitchen")
+}
+
+test "the boxes can be read below a long list of totals" {
+  var tester = Tester.with_job(kinds_of_box(20))
+  expect tester.press("5").contains("S1   switch a")
 }
