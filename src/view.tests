@@ -315,3 +315,33 @@ test "the boxes can be read below a long list of totals" {
   var tester = Tester.with_job(kinds_of_box(20))
   expect tester.press("5").contains("S1   switch a")
 }
+
+test "the arrows bring every part of every table into sight" {
+  set_time_limit(120s)
+  job = each(
+    closets(List.filled_by(12, i => "Closet number {i}")),
+    kinds_of_box(20),
+    Tester.with_lamp().screen.app.job.value,
+  )
+  var tester = Tester.with_job(job, each((80, 24), (40, 12)))
+  takeoff = copy tester.screen.app.takeoff.value
+  (key, sheet) = each(
+    ("2", report.flag_sheet(job, takeoff)),
+    ("3", report.panel_sheet(job, takeoff)),
+    ("4", report.cable_sheet(job, takeoff)),
+    ("5", report.box_sheet(job, takeoff)),
+    ("6", report.limit_sheet(job.limits)),
+  )
+
+  lines = sheet.summary + sheet.rows.map(row => row.text)
+  width = lines.map(line => line.size).max() else 0
+  var seen = tester.press(key)
+  for _ in 0..=width by 24 {
+    for _ in sheet.rows { seen += tester.press("\x1b[B") }
+    seen += tester.press("\x1b[A".repeat(sheet.rows.size) + "\x1b[C".repeat(3))
+  }
+
+  for line in lines {
+    for at in 0..line.size by 24 { expect seen.contains(line[at..].first_bytes(24).trim()) }
+  }
+}
