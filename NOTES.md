@@ -75,6 +75,10 @@ Boxes:
 - A box's count, volume and size are guesses if it has no cable yet, or has one that's marked `?`.
 - A new box's number is one more than the highest in the job.
 
+Tables:
+- The lines above a table scroll sideways with it. If they're too tall for the screen, they move up as
+  you move down the table.
+
 Files:
 - A change is saved within a quarter of a second, at Ctrl-Z and at the end. A blank job has no file until its
   first change. Undo goes back as far as when the job was opened.

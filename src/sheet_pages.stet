@@ -2,6 +2,7 @@
 part of view
 
 const sideways_step = 8
+const least_table_height = 5  // A separator, a heading and three rows.
 const finding_hint = "Enter finds it on the plan"
 
 fn panel_page(edit screen: Screen) {
@@ -29,15 +30,18 @@ fn limits_page(edit screen: Screen) {
 }
 
 fn sheet_page(edit screen: Screen, sheet: Sheet, hints: Str = finding_hint) {
-  for line in sheet.summary { ui.label(line) }
-  ui.separator()
   first_column = screen.first_column
-  if not sheet.rows.is_empty() {
-    ui.label(sheet.heading, style: Style { bold: true }, first_column: first_column)
-  }
+  var row = screen.row()
+  ui.with_size((_, height) => {
+    summary_lines(sheet.summary, max(height - least_table_height, 1), row, first_column)
+    ui.separator()
+    if not sheet.rows.is_empty() {
+      ui.label(sheet.heading, style: Style { bold: true }, first_column: first_column)
+    }
 
-  row = ui.list(screen.page.name, sheet.rows.size, screen.row(), takes_focus: false, index => {
-    ui.label(sheet.rows[index].text, first_column: first_column)
+    row = ui.list(screen.page.name, sheet.rows.size, row, takes_focus: false, index => {
+      ui.label(sheet.rows[index].text, first_column: first_column)
+    })
   })
 
   screen.rows[screen.page] = row
@@ -49,4 +53,13 @@ fn sheet_page(edit screen: Screen, sheet: Sheet, hints: Str = finding_hint) {
     screen.app.go_to(point)
     screen.turn_to(:plan)
   }
+}
+
+// A summary that's too tall moves up as the selection moves down the table.
+fn summary_lines(lines: [Text], height: Size, selected_row: Size, first_column: Size) {
+  first = min(selected_row, max(lines.size - height, 0))
+  ui.column(
+    height: :at_most(height),
+    () => for line in lines[first..] { ui.label(line, first_column: first_column) },
+  )
 }

@@ -308,7 +308,7 @@ fn kinds_of_box(count: Size) -> Job {
 
 test "the last of many exempt rooms can be read" {
   var tester = Tester.with_job(closets(List.filled(6, "Linen closet") + ["Kitchen"]))
-  expect tester.press("2" + "\x1b[C".repeat(3)).contains("Kitchen")
+  expect tester.press("2" + "\x1b[C".repeat(4)).contains("Kitchen")
 }
 
 test "the boxes can be read below a long list of totals" {
