@@ -345,3 +345,9 @@ test "the arrows bring every part of every table into sight" {
     for at in 0..line.size by 24 { expect seen.contains(line[at..].first_bytes(24).trim()) }
   }
 }
+
+test "X doesn't offer to bring back wiring that wasn't there" {
+  var tester = Tester.with_room()
+  screen = tester.press("X")
+  expect screen.contains("There's no wiring to clear.") and not screen.contains("Press u")
+}
