@@ -351,3 +351,17 @@ test "X doesn't offer to bring back wiring that wasn't there" {
   screen = tester.press("X")
   expect screen.contains("There's no wiring to clear.") and not screen.contains("Press u")
 }
+
+test "whenever the screen offers an undo, that brings back the job as it was before the key" {
+  start = each(Tester.with_room(), Tester.with_lamp())
+  for key in any_keys {
+    var tester = Tester { screen: start.screen, session: ui.Session.new((80, 24)) }
+    for _ in 0..2 {
+      before = copy tester.screen.app.job.value
+      if not tester.press(key).contains("Press u") { continue }
+      var undone = copy tester.screen.app
+      undone.undo()
+      expect undone.job.value == before
+    }
+  }
+}
