@@ -151,7 +151,7 @@ pub fn App.start_group(edit self) {
 
 pub fn App.perform(edit self, command: Command) {
   (at, circuit, group) = (@cursor, @circuit, @group)
-  _ = @change((edit job) => match command {
+  is_done = @change((edit job) => match command {
     :outlet => editing.add_outlet(edit job, at, circuit)
     :switch => editing.add_switch(edit job, at, circuit, group)
     :lamp => editing.add_box(edit job, at, circuit, :lamp(group))
@@ -167,7 +167,7 @@ pub fn App.perform(edit self, command: Command) {
     :name_room(name) => editing.name_room(edit job, at, name)
   })
 
-  if command is :clear_wiring {
+  if is_done and command is :clear_wiring {
     @notice = "All the wiring is cleared. Press u to bring it back."
   }
 }

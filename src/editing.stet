@@ -126,7 +126,10 @@ pub fn set_circuits(edit job: Job, area: Area, circuit: CircuitNumber) {
 }
 
 // Leaves the house, the panel and the limits, to be marked up again.
-pub fn clear_wiring(edit job: Job) { job = Job { ..job, boxes: [], runs: [], circuits: [] } }
+pub fn clear_wiring(edit job: Job) {
+  if job.boxes.is_empty() and job.circuits.is_empty() { refuse("There's no wiring to clear.") }
+  job = Job { ..job, boxes: [], runs: [], circuits: [] }
+}
 
 pub fn set_up_circuit(edit job: Job, circuit: Circuit) {
   job.circuits.retain(other => other.number != circuit.number)
