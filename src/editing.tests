@@ -95,6 +95,7 @@ test "the check refuses a run that leads nowhere, or is there twice" {
   add_outlet(edit job, corner, 1)
   home_run = Run { from: :panel, to: :box(1) }
   expect Job { ..job, runs: [Run { from: :panel, to: :box(2) }] }.check() fails Refusal { .. }
+  expect Job { ..job, panel: none, runs: [home_run] }.check() fails Refusal { .. }
   expect Job { ..job, runs: [Run { from: :box(1), to: :box(1) }] }.check() fails Refusal { .. }
   expect Job { ..job, runs: [home_run, Run { from: :box(1), to: :panel }] }.check() fails Refusal {
     ..,

@@ -175,7 +175,7 @@ pub fn Run.other_end(self, end: End) -> End {
 pub fn Run.touches(self, end: End) -> Bool { @from == end or @to == end }
 
 // No two boxes have one number, no box has two switches for the same lamps, and no run ends at a
-// box that isn't there. This is the part of `Job.check` that the proofs rely on.
+// box or a panel that isn't there. This is the part of `Job.check` that the proofs rely on.
 pub spec fn is_well_formed(job: Job) -> Bool {
   (every j in 0..job.boxes.size {
     every i in 0..j { job.boxes[i].number != job.boxes[j].number }
@@ -185,7 +185,7 @@ pub spec fn is_well_formed(job: Job) -> Bool {
 }
 
 spec fn is_a_place(job: Job, end: End) -> Bool {
-  end is :panel or any i in 0..job.boxes.size { end == end_of(job, i) }
+  (end is :panel and job.panel is not none) or any i in 0..job.boxes.size { end == end_of(job, i) }
 }
 
 // The box at this position in the job's list, as the end of a run.
