@@ -5,10 +5,9 @@
   a wall is one square thick, and a box sits at the middle of its square.
 - **Does every switch box need a neutral?** The spec doesn't say, and it changes the count on a
   switch loop. It's one of the limits, and starts at yes, which never comes out a wire short.
-- **Should an open space with no name be flagged?** If its opening has a corner on both sides, or is in
-  a wall that's thicker than one square, it's taken for a porch, and is neither measured nor flagged.
-  Flagging them all would flag every real porch too. A named one is always flagged, unless it's exempt
-  or a wall was built over its label.
+- **Should an open space with no label be flagged?** If its opening has a corner on both sides, or is
+  in a wall that's thicker than one square, it's taken for a porch, and is neither measured nor
+  flagged. Flagging them all would flag every real porch too.
 - **Does an outlet that isn't wired yet cover its wall?** It does, since outlets are placed before
   their cable. It has a flag of its own until it traces to a breaker.
 - **Is a breaker more than one pole?** The spec names only outlets, lamps and switches, so every
@@ -18,6 +17,15 @@
   has to be chosen too.
 - **Should a box that isn't on a sound branch get a size at all?** It gets one, from its cables as
   they're shown, but that's marked `?` and totaled apart from the rest. It could be left blank instead.
+- **Should a group's flag make its branches a guess?** It doesn't. If a group is split between home
+  runs, or lacks its lamp or switch, its cables and boxes are worked out as drawn, with no `?`. They
+  may need more once it's mended. Marking them would mark every box on those branches.
+- **Should the order of drawing ever change a box's size?** It can, by settling a tie in rule 7, and
+  beyond the limit on switches it can change the total too. Nothing says when a home run is beyond
+  that limit. A tie could go to the smaller boxes instead, and such a home run could be flagged.
+- **Where should the job go while its file can't be saved?** The program writes no other file, even
+  if its own was changed or deleted by somebody else. The job is printed at the end, so the unsaved
+  changes are lost if the terminal is closed. It could keep a rescue copy beside the file.
 
 ## Rules that must always hold
 1. A stretch of a room's wall is shown as a gap exactly when no outlet is within my limit of it,
@@ -80,7 +88,7 @@ Tables:
   you move down the table.
 
 Files:
-- A change is saved within a quarter of a second, at Ctrl-Z and at the end. A blank job has no file until its
-  first change. Undo goes back as far as when the job was opened.
+- A change is saved within a quarter of a second, at Ctrl-Z and at the end. A blank job has no file
+  until its first change. Undo goes back as far as when the job was opened.
 - While a save fails, the screen says so. If the last one fails too, the job is printed as JSON, which
-  can be put in a file and opened, and the exit code is 1.
+  can be put in a file and opened, and the exit code is 1, unless a signal ended the program.

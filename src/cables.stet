@@ -28,7 +28,7 @@ pub data Cable {
 // As it's sold, such as 14/3.
 pub fn Cable.kind(self) -> Text { "{@gauge.awg}/{@conductors.size}{guess_mark(@is_known)}" }
 
-// This follows every figure that may change once the wiring is mended.
+// This follows each figure for a run or a box that isn't on a sound branch.
 pub fn guess_mark(is_known: Bool) -> Str {
   if is_known { "" } else { "?" }
 }

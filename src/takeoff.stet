@@ -99,7 +99,7 @@ pub fn Takeoff.of(job: Job) -> Takeoff {
     }
   }
 
-  // A box's size is marked as a guess, unless it comes from cables that make the house work.
+  // A box's size is marked as a guess, unless its cables are worked out.
   claim every i in 0..job.boxes.size {
     if result.fills[i].is_known { is_worked_out(job, result.cables, i) }
   }
