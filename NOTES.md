@@ -1,28 +1,6 @@
 # Notes
 
 ## Open questions
-- **Is a 6-inch grid fine enough?** The spec gives no precision. A plan is drawn on 6-inch squares,
-  a wall is one square thick, and a box sits at the middle of its square.
-- **Does every switch box need a neutral?** The spec doesn't say, and it changes the count on a
-  switch loop. It's one of the limits, and starts at yes, which never comes out a wire short.
-- **Should an open space with no label be flagged?** If its opening has a corner on both sides, or is
-  in a wall that's thicker than one square, it's taken for a porch, and is neither measured nor
-  flagged. Flagging them all would flag every real porch too.
-- **Does an outlet that isn't wired yet cover its wall?** It does, since outlets are placed before
-  their cable. It has a flag of its own until it traces to a breaker.
-- **Is a breaker more than one pole?** The spec names only outlets, lamps and switches, so every
-  circuit is a single-pole one, and no two circuits share a cable or a box.
-- **Do the switches of a group with no lamp count toward the limit of twelve?** They do, if there are
-  two or more on the home run. They're flagged, but they're chained like any others, so their order
-  has to be chosen too.
-- **Should a box that isn't on a sound branch get a size at all?** It gets one, from its cables as
-  they're shown, but that's marked `?` and totaled apart from the rest. It could be left blank instead.
-- **Should a group's flag make its branches a guess?** It doesn't. If a group is split between home
-  runs, or lacks its lamp or switch, its cables and boxes are worked out as drawn, with no `?`. They
-  may need more once it's mended. Marking them would mark every box on those branches.
-- **Should the order of drawing ever change a box's size?** It can, by settling a tie in rule 7, and
-  beyond the limit on switches it can change the total too. Nothing says when a home run is beyond
-  that limit. A tie could go to the smaller boxes instead, and such a home run could be flagged.
 - **Where should the job go while its file can't be saved?** The program writes no other file, even
   if its own was changed or deleted by somebody else. The job is printed at the end, so the unsaved
   changes are lost if the terminal is closed. It could keep a rescue copy beside the file.
@@ -47,15 +25,21 @@
 The house:
 - A job is one floor, on a sheet that's 500 feet square. Walls run north-south or east-west, and a
   window counts as wall.
+- A plan is drawn on 6-inch squares. A wall is one square thick, and a box sits at the middle of its
+  square.
 - Only closed rooms are measured. A wall one square thick that stops short outdoors is flagged, since
   it may leave a room open. So is a room's label that's left outdoors, unless it's exempt, and `x`
   deletes it.
+- An open space with no label is a porch, and is neither measured nor flagged, if its opening has a
+  corner on both sides or is in a wall that's thicker than one square.
+- An outlet that isn't wired yet covers its wall, and is flagged until it traces to a breaker.
 - A room is exempt if it has a label and all of its labels are exempt. It loses its exemption when a
   change to the walls gives it floor that wasn't exempt, and only `k` or an undo brings that back. The
   flags' table names the exempt rooms.
 - An edit that would leave a box inside a wall, or with no wall behind it, is refused.
 
 Circuits:
+- Every circuit is single-pole, and no two circuits share a cable or a box.
 - A home run lands on the breaker of its box's circuit. A breaker may have several.
 - A breaker is 15, 20 or 30 amps, and its cable is 14, 12 or 10 AWG. Circuits go up to 999.
 - The schedule counts a device on the breaker that it's wired to, and leaves out one that's on none
@@ -63,8 +47,15 @@ Circuits:
 
 Runs:
 - A lamp may have any number of switches, but they and their lamps have to hang from one home run.
+- A group that's split between home runs, or lacks its lamp or switch, is flagged, and makes nothing
+  a guess. Its cables and boxes are worked out as drawn.
+- Whether every switch box needs a neutral is one of the limits, and starts at yes.
 - A tie that rule 7 leaves is settled by where the boxes are on the branch, so drawing the same runs
-  in another order can settle it another way.
+  in another order can settle it another way, and change a box's size.
+- The switches of a group with no lamp count toward the limit of twelve, if there are two or more on
+  the home run.
+- A home run that's beyond the limit on switches isn't flagged. There the order of drawing can change
+  the total of conductors too.
 - A lamp with no switch is flagged, and wired to stay on. A junction box at a dead end gets a hot and
   a neutral. Outlets aren't switched.
 - A run is one cable, of at least 2 conductors and a ground. One that needs more than the limit is
@@ -81,6 +72,7 @@ Boxes:
 - The largest gauge is the one that takes the most room by my limits, among those of the box's
   cables and of its own circuit.
 - A box's count, volume and size are guesses if it has no cable yet, or has one that's marked `?`.
+  It keeps its size, which is marked `?` and totaled apart from the rest.
 - A new box's number is one more than the highest in the job.
 
 Tables:
