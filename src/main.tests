@@ -224,3 +224,16 @@ test "whichever control key follows a change, and wherever, it's saved in time" 
     expect becomes_true(270ms, () => saved_boxes("a.json") == ["L1"])
   })
 }
+
+test "another window's change isn't replaced, even if this one began with the same change"
+    with scenarios {
+  on_machine(() => {
+    (first, second) = (start("a.json"), start("a.json"))
+    second.type_text("l")
+    expect quit(second) == 0
+    press(first, "l", "NOT SAVED")
+    press(first, right + "j", "J2 junction")
+    exit_code = quit(first)
+    expect saved_boxes("a.json") == ["L1"] and exit_code == 1
+  })
+}
