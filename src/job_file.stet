@@ -4,7 +4,8 @@ import io
 import json
 import ./job { Job, is_well_formed }
 
-// What the file held when we last read or wrote it. A save is refused if it holds anything else.
+// What the file held when we last read or wrote it. A save is refused if it holds anything else,
+// apart from `attempted`, which a failing disk may or may not have written since.
 pub type JobFile { known: Snapshot, attempted: List<u8>? = none }
 
 pub data Unreadable { reason: Text }
@@ -27,11 +28,18 @@ fn decode(bytes: [u8]) -> Job {
 pub fn encode(job: Job) -> Text { json.pretty(json.encode(job)) + "\n" }
 
 pub fn JobFile.save(edit self, path: Path, job: Job) {
-  // It only replaces what this program itself last read or wrote there, or tried to write.
+  // It only replaces what this program itself last read or wrote there, or may have written.
   claim never uses files except [files.read, Snapshot.replace_if_unchanged]
   claim before Snapshot.replace_if_unchanged(expected, _, _, _) {
     expected.bytes == old @known.bytes
       or (old @attempted is not none and expected.bytes == old @attempted)
+  }
+
+  // A save that was refused wrote nothing, so a file with those bytes is somebody else's.
+  claim if fails and @attempted != old @attempted {
+    any Snapshot.replace_if_unchanged(_, _, written, _) failed problem {
+      problem.reason is :other and @attempted == written
+    }
   }
 
   // It doesn't report success unless the job was written.
@@ -48,7 +56,10 @@ pub fn JobFile.save(edit self, path: Path, job: Job) {
   }
 
   bytes = encode(job).into_bytes()
-  @attempted = bytes
-  @known.replace_if_unchanged(path, bytes)
+  @known.replace_if_unchanged(path, bytes) catch e {
+    if e.reason is :other { @attempted = bytes }  // No other failure comes after the write.
+    fail e
+  }
+
   self = JobFile { known: Snapshot { bytes } }
 }
