@@ -1,10 +1,11 @@
 // These tests run the real main on a simulated machine, where waiting takes no time.
 import extra/tui
 import server/scenarios {
-  HostProcess, becomes_true, read_file, run_command, start_command, write_file,
+  HostProcess, becomes_true, read_file, run_command, start_command, wait, write_file,
 }
 
 const right = "\x1b[C"
+const down = "\x1b[B"
 const cottage: [u8] = embed "../examples/cottage.json"
 
 fn screen(process: HostProcess) -> Text {
@@ -235,5 +236,36 @@ test "another window's change isn't replaced, even if this one began with the sa
     press(first, right + "j", "J2 junction")
     exit_code = quit(first)
     expect saved_boxes("a.json") == ["L1"] and exit_code == 1
+  })
+}
+
+// The cottage has 18 boxes. The cursor is left on bare floor, with more to its right.
+fn start_cottage(name: Str = "lot.json") -> HostProcess {
+  write_file(name, cottage)
+  start_on_floor(name)
+}
+
+fn start_on_floor(name: Str) -> HostProcess {
+  process = start(name)
+  process.type_text((right + down).repeat(3))
+  process
+}
+
+test "with a job open twice, the window that can't save keeps a rescue copy" with scenarios {
+  pause = each(0s, 1s)
+  on_machine(() => {
+    (first, second) = (start_cottage(), start_on_floor("lot.json"))
+    second.type_text("l")
+    expect quit(second) == 0
+    left_by_second = read_file("lot.json")
+
+    first.type_text("l")
+    wait(pause)
+    first.type_text("{right}l{right}j")
+    wait(1s)
+    first.signal(:kill)
+    expect read_file("lot.json") == left_by_second and saved_boxes("lot.json").size == 19
+    expect saved_boxes("lot.rescue-1.json").size == 21
+    expect run_command("lot.rescue-1.json --print").stdout.contains("J21")
   })
 }
