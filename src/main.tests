@@ -269,3 +269,84 @@ test "with a job open twice, the window that can't save keeps a rescue copy" wit
     expect run_command("lot.rescue-1.json --print").stdout.contains("J21")
   })
 }
+
+// What the user does, or what another program does to one of `names`.
+type Step = place_lamp | undo | spoil(NameIndex) | delete(NameIndex) | put_job_back
+type NameIndex = Int where 0 <= it < 3
+type Steps = List<Step> where it.size <= 12
+
+const names: List<Text> = ["lot.json", "lot.rescue-1.json", "lot.rescue-2.json"]
+
+// What the ticket says that the folder holds, once the program has had time to save. A job is known
+// by its count of boxes.
+type Held = job(Int) | theirs
+
+type FolderModel {
+  files: Map<Text, Held> = Map.of_pairs([("lot.json", Held.job(18))]),
+  boxes: Int = 18,
+  last_saved: Int = 18,
+  is_unsaved: Bool = false,
+  rescue: Text? = none,
+}
+
+fn FolderModel.follow(edit self, step: Step) {
+  match step {
+    :place_lamp => (@boxes, @is_unsaved) = (@boxes + 1, true)
+    :undo => if @boxes > 18 { (@boxes, @is_unsaved) = (@boxes - 1, true) }
+    :spoil(index) => @files[names[index]] = :theirs
+    :delete(index) => _ = @files.swap_remove(names[index])
+    :put_job_back => @files["lot.json"] = :job(@last_saved)
+  }
+
+  if @rescue is some(name) and @files.get(name) is not some(:job(_)) { @rescue = none }
+  if not @is_unsaved { return }
+  if @files.get("lot.json") == :job(@last_saved) {
+    @files["lot.json"] = :job(@boxes)
+    (@last_saved, @is_unsaved) = (@boxes, false)
+    return
+  }
+
+  var number = 1
+  while @files.has("lot.rescue-{number}.json") { number += 1 }
+  name: Text = copy @rescue else "lot.rescue-{number}.json"
+  @files[name] = :job(@boxes)
+  @rescue = name
+}
+
+fn file_names() -> List<Text> {
+  scenarios.main_host().edit_disk(disk => disk.files.keys()).sorted()
+}
+
+fn folder_contents() -> Map<Text, Held> {
+  Map.of(file_names(), name => {
+    (name, if read_file(name) == "mine" { Held.theirs } else { :job(saved_boxes(name).size) })
+  })
+}
+
+test "whatever others do to the files, each change is in the one that's named, and theirs stay" (
+  steps: Steps,
+) with scenarios {
+  on_machine(() => {
+    process = start_cottage()
+    var model = FolderModel {}, last_saved = copy cottage
+    for step in steps {
+      match step {
+        :place_lamp => process.type_text("l{right}")
+        :undo => process.type_text("u")
+        :spoil(index) => write_file(names[index], "mine")
+        :delete(index) => scenarios.remove_file(names[index])
+        :put_job_back => write_file("lot.json", last_saved)
+      }
+
+      model.follow(step)
+      wait(400ms)
+      expect folder_contents() == model.files
+
+      shown = screen(process)
+      expect shown.contains("NOT SAVED") == model.is_unsaved
+      expect shown.count(".rescue-") == if model.is_unsaved { 1 } else { 0 }
+      if model.is_unsaved and model.rescue is some(name) { expect shown.contains(name) }
+      if read_file("lot.json") is some(text) and text != "mine" { last_saved = text.into_bytes() }
+    }
+  })
+}
