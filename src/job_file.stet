@@ -12,8 +12,23 @@ pub data Unreadable { reason: Text }
 
 pub fn JobFile.open(path: Path) -> JobFile { JobFile { known: file_changes.snapshot(path) } }
 
+// A file that only a save of ours may create.
+pub fn JobFile.missing() -> JobFile { JobFile { known: Snapshot { bytes: none } } }
+
+// Whether a save has failed in a way that may have left its job in the file.
+pub fn JobFile.may_have_written(self) -> Bool { @attempted is not none }
+
+// Whether this job is safely saved, and is still there.
+pub fn JobFile.holds(self, path: Path, job: Job) -> Bool {
+  not @may_have_written()
+    and @known.bytes == encode(job).bytes
+    and file_changes.snapshot(path).bytes == @known.bytes
+}
+
 // Returns none if there's no file yet.
 pub fn JobFile.job(self) -> Job? { decode(try @known.bytes) }
+
+pub fn file_name(path: Str) -> Str { path.split('/').filter(name => name != "").last() else path }
 
 pub fn read(path: Path) -> Job { decode(io.read(path)) }
 

@@ -1,6 +1,7 @@
 // outlets FILE [--from OTHER] [--print]
 //
-// Lays out the wiring of a house on the terminal. The job is saved in FILE as it changes.
+// Lays out the wiring of a house on the terminal. The job is saved in FILE as it changes, or in a
+// rescue copy beside it while that fails.
 import cli
 import io
 import json
@@ -11,8 +12,9 @@ import extra/term_ui as ui
 import ./job { Job }
 import ./job_file { JobFile, Unreadable }
 import ./report
+import ./rescue { Rescue }
 import ./takeoff { Takeoff }
-import ./view { Screen }
+import ./view { SaveProblem, Screen }
 
 // Lays out the outlets, lamps and switches of a house, and saves the job in FILE.
 data Options {
@@ -36,7 +38,7 @@ const save_interval = 250ms
 type Failure { message: Text }
 
 // `saved_revision` is the revision of the job that needs no saving.
-type State { screen: Screen, file: JobFile, saved_revision: Int? }
+type State { screen: Screen, file: JobFile, rescue: Rescue, saved_revision: Int? }
 
 fn State.is_saved(self) -> Bool { @saved_revision == @screen.app.revision }
 
@@ -53,7 +55,12 @@ fn State.save(edit self, path: Path) {
   @screen.save_problem = none
 }
 
-// The work goes on after a failure, with a warning in sight, and the save is tried again.
+fn State.keep_copy(edit self) -> view.RescueOutcome {
+  path = @rescue.save(@screen.app.job.value) catch e { return :failed(e.reason) }
+  :kept(path)
+}
+
+// The work goes on after a failure, with a warning in sight. Each retry checks the rescue copy too.
 fn autosave(edit state: State, path: Path) {
   if state.is_saved() { return }
   var is_due = ui.every("save", save_interval)
@@ -65,21 +72,25 @@ fn autosave(edit state: State, path: Path) {
   })
 
   if is_due {
-    state.save(path) catch e { state.screen.save_problem = e.unquoted() }
+    state.save(path) catch error {
+      rescued = state.keep_copy()
+      state.screen.save_problem = SaveProblem { error, rescued }
+    }
   }
 }
 
 fn open(options: Options) -> State {
   file = JobFile.open(options.file.path())
   existing = file.job()
+  rescue = Rescue.beside(options.file.setting())
   other = options.from
-    else return State { screen: Screen.new(existing else Job {}), file, saved_revision: 0 }
+    else return State { screen: Screen.new(existing else Job {}), file, rescue, saved_revision: 0 }
 
   if existing is not none {
     fail Failure { message: "--from starts a new job, and that file has one already" }
   }
 
-  State { screen: Screen.new(job_file.read(other.path())), file, saved_revision: none }
+  State { screen: Screen.new(job_file.read(other.path())), file, rescue, saved_revision: none }
 }
 
 fn edit_job(options: Options) -> ui.Ending {

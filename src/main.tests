@@ -350,3 +350,74 @@ test "whatever others do to the files, each change is in the one that's named, a
     }
   })
 }
+
+test "a copy takes the lowest number whose name nothing has" with scenarios {
+  on_machine(() => {
+    write_file("lot.rescue-1.json", "notes")
+    write_file("lot.rescue-2.json/inside", "")
+    write_file("lot.rescue-4.json", "")
+    process = start_cottage()
+    write_file("lot.json", "mine")
+    press(process, "l", "Rescue copy: lot.rescue-3.json")
+    expect saved_boxes("lot.rescue-3.json").size == 19 and read_file("lot.rescue-1.json") == "notes"
+    expect read_file("lot.rescue-2.json/inside") == "" and read_file("lot.rescue-4.json") == ""
+  })
+}
+
+test "a copy that somebody changes is left to them, and another is started" with scenarios {
+  on_machine(() => {
+    process = start_cottage()
+    write_file("lot.json", "mine")
+    press(process, "l", "Rescue copy: lot.rescue-1.json")
+    write_file("lot.rescue-1.json", "notes")
+    press(process, right + "l", "Rescue copy: lot.rescue-2.json")
+    expect saved_boxes("lot.rescue-2.json").size == 20 and read_file("lot.rescue-1.json") == "notes"
+  })
+}
+
+test "once the job's own file is back, it's saved and the copy is left as it is" with scenarios {
+  on_machine(() => {
+    process = start_cottage()
+    scenarios.remove_file("lot.json")
+    press(process, "l", "Rescue copy: lot.rescue-1.json")
+    expect saved_boxes("lot.rescue-1.json").size == 19 and read_file("lot.json") is none
+
+    write_file("lot.json", cottage)
+    expect becomes_true(1s, () => not screen(process).contains("NOT SAVED"))
+    expect saved_boxes("lot.json").size == 19 and not screen(process).contains("rescue")
+    process.type_text(right + "l")
+    expect quit(process) == 0
+    expect saved_boxes("lot.json").size == 20 and saved_boxes("lot.rescue-1.json").size == 19
+  })
+}
+
+test "no copy is made while saves work" with scenarios {
+  on_machine(() => {
+    process = start_cottage()
+    process.type_text("l")
+    expect quit(process) == 0 and file_names() == ["lot.json"]
+  })
+}
+
+test "the warning can be read on each page, however long the folder's name is" with scenarios {
+  folder = "a long name for a folder/".repeat(100).replace(" ", "-")
+  (name, rescue_name) = each(
+    ("twenty-letters1.json", "twenty-letters1.rescue-1.json"),
+    ("家".repeat(20), "家".repeat(20) + ".rescue-1.json"),
+  )
+
+  on_machine(() => {
+    process = start_cottage(folder + name)
+    write_file(folder + name, "mine")
+    press(process, "l", "NOT SAVED")
+    for keys in ["2", "3", "4", "5", "6", "?", "1n"] {
+      process.type_text(keys)
+      wait(50ms)
+      shown = screen(process).lines().map(line => copy line.trim())
+      expect shown[1..4].join(" ").contains("NOT SAVED: {name}: it has changed since it was read")
+      expect shown.has("Rescue copy: {rescue_name}")
+    }
+
+    expect saved_boxes(folder + rescue_name).size == 19
+  })
+}

@@ -1,6 +1,8 @@
 // What the screen shows, and what each key does.
 part help_page, plan_page, sheet_pages
 
+import io
+import system
 import extra/term_ui as ui
 import extra/tui { Key, Style }
 import ./app { App, Command }
@@ -8,6 +10,7 @@ import ./cables { guess_mark }
 import ./drawing { Viewport, Zoom }
 import ./grid { Area, Side, feet_and_inches, squares_as_length }
 import ./job { Circuit, Job, group_letter, is_well_formed }
+import ./job_file { file_name }
 import ./limit_entry { Limit }
 import ./report { Sheet, box_to_use }
 import ./wording { conductor_list, explain, volume_needed }
@@ -29,9 +32,13 @@ pub data Screen {
   rows: Map<Page, Size> = Map(),  // The row that's selected on each page.
   first_column: Size = 0,         // How far the table is scrolled sideways.
   prompt: Prompt? = none,
-  save_problem: Text? = none,
+  save_problem: SaveProblem? = none,
   wants_printout: Bool = false,
 }
+
+// Why the job isn't in its own file, and whether a rescue copy holds it.
+pub data SaveProblem { error: io.Error, rescued: RescueOutcome }
+pub type RescueOutcome = kept(Path) | failed(system.FsError)
 
 // A question that's open in a dialog, with the answer so far.
 pub data Prompt { question: Question, answer: Text = "" }
@@ -63,9 +70,7 @@ pub fn show(edit screen: Screen) {
   })
 
   page_titles(screen)
-  if screen.save_problem is some(problem) {
-    ui.text("NOT SAVED: {problem}", style: Style { ..warning_style, reverse: true })
-  }
+  if screen.save_problem is some(problem) { save_warning(problem) }
 
   (job, takeoff) = (screen.app.job, screen.app.takeoff)
   match screen.page {
@@ -110,6 +115,17 @@ fn page_titles(screen: Screen) {
       })
     }
   )
+}
+
+// The folder is left out, since a long one would push the rest off the screen.
+fn save_warning(problem: SaveProblem) {
+  style = Style { ..warning_style, reverse: true }
+  error = io.Error { ..problem.error, path: file_name(problem.error.path) }
+  ui.text("NOT SAVED: {error.unquoted()}", style: style)
+  match problem.rescued {
+    :kept(path) => ui.text("Rescue copy: {file_name(path.display())}", style: style)
+    :failed(reason) => ui.text("There's no rescue copy either: {reason}", style: style)
+  }
 }
 
 fn prompt_dialog(edit screen: Screen) {
