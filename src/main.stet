@@ -98,12 +98,7 @@ fn edit_job(options: Options) -> ui.Ending {
   var state = open(options)
   ending = run_on_screen(edit state, path)
 
-  if not state.is_saved() {
-    state.save(path) catch e {
-      Console.print(json.encode(state.screen.app.job.value))
-      fail Failure { message: "can't save the job, so it's printed above: {e.unquoted()}" }
-    }
-  }
+  if not state.is_saved() { last_save(edit state, path) }
 
   app = state.screen.app
   if state.screen.wants_printout {
@@ -111,6 +106,21 @@ fn edit_job(options: Options) -> ui.Ending {
   }
 
   ending
+}
+
+// If this fails, it says where the job is instead.
+fn last_save(edit state: State, path: Path) {
+  state.save(path) catch e {
+    place = match state.keep_copy() {
+      :kept(copy_path) => "in {copy_path.display()}"
+      :failed(_) => {
+        Console.print(json.encode(state.screen.app.job.value))
+        "printed above"
+      }
+    }
+
+    fail Failure { message: "can't save the job, so it's {place}: {e.unquoted()}" }
+  }
 }
 
 // Takes over the terminal, runs the view until it ends, and then puts the terminal back.

@@ -40,6 +40,17 @@ fn saved_boxes(name: Str) -> List<Text> {
 // Whether it has left the full screen.
 fn is_put_back(process: HostProcess) -> Bool { process.terminal_output().contains("\x1b[?1049l") }
 
+// What it printed once it had left the full screen.
+fn last_words(process: HostProcess) -> Text {
+  process.terminal_output().cut_text("\x1b[?1049l").1 else panic("it's still on the full screen")
+}
+
+fn printed_boxes(process: HostProcess) -> Size? {
+  line = try last_words(process).lines().first_where(line => line.contains("\{"))
+  job = json.decode<Job>(line) catch e { panic("the printed job is damaged: {e}") }
+  job.boxes.size
+}
+
 fn on_machine(scene: fn()) { scenarios.run(main, autostart: false, scene) }
 
 test "a job is saved at once on quitting, opens again and can be printed" with scenarios {
@@ -112,7 +123,8 @@ test "of two copies that change one job, one saves, and the other says that it c
     saved = saved_boxes("a.json")
     expect quit(winner) == 0 and quit(loser) == 1
     expect saved_boxes("a.json") == saved and saved.size == 1
-    expect loser.terminal_output().contains(`"boxes":[{"number":1`)
+    expect (saved + saved_boxes("a.rescue-1.json")).sorted() == ["J1", "L1"]
+    expect last_words(loser).contains("a.rescue-1.json")
   })
 }
 
@@ -159,7 +171,7 @@ test "a file that isn't a sound job is left alone" with scenarios {
     write_file("a.json", contents)
     result = run_command("a.json")
     expect result.exit_code == 1 and result.stderr.contains("doesn't hold a job")
-    expect read_file("a.json") == contents
+    expect read_file("a.json") == contents and file_names() == ["a.json"]
   })
 }
 
@@ -169,7 +181,7 @@ test "it says so if there's no terminal, or nothing to print" with scenarios {
     expect editing.exit_code == 1 and editing.stderr.contains("can't use the terminal")
     printing = run_command("a.json --print")
     expect printing.exit_code == 1 and printing.stderr.contains("no such file")
-    expect read_file("a.json") is none
+    expect file_names().is_empty()
   })
 }
 
@@ -418,6 +430,93 @@ test "the warning can be read on each page, however long the folder's name is" w
       expect shown.has("Rescue copy: {rescue_name}")
     }
 
+    process.type_text("\x03")
+    expect process.wait_for_exit(5s) == 1 and last_words(process).contains(folder + rescue_name)
     expect saved_boxes(folder + rescue_name).size == 19
+  })
+}
+
+test "the last undo gets to the copy, which the error names in place of printing the job"
+    with scenarios {
+  on_machine(() => {
+    process = start_cottage()
+    write_file("lot.json", "mine")
+    process.type_text("l{right}l")
+    expect becomes_true(270ms, () => screen(process).contains("lot.rescue-1.json"))
+    process.type_text("uq")
+    expect process.wait_for_exit(5s) == 1 and printed_boxes(process) is none
+    expect last_words(process).contains("it's in ./lot.rescue-1.json: lot.json: it has changed")
+    expect file_names() == ["lot.json", "lot.rescue-1.json"] and read_file("lot.json") == "mine"
+    expect saved_boxes("lot.rescue-1.json").size == 19
+  })
+}
+
+test "the last change gets to the copy however the program is stopped" with scenarios {
+  way = each("q", "P", "\x03", "\x1a", "term", "hup", "int")
+  on_machine(() => {
+    process = start_cottage()
+    write_file("lot.json", "mine")
+    press(process, "l", "L19 lamp")
+    match way {
+      "term" => process.signal(:term)
+      "hup" => process.signal(:hup)
+      "int" => process.signal(:int)
+      else => process.type_text(way)
+    }
+
+    // That's sooner than the timer.
+    expect becomes_true(100ms, () => saved_boxes("lot.rescue-1.json").size == 19)
+  })
+}
+
+test "with no folder there's no copy either, and the job is printed" with scenarios {
+  on_machine(() => {
+    process = start_cottage("jobs/lot.json")
+    scenarios.main_host().run_function(() => {
+      io.remove_tree("jobs") catch e { panic("{e}") }
+    })
+
+    press(process, "l", "There's no rescue copy either: no such file or folder")
+    expect screen(process).contains("NOT SAVED") and not screen(process).contains("rescue-")
+    expect quit(process) == 1 and printed_boxes(process) == 19 and file_names().is_empty()
+  })
+}
+
+test "on a full disk, the job is printed unless the copy holds it as it stands" with scenarios {
+  (keys, printed) = each(("", none), ("l", some(20)), ("lu", none))
+  on_machine(() => {
+    process = start_cottage()
+    write_file("lot.json", "mine")
+    press(process, "l" + right, "Rescue copy")
+    scenarios.main_host().edit_disk(disk => disk.free_bytes = 0)
+    process.type_text(keys)
+    expect quit(process) == 1 and printed_boxes(process) == printed
+    expect last_words(process).contains("rescue-") == (printed is none)
+    expect saved_boxes("lot.rescue-1.json").size == 19
+  })
+}
+
+test "a copy that couldn't be written is tried again, and isn't named meanwhile" with scenarios {
+  on_machine(() => {
+    process = start_cottage()
+    write_file("lot.json", "mine")
+    press(process, "l", "Rescue copy")
+    scenarios.main_host().edit_disk(disk => disk.free_bytes = 0)
+    press(process, right + "l", "There's no rescue copy either")
+    expect not screen(process).contains("rescue-")
+    scenarios.main_host().edit_disk(disk => disk.free_bytes = 1 << 20)
+    press(process, "", "Rescue copy: lot.rescue-1.json")
+    expect saved_boxes("lot.rescue-1.json").size == 20
+  })
+}
+
+test "a copy that's spoiled just before the end isn't relied on" with scenarios {
+  on_machine(() => {
+    process = start_cottage()
+    write_file("lot.json", "mine")
+    press(process, "l", "Rescue copy")
+    write_file("lot.rescue-1.json", "notes")
+    expect quit(process) == 1 and last_words(process).contains("lot.rescue-2.json")
+    expect saved_boxes("lot.rescue-2.json").size == 19 and read_file("lot.rescue-1.json") == "notes"
   })
 }
