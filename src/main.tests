@@ -1,4 +1,5 @@
 // These tests run the real main on a simulated machine, where waiting takes no time.
+import sim
 import extra/tui
 import server/scenarios {
   HostProcess, becomes_true, read_file, run_command, start_command, wait, write_file,
@@ -518,5 +519,56 @@ test "a copy that's spoiled just before the end isn't relied on" with scenarios 
     write_file("lot.rescue-1.json", "notes")
     expect quit(process) == 1 and last_words(process).contains("lot.rescue-2.json")
     expect saved_boxes("lot.rescue-2.json").size == 19 and read_file("lot.rescue-1.json") == "notes"
+  })
+}
+
+test "windows that need a copy at the same time each keep their own" with scenarios {
+  on_machine(() => {
+    windows = [start_cottage(), start_on_floor("lot.json"), start_on_floor("lot.json")]
+    write_file("lot.json", "mine")
+
+    // Their first copies are alike, and then each window adds a different number of boxes.
+    for window in windows { window.type_text("l") }
+    wait(400ms)
+    for index, window in windows { window.type_text("{right}j".repeat(index + 1)) }
+    wait(400ms)
+
+    expect file_names().size == 4
+    for index, window in windows {
+      name = file_names().first_where(name => screen(window).contains("Rescue copy: {name}"))
+      expect saved_boxes(name else panic("it names no copy")).size == 20 + index
+    }
+  })
+}
+
+// Places a lamp, and calls `interrupt` just before one of the file operations that save it.
+// Returns false if there weren't that many.
+fn interrupt_save(process: HostProcess, interrupt: concurrent fn()) -> Bool {
+  operation = each(1..=40)
+  (_, interrupted) = sim.pause_at_file_operation(
+    operation,
+    1m,
+    () => {
+      process.type_text("l")
+      wait(400ms)
+    },
+    _ => interrupt(),
+  )
+
+  if operation == 40 { expect interrupted is none }  // So no operation was left out.
+  interrupted is not none
+}
+
+test "a signal in the middle of a save loses nothing, and makes no needless copy" with scenarios {
+  is_spoiled = each(false, true)
+  on_machine(() => {
+    process = start("a.json")
+    if is_spoiled { write_file("a.json", "mine") }
+    _ = interrupt_save(process, () => process.signal(:term))
+
+    holder = if is_spoiled { "a.rescue-1.json" } else { "a.json" }
+    expect becomes_true(1s, () => saved_boxes(holder) == ["L1"])
+    wait(1s)
+    expect file_names().size == if is_spoiled { 2 } else { 1 }
   })
 }
