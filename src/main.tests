@@ -572,3 +572,23 @@ test "a signal in the middle of a save loses nothing, and makes no needless copy
     expect file_names().size == if is_spoiled { 2 } else { 1 }
   })
 }
+
+test "a file that takes the copy's name while it's being made isn't replaced" with scenarios {
+  on_machine(() => {
+    process = start("a.json")
+    write_file("a.json", "mine")
+    if interrupt_save(process, () => write_file("a.rescue-1.json", "notes")) {
+      expect quit(process) == 1 and read_file("a.rescue-1.json") == "notes"
+      expect saved_boxes("a.rescue-2.json") == ["L1"]
+    }
+  })
+}
+
+test "a file that takes a new job's name while it's being made isn't replaced" with scenarios {
+  on_machine(() => {
+    process = start("a.json")
+    if interrupt_save(process, () => write_file("a.json", "notes")) {
+      expect read_file("a.json") == "notes"
+    }
+  })
+}
