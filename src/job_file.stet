@@ -44,22 +44,21 @@ pub fn encode(job: Job) -> Text { json.pretty(json.encode(job)) + "\n" }
 
 pub fn JobFile.save(edit self, path: Path, job: Job) {
   // It only replaces what this program itself last read or wrote there, or may have written.
-  claim never uses files except [files.read, Snapshot.replace_if_unchanged]
-  claim before Snapshot.replace_if_unchanged(expected, _, _, _) {
-    expected.bytes == old @known.bytes
-      or (old @attempted is not none and expected.bytes == old @attempted)
+  claim never uses files except [files.read, write]
+  claim before write(expected, target, _) {
+    target == path
+      and (expected.bytes == old @known.bytes
+        or (old @attempted is not none and expected.bytes == old @attempted))
   }
 
   // A save that was refused wrote nothing, so a file with those bytes is somebody else's.
   claim if fails and @attempted != old @attempted {
-    any Snapshot.replace_if_unchanged(_, _, written, _) failed problem {
-      problem.reason is :other and @attempted == written
-    }
+    any write(_, _, written) failed problem { problem.reason is :other and @attempted == written }
   }
 
   // It doesn't report success unless the job was written.
   claim if succeeds {
-    any Snapshot.replace_if_unchanged(_, target, written, _) returned _ {
+    any write(_, target, written) returned _ {
       target == path and written == encode(job).bytes and @known.bytes == written
     }
   }
@@ -71,10 +70,31 @@ pub fn JobFile.save(edit self, path: Path, job: Job) {
   }
 
   bytes = encode(job).into_bytes()
-  @known.replace_if_unchanged(path, bytes) catch e {
+  write(@known, path, bytes) catch e {
     if e.reason is :other { @attempted = bytes }  // No other failure comes after the write.
     fail e
   }
 
   self = JobFile { known: Snapshot { bytes } }
+}
+
+// Fails with `changed` if the file isn't as expected.
+fn write(expected: Snapshot, path: Path, bytes: [u8]) {
+  claim never uses files except [io.save_new, Snapshot.replace_if_unchanged]
+  claim before io.save_new(target, _, _) { target == path }
+  claim before Snapshot.replace_if_unchanged(known, target, _, _) {
+    known.bytes == expected.bytes and target == path
+  }
+
+  claim if succeeds {
+    any io.save_new(_, written, _) returned _ { written == bytes }
+      or any Snapshot.replace_if_unchanged(_, _, written, _) returned _ { written == bytes }
+  }
+
+  // Only `save_new` leaves no gap between its check and its write. But it won't follow a link to a
+  // file that's yet to be made.
+  if expected.bytes is not none { return expected.replace_if_unchanged(path, bytes) }
+  io.save_new(path, bytes) catch io.Error { reason: :exists, .. } {
+    expected.replace_if_unchanged(path, bytes)
+  }
 }

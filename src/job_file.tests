@@ -1,3 +1,4 @@
+import file_details
 import system { FakeDisk }
 import ./samples { wired }
 
@@ -47,4 +48,11 @@ test "a save works exactly when there's room, and the file is as that program le
     if is_saved { (last_seen[program], on_disk) = (number, number) }
     expect read("a.json") == version(on_disk)
   }
+}
+
+test "a new job is saved through a link to where it's to be" {
+  file_details.make_symlink("real.json", "a.json")
+  var file = JobFile.open("a.json")
+  file.save("a.json", version(1))
+  expect read("real.json") == version(1)
 }
