@@ -20,6 +20,12 @@ pub fn JobFile.may_have_written(self) -> Bool { @attempted is not none }
 
 // Whether this job is safely saved, and is still there.
 pub fn JobFile.holds(self, path: Path, job: Job) -> Bool {
+  claim if succeeds and result {
+    any file_changes.snapshot(source, _) returned found {
+      source == path and found.bytes == encode(job).bytes
+    }
+  }
+
   not @may_have_written()
     and @known.bytes == encode(job).bytes
     and file_changes.snapshot(path).bytes == @known.bytes

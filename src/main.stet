@@ -14,7 +14,7 @@ import ./job_file { JobFile, Unreadable }
 import ./report
 import ./rescue { Rescue }
 import ./takeoff { Takeoff }
-import ./view { SaveProblem, Screen }
+import ./view { RescueOutcome, SaveProblem, Screen }
 
 // Lays out the outlets, lamps and switches of a house, and saves the job in FILE.
 data Options {
@@ -30,6 +30,11 @@ Options is cli.Cli { file as "FILE", from as "--from OTHER", print as "--print" 
 claim never uses files except [files.read, JobFile.save]
 claim before JobFile.save(_, _, _) { JobFile.job returned _ }
 
+// The limits allow any file, so these narrow it to the job's own, and to a rescue copy just after
+// a save has failed.
+claim never uses JobFile.save except [State.save, Rescue.save]
+claim before Rescue.save(_, _) inside autosave, last_save { State.save failed _ }
+
 // How long the program has to finish after a signal such as SIGTERM.
 const time_to_stop = 5s
 
@@ -43,6 +48,8 @@ type State { screen: Screen, file: JobFile, rescue: Rescue, saved_revision: Int?
 fn State.is_saved(self) -> Bool { @saved_revision == @screen.app.revision }
 
 fn State.save(edit self, path: Path) {
+  claim before JobFile.save(_, target, _) { target == path }
+
   // The job only counts as saved once it has been.
   claim if succeeds {
     any JobFile.save(_, _, saved) returned _ { saved == @screen.app.job.value }
@@ -55,13 +62,20 @@ fn State.save(edit self, path: Path) {
   @screen.save_problem = none
 }
 
-fn State.keep_copy(edit self) -> view.RescueOutcome {
+fn State.keep_copy(edit self) -> RescueOutcome {
+  // A copy is only named if it holds the job as it stands.
+  claim if result is :kept(named) {
+    any Rescue.save(_, saved) returned path { path == named and saved == @screen.app.job.value }
+  }
+
   path = @rescue.save(@screen.app.job.value) catch e { return :failed(e.reason) }
   :kept(path)
 }
 
 // The work goes on after a failure, with a warning in sight. Each retry checks the rescue copy too.
 fn autosave(edit state: State, path: Path) {
+  claim after State.save(_, _) failed _ { Rescue.save called }
+
   if state.is_saved() { return }
   var is_due = ui.every("save", save_interval)
 
@@ -110,9 +124,12 @@ fn edit_job(options: Options) -> ui.Ending {
 
 // If this fails, it says where the job is instead.
 fn last_save(edit state: State, path: Path) {
+  // The job doesn't end with the program: it's in its own file, in the copy, or printed.
+  claim State.save returned _ or Rescue.save returned _ or Console.print called
+
   state.save(path) catch e {
     place = match state.keep_copy() {
-      :kept(copy_path) => "in {copy_path.display()}"
+      :kept(rescued) => "in {rescued.display()}"
       :failed(_) => {
         Console.print(json.encode(state.screen.app.job.value))
         "printed above"
