@@ -1,5 +1,6 @@
 // These tests run the real main on a simulated machine, where waiting takes no time.
 import sim
+import tasks
 import extra/tui
 import server/scenarios {
   HostProcess, becomes_true, read_file, run_command, start_command, wait, write_file,
@@ -590,5 +591,30 @@ test "a file that takes a new job's name while it's being made isn't replaced" w
     if interrupt_save(process, () => write_file("a.json", "notes")) {
       expect read_file("a.json") == "notes"
     }
+  })
+}
+
+test "another program that's stuck in its own save doesn't keep a change out of the copy"
+    with scenarios {
+  is_new = each(false, true)
+  on_machine(() => {
+    if not is_new { write_file("a.json", `{"boxes":[]}`) }
+    process = start("a.json")
+    (_, kept) = tasks.all(
+      () => scenarios.main_host().run_function(() => {
+        io.save_with("a.json", _ => {
+          _ = tasks.sleep(3s)
+          fail io.error("a.json", :canceled)
+        }) catch _ {}
+      }),
+      () => {
+        process.type_text("l")
+        wait(1s)
+        saved_boxes("a.rescue-1.json")
+      },
+    )
+
+    expect kept == ["L1"]
+    expect quit(process) == 0 and saved_boxes("a.json") == ["L1"]
   })
 }
