@@ -4,6 +4,10 @@ import io
 import json
 import ./job { Job, is_well_formed }
 
+// How long a save waits for another program's save of the same file. That one may be stuck, and a
+// change has only a second to get to the rescue copy.
+const wait_for_turn = 200ms
+
 // What the file held when we last read or wrote it. A save is refused if it holds anything else,
 // apart from `attempted`, which a failing disk may or may not have written since.
 pub type JobFile { known: Snapshot, attempted: List<u8>? = none }
@@ -86,21 +90,24 @@ pub fn JobFile.save(edit self, path: Path, job: Job) {
 
 // Fails with `changed` if the file isn't as expected.
 fn write(expected: Snapshot, path: Path, bytes: [u8]) {
-  claim never uses files except [io.save_new, Snapshot.replace_if_unchanged]
-  claim before io.save_new(target, _, _) { target == path }
-  claim before Snapshot.replace_if_unchanged(known, target, _, _) {
-    known.bytes == expected.bytes and target == path
-  }
-
-  claim if succeeds {
-    any io.save_new(_, written, _) returned _ { written == bytes }
-      or any Snapshot.replace_if_unchanged(_, _, written, _) returned _ { written == bytes }
-  }
+  claim never uses files except [io.save_new, io.update]
+  claim before io.save_new(target, written, _) { target == path and written == bytes }
+  claim before io.update(target, _, _, _) { target == path }
+  claim if succeeds { io.save_new returned _ or io.update returned _ }
 
   // Only `save_new` leaves no gap between its check and its write. But it won't follow a link to a
   // file that's yet to be made.
-  if expected.bytes is not none { return expected.replace_if_unchanged(path, bytes) }
-  io.save_new(path, bytes) catch io.Error { reason: :exists, .. } {
-    expected.replace_if_unchanged(path, bytes)
+  if expected.bytes is none {
+    {
+      io.save_new(path, bytes, wait: wait_for_turn)
+      return
+    } catch io.Error { reason: :exists, .. } {}
   }
+
+  io.update(path, wait: wait_for_turn, found => {
+    claim if succeeds { found == expected.bytes and result == bytes }
+
+    if found != expected.bytes { fail io.error(path, :changed) }
+    copy bytes
+  })
 }
