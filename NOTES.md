@@ -1,9 +1,10 @@
 # Notes
 
 ## Open questions
-- **Where should the job go while its file can't be saved?** The program writes no other file, even
-  if its own was changed or deleted by somebody else. The job is printed at the end, so the unsaved
-  changes are lost if the terminal is closed. It could keep a rescue copy beside the file.
+- **Should a job that's been saved be rescued too, if somebody then changes or deletes its file?** It
+  isn't, since no copy is made while saves work. Nothing is noticed until the next change, so quitting
+  before then keeps no copy. Watching the file would warn the first window whenever a second one
+  carried the job on.
 
 ## Rules that must always hold
 1. A stretch of a room's wall is shown as a gap exactly when no outlet is within my limit of it,
@@ -15,11 +16,13 @@
 4. A box's count includes every conductor that enters it, with grounds and spares.
 5. I'm never told to use a box that's too small for what's in it. A size that's only a guess is
    marked `?`, wherever it's shown.
-6. My markup isn't lost: it's saved as I go, and never over a file that the program couldn't read
-   or that somebody else has changed.
+6. My markup isn't lost. So long as a file can be written in the job's folder, any change that's a
+   second old is in the job's own file or in the rescue copy that the screen names.
 7. Within README.md's limit on switches, no other order of the switches on a home run takes fewer
    conductors, summed over its runs, or as few with a smaller largest cable.
 8. Within that limit, giving the groups other letters changes no cable's kind and no box's count.
+9. Neither kind of save ever replaces a file, or a change to one, that this running program didn't
+   read as its job or write itself.
 
 ## Other rules
 The house:
@@ -82,5 +85,22 @@ Tables:
 Files:
 - A change is saved within a quarter of a second, at Ctrl-Z and at the end. A blank job has no file
   until its first change. Undo goes back as far as when the job was opened.
-- While a save fails, the screen says so. If the last one fails too, the job is printed as JSON, which
-  can be put in a file and opened, and the exit code is 1, unless a signal ended the program.
+- A save fails if another program's save of the same file holds it up for a fifth of a second.
+- A file that somebody else has put there isn't saved over, even if it holds the very same job. So to
+  carry on from a rescue copy, quit before you move it into place.
+
+Rescue copies:
+- Whenever a save to the job's own file fails, the job goes to a rescue copy, and both are tried again
+  every quarter of a second. Once the own file is saved, the warning goes and the copy is left as it
+  is. No copy is made by `--print`, or for a file that's refused at opening.
+- The copy of `lot.json` or `lot` is `lot.rescue-1.json` in the same folder, or has the lowest number
+  whose name nothing there has. If the job's name is a link, that's the link's folder. There's no copy
+  if its name would be too long for the disk.
+- One running program keeps to one copy, even if its own file has worked in between, and never deletes
+  one. If somebody changes, deletes or protects that copy, the next try starts another, without
+  waiting for a change to the job.
+- The warning says why the job's own file isn't saved, and leaves out its folder. It names the copy if
+  that holds the job, and otherwise says that there's none, and why.
+- If the last save fails, the exit code is 1, unless a signal ended the program. The error names the
+  copy if that holds the job as it stands. Otherwise the job is printed as JSON, which can be put in a
+  file and opened.
