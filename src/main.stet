@@ -124,6 +124,8 @@ fn edit_job(options: Options) -> ui.Ending {
 
 // If this fails, it says where the job is instead.
 fn last_save(edit state: State, path: Path) {
+  claim after State.save(_, _) failed _ { Rescue.save called }
+
   // The job doesn't end with the program: it's in its own file, in the copy, or printed.
   claim State.save returned _ or Rescue.save returned _ or Console.print called
 
