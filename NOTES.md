@@ -1,10 +1,7 @@
 # Notes
 
 ## Open questions
-- **Should a job that's been saved be rescued too, if somebody then changes or deletes its file?** It
-  isn't, since no copy is made while saves work. Nothing is noticed until the next change, so quitting
-  before then keeps no copy. Watching the file would warn the first window whenever a second one
-  carried the job on.
+None.
 
 ## Rules that must always hold
 1. A stretch of a room's wall is shown as a gap exactly when no outlet is within my limit of it,
@@ -23,6 +20,10 @@
 8. Within that limit, giving the groups other letters changes no cable's kind and no box's count.
 9. Neither kind of save ever replaces a file, or a change to one, that this running program didn't
    read as its job or write itself.
+10. No cable without `?` joins a box to a breaker that it doesn't suit. Through such cables, a 240 V
+    appliance gets both hots, and a neutral if it needs one.
+11. Two breakers never take one space, or a space that the panel lacks, without a flag.
+12. The two legs' totals add up to the schedule's load.
 
 ## Other rules
 The house:
@@ -41,12 +42,32 @@ The house:
   flags' table names the exempt rooms.
 - An edit that would leave a box inside a wall, or with no wall behind it, is refused.
 
+Appliances:
+- An appliance has a name, a load from 1 to 100,000 VA, and a supply: 120 V, 240 V, or 240 V with
+  neutral. The load may be typed as `5000` or `5,000`. One with a blank name goes by its number.
+- It's numbered, mounted, moved, turned, deleted and wired as an outlet is, at an outlet's height. It's
+  always live, but serves no wall, so it never closes a gap.
+- Placing or changing one is one change to undo, and Esc at any of the three questions changes nothing.
+  A square where it can't go is refused before the first question.
+- An appliance is flagged if the schedule counts anything else but junction boxes on its breaker, on
+  any home run. That makes nothing a guess.
+
 Circuits:
-- Every circuit is single-pole, and no two circuits share a cable or a box.
+- No two circuits share a cable or a box.
 - A home run lands on the breaker of its box's circuit. A breaker may have several.
-- A breaker is 15, 20 or 30 amps, and its cable is 14, 12 or 10 AWG. Circuits go up to 999.
+- A breaker is 15, 20, 30, 40 or 50 amps, and its cable is 14, 12, 10, 8 or 6 AWG. Circuits go up to 999.
+- A breaker is single-pole until I make it two-pole. Two-pole breaker N takes spaces N and N+2, is
+  listed as `5+7`, and has its load limit worked out at twice my volts.
+- A circuit is on the schedule if it has a box, a name, a second pole or a rating above 15 amps. It's
+  flagged if it takes a space beyond the panel's last, and two that take one space get a flag that
+  names both and the space. Neither flag makes anything a guess.
+- Spaces 1 and 2 are on leg A, 3 and 4 on leg B, and so on by turns, even beyond the panel's last. A
+  two-pole breaker's load is split evenly, with any odd VA on leg A.
 - The schedule counts a device on the breaker that it's wired to, and leaves out one that's on none
-  or on several.
+  or on several. A breaker's load includes its appliances, and its row names them.
+- A 240 V appliance suits only a two-pole breaker. Outlets, lamps, switches and 120 V appliances suit
+  only a single-pole breaker of up to 30 amps. Junction boxes suit any. A box that traces to exactly
+  one breaker, and doesn't suit it, is flagged, whichever circuit it was meant for.
 
 Runs:
 - A lamp may have any number of switches, but they and their lamps have to hang from one home run.
@@ -61,10 +82,13 @@ Runs:
   the total of conductors too.
 - A lamp with no switch is flagged, and wired to stay on. A junction box at a dead end gets a hot and
   a neutral. Outlets aren't switched.
+- Every run of a two-pole breaker, home runs included, has two hots. It has a neutral exactly when it
+  leads to an appliance that needs one, or to a junction box at a dead end.
 - A run is one cable, of at least 2 conductors and a ground. One that needs more than the limit is
   flagged, and isn't split in two.
-- Runs that are on no breaker, on two, or on a branch with a loop count as 2 conductors, and are
-  marked with `?` and totaled apart. Such a run has the heavier gauge of its boxes' circuits.
+- Runs that are on no breaker, on two, or on a branch with a loop or with a box that doesn't suit its
+  breaker count as 2 conductors, and are marked with `?` and totaled apart. Such a run has the heavier
+  gauge of its boxes' circuits. The breaker's other home runs aren't affected.
 - Each leg of a run goes east or west first. A run goes through the studs if one unbroken wall is
   beside it all the way, from the wall of one box to that of the other, and it goes through no doorway.
   Any other goes up to the ceiling and back down. Lamps and junction boxes are at the ceiling.
@@ -72,6 +96,8 @@ Runs:
 Boxes:
 - A box's volume is each insulated conductor at its own gauge, and then the allowances at the
   largest gauge in the box. Pigtails aren't counted. No box is stocked for over four switches.
+- A 120 V appliance's box is sized as an outlet's. A 240 V one counts as two devices, and takes an
+  "appliance" box, which has its own stock in my limits.
 - The largest gauge is the one that takes the most room by my limits, among those of the box's
   cables and of its own circuit.
 - A box's count, volume and size are guesses if it has no cable yet, or has one that's marked `?`.
@@ -93,6 +119,8 @@ Rescue copies:
 - Whenever a save to the job's own file fails, the job goes to a rescue copy, and both are tried again
   every quarter of a second. Once the own file is saved, the warning goes and the copy is left as it
   is. No copy is made by `--print`, or for a file that's refused at opening.
+- A job that's been saved isn't watched or rescued. If somebody then changes or deletes its file,
+  nothing is noticed until the next change.
 - The copy of `lot.json` or `lot` is `lot.rescue-1.json` in the same folder, or has the lowest number
   whose name nothing there has. If the job's name is a link, that's the link's folder. There's no copy
   if its name would be too long for the disk.
