@@ -189,7 +189,9 @@ spec fn gangs_in(device: Device) -> Int {
 
 spec fn room_for(gauge: Gauge, limits: Limits) -> Int {
   if gauge.awg == 14 { return limits.awg_14_volume.units }
-  if gauge.awg == 12 { limits.awg_12_volume.units } else { limits.awg_10_volume.units }
+  if gauge.awg == 12 { return limits.awg_12_volume.units }
+  if gauge.awg == 10 { return limits.awg_10_volume.units }
+  if gauge.awg == 8 { limits.awg_8_volume.units } else { limits.awg_6_volume.units }
 }
 
 spec fn is_stocked(size: Volume, device: Device, limits: Limits) -> Bool {

@@ -72,5 +72,5 @@ test "each device has its own stock, and each gauge its own volume" {
     :junction,
   ]
   expect devices.map(device => fill(device, []).size) == [18, 18, 44, 60, 15.5, 21]
-  expect Gauge.all.map(gauge => Limits {}.volume_of(gauge)) == [200, 225, 250]
+  expect Gauge.all.map(gauge => Limits {}.volume_of(gauge)) == [200, 225, 250, 300, 500]
 }

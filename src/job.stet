@@ -22,6 +22,8 @@ pub table Rating | amps: Int | gauge: Gauge {
   amps_15        | 15        | :awg_14
   amps_20        | 20        | :awg_12
   amps_30        | 30        | :awg_10
+  amps_40        | 40        | :awg_8
+  amps_50        | 50        | :awg_6
 }
 
 pub fn Rating.next(self) -> Rating { Rating.all[(Int(self) + 1) % Rating.all.size] }
@@ -116,6 +118,8 @@ pub spec fn gauge_for(job: Job, number: CircuitNumber) -> Gauge {
     :amps_15 => :awg_14
     :amps_20 => :awg_12
     :amps_30 => :awg_10
+    :amps_40 => :awg_8
+    :amps_50 => :awg_6
   }
 }
 

@@ -23,6 +23,8 @@ pub table Limit           | title: Str {
   awg_14_volume           | "Room for a 14 AWG conductor, cu in"
   awg_12_volume           | "Room for a 12 AWG conductor, cu in"
   awg_10_volume           | "Room for a 10 AWG conductor, cu in"
+  awg_8_volume            | "Room for an 8 AWG conductor, cu in"
+  awg_6_volume            | "Room for a 6 AWG conductor, cu in"
   device_allowances       | "Conductors that an outlet or a switch counts as"
   lamp_allowances         | "Conductors that a lamp's fittings count as"
   clamp_allowances        | "Conductors that a box's clamps count as"
@@ -55,6 +57,8 @@ pub fn Limit.value_in(self, limits: Limits) -> Text {
     :awg_14_volume => volume_text(limits.awg_14_volume)
     :awg_12_volume => volume_text(limits.awg_12_volume)
     :awg_10_volume => volume_text(limits.awg_10_volume)
+    :awg_8_volume => volume_text(limits.awg_8_volume)
+    :awg_6_volume => volume_text(limits.awg_6_volume)
     :device_allowances => "{limits.device_allowances}"
     :lamp_allowances => "{limits.lamp_allowances}"
     :clamp_allowances => "{limits.clamp_allowances}"
@@ -89,6 +93,8 @@ pub fn Limit.enter(self, text: Str, edit limits: Limits) {
     :awg_14_volume => limits.awg_14_volume = read_volume(text)
     :awg_12_volume => limits.awg_12_volume = read_volume(text)
     :awg_10_volume => limits.awg_10_volume = read_volume(text)
+    :awg_8_volume => limits.awg_8_volume = read_volume(text)
+    :awg_6_volume => limits.awg_6_volume = read_volume(text)
     :device_allowances => limits.device_allowances = read_count(text)
     :lamp_allowances => limits.lamp_allowances = read_count(text)
     :clamp_allowances => limits.clamp_allowances = read_count(text)

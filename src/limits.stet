@@ -14,6 +14,8 @@ pub table Gauge | awg: Int {
   awg_14        | 14
   awg_12        | 12
   awg_10        | 10
+  awg_8         | 8
+  awg_6         | 6
 }
 
 pub data Limits {
@@ -39,6 +41,8 @@ pub data Limits {
   awg_14_volume: Volume = 2,
   awg_12_volume: Volume = 2.25,
   awg_10_volume: Volume = 2.5,
+  awg_8_volume: Volume = 3,
+  awg_6_volume: Volume = 5,
 
   // What else is in a box counts as this many conductors.
   device_allowances: Count = 2,
@@ -61,5 +65,7 @@ pub fn Limits.volume_of(self, gauge: Gauge) -> Int {
     :awg_14 => @awg_14_volume.units
     :awg_12 => @awg_12_volume.units
     :awg_10 => @awg_10_volume.units
+    :awg_8 => @awg_8_volume.units
+    :awg_6 => @awg_6_volume.units
   }
 }

@@ -124,7 +124,9 @@ table Sample | device: Device                  | allowances: Int | shape: Str | 
 table hundredths_for(awg: Int) -> Int {
   14   => 200
   12   => 225
-  else => 250
+  10   => 250
+  8    => 300
+  else => 500
 }
 
 type Place = Int where 0 <= it <= 7

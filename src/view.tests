@@ -202,6 +202,13 @@ test "a circuit is named and rated on the panel's page" {
   expect tester.press("uu").contains("14/3")
 }
 
+test "the ratings go up to 50 amps, and then start again" {
+  var tester = Tester.with_lamp()
+  expect tester.press("3rrr").contains("1    40    8")
+  expect tester.press("r").contains("1    50    6")
+  expect tester.press("r").contains("1    15   14")
+}
+
 test "a limit is typed in, and the plan is measured again" {
   var tester = Tester.with_room()
   expect tester.at(10, 1, "o").contains("×")
