@@ -15,6 +15,7 @@ const help_text = """
            m r x      Move it, turn it to a corner's other wall, or delete it
   CIRCUITS [ ]        Choose the circuit that new boxes join
            a A        Put this box in it, or every box in a rectangle
+           n r t      On page 3: name, rating, or two-pole for 240 V and back
   LAMPS    < > G      Choose the group that new lamps and switches join, or
                       start one. Two switches in a group work it from two places
            g          Put this lamp or switch in it

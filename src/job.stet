@@ -29,7 +29,22 @@ pub table Rating | amps: Int | gauge: Gauge {
 pub fn Rating.next(self) -> Rating { Rating.all[(Int(self) + 1) % Rating.all.size] }
 
 // A circuit has the number of its breaker.
-pub data Circuit { number: CircuitNumber, name: Text = "", rating: Rating = :amps_15 }
+pub data Circuit {
+  number: CircuitNumber,
+  name: Text = "",
+  rating: Rating = :amps_15,
+  is_two_pole: Bool = false,
+}
+
+// A breaker's first space in the panel is its number. The one below that is two higher.
+pub fn Circuit.last_space(self) -> Int {
+  if @is_two_pole { @number + 2 } else { @number }
+}
+
+// As the schedule lists it, such as 4 or 5+7.
+pub fn Circuit.listing(self) -> Text {
+  if @is_two_pole { "{@number}+{@last_space()}" } else { "{@number}" }
+}
 
 pub type End = panel | box(BoxNumber)
 
@@ -46,7 +61,7 @@ pub data Job {
   panel: Point? = none,
   boxes: List<WiringBox> = [],
   runs: List<Run> = [],
-  circuits: List<Circuit> = [],  // Only those that the user has named or rated.
+  circuits: List<Circuit> = [],  // Only those that the user has set up.
   limits: Limits = Limits {},
 }
 

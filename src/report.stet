@@ -98,7 +98,7 @@ pub fn panel_sheet(job: Job, takeoff: Takeoff) -> Sheet {
     boxes = breaker.boxes.map(box => job.boxes[box])
     rooms = Set.of(boxes.map(box => takeoff.coverage.place_name(box.at))).keys().join(", ")
     cells: List<Text> = [
-      "{circuit.number}",
+      circuit.listing(),
       "{circuit.rating.amps}",
       "{circuit.rating.gauge.awg}",
       "{boxes.count(box => box.device is :outlet(_))}",

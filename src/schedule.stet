@@ -19,7 +19,8 @@ pub fn breakers_of(job: Job, feeds: [Feed]) -> List<Breaker> {
       :switches(_, _) | :junction => 0
     })
 
-    max_load = circuit.rating.amps * limits.volts * limits.max_load_percent / 100
+    volts = if circuit.is_two_pole { 2 * limits.volts } else { limits.volts }
+    max_load = circuit.rating.amps * volts * limits.max_load_percent / 100
     Breaker { circuit, boxes, load, max_load }
   })
 }

@@ -7,10 +7,14 @@ const finding_hint = "Enter finds it on the plan"
 
 fn panel_page(edit screen: Screen) {
   sheet = report.panel_sheet(screen.app.job.value, screen.app.takeoff.value)
-  sheet_page(edit screen, sheet, "n name  r rating  {finding_hint}")
+  sheet_page(edit screen, sheet, "n name  r rating  t two-pole  {finding_hint}")
   circuit = screen.app.takeoff.breakers.get(screen.row())?.circuit else return
   if is_typed('r') {
     screen.app.set_up_circuit(Circuit { ..circuit, rating: circuit.rating.next() })
+  }
+
+  if is_typed('t') {
+    screen.app.set_up_circuit(Circuit { ..circuit, is_two_pole: not circuit.is_two_pole })
   }
 
   if is_typed('n') {

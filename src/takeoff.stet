@@ -7,7 +7,7 @@ import ./fill {
   holds_all, is_in_box,
 }
 import ./grid { Point }
-import ./job { Group, Job, RoomLabel, gauge_for, is_well_formed }
+import ./job { CircuitNumber, Group, Job, RoomLabel, gauge_for, is_well_formed }
 import ./limits { Gauge }
 import ./rooms { Rooms, room_of }
 import ./schedule { Breaker, breakers_of }
@@ -28,6 +28,7 @@ pub type Flag =
   | too_many_conductors(run: Size)
   | overloaded(breaker: Size)
   | no_space(breaker: Size)
+  | shared_space(CircuitNumber, CircuitNumber)  // The space has the second circuit's number.
   | loose_end(Point)
   | open_room(label: Size)
   | gap(Size)
@@ -37,7 +38,7 @@ pub fn Flag.box(self) -> Size? {
     :feed(box) | :no_switch(box, _) | :no_lamp(box, _) | :split_group(box, _) | :overfull(box) =>
       box
     :wiring_loop(_) | :too_many_conductors(_) | :overloaded(_) | :no_space(_) => none
-    :loose_end(_) | :open_room(_) | :gap(_) => none
+    :shared_space(_, _) | :loose_end(_) | :open_room(_) | :gap(_) => none
   }
 }
 
@@ -184,6 +185,7 @@ fn all_flags(
     loop_flags(branches),
     group_flags(job, branches),
     limit_flags(job, cables, fills, breakers),
+    shared_space_flags(breakers),
     open_room_flags(job, coverage.rooms),
     wall_flags(job, coverage),
   ])
@@ -325,10 +327,19 @@ fn limit_flags(job: Job, cables: [Cable], fills: [Fill], breakers: [Breaker]) ->
 
   for index, breaker in breakers {
     if breaker.load > breaker.max_load { flags.push(:overloaded(index)) }
-    if breaker.circuit.number > job.limits.panel_spaces { flags.push(:no_space(index)) }
+    if breaker.circuit.last_space() > job.limits.panel_spaces { flags.push(:no_space(index)) }
   }
 
   flags
+}
+
+fn shared_space_flags(breakers: [Breaker]) -> List<Flag> {
+  breakers.filter_map(breaker => {
+    circuit = breaker.circuit
+    if not circuit.is_two_pole { return none }
+    other = try breakers.first_where(each => each.circuit.number == circuit.last_space())
+    Flag.shared_space(circuit.number, other.circuit.number)
+  })
 }
 
 // A label is only ever put in a closed room, so one that's outdoors has lost a piece of its wall.

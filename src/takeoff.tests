@@ -60,6 +60,23 @@ test "a circuit needs a space in the panel" {
   expect flags_of(wired([(24, outlet), (25, outlet)], [(0, 1), (0, 2)])) == [:no_space(1)]
 }
 
+fn two_pole(number: CircuitNumber) -> Circuit { Circuit { number, is_two_pole: true } }
+
+test "a two-pole breaker needs both its spaces" {
+  expect flags_of(Job { circuits: [two_pole(22), two_pole(23), two_pole(999)] })
+    == [:no_space(1), :no_space(2)]
+}
+
+test "two circuits that take one space are flagged, and nothing is a guess for it" {
+  job = wired([(5, :junction), (6, outlet), (7, outlet)], [(0, 1), (0, 2), (0, 3)])
+  expect flags_of(Job { ..job, circuits: [two_pole(7)] })
+    .all(flag => flag is not :shared_space(_, _))
+
+  crowded = Job { ..job, circuits: [two_pole(5), two_pole(3)] }
+  expect flags_of(crowded) == [:shared_space(3, 5), :shared_space(5, 7)]
+  expect Takeoff.of(crowded).cables.all(cable => cable.is_known)
+}
+
 type Place = Int where 0 <= it <= 6
 
 // The lower end comes first, and 0 is the panel.

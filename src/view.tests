@@ -209,6 +209,15 @@ test "the ratings go up to 50 amps, and then start again" {
   expect tester.press("r").contains("1    15   14")
 }
 
+test "t makes a breaker two-pole, at twice the volts, and single-pole again" {
+  var tester = Tester.with_lamp()
+  before = copy tester.screen.app.job.value
+  screen = tester.press("3t")
+  expect screen.contains("1+3    15   14") and screen.contains("100   2880")
+  expect screen.contains("t two-pole") and screen.contains("u undo")
+  expect tester.press("t").contains("100   1440") and tester.screen.app.job.value == before
+}
+
 test "a limit is typed in, and the plan is measured again" {
   var tester = Tester.with_room()
   expect tester.at(10, 1, "o").contains("×")
@@ -237,7 +246,7 @@ test "the help fits on a screen of 80 by 24" {
   expect help_text.lines().all(line => screen.contains(line))
 }
 
-const any_keys: List<Text> = "wdeAosljphrmaxgGkXcuUz[]<> 123456?n\r\t\x1b".char_list()
+const any_keys: List<Text> = "wdeAosljphrmaxgGkXctuUz[]<> 123456?n\r\t\x1b".char_list()
     .map(key => "{key}")
   + ["\x1b[A", "\x1b[B", "\x1b[C", "\x1b[D", "c\t\r", "\t\t", "\x1b[Cs", "\x1b[Bl"]
 

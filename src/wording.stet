@@ -60,9 +60,11 @@ pub fn explain(flag: Flag, job: Job, takeoff: Takeoff) -> (Point?, Text) {
       )
     }
     :no_space(index) => {
-      number = takeoff.breakers[index].circuit.number
-      (job.panel, "Circuit {number} doesn't fit in a panel of {limits.panel_spaces} spaces.")
+      listing = takeoff.breakers[index].circuit.listing()
+      (job.panel, "Circuit {listing} doesn't fit in a panel of {limits.panel_spaces} spaces.")
     }
+    :shared_space(first, second) =>
+      (job.panel, "Circuits {first} and {second} both take space {second}.")
     :loose_end(point) =>
       (point, "A wall stops short outdoors. A room that isn't closed isn't measured.")
     :open_room(index) => {
