@@ -87,6 +87,7 @@ pub fn panel_sheet(job: Job, takeoff: Takeoff) -> Sheet {
   load = takeoff.breakers.sum(breaker => breaker.load)
   var summary: List<Text> = [
     "{takeoff.breakers.size.with_noun("circuit", "circuits")}, {load.with_commas()} VA in all.",
+    "Leg A carries {takeoff.legs.a.with_commas()} VA, and leg B {takeoff.legs.b.with_commas()} VA.",
   ]
   untraced = takeoff.feeds.count(feed => feed is not :fed(_))
   if untraced > 0 {

@@ -44,6 +44,7 @@ test "the whole printout" {
 
     PANEL SCHEDULE
     1 circuit, 280 VA in all.
+    Leg A carries 0 VA, and leg B 280 VA.
 
     No.  Amps  AWG  Outlets  Lamps  Switches  Load VA  Limit  Serves
       3    20   12        1      1         2      280   1920  Lights: Hall

@@ -33,3 +33,23 @@ fn boxes_fed_by(number: CircuitNumber, feeds: [Feed]) -> List<Size> {
 
   boxes
 }
+
+// The load on each of the panel's two legs, in volt-amps.
+pub data Legs { a: Int, b: Int }
+
+pub fn legs_of(breakers: [Breaker]) -> Legs {
+  var legs = Legs { a: 0, b: 0 }
+  for breaker in breakers {
+    share = breaker.load_on_leg_a()
+    legs.a += share
+    legs.b += breaker.load - share
+  }
+
+  legs
+}
+
+// Spaces 1 and 2 are on leg A, 3 and 4 on leg B, and so on, so a two-pole breaker is on both.
+fn Breaker.load_on_leg_a(self) -> Int {
+  if @circuit.is_two_pole { return @load.ceil_div(2) }
+  if @circuit.number % 4 is 1 | 2 { @load } else { 0 }
+}

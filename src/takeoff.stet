@@ -10,7 +10,7 @@ import ./grid { Point }
 import ./job { CircuitNumber, Group, Job, RoomLabel, gauge_for, is_well_formed }
 import ./limits { Gauge }
 import ./rooms { Rooms, room_of }
-import ./schedule { Breaker, breakers_of }
+import ./schedule { Breaker, Legs, breakers_of, legs_of }
 import ./tracing { Feed, is_fed_by, trace_feeds }
 import ./walls { is_floor }
 import ./working {
@@ -49,6 +49,7 @@ pub type Takeoff {
   pub readonly cables: List<Cable>,
   pub readonly fills: List<Fill>,
   pub readonly breakers: List<Breaker>,
+  pub readonly legs: Legs,
   pub readonly flags: List<Flag>,
 }
 
@@ -114,7 +115,7 @@ pub fn Takeoff.of(job: Job) -> Takeoff {
   flags = all_flags(job, coverage, feeds, branches, cables, fills, breakers)
 
   proof house_works(job, branches, cables)
-  Takeoff { coverage, feeds, cables, fills, breakers, flags }
+  Takeoff { coverage, feeds, cables, fills, breakers, legs: legs_of(breakers), flags }
 }
 
 spec fn is_left_outdoors(label: RoomLabel, job: Job, rooms: Rooms) -> Bool {
