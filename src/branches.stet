@@ -4,6 +4,7 @@ part branches_proof
 import ./job {
   CircuitNumber, Device, End, Job, are_box_indexes, are_runs_by_end, end_of, is_well_formed,
 }
+import ./suiting { is_suited, suits }
 import ./tracing {
   Feed, are_neighbors, are_true_feeds, fed_boxes_are_marked, has_spread_fully, is_fed_by, joins,
   neighbors_share_a_breaker,
@@ -157,6 +158,14 @@ fn stop_for(job: Job, box: Size, run: Size, parent: Size) -> Stop {
   Stop { box, device: job.boxes[box].device, run, parent }
 }
 
+// Only a sound branch's conductors can be worked out.
+pub fn Branch.is_sound(self, job: Job) -> Bool {
+  claim result == is_sound_branch(job, self)
+
+  circuit = job.circuit(@breaker)
+  @closing_run is none and @stops.all(stop => suits(stop.device, circuit))
+}
+
 // Returns the stops whose runs join these stops together.
 pub fn Branch.span(self, terminals: [Size]) -> Set<Size> {
   proved require is_tree(@stops)
@@ -199,6 +208,12 @@ pub fn Branch.span(self, terminals: [Size]) -> Set<Size> {
 }
 
 // The rest of this file is what the claims mean.
+
+// It has no loop, and each of its boxes suits its breaker.
+pub spec fn is_sound_branch(job: Job, branch: Branch) -> Bool {
+  branch.closing_run is none
+    and every stop in branch.stops { is_suited(job, stop.device, branch.breaker) }
+}
 
 // Every stop but the first comes after its parent.
 pub spec fn is_tree(stops: [Stop]) -> Bool {

@@ -1,5 +1,5 @@
 // Works out the cable for each run: its conductors, its gauge and its length.
-import ./branches { Branch, are_branches_of, is_branch_of }
+import ./branches { Branch, are_branches_of, is_branch_of, is_sound_branch }
 import ./chains { fewest_conductors }
 import ./conductors { Conductor, Wiring, is_working, wire }
 import ./grid { Point, inches_per_square }
@@ -48,7 +48,7 @@ pub fn cables_of(job: Job, branches: [Branch]) -> List<Cable> {
   for at, branch in branches {
     invariant are_wired(job, branches[..at], cables)
 
-    if branch.closing_run is not none { continue }
+    if not branch.is_sound(job) { continue }
     wiring = wire(branch, job.limits.has_neutral_at_switches)
     install(edit cables, job, branch, wiring)
 
@@ -216,14 +216,14 @@ pub spec fn has_right_gauge(job: Job, cable: Cable) -> Bool {
   }
 }
 
-// Each branch with no loop has cables that work, and all other cables are marked as guesses.
+// Each sound branch has cables that work, and all other cables are marked as guesses.
 pub spec fn are_wired(job: Job, branches: [Branch], cables: [Cable]) -> Bool {
   (every branch in branches {
-    branch.closing_run is not none or is_wired(job, branch, cables)
+    not is_sound_branch(job, branch) or is_wired(job, branch, cables)
   })
     and every run in 0..cables.size {
       if cables[run].is_known {
-        any branch in branches { branch.closing_run is none and has_run(branch, run) }
+        any branch in branches { is_sound_branch(job, branch) and has_run(branch, run) }
       }
     }
 }

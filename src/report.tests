@@ -122,6 +122,10 @@ table Sample | device: Device                  | allowances: Int | shape: Str | 
   a_junction | Device.junction                 | 1               | "junction" | [2100, 3030, 4200]
 }
 
+fn Sample.suits(self, circuit: Circuit) -> Bool {
+  self is :a_junction or (not circuit.is_two_pole and circuit.rating.amps < 40)
+}
+
 table hundredths_for(awg: Int) -> Int {
   14   => 200
   12   => 225
@@ -223,12 +227,20 @@ test "what's printed without a ? is still right once the wiring is mended" (
   faults: [Fault; 2],
   rating: Rating,
 ) {
+  circuit = Circuit { number: 1, rating, is_two_pole: each(false, true) }
+  circuits: List<Circuit> = [circuit]
   boxes = samples.map(sample => (CircuitNumber(1), sample.device))
-  circuits: List<Circuit> = [Circuit { number: 1, rating }]
+
+  // A box that doesn't suit the breaker is mended by taking its device out.
+  mended_boxes = samples.map(sample => {
+    (CircuitNumber(1), if sample.suits(circuit) { sample.device } else { Device.junction })
+  })
+
+  is_suited = samples.chunks(4).map(branch => branch.all(sample => sample.suits(circuit)))
   runs = branch_runs(1, parents[0], faults[0]) + branch_runs(5, parents[1], faults[1])
   mended_runs = branch_runs(1, parents[0], :sound) + branch_runs(5, parents[1], :sound)
   job = Job { ..wired(boxes, runs), circuits }
-  mended = Job { ..wired(boxes, mended_runs), circuits }
+  mended = Job { ..wired(mended_boxes, mended_runs), circuits }
   (before, after) = (Takeoff.of(job), Takeoff.of(mended))
   expect not printout(mended, after).contains("?")
 
@@ -236,7 +248,7 @@ test "what's printed without a ? is still right once the wiring is mended" (
   for index, row in box_sheet(job, before).rows {
     [_, _, wires, _, volume, to_use, _] = cells_of(row) else panic("a bad row")
     for figure in [wires, volume, to_use] {
-      expect figure.ends_with("?") == (faults[index / 4] is not :sound)
+      expect figure.ends_with("?") == (faults[index / 4] is not :sound or not is_suited[index / 4])
       expect figure.ends_with("?") or cells_of(mended_rows[index]).has(figure)
     }
   }

@@ -11,6 +11,7 @@ import ./job { CircuitNumber, Group, Job, RoomLabel, gauge_for, is_well_formed }
 import ./limits { Gauge }
 import ./rooms { Rooms, room_of }
 import ./schedule { Breaker, Legs, breakers_of, legs_of }
+import ./suiting { suits }
 import ./tracing { Feed, is_fed_by, trace_feeds }
 import ./walls { is_floor }
 import ./working {
@@ -20,6 +21,7 @@ import ./working {
 // A box, a run, a label or a gap is a position in its list.
 pub type Flag =
   | feed(box: Size)  // It isn't fed by its own circuit's breaker, and by that alone.
+  | unsuited(box: Size, breaker: CircuitNumber)
   | wiring_loop(run: Size)
   | no_switch(box: Size, Group)
   | no_lamp(box: Size, Group)
@@ -35,8 +37,8 @@ pub type Flag =
 
 pub fn Flag.box(self) -> Size? {
   match self {
-    :feed(box) | :no_switch(box, _) | :no_lamp(box, _) | :split_group(box, _) | :overfull(box) =>
-      box
+    :feed(box) | :unsuited(box, _) | :overfull(box) => box
+    :no_switch(box, _) | :no_lamp(box, _) | :split_group(box, _) => box
     :wiring_loop(_) | :too_many_conductors(_) | :overloaded(_) | :no_space(_) => none
     :shared_space(_, _) | :loose_end(_) | :open_room(_) | :gap(_) => none
   }
@@ -70,11 +72,13 @@ pub fn Takeoff.of(job: Job) -> Takeoff {
     is_fed_by(job, i, job.boxes[i].circuit) != result.flags.has(:feed(i))
   }
 
-  // A box's cables are worked out, unless it's flagged or a loop is.
+  // A box's cables are worked out, unless it's flagged, a loop is, or a box doesn't suit its
+  // breaker.
   claim every i in 0..job.boxes.size {
     is_worked_out(job, result.cables, i)
       or result.flags.has(:feed(i))
       or has_loop_flag(result.flags)
+      or has_unsuited_flag(result.flags, job.boxes[i].circuit)
   }
 
   // The cables that are worked out make the house work, but for a group that's flagged as split.
@@ -126,6 +130,10 @@ spec fn is_left_outdoors(label: RoomLabel, job: Job, rooms: Rooms) -> Bool {
 
 spec fn has_loop_flag(flags: [Flag]) -> Bool {
   any flag in flags { flag is :wiring_loop(_) }
+}
+
+spec fn has_unsuited_flag(flags: [Flag], breaker: CircuitNumber) -> Bool {
+  any flag in flags { flag is :unsuited(_, its_breaker) and its_breaker == breaker }
 }
 
 spec fn has_split_flag(flags: [Flag], group: Group) -> Bool {
@@ -183,6 +191,7 @@ fn all_flags(
 
   joined([
     feed_flags(job, feeds),
+    unsuited_flags(job, feeds),
     loop_flags(branches),
     group_flags(job, branches),
     limit_flags(job, cables, fills, breakers),
@@ -216,6 +225,19 @@ fn feed_flags(job: Job, feeds: [Feed]) -> List<Flag> {
   var flags = List<Flag>()
   for index, box in job.boxes {
     if feeds[index] != :fed(box.circuit) { flags.push(:feed(index)) }
+  }
+
+  flags
+}
+
+fn unsuited_flags(job: Job, feeds: [Feed]) -> List<Flag> {
+  require feeds.size == job.boxes.size
+
+  var flags = List<Flag>()
+  for index, box in job.boxes {
+    if feeds[index] is :fed(breaker) and not suits(box.device, job.circuit(breaker)) {
+      flags.push(:unsuited(index, breaker))
+    }
   }
 
   flags

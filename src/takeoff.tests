@@ -1,4 +1,4 @@
-import ./job { Circuit, CircuitNumber, Device }
+import ./job { Circuit, CircuitNumber, Device, Rating }
 import ./limits { Limits }
 import ./samples { wired }
 
@@ -75,6 +75,40 @@ test "two circuits that take one space are flagged, and nothing is a guess for i
   crowded = Job { ..job, circuits: [two_pole(5), two_pole(3)] }
   expect flags_of(crowded) == [:shared_space(3, 5), :shared_space(5, 7)]
   expect Takeoff.of(crowded).cables.all(cable => cable.is_known)
+}
+
+test "an outlet, a lamp or a switch suits only a single-pole breaker of up to 30 amps" {
+  circuit = Circuit { number: 1, rating: each(Rating.all), is_two_pole: each(false, true) }
+  flags = flags_of(Job { ..in_a_row([:junction, outlet, switch, lamp]), circuits: [circuit] })
+  is_suited = not circuit.is_two_pole and circuit.rating is :amps_15 | :amps_20 | :amps_30
+  expected: List<Flag> = if is_suited {
+    []
+  } else {
+    [:unsuited(1, 1), :unsuited(2, 1), :unsuited(3, 1)]
+  }
+
+  expect flags.filter(flag => flag is not :overfull(_)) == expected
+}
+
+test "a box that doesn't suit its breaker makes its whole branch a guess, and no other" {
+  var job = wired(
+    [(1, :junction), (1, outlet), (1, :junction), (1, :junction)],
+    [(0, 1), (1, 2), (1, 3), (0, 4)],
+  )
+  job.circuits = [Circuit { number: 1, rating: :amps_40 }]
+  takeoff = Takeoff.of(job)
+  expect takeoff.cables.map(cable => cable.kind()) == ["8/2?", "8/2?", "8/2?", "8/2"]
+  expect takeoff.fills.map(fill => fill.is_known) == [false, false, false, true]
+}
+
+test "a box has to suit the breaker that really feeds it, if there's just one" {
+  boxes: List<(CircuitNumber, Device)> = [(1, :junction), (2, outlet)]
+  fed = wired(boxes, [(0, 1), (1, 2)])
+  expect flags_of(Job { ..fed, circuits: [two_pole(1)] }) == [:feed(1), :unsuited(1, 1)]
+  expect flags_of(Job { ..fed, circuits: [two_pole(2)] }) == [:feed(1)]
+
+  crossed = wired(boxes, [(0, 1), (1, 2), (0, 2)])
+  expect flags_of(Job { ..crossed, circuits: [two_pole(1), two_pole(2)] }) == [:feed(0), :feed(1)]
 }
 
 type Place = Int where 0 <= it <= 6

@@ -36,6 +36,15 @@ pub fn explain(flag: Flag, job: Job, takeoff: Takeoff) -> (Point?, Text) {
       :fed(breaker) => "is in circuit {job.boxes[box].circuit}, but is wired to breaker {breaker}"
       :crossed(a, b) => "is fed by both breaker {min(a, b)} and breaker {max(a, b)}"
     })
+    :unsuited(box, breaker) => {
+      circuit = job.circuit(breaker)
+      poles = if circuit.is_two_pole { "two-pole" } else { "single-pole" }
+      about_box(
+        job,
+        box,
+        "doesn't suit breaker {breaker}, which is {poles} and {circuit.rating.amps} amps",
+      )
+    }
     :no_switch(box, group) =>
       about_box(job, box, "is in group {group_letter(group)}, which has no switch")
     :no_lamp(box, group) =>

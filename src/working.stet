@@ -2,7 +2,7 @@
 // claims on `Takeoff.of` use this. A box is a position in the job's list.
 part working_proof
 
-import ./branches { Branch, are_branches_of, is_between, is_branch_of, is_on }
+import ./branches { Branch, are_branches_of, is_between, is_branch_of, is_on, is_sound_branch }
 import ./cables { Cable, are_wired, ends_at, has_cable_for_each_run, is_installed }
 import ./chains { has_switch, is_switched }
 import ./conductors { Conductor, Wiring, is_carried, is_chained, is_working }

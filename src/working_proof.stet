@@ -4,7 +4,7 @@ part of working
 pub proof fn house_works(job: Job, branches: [Branch], cables: [Cable]) {
   require is_taken_off(job, branches, cables)
   claim every box in 0..job.boxes.size {
-    is_worked_out(job, cables, box) == is_on_sound_branch(branches, box)
+    is_worked_out(job, cables, box) == is_on_sound_branch(job, branches, box)
   }
 
   claim every box in 0..job.boxes.size {
@@ -20,8 +20,8 @@ pub proof fn house_works(job: Job, branches: [Branch], cables: [Cable]) {
   }
 }
 
-spec fn is_on_sound_branch(branches: [Branch], box: Int) -> Bool {
-  any branch in branches { branch.closing_run is none and is_on(branch.stops, box) }
+spec fn is_on_sound_branch(job: Job, branches: [Branch], box: Int) -> Bool {
+  any branch in branches { is_sound_branch(job, branch) and is_on(branch.stops, box) }
 }
 
 spec fn is_taken_off(job: Job, branches: [Branch], cables: [Cable]) -> Bool {
@@ -70,11 +70,11 @@ proof fn group_is_switched_right(job: Job, branches: [Branch], cables: [Cable], 
   claim is_switching_right(job, cables, group)
 
   prove every box in 0..job.boxes.size {
-    is_worked_out(job, cables, box) == is_on_sound_branch(branches, box)
+    is_worked_out(job, cables, box) == is_on_sound_branch(job, branches, box)
   }
 
   match branches.find_where(
-    branch => branch.closing_run is none and has_member(job, branch, group)
+    branch => is_sound_branch(job, branch) and has_member(job, branch, group)
   ) {
     none => { chain_is_found(job, cables, group, []) }
     some(at) => {
