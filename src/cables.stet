@@ -1,7 +1,7 @@
 // Works out the cable for each run: its conductors, its gauge and its length.
 import ./branches { Branch, are_branches_of, is_branch_of, is_sound_branch }
 import ./chains { fewest_conductors }
-import ./conductors { Conductor, Wiring, is_working, wire }
+import ./conductors { Conductor, Wiring, is_working, wire, wire_two_pole }
 import ./grid { Point, inches_per_square }
 import ./job { CircuitNumber, End, Job, end_of, gauge_for, is_well_formed }
 import ./limits { Gauge, Limits }
@@ -49,7 +49,12 @@ pub fn cables_of(job: Job, branches: [Branch]) -> List<Cable> {
     invariant are_wired(job, branches[..at], cables)
 
     if not branch.is_sound(job) { continue }
-    wiring = wire(branch, job.limits.has_neutral_at_switches)
+    wiring = if job.circuit(branch.breaker).is_two_pole {
+      wire_two_pole(branch)
+    } else {
+      wire(branch, job.limits.has_neutral_at_switches)
+    }
+
     install(edit cables, job, branch, wiring)
 
     // That can't have overwritten an earlier branch's cable.

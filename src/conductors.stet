@@ -12,7 +12,7 @@ import ./chains {
 import ./job { Device, Group, has_distinct_gangs }
 
 pub type Conductor =
-  | hot
+  | hot  // A run of a two-pole breaker lists this twice, once for each leg.
   | neutral
   | travelers(Group, pair: Size)  // A run that has these lists them twice, once for each wire.
   | switched(Group)
@@ -21,6 +21,7 @@ pub type Conductor =
 // `conductors` is for the run to each stop, and `chains` has each group's switches in their order.
 pub data Wiring { conductors: List<List<Conductor>>, chains: Map<Group, List<Size>> }
 
+// For a branch of a single-pole breaker.
 pub fn wire(branch: Branch, has_neutral_at_switches: Bool) -> Wiring {
   proved require is_tree(branch.stops),
     every stop in branch.stops { has_distinct_gangs(stop.device) }
@@ -106,6 +107,26 @@ pub fn wire(branch: Branch, has_neutral_at_switches: Bool) -> Wiring {
   }
 
   wiring
+}
+
+// For a branch of a two-pole breaker, which has no lamps or switches.
+pub fn wire_two_pole(branch: Branch) -> Wiring {
+  proved require is_tree(branch.stops)
+
+  // The first stop is its own parent, and may still be a dead end.
+  parents = Set.of(branch.stops[1..].map(stop => stop.parent))
+  var needs_neutral = List<Size>()
+  for index, stop in branch.stops {
+    if stop.device is :junction and not parents.has(index) { needs_neutral.push(index) }
+  }
+
+  var neutral = branch.span([0] + needs_neutral)
+  if not needs_neutral.is_empty() { neutral.add(0) }
+  conductors: List<List<Conductor>> = List.filled_by(branch.stops.size, run => {
+    if neutral.has(run) { [:hot, :hot, :neutral] } else { [:hot, :hot] }
+  })
+
+  Wiring { conductors, chains: Map() }
 }
 
 // Adds one conductor to the run to each of these stops.

@@ -214,3 +214,9 @@ test "the wiring works, however many switches there are" (
 ) {
   ring_out(branch_of(drawn_branch(seed, sizes.map(size => Size(size)))), neutrals)
 }
+
+test "a two-pole breaker's junction boxes get two hots and a neutral, even if there's only one" {
+  stops = List.filled_by(each(1, 3), stop => (Device.junction, Size(stop / 2)))
+  expect wire_two_pole(branch_of(stops)).conductors
+    == List.filled(stops.size, [:hot, :hot, :neutral])
+}

@@ -13,7 +13,7 @@ pub fn volume_needed(fill: Fill) -> Text {
 
 pub fn conductor_list(conductors: [Conductor]) -> Text {
   var names = conductors.map(conductor => match conductor {
-    :hot => "hot"
+    :hot => if conductors.count(other => other is :hot) == 2 { "2 hots" } else { "hot" }
     :neutral => "neutral"
     :spare => "spare"
     :switched(group) => "switched {group_letter(group)}"

@@ -17,6 +17,10 @@ test "a run's conductors are named for their own groups" {
   ]) == "hot, 4 travelers a, 2 travelers b, switched b"
 }
 
+test "both hots are named" {
+  expect conductor_list([:hot, :hot, :neutral]) == "2 hots, neutral"
+}
+
 test "each gap is given with its own room and length" {
   var job = Job { plan: plan_of(["#######", "# D   #", "# #   #", "#######"]) }
   editing.name_room(edit job, Point { x: 1, y: 1 }, "Closet")
