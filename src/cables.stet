@@ -161,7 +161,7 @@ fn install(edit cables: List<Cable>, job: Job, branch: Branch, wiring: Wiring) {
 // `box` is none for the panel.
 fn height_of(job: Job, box: Size?) -> Int {
   match job.boxes[box else return job.limits.panel_height].device {
-    :outlet(_) => job.limits.outlet_height
+    :outlet(_) | :appliance(_, _) => job.limits.outlet_height
     :switches(_, _) => job.limits.switch_height
     :lamp(_) | :junction => job.limits.ceiling_height
   }

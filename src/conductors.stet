@@ -46,7 +46,7 @@ pub fn wire(branch: Branch, has_neutral_at_switches: Bool) -> Wiring {
     }
 
     (is_hot, is_neutral) = match stop.device {
-      :outlet(_) => (true, true)
+      :outlet(_) | :appliance(_, _) => (true, true)
       :lamp(group) => (not switched_groups.has(group), true)
       :switches(_, _) => (false, has_neutral_at_switches)
       :junction => (not parents.has(index), not parents.has(index))
@@ -109,7 +109,7 @@ pub fn wire(branch: Branch, has_neutral_at_switches: Bool) -> Wiring {
   wiring
 }
 
-// For a branch of a two-pole breaker, which has no lamps or switches.
+// For a branch of a two-pole breaker, which has only 240 V appliances and junction boxes.
 pub fn wire_two_pole(branch: Branch) -> Wiring {
   proved require is_tree(branch.stops)
 
@@ -117,7 +117,13 @@ pub fn wire_two_pole(branch: Branch) -> Wiring {
   parents = Set.of(branch.stops[1..].map(stop => stop.parent))
   var needs_neutral = List<Size>()
   for index, stop in branch.stops {
-    if stop.device is :junction and not parents.has(index) { needs_neutral.push(index) }
+    is_neutral = if stop.device is :appliance(_, appliance) {
+      appliance.supply.has_neutral
+    } else {
+      not parents.has(index)
+    }
+
+    if is_neutral { needs_neutral.push(index) }
   }
 
   var neutral = branch.span([0] + needs_neutral)

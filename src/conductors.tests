@@ -2,6 +2,7 @@ import random
 import ./drawn_branches { GroupSize, branch_of, drawn_branch, within_limit }
 import ./every_order { expect_fewest }
 import ./job { Device }
+import ./samples { dryer, freezer, heater }
 
 const outlet = Device.outlet(:north)
 const lamp = Device.lamp(1)
@@ -57,6 +58,7 @@ table Choice  | device: Device {
   switch_b    | Device.switches(:north, [2])
   switch_both | Device.switches(:north, [1, 2])
   a_junction  | Device.junction
+  a_freezer   | freezer
 }
 
 // Whether a wire gets from one stop to another, through runs that each have `wires` of it.
@@ -91,7 +93,7 @@ fn ring_out(branch: Branch, neutrals: Bool) {
     has_hot = carries(branch, wiring, :hot, 0, index)
     has_neutral = carries(branch, wiring, :neutral, 0, index)
     match stop.device {
-      :outlet(_) => expect has_hot and has_neutral
+      :outlet(_) | :appliance(_, _) => expect has_hot and has_neutral
       :switches(_, groups) => {
         expect has_neutral or not neutrals
         expect groups.all(group => wiring.chains[group].count(each => each == index) == 1)
@@ -199,7 +201,7 @@ test "giving the groups other letters changes no run's count" (
     :switches(wall, groups) => {
       (Device.switches(wall, groups.map(group => letters[group - 1]).sorted()), parent)
     }
-    :outlet(_) | :junction => (device, parent)
+    :outlet(_) | :junction | :appliance(_, _) => (device, parent)
   })
 
   expect counts(relettered, neutrals) == counts(stops, neutrals)
@@ -219,4 +221,16 @@ test "a two-pole breaker's junction boxes get two hots and a neutral, even if th
   stops = List.filled_by(each(1, 3), stop => (Device.junction, Size(stop / 2)))
   expect wire_two_pole(branch_of(stops)).conductors
     == List.filled(stops.size, [:hot, :hot, :neutral])
+}
+
+fn two_pole_counts(stops: [(Device, Size)]) -> List<Int> {
+  wire_two_pole(branch_of(stops)).conductors.map(run => Int(run.size))
+}
+
+test "at 240 V, the neutral goes only toward an appliance that needs it, or a dead end" {
+  expect two_pole_counts([(heater, 0)]) == [2] and two_pole_counts([(dryer, 0)]) == [3]
+  expect two_pole_counts([(:junction, 0), (heater, 0)]) == [2, 2]
+  expect two_pole_counts([(dryer, 0), (heater, 0)]) == [3, 2]
+  expect two_pole_counts([(heater, 0), (dryer, 0)]) == [3, 3]
+  expect two_pole_counts([(:junction, 0), (heater, 0), (:junction, 0)]) == [3, 2, 3]
 }

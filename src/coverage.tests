@@ -1,5 +1,6 @@
 import ./editing
 import ./grid { Area }
+import ./job { Appliance }
 import ./limits { Limits }
 import ./samples { plan_of }
 
@@ -20,6 +21,12 @@ test "a wall is measured if it's at least as long as the limit" {
 test "only an outlet covers a wall" {
   var job = two_rooms()
   editing.add_switch(edit job, closet, 1, 1)
+  editing.add_box(edit job, closet.step(:south), 1, :appliance(:west, Appliance {
+    name: "",
+    load: 1,
+    supply: :volts_120,
+  }))
+
   editing.add_outlet(edit job, hall, 1)
   expect gap_lengths(job) == [30]
 }

@@ -219,9 +219,10 @@ fn mark_boxes(edit marks: Map<Point, Mark>, job: Job, flags: [Flag]) {
   }
 }
 
-// An outlet points at its wall. A lamp or a switch shows its group, if there's room.
+// An outlet or an appliance points at its wall. A lamp or a switch shows its group, if there's
+// room.
 fn box_detail(box: WiringBox) -> Char {
-  if box.device is :outlet(wall) { return arrow(wall) }
+  if box.device is :outlet(wall) | :appliance(wall, _) { return arrow(wall) }
   match box.device.groups().flat_map(group => group_letter(group).char_list()) {
     [] => ' '
     [letter] => letter

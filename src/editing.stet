@@ -3,8 +3,8 @@
 import ./coverage { Coverage }
 import ./grid { Area, Point, Side }
 import ./job {
-  BoxNumber, Circuit, CircuitNumber, Device, End, Group, Job, RoomLabel, Run, WiringBox, are_exempt,
-  refuse,
+  Appliance, BoxNumber, Circuit, CircuitNumber, Device, End, Group, Job, RoomLabel, Run, WiringBox,
+  are_exempt, refuse,
 }
 import ./plan { Plan }
 import ./rooms { Rooms }
@@ -76,6 +76,16 @@ pub fn add_switch(edit job: Job, at: Point, circuit: CircuitNumber, group: Group
   add_box(edit job, at, circuit, :switches(wall_beside(job, at, :north), [group]))
 }
 
+// If there's an appliance here already, it keeps its number, wall, circuit and runs.
+pub fn set_appliance(edit job: Job, at: Point, circuit: CircuitNumber, appliance: Appliance) {
+  if edit job.box_at(at) is some(box) and box.device is :appliance(wall, _) {
+    box.device = :appliance(wall, appliance)
+    return
+  }
+
+  add_box(edit job, at, circuit, :appliance(wall_beside(job, at, :north), appliance))
+}
+
 // Looks toward `first`, and then clockwise.
 fn wall_beside(job: Job, at: Point, first: Side) -> Side {
   var side = first
@@ -89,7 +99,7 @@ fn wall_beside(job: Job, at: Point, first: Side) -> Side {
 
 // In a corner, this moves a box from one wall to the other.
 pub fn turn_box(edit job: Job, at: Point) {
-  wall = job.box_at(at)?.device.wall() else refuse("There's no outlet or switch here.")
+  wall = job.box_at(at)?.device.wall() else refuse("There's no outlet, switch or appliance here.")
   mount(edit job, at, wall.turned_right())
 }
 
@@ -109,7 +119,7 @@ fn mount(edit job: Job, at: Point, preferred: Side) {
   wall = wall_beside(job, at, preferred)
   edit box = job.box_at(at) else refuse(no_box)
   match edit box.device {
-    :outlet(side) | :switches(side, _) => side = wall
+    :outlet(side) | :switches(side, _) | :appliance(side, _) => side = wall
     :lamp(_) | :junction => {}
   }
 }
@@ -143,7 +153,7 @@ pub fn set_group(edit job: Job, at: Point, group: Group) {
   box.device = match box.device {
     :lamp(_) => :lamp(group)
     :switches(wall, groups) => :switches(wall, groups[..groups.size - 1] + [group])
-    :outlet(_) | :junction => refuse("Only lamps and switches have a group.")
+    :outlet(_) | :junction | :appliance(_, _) => refuse("Only lamps and switches have a group.")
   }
 }
 

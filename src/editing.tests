@@ -35,6 +35,28 @@ test "a moved outlet keeps its number, and finds its new wall" {
   expect job.boxes == [WiringBox { number: 1, at: target, circuit: 7, device: :outlet(:east) }]
 }
 
+test "an appliance is turned, moved, changed and deleted in its own box" {
+  var job = Job { ..room(), panel: middle }
+  oven = Appliance { name: "Oven", load: 3000, supply: :volts_240 }
+  set_appliance(edit job, corner, 7, oven)
+  add_home_run(edit job, corner)
+  turn_box(edit job, corner)
+  expect device_at(job, corner) == :appliance(:west, oven)
+  expect set_group(edit job, corner, 1) fails Refusal { .. }
+
+  range = Appliance { name: "Range", load: 8000, supply: :volts_240_with_neutral }
+  set_appliance(edit job, corner, 9, range)
+  expect device_at(job, corner) == :appliance(:west, range)
+
+  target = Point { x: 3, y: 2 }
+  move_box(edit job, corner, target)
+  expect job.boxes
+    == [WiringBox { number: 1, at: target, circuit: 7, device: :appliance(:east, range) }]
+  expect job.runs.size == 1
+  remove_at(edit job, target)
+  expect job.boxes.is_empty() and job.runs.is_empty()
+}
+
 test "switches share a box, and leave it one at a time" {
   var job = room()
   add_switch(edit job, corner, 1, 1)

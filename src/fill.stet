@@ -2,6 +2,7 @@
 import ./cables { Cable }
 import ./job { Device, End, WiringBox }
 import ./limits { Gauge, Limits, Volume }
+import ./suiting { takes_two_hots }
 
 pub data Fill {
   insulated: Int,
@@ -60,7 +61,8 @@ pub fn fill_of(box: WiringBox, gauge: Gauge, cables: [Cable], limits: Limits) ->
 // An allowance is the room that one of the box's largest conductors takes.
 fn whole_allowances(device: Device, grounds: Int, limits: Limits) -> Int {
   for_device = match device {
-    :outlet(_) => limits.device_allowances
+    :appliance(_, appliance) if appliance.supply.is_240 => 2 * limits.device_allowances
+    :outlet(_) | :appliance(_, _) => limits.device_allowances
     :switches(_, groups) => groups.size * limits.device_allowances
     :lamp(_) => limits.lamp_allowances
     :junction => 0
@@ -75,7 +77,8 @@ fn stock_for(device: Device, limits: Limits) -> List<Volume> {
   match device {
     :lamp(_) => limits.ceiling_boxes
     :junction => limits.junction_boxes
-    :outlet(_) => limits.one_gang_boxes
+    :appliance(_, appliance) if appliance.supply.is_240 => limits.appliance_boxes
+    :outlet(_) | :appliance(_, _) => limits.one_gang_boxes
     :switches(_, groups) => match groups.size {
       1 => limits.one_gang_boxes
       2 => limits.two_gang_boxes
@@ -89,7 +92,8 @@ fn stock_for(device: Device, limits: Limits) -> List<Volume> {
 // The kind of box to buy for a device.
 pub fn shape_of(device: Device) -> Text {
   match device {
-    :outlet(_) => "1-gang"
+    :appliance(_, appliance) if appliance.supply.is_240 => "appliance"
+    :outlet(_) | :appliance(_, _) => "1-gang"
     :switches(_, groups) => "{groups.size}-gang"
     :lamp(_) => "ceiling"
     :junction => "junction"
@@ -181,10 +185,11 @@ spec fn quarter_allowances(device: Device, grounds: Int, limits: Limits) -> Int 
     + for_grounds
 }
 
-// The outlets or switches that stand side by side in the box.
+// The outlets or switches that stand side by side in the box, or that an appliance counts as.
 spec fn gangs_in(device: Device) -> Int {
   if device is :switches(_, groups) { return groups.size }
-  if device is :outlet(_) { 1 } else { 0 }
+  if takes_two_hots(device) { return 2 }
+  if device is :outlet(_) | :appliance(_, _) { 1 } else { 0 }
 }
 
 spec fn room_for(gauge: Gauge, limits: Limits) -> Int {
@@ -195,6 +200,7 @@ spec fn room_for(gauge: Gauge, limits: Limits) -> Int {
 }
 
 spec fn is_stocked(size: Volume, device: Device, limits: Limits) -> Bool {
+  if takes_two_hots(device) { return limits.appliance_boxes.has(size) }
   gangs = gangs_in(device)
   (gangs == 1 and limits.one_gang_boxes.has(size))
     or (gangs == 2 and limits.two_gang_boxes.has(size))

@@ -13,8 +13,23 @@ pub type Group = Int where 1 <= it <= 1_000_000_000
 // A box can hold several switches side by side, each for another group of lamps.
 pub type Gangs = List<Group> where not it.is_empty(), "a switch box needs a switch"
 
+pub type Load = Int where 1 <= it <= 100_000  // In volt-amps.
+
+pub table Supply         | title: Str           | is_240: Bool | has_neutral: Bool {
+  volts_120              | "120 V"              | false        | true
+  volts_240              | "240 V"              | true         | false
+  volts_240_with_neutral | "240 V with neutral" | true         | true
+}
+
+pub data Appliance { name: Text, load: Load, supply: Supply }
+
 // A Side is the wall that the box is mounted on, as seen from the square in front of it.
-pub type Device = outlet(wall: Side) | switches(wall: Side, groups: Gangs) | lamp(Group) | junction
+pub type Device =
+  | outlet(wall: Side)
+  | switches(wall: Side, groups: Gangs)
+  | lamp(Group)
+  | junction
+  | appliance(wall: Side, Appliance)
 
 pub data WiringBox { number: BoxNumber, at: Point, circuit: CircuitNumber, device: Device }
 
@@ -83,15 +98,16 @@ pub fn group_letter(group: Group) -> Text {
 }
 
 pub table Device.letter(self) -> Char {
-  :outlet(_)      => 'O'
-  :switches(_, _) => 'S'
-  :lamp(_)        => 'L'
-  :junction       => 'J'
+  :outlet(_)       => 'O'
+  :switches(_, _)  => 'S'
+  :lamp(_)         => 'L'
+  :junction        => 'J'
+  :appliance(_, _) => 'A'
 }
 
 pub fn Device.wall(self) -> Side? {
   match self {
-    :outlet(wall) | :switches(wall, _) => wall
+    :outlet(wall) | :switches(wall, _) | :appliance(wall, _) => wall
     :lamp(_) | :junction => none
   }
 }
@@ -100,7 +116,7 @@ pub fn Device.groups(self) -> List<Group> {
   match self {
     :switches(_, groups) => groups
     :lamp(group) => [group]
-    :outlet(_) | :junction => []
+    :outlet(_) | :junction | :appliance(_, _) => []
   }
 }
 
@@ -111,6 +127,8 @@ pub fn Device.description(self) -> Text {
     :switches(_, groups) => if groups.size == 1 { "switch {letters}" } else { "switches {letters}" }
     :lamp(_) => "lamp {letters}"
     :junction => "junction"
+    :appliance(_, Appliance { name, load, supply }) =>
+      "{if name.is_empty() { "appliance" } else { name }}, {load} VA, {supply.title}"
   }
 }
 

@@ -35,6 +35,7 @@ pub table Limit           | title: Str {
   four_gang_boxes         | "4-gang boxes in stock, cu in"
   ceiling_boxes           | "Ceiling boxes in stock, cu in"
   junction_boxes          | "Junction boxes in stock, cu in"
+  appliance_boxes         | "Appliance boxes in stock, cu in"
 }
 
 pub fn Limit.value_in(self, limits: Limits) -> Text {
@@ -69,6 +70,7 @@ pub fn Limit.value_in(self, limits: Limits) -> Text {
     :four_gang_boxes => stock_text(limits.four_gang_boxes)
     :ceiling_boxes => stock_text(limits.ceiling_boxes)
     :junction_boxes => stock_text(limits.junction_boxes)
+    :appliance_boxes => stock_text(limits.appliance_boxes)
   }
 }
 
@@ -105,6 +107,7 @@ pub fn Limit.enter(self, text: Str, edit limits: Limits) {
     :four_gang_boxes => limits.four_gang_boxes = read_stock(text)
     :ceiling_boxes => limits.ceiling_boxes = read_stock(text)
     :junction_boxes => limits.junction_boxes = read_stock(text)
+    :appliance_boxes => limits.appliance_boxes = read_stock(text)
   }
 }
 

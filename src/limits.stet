@@ -57,6 +57,7 @@ pub data Limits {
   four_gang_boxes: List<Volume> = [60],
   ceiling_boxes: List<Volume> = [15.5, 20, 22.5],
   junction_boxes: List<Volume> = [21, 30.3, 42],
+  appliance_boxes: List<Volume> = [30.3, 42, 66.7],  // For those at 240 V.
 }
 
 // In hundredths of a cubic inch.

@@ -4,7 +4,7 @@ import unicode { Align }
 import ./cables { guess_mark, totals }
 import ./fill { Fill, shape_of }
 import ./grid { Point, feet_and_inches, squares_as_length }
-import ./job { Device, Job }
+import ./job { Device, Job, WiringBox }
 import ./limit_entry { Limit }
 import ./limits { Limits }
 import ./takeoff { Takeoff }
@@ -98,6 +98,7 @@ pub fn panel_sheet(job: Job, takeoff: Takeoff) -> Sheet {
     circuit = breaker.circuit
     boxes = breaker.boxes.map(box => job.boxes[box])
     rooms = Set.of(boxes.map(box => takeoff.coverage.place_name(box.at))).keys().join(", ")
+    serves = joined([boxes.filter_map(box => appliance_name(box)).join(", "), rooms], "; ")
     cells: List<Text> = [
       circuit.listing(),
       "{circuit.rating.amps}",
@@ -107,13 +108,22 @@ pub fn panel_sheet(job: Job, takeoff: Takeoff) -> Sheet {
       "{boxes.sum(box => if box.device is :switches(_, groups) { groups.size } else { 0 })}",
       "{breaker.load}",
       "{breaker.max_load}",
-      [circuit.name, rooms].filter(part => not part.is_empty()).join(": "),
+      joined([circuit.name, serves], ": "),
     ]
 
     (cells, boxes.first()?.at)
   })
 
   sheet("Panel schedule", summary, panel_columns, rows)
+}
+
+fn appliance_name(box: WiringBox) -> Text? {
+  :appliance(_, appliance) = box.device else return none
+  if appliance.name.is_empty() { box.name() } else { appliance.name }
+}
+
+fn joined(parts: [Text], separator: Str) -> Text {
+  parts.filter(part => not part.is_empty()).join(separator)
 }
 
 const cable_columns: List<(Str, Align)> = [

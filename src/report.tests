@@ -1,7 +1,7 @@
 import ./editing
 import ./grid { Area }
-import ./job { Circuit, CircuitNumber, Rating }
-import ./samples { wired }
+import ./job { Appliance, Circuit, CircuitNumber, Rating }
+import ./samples { dryer, freezer, heater, wired }
 
 fn point(x: Int, y: Int) -> Point { Point { x, y } }
 
@@ -95,6 +95,17 @@ test "an exempt room is named, and a name can't hold a terminal's commands" {
   expect text.contains("Not measured: Hall") and not text.contains("\x1b")
 }
 
+test "a breaker's row has its appliances' load, and names them" {
+  unnamed = Device.appliance(:north, Appliance { name: "", load: 7, supply: :volts_120 })
+  var job = wired([(1, freezer), (2, unnamed), (1, dryer)], [(0, 1), (1, 2)])
+  job.circuits = [Circuit { number: 1, name: "Garage" }]
+  takeoff = Takeoff.of(job)
+  expect cells_of(panel_sheet(job, takeoff).rows[0])[6..]
+    == ["607", "1440", "Garage: Freezer, A2; Outdoors"]
+  expect box_sheet(job, takeoff).rows.map(row => cells_of(row)[1])
+    == ["Freezer, 600 VA, 120 V", "appliance, 7 VA, 120 V", "Dryer, 5000 VA, 240 V with neutral"]
+}
+
 fn cells_of(row: Row) -> List<Text> {
   row.text.split_text("  ").map(cell => "{cell.trim()}").filter(cell => not cell.is_empty())
 }
@@ -114,15 +125,19 @@ fn printed_cable(row: Row) -> PrintedCable {
 }
 
 // What's in each kind of box counts as this many conductors, and these are its sizes in stock.
-table Sample | device: Device                  | allowances: Int | shape: Str | stock: List<Int> {
-  an_outlet  | Device.outlet(:north)           | 3               | "1-gang"   | [1800, 2030, 2250]
-  a_switch   | Device.switches(:north, [1])    | 3               | "1-gang"   | [1800, 2030, 2250]
-  two_gangs  | Device.switches(:north, [1, 2]) | 5               | "2-gang"   | [3200, 3500]
-  a_lamp     | Device.lamp(1)                  | 1               | "ceiling"  | [1550, 2000, 2250]
-  a_junction | Device.junction                 | 1               | "junction" | [2100, 3030, 4200]
+table Sample | device: Device                  | allowances: Int | shape: Str  | stock: List<Int> {
+  an_outlet  | Device.outlet(:north)           | 3               | "1-gang"    | [1800, 2030, 2250]
+  a_switch   | Device.switches(:north, [1])    | 3               | "1-gang"    | [1800, 2030, 2250]
+  two_gangs  | Device.switches(:north, [1, 2]) | 5               | "2-gang"    | [3200, 3500]
+  a_lamp     | Device.lamp(1)                  | 1               | "ceiling"   | [1550, 2000, 2250]
+  a_junction | Device.junction                 | 1               | "junction"  | [2100, 3030, 4200]
+  a_freezer  | freezer                         | 3               | "1-gang"    | [1800, 2030, 2250]
+  a_heater   | heater                          | 5               | "appliance" | [3030, 4200, 6670]
+  a_dryer    | dryer                           | 5               | "appliance" | [3030, 4200, 6670]
 }
 
 fn Sample.suits(self, circuit: Circuit) -> Bool {
+  if self is :a_heater | :a_dryer { return circuit.is_two_pole }
   self is :a_junction or (not circuit.is_two_pole and circuit.rating.amps < 40)
 }
 

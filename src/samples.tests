@@ -1,8 +1,17 @@
 // Plans and jobs for tests.
 import json
 import ./grid { Point }
-import ./job { CircuitNumber, Device, End, Job, Run, WiringBox }
+import ./job { Appliance, CircuitNumber, Device, End, Job, Run, WiringBox }
 import ./plan { Plan }
+
+pub const freezer =
+  Device.appliance(:north, Appliance { name: "Freezer", load: 600, supply: :volts_120 })
+
+pub const heater =
+  Device.appliance(:north, Appliance { name: "Heater", load: 4501, supply: :volts_240 })
+
+pub const dryer =
+  Device.appliance(:north, Appliance { name: "Dryer", load: 5000, supply: :volts_240_with_neutral })
 
 // The first row begins at (0, 0).
 pub fn plan_of(rows: [Text]) -> Plan {

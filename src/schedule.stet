@@ -16,6 +16,7 @@ pub fn breakers_of(job: Job, feeds: [Feed]) -> List<Breaker> {
     load = boxes.sum(box => match job.boxes[box].device {
       :outlet(_) => Int(limits.outlet_load)
       :lamp(_) => limits.lamp_load
+      :appliance(_, appliance) => appliance.load
       :switches(_, _) | :junction => 0
     })
 

@@ -27,7 +27,7 @@ fn regrouped(device: Device, new_group: fn(Group) -> Group) -> Device {
   match device {
     :lamp(group) => :lamp(new_group(group))
     :switches(wall, groups) => :switches(wall, groups.map(group => new_group(group)))
-    :outlet(_) | :junction => device
+    :outlet(_) | :junction | :appliance(_, _) => device
   }
 }
 
@@ -126,7 +126,7 @@ fn expect_house_works(job: Job) {
   for box in job.boxes {
     here = End.box(box.number)
     match box.device {
-      :outlet(_) => expect live.has(here) and neutral.has(here)
+      :outlet(_) | :appliance(_, _) => expect live.has(here) and neutral.has(here)
       :lamp(_) => expect neutral.has(here)
       :switches(_, _) => expect neutral.has(here) or not job.limits.has_neutral_at_switches
       :junction => if job.runs.count(run => run.from == here or run.to == here) == 1 {

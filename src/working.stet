@@ -52,15 +52,21 @@ pub spec fn is_worked_out(job: Job, cables: [Cable], box: Int) -> Bool {
 }
 
 // An outlet has a hot and a neutral from the panel. A lamp has a neutral, and so does a switch box
-// if the limits ask for one.
+// if the limits ask for one. An appliance has what its supply calls for.
 pub spec fn is_supplied(job: Job, cables: [Cable], box: Int) -> Bool {
   has_hot = rings_out(cables, :hot, 1, :panel, end_of(job, box))
+  has_both_hots = rings_out(cables, :hot, 2, :panel, end_of(job, box))
   has_neutral = rings_out(cables, :neutral, 1, :panel, end_of(job, box))
   0 <= box < job.boxes.size and match job.boxes[box].device {
     :outlet(_) => has_hot and has_neutral
     :lamp(_) => has_neutral
     :switches(_, _) => has_neutral or not job.limits.has_neutral_at_switches
     :junction => true
+    :appliance(_, appliance) => match appliance.supply {
+      :volts_120 => has_hot and has_neutral
+      :volts_240 => has_both_hots
+      :volts_240_with_neutral => has_both_hots and has_neutral
+    }
   }
 }
 
