@@ -1,7 +1,7 @@
 // The editor's state, and what each command does to it. This module knows nothing about the screen.
 import ./editing
 import ./grid { Area, Point, Side }
-import ./job { Circuit, CircuitNumber, Group, Job, Refusal, is_well_formed }
+import ./job { Appliance, Circuit, CircuitNumber, Group, Job, Refusal, is_well_formed }
 import ./limit_entry { Limit }
 import ./takeoff { Takeoff }
 
@@ -25,6 +25,7 @@ pub type Command =
   | switch
   | lamp
   | junction
+  | appliance(Appliance)
   | panel
   | home_run
   | turn
@@ -81,18 +82,26 @@ fn App.show_job(edit self, take job: Frozen<Job>) -> Frozen<Job> {
   replace(edit @job, job)
 }
 
-// Every change to the job comes through here. Returns false if it's refused, and then nothing
-// changes but the notice.
-fn App.change(edit self, apply: fn(edit Job) fails Refusal) -> Bool {
+// Returns the job as a change would leave it, or none if that's refused, and the notice says why.
+fn App.try_out(edit self, apply: fn(edit Job) fails Refusal) -> Job? {
+  claim if result is some(job) { is_well_formed(job) }
+
   var draft = copy @job.value
   {
     apply(edit draft)
     draft.check()
   } catch refusal {
     @notice = refusal.message
-    return false
+    return none
   }
 
+  draft
+}
+
+// Every change to the job comes through here. Returns false if it's refused, and then nothing
+// changes but the notice.
+fn App.change(edit self, apply: fn(edit Job) fails Refusal) -> Bool {
+  draft = @try_out(apply) else return false
   if draft != @job.value {
     previous = @show_job(Frozen.of(draft))
     @past.push(previous)
@@ -156,6 +165,7 @@ pub fn App.perform(edit self, command: Command) {
     :switch => editing.add_switch(edit job, at, circuit, group)
     :lamp => editing.add_box(edit job, at, circuit, :lamp(group))
     :junction => editing.add_box(edit job, at, circuit, :junction)
+    :appliance(appliance) => editing.set_appliance(edit job, at, circuit, appliance)
     :panel => job.panel = at
     :home_run => editing.add_home_run(edit job, at)
     :turn => editing.turn_box(edit job, at)
@@ -170,6 +180,13 @@ pub fn App.perform(edit self, command: Command) {
   if is_done and command is :clear_wiring {
     @notice = "All the wiring is cleared. Press u to bring it back."
   }
+}
+
+// Returns false, with a notice, if any appliance would be refused under the cursor.
+pub fn App.check_place_for_appliance(edit self) -> Bool {
+  (at, circuit) = (@cursor, @circuit)
+  sample = Appliance { name: "", load: 1, supply: :volts_120 }
+  @try_out((edit job) => editing.set_appliance(edit job, at, circuit, sample)) is not none
 }
 
 pub fn App.set_up_circuit(edit self, circuit: Circuit) {

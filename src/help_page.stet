@@ -11,6 +11,7 @@ const help_text = """
            n k        Name the room, or exempt it from the spacing rule
   BOXES    o s        An outlet or a switch, on the square in front of a wall
                       Another s puts one more switch in the same box
+           f          An appliance: set or change its name, load and supply
            l j p      A lamp, a junction box or the panel
            m r x      Move it, turn it to a corner's other wall, or delete it
   CIRCUITS [ ]        Choose the circuit that new boxes join

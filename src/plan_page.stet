@@ -43,6 +43,7 @@ fn plan_page(edit screen: Screen) {
 
   cursor_keys(edit screen.app)
   if screen.app.tool is :idle and is_typed('n') { screen.prompt = Prompt { question: :room_name } }
+  if screen.app.tool is :idle and is_typed('f') { screen.ask_about_appliance() }
   if screen.app.tool is :idle { command_keys(edit screen.app) } else { tool_keys(edit screen.app) }
 }
 
@@ -61,7 +62,7 @@ fn room_summary(app: App) -> Text {
   if room.is_measured { room.name } else { "{room.name} (exempt)" }
 }
 
-// Returns two lines about what's under the cursor.
+// Returns two lines about what's under the cursor. The first is broken in two for an appliance.
 fn describe_square(app: App) -> (Text, Text) {
   (job, takeoff) = (app.job, app.takeoff)
   if job.panel == app.cursor {
@@ -90,8 +91,9 @@ fn describe_box(app: App, index: Size) -> (Text, Text) {
   cables = app.takeoff.cables.filter(cable => cable.touches(:box(box.number)))
   wires = (fill.insulated + fill.grounds).with_noun("wire", "wires")
   mark = guess_mark(fill.is_known)
+  gap = if box.device is :appliance(_, _) { "\n" } else { " " }
   (
-    "{box.name()} {box.device.description()}, circuit {box.circuit}: {wires}{mark}, "
+    "{box.name()} {box.device.description()}, circuit {box.circuit}:{gap}{wires}{mark}, "
       + "{volume_needed(fill)} cu in, use {box_to_use(box.device, fill)}",
     cables.map(cable => "{cable.name} {cable.kind()}").join("   "),
   )
@@ -100,7 +102,12 @@ fn describe_box(app: App, index: Size) -> (Text, Text) {
 // A flag on the box under the cursor takes the place of the second line.
 fn detail_lines(app: App) {
   (first, second) = describe_square(app)
-  ui.label(first)
+  if first.has('\n') {
+    ui.column(height: :at_most(3), () => ui.text(first))  // A long name gets a row more.
+  } else {
+    ui.label(first)
+  }
+
   index = app.job.boxes.find_where(box => box.at == app.cursor)
   match app.takeoff.flags.first_where(flag => index is not none and flag.box() == index) {
     some(flag) => ui.label(explain(flag, app.job.value, app.takeoff.value).1, style: warning_style)

@@ -1,5 +1,5 @@
 // What the screen shows, and what each key does.
-part help_page, plan_page, sheet_pages
+part appliance_dialog, help_page, plan_page, sheet_pages
 
 import io
 import system
@@ -9,7 +9,7 @@ import ./app { App, Command }
 import ./cables { guess_mark }
 import ./drawing { Viewport, Zoom }
 import ./grid { Area, Side, feet_and_inches, squares_as_length }
-import ./job { Circuit, Job, group_letter, is_well_formed }
+import ./job { Appliance, Circuit, Job, Load, Supply, group_letter, is_well_formed }
 import ./job_file { file_name }
 import ./limit_entry { Limit }
 import ./report { Sheet, box_to_use }
@@ -32,6 +32,7 @@ pub data Screen {
   rows: Map<Page, Size> = Map(),  // The row that's selected on each page.
   first_column: Size = 0,         // How far the table is scrolled sideways.
   prompt: Prompt? = none,
+  appliance_form: ApplianceForm? = none,
   save_problem: SaveProblem? = none,
   wants_printout: Bool = false,
 }
@@ -44,6 +45,7 @@ pub type RescueOutcome = kept(Path) | failed(system.FsError)
 pub data Prompt { question: Question, answer: Text = "" }
 pub type Question = room_name | circuit_name(Circuit) | limit(Limit)
 
+const input_hints = "Enter accepts. Ctrl-U clears. Esc cancels."
 const warning_style = Style { color: :red, bold: true }
 
 // A house that's already drawn opens zoomed out, to show all of it.
@@ -100,6 +102,7 @@ pub fn show(edit screen: Screen) {
   }
 
   prompt_dialog(edit screen)
+  appliance_dialog(edit screen)
 }
 
 fn page_titles(screen: Screen) {
@@ -136,7 +139,7 @@ fn prompt_dialog(edit screen: Screen) {
       is_closed = prompt.question.answer(edit screen.app, prompt.answer.trim())
     }
 
-    hint_line(screen.app, "Enter accepts. Ctrl-U clears. Esc cancels.")
+    hint_line(screen.app, input_hints)
     if ui.is_pressed(:escape) { is_closed = true }
   })
 

@@ -226,6 +226,56 @@ test "a limit is typed in, and the plan is measured again" {
   expect not tester.press("1").contains("×")
 }
 
+test "f asks for an appliance's name, load and supply, and that's one change" {
+  var tester = Tester.with_room()
+  before = copy tester.screen.app.job.value
+  expect tester.at(3, 1, "]f").contains("Name of this appliance")
+  expect tester.press(" quiet dryer \r").contains("Load of this appliance, VA")
+  expect tester.press("5,000\r").contains("240 V with neutral")
+  expect tester.screen.app.job.value == before
+
+  screen = tester.press("\x1b[B\x1b[B\r")
+  expect screen.contains("A↑")
+  expect screen.contains("A1 quiet dryer, 5000 VA, 240 V with neutral, circuit 2:")
+  expect screen.contains("0 wires?, 10.00? cu in, use appliance 30.3 cu in?")
+  _ = tester.press("u")
+  expect tester.screen.app.job.value == before
+}
+
+test "on an appliance, f starts from its answers, and Esc at any question changes nothing" {
+  var tester = Tester.with_room()
+  _ = tester.at(3, 1, "fOven\r3000\r\x1b[B\r]")
+  before = copy tester.screen.app.job.value
+  _ = tester.press("f" + each("\r\r\r", "s" + escape, "s\r0" + escape, "s\r0\r\x1b[A" + escape))
+  expect tester.screen.app.job.value == before and tester.screen.appliance_form is none
+
+  expect tester.press("fs\r0\r\x1b[A\r").contains("A1 Ovens, 30000 VA, 120 V, circuit 1:")
+  _ = tester.press("u")
+  expect tester.screen.app.job.value == before
+}
+
+test "a long name doesn't push an appliance's figures off the screen" {
+  var tester = Tester.with_room()
+  screen = tester.at(3, 1, "f" + "Water heater ".repeat(6) + "\r4500\r\x1b[B\r")
+  expect screen.contains("4500 VA, 240 V, circuit 1:") and screen.contains("30.3 cu in?")
+}
+
+test "f asks nothing where an appliance can't go" {
+  var tester = Tester.with_lamp()
+  (x, y, reason) = each(
+    (5, 5, "That goes on a wall."),
+    (5, 0, "A box goes on the floor"),
+    (1, 1, "two boxes on one square"),
+    (7, 8, "two boxes on one square"),
+  )
+  expect tester.at(x, y, "f").contains(reason) and tester.screen.appliance_form is none
+}
+
+test "a load is a whole number from 1 to 100,000" {
+  expect ["1", "100000", "100,000"].map(text => parse_load(text)) == [1, 100_000, 100_000]
+  expect parse_load(each("", "0", "-5", "100001", "1.5", "5,0", ",", "9".repeat(30))) is none
+}
+
 test "A puts the boxes of a rectangle in the current circuit" {
   var tester = Tester.with_lamp()
   _ = tester.at(1, 7, "]A")
@@ -246,9 +296,10 @@ test "the help fits on a screen of 80 by 24" {
   expect help_text.lines().all(line => screen.contains(line))
 }
 
-const any_keys: List<Text> = "wdeAosljphrmaxgGkXctuUz[]<> 123456?n\r\t\x1b".char_list()
+const any_keys: List<Text> = "wdeAfosljphrmaxgGkXctuUz[]<> 123456?n\r\t\x1b".char_list()
     .map(key => "{key}")
   + ["\x1b[A", "\x1b[B", "\x1b[C", "\x1b[D", "c\t\r", "\t\t", "\x1b[Cs", "\x1b[Bl"]
+  + ["fOven\r900\r\r", "\x1b[Cf\r900\r\x1b[B\r"]
 
 test "no keys, on any screen, make a job that wouldn't open again or can't be undone" (
   choices: [u8; 40],
