@@ -22,6 +22,7 @@ import ./working {
 pub type Flag =
   | feed(box: Size)  // It isn't fed by its own circuit's breaker, and by that alone.
   | unsuited(box: Size, breaker: CircuitNumber)
+  | shared_breaker(box: Size, breaker: CircuitNumber)  // It's an appliance, and isn't alone.
   | wiring_loop(run: Size)
   | no_switch(box: Size, Group)
   | no_lamp(box: Size, Group)
@@ -37,7 +38,7 @@ pub type Flag =
 
 pub fn Flag.box(self) -> Size? {
   match self {
-    :feed(box) | :unsuited(box, _) | :overfull(box) => box
+    :feed(box) | :unsuited(box, _) | :shared_breaker(box, _) | :overfull(box) => box
     :no_switch(box, _) | :no_lamp(box, _) | :split_group(box, _) => box
     :wiring_loop(_) | :too_many_conductors(_) | :overloaded(_) | :no_space(_) => none
     :shared_space(_, _) | :loose_end(_) | :open_room(_) | :gap(_) => none
@@ -192,6 +193,7 @@ fn all_flags(
   joined([
     feed_flags(job, feeds),
     unsuited_flags(job, feeds),
+    shared_breaker_flags(job, breakers),
     loop_flags(branches),
     group_flags(job, branches),
     limit_flags(job, cables, fills, breakers),
@@ -237,6 +239,20 @@ fn unsuited_flags(job: Job, feeds: [Feed]) -> List<Flag> {
   for index, box in job.boxes {
     if feeds[index] is :fed(breaker) and not suits(box.device, job.circuit(breaker)) {
       flags.push(:unsuited(index, breaker))
+    }
+  }
+
+  flags
+}
+
+fn shared_breaker_flags(job: Job, breakers: [Breaker]) -> List<Flag> {
+  var flags = List<Flag>()
+  for breaker in breakers {
+    devices = breaker.boxes.filter(box => job.boxes[box].device is not :junction)
+    for box in devices {
+      if devices.size > 1 and job.boxes[box].device is :appliance(_, _) {
+        flags.push(:shared_breaker(box, breaker.circuit.number))
+      }
     }
   }
 

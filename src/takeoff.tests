@@ -1,6 +1,6 @@
 import ./job { Circuit, CircuitNumber, Device, Rating }
 import ./limits { Limits }
-import ./samples { wired }
+import ./samples { freezer, wired }
 
 const outlet = Device.outlet(:north)
 const lamp = Device.lamp(1)
@@ -109,6 +109,19 @@ test "a box has to suit the breaker that really feeds it, if there's just one" {
 
   crossed = wired(boxes, [(0, 1), (1, 2), (0, 2)])
   expect flags_of(Job { ..crossed, circuits: [two_pole(1), two_pole(2)] }) == [:feed(0), :feed(1)]
+}
+
+test "an appliance is flagged if it shares its breaker with anything but junction boxes" {
+  expect flags_of(in_a_row([:junction, freezer, :junction])).is_empty()
+  expect flags_of(in_a_row([freezer, freezer])) == [:shared_breaker(0, 1), :shared_breaker(1, 1)]
+  expect flags_of(in_a_row([freezer, each(outlet, lamp, switch)])).has(:shared_breaker(0, 1))
+
+  // What counts is the breaker that a box is wired to, by any home run.
+  boxes: List<(CircuitNumber, Device)> = [(1, freezer), (1, outlet)]
+  expect flags_of(wired(boxes, [(0, 1)])) == [:feed(1)]
+  two_home_runs = wired(boxes, [(0, 1), (0, 2)])
+  expect flags_of(two_home_runs) == [:shared_breaker(0, 1)]
+  expect Takeoff.of(two_home_runs).cables.all(cable => cable.is_known)
 }
 
 type Place = Int where 0 <= it <= 6

@@ -45,6 +45,8 @@ pub fn explain(flag: Flag, job: Job, takeoff: Takeoff) -> (Point?, Text) {
         "doesn't suit breaker {breaker}, which is {poles} and {circuit.rating.amps} amps",
       )
     }
+    :shared_breaker(box, breaker) =>
+      about_box(job, box, "shares breaker {breaker}, and needs one to itself")
     :no_switch(box, group) =>
       about_box(job, box, "is in group {group_letter(group)}, which has no switch")
     :no_lamp(box, group) =>
