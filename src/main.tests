@@ -167,6 +167,8 @@ test "a file that isn't a sound job is left alone" with scenarios {
     `{"panel":{"x":9223372036854775807,"y":0}}`,
     `{"runs":[{"from":"panel","to":{"box":1}}]}`,
     `{"limits":{"reach":0}}`,
+    `{"plan":{"rows":["#"]},"boxes":[{"number":1,"at":{"x":0,"y":1},"circuit":1,"device":`
+      + `{"appliance":["north",{"name":"","load":0,"supply":"volts_120"}]}}]}`,
   )
 
   on_machine(() => {
@@ -202,6 +204,28 @@ test "the README's example opens and prints" with scenarios {
     press(process, "", "Flags (5)")
     expect quit(process) == 0
     expect run_command("lot.json --print").stdout.contains("3 circuits, 2,100 VA in all.")
+  })
+}
+
+test "a dryer and its breaker are saved, and print as they did on the screen" with scenarios {
+  on_machine(() => {
+    write_file("lot.json", cottage)
+    process = start("lot.json")
+    press(process, right.repeat(58) + down.repeat(28) + "]]]]fDryer\r5000\r{down}{down}\rh", "A19")
+    press(process, "3{down.repeat(3)}trr", "5000   5760  Dryer")
+    shown = screen(process)
+      .lines()
+      .filter(line => line.contains("VA") or line.contains("Dryer"))
+      .map(line => "{line.trim()}")
+    expect quit(process) == 0 and shown.size == 4
+
+    printed = run_command("lot.json --print").stdout
+    expect shown.all(line => printed.contains(line)) and printed.contains("5 flags.")
+    expect printed.contains("Leg A carries 3,600 VA, and leg B 3,500 VA.")
+    expect printed.contains(`Panel-A19  10/3     8'8"  wall     2 hots, neutral`)
+    expect printed.contains(
+      "Dryer, 5000 VA, 240 V with neutral      4        1  22.50  appliance 30.3"
+    )
   })
 }
 

@@ -27,8 +27,8 @@ fn Tester.render(edit self) -> Frame {
 fn Tester.at(edit self, x: Int, y: Int, keys: Str = "") -> Text {
   from = @screen.app.cursor
   across = (if x > from.x { "\x1b[C" } else { "\x1b[D" }).repeat((x - from.x).abs())
-  down = (if y > from.y { "\x1b[B" } else { "\x1b[A" }).repeat((y - from.y).abs())
-  @press(across + down + keys)
+  along = (if y > from.y { "\x1b[B" } else { "\x1b[A" }).repeat((y - from.y).abs())
+  @press(across + along + keys)
 }
 
 // A room that's 10 feet by 4 inside, with a doorway in its south wall.
@@ -431,4 +431,186 @@ test "whenever the screen offers an undo, that brings back the job as it was bef
       expect undone.job.value == before
     }
   }
+}
+
+// The rest of these are the cases of the ticket for appliances.
+
+const cottage: [u8] = embed "../examples/cottage.json"
+const up = "\x1b[A"
+const down = "\x1b[B"
+const clear = "\x15"
+
+fn Tester.with_cottage() -> Tester {
+  Tester.with_job(json.decode_saved<Job>(cottage) catch e { panic("a bad sample: {e}") })
+}
+
+// Types the keys on a row of the schedule, and goes back to the plan.
+fn Tester.on_breaker(edit self, row: Size, keys: Str) {
+  _ = @press("3\x1b[H" + down.repeat(row) + keys + "1")
+}
+
+// The cursor is left on the dryer.
+fn Tester.with_dryer(circuit: CircuitNumber = 5) -> Tester {
+  var tester = Tester.with_cottage()
+  _ = tester.at(58, 28, "]".repeat(circuit - 1) + "fDryer\r5000\r{down}{down}\rh")
+  tester.on_breaker(3, "trr")
+  tester
+}
+
+fn Tester.printout(self) -> Text {
+  report.printout(@screen.app.job.value, @screen.app.takeoff.value)
+}
+
+// Each of these has to be in a line of the printout, whatever the spaces between its words.
+fn Tester.expect_printed(self, phrases: [Str]) {
+  lines = @printout().lines().map(line => " {line.words().list().join(" ")} ").join("\n")
+  for phrase in phrases { expect lines.contains(" {phrase} ") }
+}
+
+fn Tester.cables_in(self, circuit: CircuitNumber) -> List<Text> {
+  @screen.app.takeoff.cables.filter(cable => cable.circuit == circuit).map(cable => cable.kind())
+}
+
+test "case 1: a dryer" {
+  Tester.with_cottage().expect_printed(["5 flags.", "Leg A carries 1,100 VA, and leg B 1,000 VA."])
+
+  var tester = Tester.with_dryer()
+  tester.expect_printed([
+    "5 flags.",
+    `5 Panel-A19 10/3 8'8" wall 2 hots, neutral`,
+    `10/3 1 run 8'8" buy 10 ft,`,
+    "A19 Dryer, 5000 VA, 240 V with neutral 4 1 22.50 appliance 30.3 cu in Closet",
+    "5+7 30 10 0 0 0 5000 5760 Dryer; Closet",
+    "4 circuits, 7,100 VA in all.",
+    "Leg A carries 3,600 VA, and leg B 3,500 VA.",
+  ])
+
+  screen = tester.press("")
+  expect screen.contains("A19 Dryer, 5000 VA, 240 V with neutral, circuit 5:")
+  expect screen.contains("4 wires, 22.50 cu in, use appliance 30.3 cu in")
+  expect screen.contains("Panel-A19 10/3")
+}
+
+test "case 2: a range, at 40 and 50 amps" {
+  var tester = Tester.with_dryer()
+  _ = tester.press("f{clear}Range\r{clear}8001\r\r")
+  tester.on_breaker(3, "r")
+  tester.expect_printed([
+    "Panel-A19 8/3",
+    "A19 Range, 8001 VA, 240 V with neutral 4 1 27.00 appliance 30.3 cu in",
+    "Circuit 5 carries 8001 VA, and the limit is 7680.",
+  ])
+
+  tester.on_breaker(3, "r")
+  tester.expect_printed([
+    "5 flags.",
+    "Panel-A19 6/3",
+    "4 1 45.00 appliance 66.7 cu in",
+    "5+7 50 6 0 0 0 8001 9600 Range; Closet",
+    "Leg A carries 5,101 VA, and leg B 5,000 VA.",
+  ])
+}
+
+test "case 3: a water heater, and then a junction box beyond it" {
+  var tester = Tester.with_dryer()
+  _ = tester.press("f{clear}Water heater\r{clear}4500\r{up}\r")
+  tester.expect_printed([
+    `Panel-A19 10/2 8'8" wall 2 hots`,
+    "A19 Water heater, 4500 VA, 240 V 3 1 20.00 appliance 30.3 cu in",
+  ])
+  expect tester.screen.app.takeoff.cables.last()?.conductors == [:hot, :hot]
+
+  _ = tester.at(58, 25, "j")
+  _ = tester.at(58, 28, "c")
+  _ = tester.at(58, 25, "\r")
+  expect tester.cables_in(5) == ["10/3", "10/3"]
+  tester.expect_printed([
+    "5 flags.",
+    "240 V 8 2 30.00 appliance 30.3 cu in",
+    "J20 junction 4 1 12.50",
+  ])
+}
+
+test "case 4: a dryer on a single-pole breaker" {
+  var tester = Tester.with_dryer()
+  before = tester.printout()
+  tester.on_breaker(3, "t")
+  tester.expect_printed([
+    "A19 doesn't suit breaker 5, which is single-pole and 30 amps.",
+    "Circuit 5 carries 5000 VA, and the limit is 2880.",
+    "Panel-A19 10/2?",
+    "3? 1 20.00? appliance 30.3 cu in?",
+    "Leg A carries 6,100 VA, and leg B 1,000 VA.",
+  ])
+
+  expect tester.press("").contains("A19 doesn't suit breaker 5")
+  _ = tester.press("u")
+  expect tester.printout() == before
+}
+
+test "case 5: lights on a two-pole breaker, and outlets on 40 amps" {
+  var tester = Tester.with_cottage()
+  others = tester.screen.app.takeoff.cables.filter(cable => cable.circuit != 1)
+  tester.on_breaker(0, "t")
+  for name in ["L1", "S2", "S3", "S4", "S5", "L6"] {
+    tester.expect_printed(["{name} doesn't suit breaker 1, which is two-pole and 15 amps."])
+  }
+
+  tester.expect_printed(["Circuits 1 and 3 both take space 3."])
+  expect tester.cables_in(1) == List.filled(6, "14/2?")
+  expect tester.screen.app.takeoff.cables.filter(cable => cable.circuit != 1) == others
+
+  tester.on_breaker(1, "urr")
+  for number in 7..=11 { tester.expect_printed(["O{number} doesn't suit breaker 2,"]) }
+  expect tester.printout().count("doesn't suit") == 5
+  expect tester.cables_in(2) == List.filled(5, "8/2?")
+}
+
+test "case 6: a freezer, on its own breaker and then on the bedroom's" {
+  var tester = Tester.with_cottage()
+  _ = tester.at(38, 28, "]]]fFreezer\r600\r\rh")
+  tester.on_breaker(3, "r")
+  tester.expect_printed([
+    "5 flags.",
+    `4 Panel-A19 12/2 18'8"`,
+    "A19 Freezer, 600 VA, 120 V 3 1 13.50 1-gang 18 cu in Hall",
+    `Hall: 5'6" of wall is out of reach of an outlet.`,
+    "and leg B 1,600 VA.",
+  ])
+
+  _ = tester.press("c")
+  _ = tester.at(52, 28, "x")
+  _ = tester.at(48, 22, "c")
+  _ = tester.at(38, 28, "\r[a")
+  tester.expect_printed([
+    "A19 shares breaker 3, and needs one to itself.",
+    "Circuit 3 carries 1600 VA, and the limit is 1440.",
+    "3 O18-A19 14/2",
+  ])
+  expect not tester.printout().contains("?")
+}
+
+test "case 7: a dryer at the end of the panel" {
+  var tester = Tester.with_dryer(23)
+  tester.expect_printed([
+    "6 flags.",
+    "Circuit 23+25 doesn't fit in a panel of 24 spaces.",
+    "23+25 30 10",
+    "Panel-A19 10/3",
+  ])
+
+  _ = tester.press("6" + down.repeat(Int(Limit.panel_spaces)) + "\r{clear}25\r")
+  tester.expect_printed(["5 flags.", "Leg A carries 3,600 VA, and leg B 3,500 VA."])
+}
+
+test "case 8: what f refuses" {
+  var tester = Tester.with_cottage()
+  expect tester.at(16, 12, "f").contains("That goes on a wall.")
+  _ = tester.at(58, 28, "fDryer\r")
+  for load in ["0", "100001", "lots"] {
+    expect tester.press("{clear}{load}\r").contains("Enter a whole number from 1 to 100,000.")
+  }
+
+  expect tester.press("{escape}u").contains("There's nothing to undo.")
+  expect tester.screen.app.job.boxes.size == 18
 }
