@@ -10,6 +10,7 @@ import ./chains {
   Chain, are_switches_of, choose_chains, fewest_conductors, is_chain_of, is_switched,
 }
 import ./job { Device, Group, has_distinct_gangs }
+import ./suiting { takes_two_hots }
 
 pub type Conductor =
   | hot  // A run of a two-pole breaker lists this twice, once for each leg.
@@ -24,8 +25,12 @@ pub data Wiring { conductors: List<List<Conductor>>, chains: Map<Group, List<Siz
 // For a branch of a single-pole breaker.
 pub fn wire(branch: Branch, has_neutral_at_switches: Bool) -> Wiring {
   proved require is_tree(branch.stops),
-    every stop in branch.stops { has_distinct_gangs(stop.device) }
+    every stop in branch.stops {
+      has_distinct_gangs(stop.device) and not takes_two_hots(stop.device)
+    }
+
   claim is_working(branch.stops, result, has_neutral_at_switches)
+  claim result.conductors[0].count_of(:neutral) >= 1
 
   switched_groups = Set.of(branch.stops.flat_map(stop => {
     if stop.device is :switches(_, groups) { groups } else { [] }
@@ -111,12 +116,20 @@ pub fn wire(branch: Branch, has_neutral_at_switches: Bool) -> Wiring {
 
 // For a branch of a two-pole breaker, which has only 240 V appliances and junction boxes.
 pub fn wire_two_pole(branch: Branch) -> Wiring {
-  proved require is_tree(branch.stops)
+  proved require is_tree(branch.stops),
+    every stop in branch.stops { stop.device is :junction or takes_two_hots(stop.device) }
+  claim every has_neutral_at_switches: Bool {
+    is_working(branch.stops, result, has_neutral_at_switches)
+  }
 
   // The first stop is its own parent, and may still be a dead end.
   parents = Set.of(branch.stops[1..].map(stop => stop.parent))
   var needs_neutral = List<Size>()
   for index, stop in branch.stops {
+    invariant every done in 0..index {
+      needs_neutral.has(done) or not takes_neutral(branch.stops[done].device, true)
+    }
+
     is_neutral = if stop.device is :appliance(_, appliance) {
       appliance.supply.has_neutral
     } else {
@@ -127,11 +140,15 @@ pub fn wire_two_pole(branch: Branch) -> Wiring {
   }
 
   var neutral = branch.span([0] + needs_neutral)
+  prove every stop in needs_neutral { covers(branch.stops, neutral, 0, stop) }
   if not needs_neutral.is_empty() { neutral.add(0) }
   conductors: List<List<Conductor>> = List.filled_by(branch.stops.size, run => {
     if neutral.has(run) { [:hot, :hot, :neutral] } else { [:hot, :hot] }
   })
 
+  prove is_in_each(conductors, neutral, :neutral, 1)
+  prove every run in conductors { run.count_of(:hot) == 2 }
+  prove every stop in needs_neutral { is_carried(branch.stops, conductors, :neutral, 1, 0, stop) }
   Wiring { conductors, chains: Map() }
 }
 
@@ -189,7 +206,7 @@ pub spec fn is_working(stops: [Stop], wiring: Wiring, has_neutral_at_switches: B
   }
 }
 
-// The home run brings a hot and a neutral, and they go on to each stop that needs them.
+// The home run brings a hot, and each stop gets the hots and the neutral that it needs from there.
 pub spec fn is_powered(
   stops: [Stop],
   runs: [List<Conductor>],
@@ -198,21 +215,26 @@ pub spec fn is_powered(
   runs.size == stops.size
     and runs.size > 0
     and runs[0].count_of(:hot) >= 1
-    and runs[0].count_of(:neutral) >= 1
     and every stop in 0..stops.size {
       (if is_always_live(stops, stops[stop].device) { is_carried(stops, runs, :hot, 1, 0, stop) })
+        and (if takes_two_hots(stops[stop].device) {
+          runs[0].count_of(:hot) >= 2 and is_carried(stops, runs, :hot, 2, 0, stop)
+        })
         and if takes_neutral(stops[stop].device, has_neutral_at_switches) {
-          is_carried(stops, runs, :neutral, 1, 0, stop)
+          runs[0].count_of(:neutral) >= 1 and is_carried(stops, runs, :neutral, 1, 0, stop)
         }
     }
 }
 
 spec fn is_always_live(stops: [Stop], device: Device) -> Bool {
-  device is :outlet(_) or (device is :lamp(group) and not is_switched(stops, group))
+  device is :outlet(_) | :appliance(_, _)
+    or (device is :lamp(group) and not is_switched(stops, group))
 }
 
 pub spec fn takes_neutral(device: Device, has_neutral_at_switches: Bool) -> Bool {
-  device is :outlet(_) | :lamp(_) or (device is :switches(_, _) and has_neutral_at_switches)
+  device is :outlet(_) | :lamp(_)
+    or (device is :switches(_, _) and has_neutral_at_switches)
+    or (device is :appliance(_, appliance) and appliance.supply is not :volts_240)
 }
 
 // The hot gets to the first switch, two travelers go from each to the next, and the switched leg

@@ -139,6 +139,7 @@ pub fn Job.box_at(self, point: Point) -> edit WiringBox? {
 }
 
 pub fn Job.circuit(self, number: CircuitNumber) -> Circuit {
+  claim result.number == number and result.is_two_pole == has_two_poles(self, number)
   claim result.rating.gauge == gauge_for(self, number)
 
   @circuits.first_where(circuit => circuit.number == number) else Circuit { number }
@@ -154,6 +155,10 @@ pub spec fn gauge_for(job: Job, number: CircuitNumber) -> Gauge {
     :amps_40 => :awg_8
     :amps_50 => :awg_6
   }
+}
+
+pub spec fn has_two_poles(job: Job, number: CircuitNumber) -> Bool {
+  job.circuits.first_where(each => each.number == number) is some(circuit) and circuit.is_two_pole
 }
 
 pub fn Job.end_at(self, point: Point) -> End? {

@@ -1,5 +1,5 @@
 // Which breakers each device can be wired to.
-import ./job { Circuit, CircuitNumber, Device, Job }
+import ./job { Circuit, CircuitNumber, Device, Job, gauge_for, has_two_poles }
 
 // The most that a breaker for anything at 120 V may have.
 const most_single_pole_amps = 30
@@ -13,11 +13,10 @@ pub fn suits(device: Device, circuit: Circuit) -> Bool {
   }
 }
 
-// What the claims mean by that. A breaker is single-pole and 15 amps until it's set up.
+// What the claims mean by that.
 pub spec fn is_suited(job: Job, device: Device, breaker: CircuitNumber) -> Bool {
-  circuit = job.circuits.first_where(each => each.number == breaker)
-  is_two_pole = circuit?.is_two_pole else false
-  is_heavy = circuit?.rating is some(:amps_40 | :amps_50)
+  is_two_pole = has_two_poles(job, breaker)
+  is_heavy = gauge_for(job, breaker) is :awg_8 | :awg_6  // That's for 40 or 50 amps.
   device is :junction
     or if takes_two_hots(device) { is_two_pole } else { not (is_two_pole or is_heavy) }
 }

@@ -1,17 +1,17 @@
 // Everything that's worked out from a job, and the flags for what's wrong with it.
-import ./branches { Branch, are_branches_of, find_branches }
-import ./cables { Cable, cables_of, has_cable_for_each_run, has_right_gauge }
+import ./branches { Branch, are_branches_of, find_branches, is_sound_branch }
+import ./cables { Cable, cables_of, ends_at, has_cable_for_each_run, has_right_gauge }
 import ./coverage { Coverage }
 import ./fill {
   Fill, counts_every_wire, fill_of, has_exact_volume, has_only_known_cables, has_smallest_box,
   holds_all, is_in_box,
 }
 import ./grid { Point }
-import ./job { CircuitNumber, Group, Job, RoomLabel, gauge_for, is_well_formed }
+import ./job { CircuitNumber, Group, Job, RoomLabel, end_of, gauge_for, is_well_formed }
 import ./limits { Gauge }
 import ./rooms { Rooms, room_of }
-import ./schedule { Breaker, Legs, breakers_of, legs_of }
-import ./suiting { suits }
+import ./schedule { Breaker, Legs, breakers_of, is_schedule_of, legs_of, takes_space }
+import ./suiting { is_suited, suits }
 import ./tracing { Feed, is_fed_by, trace_feeds }
 import ./walls { is_floor }
 import ./working {
@@ -73,6 +73,23 @@ pub fn Takeoff.of(job: Job) -> Takeoff {
     is_fed_by(job, i, job.boxes[i].circuit) != result.flags.has(:feed(i))
   }
 
+  // A box is flagged exactly when it doesn't suit the one breaker that feeds it, and no cable
+  // without a ? joins a box to such a breaker.
+  claim every i in 0..job.boxes.size {
+    every breaker: CircuitNumber {
+      result.flags.has(:unsuited(i, breaker))
+        == (is_fed_by(job, i, breaker) and not is_suited(job, job.boxes[i].device, breaker))
+    }
+  }
+
+  claim every cable in result.cables {
+    every i in 0..job.boxes.size {
+      if cable.is_known and ends_at(cable, end_of(job, i)) {
+        is_fed_by(job, i, cable.circuit) and is_suited(job, job.boxes[i].device, cable.circuit)
+      }
+    }
+  }
+
   // A box's cables are worked out, unless it's flagged, a loop is, or a box doesn't suit its
   // breaker.
   claim every i in 0..job.boxes.size {
@@ -111,6 +128,14 @@ pub fn Takeoff.of(job: Job) -> Takeoff {
     if result.fills[i].is_known { is_worked_out(job, result.cables, i) }
   }
 
+  // No two breakers take one space, and none takes a space that the panel lacks, without a flag.
+  claim is_schedule_of(job, result.breakers)
+  claim flags_shared_spaces(job, result.flags)
+    and flags_missing_spaces(job, result.breakers, result.flags)
+
+  // The legs' totals add up to the schedule's load.
+  claim result.legs.a + result.legs.b == result.breakers.sum(breaker => breaker.load)
+
   coverage = Coverage.of(job)
   feeds = trace_feeds(job)
   branches = find_branches(job, feeds)
@@ -120,6 +145,16 @@ pub fn Takeoff.of(job: Job) -> Takeoff {
   flags = all_flags(job, coverage, feeds, branches, cables, fills, breakers)
 
   proof house_works(job, branches, cables)
+  prove every branch in branches {
+    every stop in branch.stops {
+      is_suited(job, stop.device, branch.breaker) or flags.has(:unsuited(stop.box, branch.breaker))
+    }
+  }
+
+  prove every branch in branches {
+    is_sound_branch(job, branch) or has_loop_flag(flags) or has_unsuited_flag(flags, branch.breaker)
+  }
+
   Takeoff { coverage, feeds, cables, fills, breakers, legs: legs_of(breakers), flags }
 }
 
@@ -139,6 +174,30 @@ spec fn has_unsuited_flag(flags: [Flag], breaker: CircuitNumber) -> Bool {
 
 spec fn has_split_flag(flags: [Flag], group: Group) -> Bool {
   any flag in flags { flag is :split_group(_, split) and split == group }
+}
+
+spec fn flags_shared_spaces(job: Job, flags: [Flag]) -> Bool {
+  every first: CircuitNumber, second: CircuitNumber, space: Int {
+    if first < second and takes_space(job, first, space) and takes_space(job, second, space) {
+      space == second and flags.has(:shared_space(first, second))
+    }
+  }
+}
+
+spec fn flags_missing_spaces(job: Job, breakers: [Breaker], flags: [Flag]) -> Bool {
+  every i in 0..breakers.size {
+    every space: Int {
+      if takes_space(job, breakers[i].circuit.number, space) and space > job.limits.panel_spaces {
+        flags.has(:no_space(i))
+      }
+    }
+  }
+}
+
+spec fn is_wired_to_unsuited(job: Job, feeds: [Feed], box: Int, breaker: CircuitNumber) -> Bool {
+  0 <= box < min(feeds.size, job.boxes.size)
+    and feeds[box] == :fed(breaker)
+    and not is_suited(job, job.boxes[box].device, breaker)
 }
 
 spec fn has_fill_for_each_box(job: Job, cables: [Cable], fills: [Fill]) -> Bool {
@@ -174,7 +233,16 @@ fn all_flags(
   fills: [Fill],
   breakers: [Breaker],
 ) -> List<Flag> {
-  proved require feeds.size == job.boxes.size, are_branches_of(job, branches)
+  proved require feeds.size == job.boxes.size,
+    are_branches_of(job, branches),
+    is_schedule_of(job, breakers)
+  claim every i in 0..feeds.size {
+    every breaker: CircuitNumber {
+      result.has(:unsuited(i, breaker)) == is_wired_to_unsuited(job, feeds, i, breaker)
+    }
+  }
+
+  claim flags_shared_spaces(job, result) and flags_missing_spaces(job, breakers, result)
   claim every i in 0..feeds.size {
     result.has(:feed(i)) == (feeds[i] != :fed(job.boxes[i].circuit))
   }
@@ -234,6 +302,12 @@ fn feed_flags(job: Job, feeds: [Feed]) -> List<Flag> {
 
 fn unsuited_flags(job: Job, feeds: [Feed]) -> List<Flag> {
   require feeds.size == job.boxes.size
+  claim every flag in result { flag is :unsuited(_, _) }
+  claim every i in 0..feeds.size {
+    every breaker: CircuitNumber {
+      result.has(:unsuited(i, breaker)) == is_wired_to_unsuited(job, feeds, i, breaker)
+    }
+  }
 
   var flags = List<Flag>()
   for index, box in job.boxes {
@@ -246,6 +320,8 @@ fn unsuited_flags(job: Job, feeds: [Feed]) -> List<Flag> {
 }
 
 fn shared_breaker_flags(job: Job, breakers: [Breaker]) -> List<Flag> {
+  claim every flag in result { flag is :shared_breaker(_, _) }
+
   var flags = List<Flag>()
   for breaker in breakers {
     devices = breaker.boxes.filter(box => job.boxes[box].device is not :junction)
@@ -352,6 +428,9 @@ fn limit_flags(job: Job, cables: [Cable], fills: [Fill], breakers: [Breaker]) ->
   }
 
   claim every i in 0..fills.size { result.has(:overfull(i)) == (fills[i].size is none) }
+  claim every i in 0..breakers.size {
+    result.has(:no_space(i)) == (breakers[i].circuit.last_space() > job.limits.panel_spaces)
+  }
 
   var flags = List<Flag>()
   for index, fill in fills {
@@ -373,6 +452,15 @@ fn limit_flags(job: Job, cables: [Cable], fills: [Fill], breakers: [Breaker]) ->
 }
 
 fn shared_space_flags(breakers: [Breaker]) -> List<Flag> {
+  claim every flag in result { flag is :shared_space(_, _) }
+  claim every first in breakers {
+    every second in breakers {
+      if first.circuit.is_two_pole and second.circuit.number == first.circuit.number + 2 {
+        result.has(:shared_space(first.circuit.number, second.circuit.number))
+      }
+    }
+  }
+
   breakers.filter_map(breaker => {
     circuit = breaker.circuit
     if not circuit.is_two_pole { return none }

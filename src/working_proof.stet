@@ -109,8 +109,9 @@ proof fn stop_is_supplied(job: Job, cables: [Cable], branch: Branch, wiring: Wir
   require has_wiring(job, cables, branch, wiring), 0 <= stop < branch.stops.size
   claim is_supplied(job, cables, branch.stops[stop].box)
 
-  rings_from_panel(job, cables, branch, wiring, :hot, stop)
-  rings_from_panel(job, cables, branch, wiring, :neutral, stop)
+  rings_from_panel(job, cables, branch, wiring, :hot, 1, stop)
+  rings_from_panel(job, cables, branch, wiring, :hot, 2, stop)
+  rings_from_panel(job, cables, branch, wiring, :neutral, 1, stop)
 }
 
 proof fn branch_switches_right(
@@ -132,7 +133,7 @@ proof fn branch_switches_right(
         rings_out(cables, :hot, 1, :panel, place_of(job, branch, lamp))
       }
     } by {
-      rings_from_panel(job, cables, branch, wiring, :hot, lamp)
+      rings_from_panel(job, cables, branch, wiring, :hot, 1, lamp)
     }
 
     chain_is_found(job, cables, group, [])
@@ -166,7 +167,7 @@ proof fn chain_rings_out(
     if has_switch(stops[stop].device, group) { switches.has(stop) and chain.has(stops[stop].box) }
   }
 
-  rings_from_panel(job, cables, branch, wiring, :hot, switches[0])
+  rings_from_panel(job, cables, branch, wiring, :hot, 1, switches[0])
   prove every pair: Size {
     if pair + 1 < chain.size {
       rings_out(
@@ -227,21 +228,22 @@ proof fn rings_from_panel(
   branch: Branch,
   wiring: Wiring,
   conductor: Conductor,
+  wires: Int,
   stop: Int,
 ) {
-  require has_wiring(job, cables, branch, wiring),
-    0 <= stop < branch.stops.size,
-    conductor is :hot | :neutral
-  claim if is_carried(branch.stops, wiring.conductors, conductor, 1, 0, stop) {
-    rings_out(cables, conductor, 1, :panel, place_of(job, branch, stop))
+  require has_wiring(job, cables, branch, wiring), 0 <= stop < branch.stops.size
+  claim if wiring.conductors[0].count_of(conductor) >= wires
+      and is_carried(branch.stops, wiring.conductors, conductor, wires, 0, stop) {
+    rings_out(cables, conductor, wires, :panel, place_of(job, branch, stop))
   }
 
-  if is_carried(branch.stops, wiring.conductors, conductor, 1, 0, stop) {
-    rings_between(job, cables, branch, wiring, conductor, 1, 0, stop)
+  if wiring.conductors[0].count_of(conductor) >= wires
+      and is_carried(branch.stops, wiring.conductors, conductor, wires, 0, stop) {
+    rings_between(job, cables, branch, wiring, conductor, wires, 0, stop)
     extend_start(
       cables,
       conductor,
-      1,
+      wires,
       branch.stops[0].run,
       :panel,
       place_of(job, branch, 0),
