@@ -105,6 +105,8 @@ Boxes:
 - A new box's number is one more than the highest in the job.
 
 Tables:
+- The boxes' table gives an appliance's name, load and supply after its room, so that the sizes stay in
+  sight. Under the plan, they get a line of their own.
 - The lines above a table scroll sideways with it. If they're too tall for the screen, they move up as
   you move down the table.
 

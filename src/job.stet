@@ -127,9 +127,13 @@ pub fn Device.description(self) -> Text {
     :switches(_, groups) => if groups.size == 1 { "switch {letters}" } else { "switches {letters}" }
     :lamp(_) => "lamp {letters}"
     :junction => "junction"
-    :appliance(_, Appliance { name, load, supply }) =>
-      "{if name.is_empty() { "appliance" } else { name }}, {load} VA, {supply.title}"
+    :appliance(_, _) => "appliance"
   }
+}
+
+pub fn Appliance.description(self) -> Text {
+  figures = "{@load} VA, {@supply.title}"
+  if @name.is_empty() { figures } else { "{@name}, {figures}" }
 }
 
 pub fn WiringBox.name(self) -> Text { "{@device.letter()}{@number}" }

@@ -224,7 +224,7 @@ test "a dryer and its breaker are saved, and print as they did on the screen" wi
     expect printed.contains("Leg A carries 3,600 VA, and leg B 3,500 VA.")
     expect printed.contains(`Panel-A19  10/3     8'8"  wall     2 hots, neutral`)
     expect printed.contains(
-      "Dryer, 5000 VA, 240 V with neutral      4        1  22.50  appliance 30.3"
+      "4        1  22.50  appliance 30.3 cu in   Closet: Dryer, 5000 VA, 240 V with neutral"
     )
   })
 }

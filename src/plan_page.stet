@@ -91,9 +91,14 @@ fn describe_box(app: App, index: Size) -> (Text, Text) {
   cables = app.takeoff.cables.filter(cable => cable.touches(:box(box.number)))
   wires = (fill.insulated + fill.grounds).with_noun("wire", "wires")
   mark = guess_mark(fill.is_known)
-  gap = if box.device is :appliance(_, _) { "\n" } else { " " }
+  (holds, gap) = if box.device is :appliance(_, appliance) {
+    (appliance.description(), "\n")
+  } else {
+    (box.device.description(), " ")
+  }
+
   (
-    "{box.name()} {box.device.description()}, circuit {box.circuit}:{gap}{wires}{mark}, "
+    "{box.name()} {holds}, circuit {box.circuit}:{gap}{wires}{mark}, "
       + "{volume_needed(fill)} cu in, use {box_to_use(box.device, fill)}",
     cables.map(cable => "{cable.name} {cable.kind()}").join("   "),
   )

@@ -180,6 +180,10 @@ pub fn box_sheet(job: Job, takeoff: Takeoff) -> Sheet {
   for index, box in job.boxes {
     fill = takeoff.fills[index]
     counts.increment(box_to_use(box.device, fill))
+
+    // An appliance's details come last, so that they don't push the sizes off the screen.
+    var place = takeoff.coverage.place_name(box.at)
+    if box.device is :appliance(_, appliance) { place += ": {appliance.description()}" }
     cells: List<Text> = [
       box.name(),
       box.device.description(),
@@ -187,7 +191,7 @@ pub fn box_sheet(job: Job, takeoff: Takeoff) -> Sheet {
       "{fill.grounds}",
       volume_needed(fill),
       box_to_use(box.device, fill),
-      takeoff.coverage.place_name(box.at),
+      place,
     ]
 
     rows.push((cells, box.at))

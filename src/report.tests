@@ -102,8 +102,11 @@ test "a breaker's row has its appliances' load, and names them" {
   takeoff = Takeoff.of(job)
   expect cells_of(panel_sheet(job, takeoff).rows[0])[6..]
     == ["607", "1440", "Garage: Freezer, A2; Outdoors"]
-  expect box_sheet(job, takeoff).rows.map(row => cells_of(row)[1])
-    == ["Freezer, 600 VA, 120 V", "appliance, 7 VA, 120 V", "Dryer, 5000 VA, 240 V with neutral"]
+  expect box_sheet(job, takeoff).rows.map(row => cells_of(row)[6]) == [
+    "Outdoors: Freezer, 600 VA, 120 V",
+    "Outdoors: 7 VA, 120 V",
+    "Outdoors: Dryer, 5000 VA, 240 V with neutral",
+  ]
 }
 
 fn cells_of(row: Row) -> List<Text> {

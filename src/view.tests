@@ -260,6 +260,14 @@ test "a long name doesn't push an appliance's figures off the screen" {
   expect screen.contains("4500 VA, 240 V, circuit 1:") and screen.contains("30.3 cu in?")
 }
 
+test "an appliance doesn't push the boxes' sizes, or their ?, off the screen" {
+  var tester = Tester.with_room()
+  _ = tester.at(8, 1, "o")
+  screen = tester.at(3, 1, "fWater heater\r4500\r\x1b[B\x1b[B\r5")
+  expect screen.lines().any(line => line.starts_with("O1") and line.contains("1-gang 18 cu in?"))
+  expect screen.lines().any(line => line.starts_with("A2") and line.contains("30.3 cu in?"))
+}
+
 test "f asks nothing where an appliance can't go" {
   var tester = Tester.with_lamp()
   (x, y, reason) = each(
@@ -479,7 +487,7 @@ test "case 1: a dryer" {
     "5 flags.",
     `5 Panel-A19 10/3 8'8" wall 2 hots, neutral`,
     `10/3 1 run 8'8" buy 10 ft,`,
-    "A19 Dryer, 5000 VA, 240 V with neutral 4 1 22.50 appliance 30.3 cu in Closet",
+    "A19 appliance 4 1 22.50 appliance 30.3 cu in Closet: Dryer, 5000 VA, 240 V with neutral",
     "5+7 30 10 0 0 0 5000 5760 Dryer; Closet",
     "4 circuits, 7,100 VA in all.",
     "Leg A carries 3,600 VA, and leg B 3,500 VA.",
@@ -497,7 +505,7 @@ test "case 2: a range, at 40 and 50 amps" {
   tester.on_breaker(3, "r")
   tester.expect_printed([
     "Panel-A19 8/3",
-    "A19 Range, 8001 VA, 240 V with neutral 4 1 27.00 appliance 30.3 cu in",
+    "A19 appliance 4 1 27.00 appliance 30.3 cu in Closet: Range, 8001 VA, 240 V with neutral",
     "Circuit 5 carries 8001 VA, and the limit is 7680.",
   ])
 
@@ -516,7 +524,7 @@ test "case 3: a water heater, and then a junction box beyond it" {
   _ = tester.press("f{clear}Water heater\r{clear}4500\r{up}\r")
   tester.expect_printed([
     `Panel-A19 10/2 8'8" wall 2 hots`,
-    "A19 Water heater, 4500 VA, 240 V 3 1 20.00 appliance 30.3 cu in",
+    "A19 appliance 3 1 20.00 appliance 30.3 cu in Closet: Water heater, 4500 VA, 240 V",
   ])
   expect tester.screen.app.takeoff.cables.last()?.conductors == [:hot, :hot]
 
@@ -526,7 +534,7 @@ test "case 3: a water heater, and then a junction box beyond it" {
   expect tester.cables_in(5) == ["10/3", "10/3"]
   tester.expect_printed([
     "5 flags.",
-    "240 V 8 2 30.00 appliance 30.3 cu in",
+    "A19 appliance 8 2 30.00 appliance 30.3 cu in",
     "J20 junction 4 1 12.50",
   ])
 }
@@ -573,7 +581,7 @@ test "case 6: a freezer, on its own breaker and then on the bedroom's" {
   tester.expect_printed([
     "5 flags.",
     `4 Panel-A19 12/2 18'8"`,
-    "A19 Freezer, 600 VA, 120 V 3 1 13.50 1-gang 18 cu in Hall",
+    "A19 appliance 3 1 13.50 1-gang 18 cu in Hall: Freezer, 600 VA, 120 V",
     `Hall: 5'6" of wall is out of reach of an outlet.`,
     "and leg B 1,600 VA.",
   ])
