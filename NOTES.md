@@ -1,7 +1,11 @@
 # Notes
 
 ## Open questions
-None.
+- **What should happen to a pick that's too small?** The ticket for picks lets me pick any size in stock
+  and has the table give it, but rule 5 says that I'm never told to use a box that's too small. A box
+  can also outgrow its pick later, as with one more cable. For now rule 5 wins: the pick is kept and
+  flagged, and until it fits again the program chooses the box, with no star. Should `b` refuse such a
+  size, or an outgrown pick be dropped?
 
 ## Rules that must always hold
 1. A stretch of a room's wall is shown as a gap exactly when no outlet is within my limit of it,
@@ -24,6 +28,9 @@ None.
     appliance gets both hots, and a neutral if it needs one.
 11. Two breakers never take one space, or a space that the panel lacks, without a flag.
 12. The two legs' totals add up to the schedule's load.
+13. Picking a size changes no cable, no count of wires and no other box.
+14. The totals of boxes always agree with the table's rows.
+15. A job with no picks has the same tables as it had before there were picks.
 
 ## Other rules
 The house:
@@ -103,6 +110,23 @@ Boxes:
 - A box's count, volume and size are guesses if it has no cable yet, or has one that's marked `?`.
   It keeps its size, which is marked `?` and totaled apart from the rest.
 - A new box's number is one more than the highest in the job.
+
+Picks:
+- `b` lists the stock for the box's kind, as my limits give it. Its answer starts blank, even if the box
+  has a pick. `22.50` is the same size as `22.5`. After a refusal the question stays open.
+- Picking a size, or handing it back, is one change to undo. An answer that leaves the pick as it was
+  isn't a change.
+- A pick that's smaller than its box needs is flagged and isn't used, even if that need is a guess. It's
+  kept, and is used again once it fits.
+- A picked size has a star in the boxes' table and under the plan, and a line above the table then says
+  what that means. The totals count it with the others of its kind and size, with no star.
+- A pick doesn't settle a guess. Such a box is shown as `1-gang 22.5 cu in*?`, and is totaled with the
+  guesses.
+- A pick stays with its box, and goes when that's deleted. It's dropped when its size leaves the stock
+  for its kind, or when the box becomes another kind, even one that stocks the same size. That happens
+  when a switch is added or taken away, or an appliance goes between 120 V and 240 V. One undo brings
+  back both.
+- A file with a pick that isn't in its own stock is refused. The program never writes one.
 
 Tables:
 - The boxes' table gives an appliance's name, load and supply after its room, so that the sizes stay in
