@@ -7,16 +7,17 @@ import ./suiting { takes_two_hots }
 pub data Fill {
   insulated: Int,
   grounds: Int,
-  needed: Int,     // In hundredths of a cubic inch, as a Volume's units are.
-  size: Volume?,   // None if no box in stock will do.
+  needed: Int,  // In hundredths of a cubic inch, as a Volume's units are.
+  size: Volume?,  // None if no box in stock will do.
   is_known: Bool,  // All of this is a guess if the box has no cable yet, or one that's a guess.
+  is_picked: Bool = false,  // The size is the user's pick, which it never is if that's too small.
 }
 
 // `gauge` is that of the box's circuit, which counts even before a cable gets there.
 pub fn fill_of(box: WiringBox, gauge: Gauge, cables: [Cable], limits: Limits) -> Fill {
   claim counts_every_wire(result, box, cables)
   claim has_exact_volume(result, box, gauge, cables, limits)
-  claim has_smallest_box(result, box.device, limits)
+  claim has_right_size(result, box, limits)
   claim result.is_known == has_only_known_cables(box, cables)
 
   end = End.box(box.number)
@@ -53,9 +54,11 @@ pub fn fill_of(box: WiringBox, gauge: Gauge, cables: [Cable], limits: Limits) ->
     == 4 * whole_allowances(box.device, grounds, limits) + extra_grounds
   prove holds_all(needed, box, largest_gauge, cables, limits)
   prove not holds_all(needed - 1, box, largest_gauge, cables, limits)
-  size = stock_for(box.device, limits).filter(volume => volume.units >= needed).min()
+  large_enough = stock_for(box.device, limits).filter(volume => volume.units >= needed)
+  is_picked = box.pick is some(pick) and large_enough.has(pick)
+  size = if is_picked { box.pick } else { large_enough.min() }
   is_known = grounds > 0 and cables.all(cable => cable.is_known or not cable.touches(end))
-  Fill { insulated, grounds, needed, size, is_known }
+  Fill { insulated, grounds, needed, size, is_known, is_picked }
 }
 
 // An allowance is the room that one of the box's largest conductors takes.
@@ -127,8 +130,17 @@ pub spec fn has_exact_volume(
     }
 }
 
+// The box is the one that was picked, if that's in stock and large enough, and else the smallest.
+pub spec fn has_right_size(fill: Fill, box: WiringBox, limits: Limits) -> Bool {
+  if box.pick is some(pick) and is_stocked(pick, box.device, limits) and pick.units >= fill.needed {
+    fill.is_picked and fill.size == pick
+  } else {
+    not fill.is_picked and has_smallest_box(fill, box.device, limits)
+  }
+}
+
 // The box is the smallest in stock that's large enough, and there's one unless all are too small.
-pub spec fn has_smallest_box(fill: Fill, device: Device, limits: Limits) -> Bool {
+spec fn has_smallest_box(fill: Fill, device: Device, limits: Limits) -> Bool {
   match fill.size {
     some(size) => is_stocked(size, device, limits)
       and size.units >= fill.needed

@@ -19,9 +19,9 @@ fn cable(from: End, to: BoxNumber, conductors: Size, gauge: Gauge = :awg_14) -> 
 }
 
 // The fill of box 1.
-fn fill(device: Device, cables: [Cable], limits: Limits = Limits {}) -> Fill {
+fn fill(device: Device, cables: [Cable], limits: Limits = Limits {}, pick: Volume? = none) -> Fill {
   fill_of(
-    WiringBox { number: 1, at: Point { x: 0, y: 0 }, circuit: 1, device },
+    WiringBox { number: 1, at: Point { x: 0, y: 0 }, circuit: 1, device, pick },
     :awg_14,
     cables,
     limits,
@@ -73,4 +73,15 @@ test "each device has its own stock, and each gauge its own volume" {
   ]
   expect devices.map(device => fill(device, []).size) == [18, 18, 44, 60, 15.5, 21]
   expect Gauge.all.map(gauge => Limits {}.volume_of(gauge)) == [200, 225, 250, 300, 500]
+}
+
+test "a pick is used so long as it's large enough, to the hundredth" {
+  cables = [cable(:panel, 1, 2), cable(:box(1), 2, 2)]
+  limits = Limits { one_gang_boxes: [22.5, 15.99, 16, 18] }
+  chosen = fill(outlet, cables, limits)
+  expect chosen.size == 16 and not chosen.is_picked
+
+  pick: Volume = each(16, 18, 22.5)
+  expect fill(outlet, cables, limits, pick) == Fill { ..chosen, size: pick, is_picked: true }
+  expect fill(outlet, cables, limits, 15.99) == chosen
 }

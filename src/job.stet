@@ -1,7 +1,7 @@
 // One house with its markup. This is all that the user enters, and the rest is worked out from it.
 import json { Json }
 import ./grid { Point, Side }
-import ./limits { Gauge, Limits }
+import ./limits { Gauge, Limits, Volume }
 import ./plan { Plan }
 
 pub type BoxNumber = Int where 1 <= it <= 1_000_000_000
@@ -31,7 +31,13 @@ pub type Device =
   | junction
   | appliance(wall: Side, Appliance)
 
-pub data WiringBox { number: BoxNumber, at: Point, circuit: CircuitNumber, device: Device }
+pub data WiringBox {
+  number: BoxNumber,
+  at: Point,
+  circuit: CircuitNumber,
+  device: Device,
+  pick: Volume? = none,  // The size that the user picked. If it's none, the program chooses.
+}
 
 pub table Rating | amps: Int | gauge: Gauge {
   amps_15        | 15        | :awg_14

@@ -162,6 +162,6 @@ fn read_stock(text: Str) -> List<Volume> {
   sizes
 }
 
-fn volume_text(volume: Volume) -> Text { volume.text().without_trailing_zeros() }
+pub fn volume_text(volume: Volume) -> Text { volume.text().without_trailing_zeros() }
 
 fn stock_text(sizes: [Volume]) -> Text { sizes.map(size => volume_text(size)).join(" ") }

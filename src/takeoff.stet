@@ -3,12 +3,12 @@ import ./branches { Branch, are_branches_of, find_branches, is_sound_branch }
 import ./cables { Cable, cables_of, ends_at, has_cable_for_each_run, has_right_gauge }
 import ./coverage { Coverage }
 import ./fill {
-  Fill, counts_every_wire, fill_of, has_exact_volume, has_only_known_cables, has_smallest_box,
+  Fill, counts_every_wire, fill_of, has_exact_volume, has_only_known_cables, has_right_size,
   holds_all, is_in_box,
 }
 import ./grid { Point }
 import ./job { CircuitNumber, Group, Job, RoomLabel, end_of, gauge_for, is_well_formed }
-import ./limits { Gauge }
+import ./limits { Gauge, Volume }
 import ./rooms { Rooms, room_of }
 import ./schedule { Breaker, Legs, breakers_of, is_schedule_of, legs_of, takes_space }
 import ./suiting { is_suited, suits }
@@ -28,6 +28,7 @@ pub type Flag =
   | no_lamp(box: Size, Group)
   | split_group(box: Size, Group)
   | overfull(box: Size)
+  | pick_too_small(box: Size, pick: Volume)
   | too_many_conductors(run: Size)
   | overloaded(breaker: Size)
   | no_space(breaker: Size)
@@ -40,6 +41,7 @@ pub fn Flag.box(self) -> Size? {
   match self {
     :feed(box) | :unsuited(box, _) | :shared_breaker(box, _) | :overfull(box) => box
     :no_switch(box, _) | :no_lamp(box, _) | :split_group(box, _) => box
+    :pick_too_small(box, _) => box
     :wiring_loop(_) | :too_many_conductors(_) | :overloaded(_) | :no_space(_) => none
     :shared_space(_, _) | :loose_end(_) | :open_room(_) | :gap(_) => none
   }
@@ -123,6 +125,9 @@ pub fn Takeoff.of(job: Job) -> Takeoff {
     }
   }
 
+  // I'm never given another size than the one that I picked without a flag, or flagged in vain.
+  claim flags_unused_picks(job, result.fills, result.flags)
+
   // A box's size is marked as a guess, unless its cables are worked out.
   claim every i in 0..job.boxes.size {
     if result.fills[i].is_known { is_worked_out(job, result.cables, i) }
@@ -194,6 +199,14 @@ spec fn flags_missing_spaces(job: Job, breakers: [Breaker], flags: [Flag]) -> Bo
   }
 }
 
+spec fn flags_unused_picks(job: Job, fills: [Fill], flags: [Flag]) -> Bool {
+  fills.size == job.boxes.size and every i in 0..fills.size {
+    every pick: Volume {
+      flags.has(:pick_too_small(i, pick)) == (job.boxes[i].pick == pick and fills[i].size != pick)
+    }
+  }
+}
+
 spec fn is_wired_to_unsuited(job: Job, feeds: [Feed], box: Int, breaker: CircuitNumber) -> Bool {
   0 <= box < min(feeds.size, job.boxes.size)
     and feeds[box] == :fed(breaker)
@@ -204,7 +217,7 @@ spec fn has_fill_for_each_box(job: Job, cables: [Cable], fills: [Fill]) -> Bool 
   fills.size == job.boxes.size and every i, box in job.boxes {
     counts_every_wire(fills[i], box, cables)
       and has_exact_volume(fills[i], box, gauge_for(job, box.circuit), cables, job.limits)
-      and has_smallest_box(fills[i], box.device, job.limits)
+      and has_right_size(fills[i], box, job.limits)
       and fills[i].is_known == has_only_known_cables(box, cables)
   }
 }
@@ -234,6 +247,7 @@ fn all_flags(
   breakers: [Breaker],
 ) -> List<Flag> {
   proved require feeds.size == job.boxes.size,
+    fills.size == job.boxes.size,
     are_branches_of(job, branches),
     is_schedule_of(job, breakers)
   claim every i in 0..feeds.size {
@@ -248,6 +262,7 @@ fn all_flags(
   }
 
   claim every i in 0..fills.size { result.has(:overfull(i)) == (fills[i].size is none) }
+  claim flags_unused_picks(job, fills, result)
   claim every gap in 0..coverage.gaps.size { result.has(:gap(gap)) }
   claim every i in 0..job.labels.size {
     result.has(:open_room(i)) == is_left_outdoors(job.labels[i], job, coverage.rooms)
@@ -265,6 +280,7 @@ fn all_flags(
     loop_flags(branches),
     group_flags(job, branches),
     limit_flags(job, cables, fills, breakers),
+    pick_flags(job, fills),
     shared_space_flags(breakers),
     open_room_flags(job, coverage.rooms),
     wall_flags(job, coverage),
@@ -446,6 +462,21 @@ fn limit_flags(job: Job, cables: [Cable], fills: [Fill], breakers: [Breaker]) ->
   for index, breaker in breakers {
     if breaker.load > breaker.max_load { flags.push(:overloaded(index)) }
     if breaker.circuit.last_space() > job.limits.panel_spaces { flags.push(:no_space(index)) }
+  }
+
+  flags
+}
+
+fn pick_flags(job: Job, fills: [Fill]) -> List<Flag> {
+  require fills.size == job.boxes.size
+  claim every flag in result { flag is :pick_too_small(_, _) }
+  claim flags_unused_picks(job, fills, result)
+
+  var flags = List<Flag>()
+  for index, box in job.boxes {
+    if box.pick is some(pick) and fills[index].size != pick {
+      flags.push(:pick_too_small(index, pick))
+    }
   }
 
   flags

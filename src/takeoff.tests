@@ -44,6 +44,17 @@ test "a cable or a box that isn't in stock is flagged" {
   expect flags_of(Job { ..job, limits: Limits { ceiling_boxes: [7.99] } }) == [:overfull(2)]
 }
 
+test "a pick is flagged just when it's too small, whether or not another box will do" {
+  var job = in_a_row([outlet, outlet])  // They need 16 and 12 cubic inches.
+  job.limits.one_gang_boxes = [12, 18]
+  for edit box in job.boxes { box.pick = 12 }
+  expect flags_of(job) == [:pick_too_small(0, 12)]
+  expect Takeoff.of(job).fills.map(fill => fill.size) == [18, 12]
+
+  job.limits.one_gang_boxes = [12]
+  expect flags_of(job) == [:overfull(0), :pick_too_small(0, 12)]
+}
+
 test "a breaker may be loaded up to its limit" {
   expect flags_of(in_a_row(List.filled(8, outlet))).is_empty()
   nine = in_a_row(List.filled(9, outlet))

@@ -3,6 +3,7 @@ import ./cables { guess_mark }
 import ./conductors { Conductor }
 import ./grid { Point, feet_and_inches }
 import ./job { Job, group_letter }
+import ./limit_entry { volume_text }
 import ./limits { CubicInches }
 import ./takeoff { Flag, Takeoff }
 import ./fill { Fill, shape_of }
@@ -57,6 +58,10 @@ pub fn explain(flag: Flag, job: Job, takeoff: Takeoff) -> (Point?, Text) {
     :overfull(box) => {
       (needed, shape) = (volume_needed(takeoff.fills[box]), shape_of(job.boxes[box].device))
       about_box(job, box, "needs {needed} cu in, and no {shape} box in stock is that large")
+    }
+    :pick_too_small(box, pick) => {
+      needed = volume_needed(takeoff.fills[box])
+      about_box(job, box, "needs {needed} cu in, so your pick of {volume_text(pick)} is too small")
     }
     :wiring_loop(run) => about_run(takeoff, run, "closes a loop, so its branch can't be worked out")
     :too_many_conductors(run) => {
