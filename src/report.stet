@@ -5,7 +5,7 @@ import ./cables { guess_mark, totals }
 import ./fill { Fill, shape_of }
 import ./grid { Point, feet_and_inches, squares_as_length }
 import ./job { Device, Job, WiringBox }
-import ./limit_entry { Limit }
+import ./limit_entry { Limit, volume_text }
 import ./limits { Limits }
 import ./takeoff { Takeoff }
 import ./wording { conductor_list, explain, volume_needed }
@@ -179,7 +179,7 @@ pub fn box_sheet(job: Job, takeoff: Takeoff) -> Sheet {
   var counts = Map<Text, Int>(), rows = List<(List<Text>, Point?)>()
   for index, box in job.boxes {
     fill = takeoff.fills[index]
-    counts.increment(box_to_use(box.device, fill))
+    counts.increment(box_to_buy(box.device, fill))
 
     // An appliance's details come last, so that they don't push the sizes off the screen.
     var place = takeoff.coverage.place_name(box.at)
@@ -204,13 +204,24 @@ pub fn box_sheet(job: Job, takeoff: Takeoff) -> Sheet {
     summary.push("? marks a guess: a box that isn't on a sound branch may need more room.")
   }
 
+  if takeoff.fills.any(fill => fill.is_picked) { summary.push("* marks a size that you picked.") }
+
   sheet("Boxes", summary, box_columns, rows)
 }
 
 pub fn box_to_use(device: Device, fill: Fill) -> Text {
-  (shape, mark) = (shape_of(device), guess_mark(fill.is_known))
-  size = fill.size else return "{shape}, none in stock{mark}"
-  "{shape} {size.text().without_trailing_zeros()} cu in{mark}"
+  star = if fill.is_picked { "*" } else { "" }
+  kind_and_size(device, fill) + star + guess_mark(fill.is_known)
+}
+
+// The totals don't say who chose a size.
+fn box_to_buy(device: Device, fill: Fill) -> Text {
+  kind_and_size(device, fill) + guess_mark(fill.is_known)
+}
+
+fn kind_and_size(device: Device, fill: Fill) -> Text {
+  size = fill.size else return "{shape_of(device)}, none in stock"
+  "{shape_of(device)} {volume_text(size)} cu in"
 }
 
 // There's a row for each Limit.

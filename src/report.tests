@@ -113,6 +113,26 @@ fn cells_of(row: Row) -> List<Text> {
   row.text.split_text("  ").map(cell => "{cell.trim()}").filter(cell => not cell.is_empty())
 }
 
+test "a pick has a star in its row and none in the totals, and doesn't settle a guess" {
+  outlet = Device.outlet(:north)
+  var job = wired([(1, outlet), (1, outlet), (1, outlet), (1, outlet)], [(0, 1), (1, 2)])
+  job.boxes[0].pick = 18
+  job.boxes[2].pick = 18
+  boxes = box_sheet(job, Takeoff.of(job))
+  expect boxes.rows.map(row => cells_of(row)[5])
+    == ["1-gang 18 cu in*", "1-gang 18 cu in", "1-gang 18 cu in*?", "1-gang 18 cu in?"]
+  expect boxes.summary[..2] == ["2  1-gang 18 cu in", "2  1-gang 18 cu in?"]
+  expect boxes.summary.last() == "* marks a size that you picked."
+}
+
+test "a pick that's too small is flagged, and has no star" {
+  var job = hall()
+  job.boxes[1].pick = 18
+  takeoff = Takeoff.of(job)
+  expect printout(job, takeoff).contains("S2 needs 20.25 cu in, so your pick of 18 is too small.")
+  expect box_sheet(job, takeoff) == box_sheet(hall(), Takeoff.of(hall()))
+}
+
 // A cable as it's printed, such as "O1-S2  14/3?".
 data PrintedCable { ends: List<Text>, awg: Int, conductors: Int, is_guess: Bool }
 
