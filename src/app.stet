@@ -195,7 +195,7 @@ pub fn App.set_up_circuit(edit self, circuit: Circuit) {
 
 // Returns false if the text is refused.
 pub fn App.enter_limit(edit self, limit: Limit, text: Str) -> Bool {
-  @change((edit job) => limit.enter(text, edit job.limits))
+  @change((edit job) => editing.enter_limit(edit job, limit, text))
 }
 
 pub fn App.start_stroke(edit self, stroke: Stroke) { @tool = :stroke(stroke, @cursor) }

@@ -1,11 +1,13 @@
 // The changes that can be made to a job. Each may leave it half changed or unsound, so make it on a
 // copy, and keep that only if it passes `Job.check`.
 import ./coverage { Coverage }
+import ./fill { shape_of }
 import ./grid { Area, Point, Side }
 import ./job {
   Appliance, BoxNumber, Circuit, CircuitNumber, Device, End, Group, Job, RoomLabel, Run, WiringBox,
   are_exempt, refuse,
 }
+import ./limit_entry { Limit }
 import ./plan { Plan }
 import ./rooms { Rooms }
 import ./routes { routes_of }
@@ -69,7 +71,7 @@ pub fn add_outlet(edit job: Job, at: Point, circuit: CircuitNumber) {
 // If there's a switch here already, the new one shares its box.
 pub fn add_switch(edit job: Job, at: Point, circuit: CircuitNumber, group: Group) {
   if edit job.box_at(at) is some(box) and box.device is :switches(wall, groups) {
-    box.device = :switches(wall, groups + [group])
+    refit(edit box, :switches(wall, groups + [group]))
     return
   }
 
@@ -79,11 +81,17 @@ pub fn add_switch(edit job: Job, at: Point, circuit: CircuitNumber, group: Group
 // If there's an appliance here already, it keeps its number, wall, circuit and runs.
 pub fn set_appliance(edit job: Job, at: Point, circuit: CircuitNumber, appliance: Appliance) {
   if edit job.box_at(at) is some(box) and box.device is :appliance(wall, _) {
-    box.device = :appliance(wall, appliance)
+    refit(edit box, :appliance(wall, appliance))
     return
   }
 
   add_box(edit job, at, circuit, :appliance(wall_beside(job, at, :north), appliance))
+}
+
+// A pick is for one kind of box, so it goes if the new device takes another.
+fn refit(edit box: WiringBox, take device: Device) {
+  if shape_of(device) != shape_of(box.device) { box.pick = none }
+  box.device = device
 }
 
 // Looks toward `first`, and then clockwise.
@@ -147,6 +155,14 @@ pub fn set_up_circuit(edit job: Job, circuit: Circuit) {
   job.circuits.sort_by(each => each.number)
 }
 
+// A size that leaves the stock takes its picks with it.
+pub fn enter_limit(edit job: Job, limit: Limit, text: Str) {
+  limit.enter(text, edit job.limits)
+  for edit box in job.boxes {
+    if box.has_unstocked_pick(job.limits) { box.pick = none }
+  }
+}
+
 // In a box of several switches, this changes the last one.
 pub fn set_group(edit job: Job, at: Point, group: Group) {
   edit box = job.box_at(at) else refuse(no_box)
@@ -189,7 +205,7 @@ pub fn remove_at(edit job: Job, at: Point) {
 
   edit box = job.box_at(at) else return remove_run_or_label(edit job, at)
   if box.device is :switches(wall, groups) and groups.size > 1 {
-    box.device = :switches(wall, copy groups[..groups.size - 1])
+    refit(edit box, :switches(wall, copy groups[..groups.size - 1]))
     return
   }
 

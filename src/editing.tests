@@ -1,4 +1,5 @@
-import ./job { Refusal }
+import ./job { Refusal, Supply }
+import ./limits { Volume }
 import ./samples { plan_of }
 
 const corner = Point { x: 1, y: 1 }
@@ -122,4 +123,39 @@ test "the check refuses a run that leads nowhere, or is there twice" {
   expect Job { ..job, runs: [home_run, Run { from: :box(1), to: :panel }] }.check() fails Refusal {
     ..,
   }
+}
+
+test "a pick is dropped just when its box becomes another kind, even one that stocks its size" {
+  var job = room()
+  job.limits.two_gang_boxes = [22.5]
+  job.limits.appliance_boxes = [22.5]
+  add_switch(edit job, corner, 1, 1)
+  job.boxes[0].pick = 22.5
+  add_switch(edit job, corner, 1, 2)
+  expect job.boxes[0].pick is none
+  job.boxes[0].pick = 22.5
+  remove_at(edit job, corner)
+  expect job.boxes[0].pick is none
+
+  (before, after, at) = (each(Supply.all), each(Supply.all), Point { x: 3, y: 1 })
+  set_appliance(edit job, at, 1, Appliance { name: "Oven", load: 900, supply: before })
+  job.boxes[1].pick = 22.5
+  set_appliance(edit job, at, 1, Appliance { name: "Range", load: 8000, supply: after })
+  expect (job.boxes[1].pick == 22.5) == (before.is_240 == after.is_240)
+}
+
+test "a size that leaves one kind's stock takes only that kind's picks of it" {
+  var job = room()
+  add_outlet(edit job, corner, 1)
+  add_outlet(edit job, Point { x: 3, y: 1 }, 1)
+  add_box(edit job, middle, 1, :lamp(1))
+  picks: List<Volume> = [22.5, 20.3, 22.5]
+  for index, pick in picks { job.boxes[index].pick = pick }
+
+  enter_limit(edit job, :one_gang_boxes, "20.30 18")
+  expect job.boxes.map(box => box.pick) == [none, 20.3, 22.5]
+  job.check()
+
+  job.boxes[0].pick = 22.5
+  expect job.check() fails Refusal { message: "That size isn't in stock for O1." }
 }

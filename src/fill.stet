@@ -74,7 +74,7 @@ fn whole_allowances(device: Device, grounds: Int, limits: Limits) -> Int {
   for_device + limits.clamp_allowances + min(grounds, 1)
 }
 
-fn stock_for(device: Device, limits: Limits) -> List<Volume> {
+pub fn stock_for(device: Device, limits: Limits) -> List<Volume> {
   claim every size: Volume { result.has(size) == is_stocked(size, device, limits) }
 
   match device {

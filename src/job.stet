@@ -1,5 +1,6 @@
 // One house with its markup. This is all that the user enters, and the rest is worked out from it.
 import json { Json }
+import ./fill { stock_for }
 import ./grid { Point, Side }
 import ./limits { Gauge, Limits, Volume }
 import ./plan { Plan }
@@ -143,6 +144,10 @@ pub fn Appliance.description(self) -> Text {
 }
 
 pub fn WiringBox.name(self) -> Text { "{@device.letter()}{@number}" }
+
+pub fn WiringBox.has_unstocked_pick(self, limits: Limits) -> Bool {
+  @pick is some(pick) and not stock_for(@device, limits).has(pick)
+}
 
 pub fn Job.box_at(self, point: Point) -> edit WiringBox? {
   @boxes.first_where(box => box.at == point)
@@ -289,6 +294,8 @@ pub fn Job.check(self) {
     if Set.of(groups).size < groups.size {
       refuse("{name} would have two switches for the same lamps.")
     }
+
+    if box.has_unstocked_pick(@limits) { refuse("That size isn't in stock for {name}.") }
   }
 
   @check_runs()

@@ -167,6 +167,7 @@ test "a file that isn't a sound job is left alone" with scenarios {
     `{"panel":{"x":9223372036854775807,"y":0}}`,
     `{"runs":[{"from":"panel","to":{"box":1}}]}`,
     `{"limits":{"reach":0}}`,
+    `{"boxes":[{"number":1,"at":{"x":0,"y":0},"circuit":1,"device":"junction","pick":18}]}`,
     `{"plan":{"rows":["#"]},"boxes":[{"number":1,"at":{"x":0,"y":1},"circuit":1,"device":`
       + `{"appliance":["north",{"name":"","load":0,"supply":"volts_120"}]}}]}`,
   )
