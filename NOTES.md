@@ -120,6 +120,7 @@ Picks:
   kept, and is used again once it fits.
 - A picked size has a star in the boxes' table and under the plan, and a line above the table then says
   what that means. The totals count it with the others of its kind and size, with no star.
+- Under the plan, a line with a star wraps if it's too long for the screen.
 - A pick doesn't settle a guess. Such a box is shown as `1-gang 22.5 cu in*?`, and is totaled with the
   guesses.
 - A pick stays with its box, and goes when that's deleted. It's dropped when its size leaves the stock

@@ -198,6 +198,12 @@ pub fn App.enter_limit(edit self, limit: Limit, text: Str) -> Bool {
   @change((edit job) => editing.enter_limit(edit job, limit, text))
 }
 
+// Returns false if the answer is refused.
+pub fn App.pick_size(edit self, answer: Str) -> Bool {
+  at = @cursor
+  @change((edit job) => editing.pick_size(edit job, at, answer))
+}
+
 pub fn App.start_stroke(edit self, stroke: Stroke) { @tool = :stroke(stroke, @cursor) }
 
 pub fn App.start_move(edit self) {

@@ -1,13 +1,13 @@
 // The changes that can be made to a job. Each may leave it half changed or unsound, so make it on a
 // copy, and keep that only if it passes `Job.check`.
 import ./coverage { Coverage }
-import ./fill { shape_of }
+import ./fill { shape_of, stock_for }
 import ./grid { Area, Point, Side }
 import ./job {
   Appliance, BoxNumber, Circuit, CircuitNumber, Device, End, Group, Job, RoomLabel, Run, WiringBox,
   are_exempt, refuse,
 }
-import ./limit_entry { Limit }
+import ./limit_entry { Limit, parse_volume }
 import ./plan { Plan }
 import ./rooms { Rooms }
 import ./routes { routes_of }
@@ -153,6 +153,24 @@ pub fn set_up_circuit(edit job: Job, circuit: Circuit) {
   job.circuits.retain(other => other.number != circuit.number)
   if circuit != Circuit { number: circuit.number } { job.circuits.push(circuit) }
   job.circuits.sort_by(each => each.number)
+}
+
+// An empty answer hands the choice back to the program.
+pub fn pick_size(edit job: Job, at: Point, answer: Str) {
+  // Nothing changes but the pick of the box on that square.
+  claim identical(job, Job { ..old job, boxes: job.boxes })
+  claim job.boxes.size == (old job).boxes.size and every i, box in (old job).boxes {
+    job.boxes[i] == if box.at == at { WiringBox { ..box, pick: job.boxes[i].pick } } else { box }
+  }
+
+  edit box = job.box_at(at) else refuse(no_box)
+  size = parse_volume(answer)
+  is_in_stock = size is some(volume) and stock_for(box.device, job.limits).has(volume)
+  if not is_in_stock and not answer.is_empty() {
+    refuse("Enter a size in stock, or leave it blank.")
+  }
+
+  box.pick = size
 }
 
 // A size that leaves the stock takes its picks with it.

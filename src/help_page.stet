@@ -4,8 +4,7 @@ part of view
 const help_text = """
   MOVE     arrows     One square, which is 6 inches
            Shift      With an arrow, 2 feet. So are Home, End, Page Up and Down
-           Tab        To the next box. Shift-Tab goes back
-           z          Zoom out or in
+           Tab z      To the next box (Shift-Tab goes back), or zoom out or in
   HOUSE    w d e      Walls, doorway or erase: move to the far end, and Enter
                       Walls drawn corner to corner make a room
            n k        Name the room, or exempt it from the spacing rule
@@ -14,6 +13,7 @@ const help_text = """
            f          An appliance: set or change its name, load and supply
            l j p      A lamp, a junction box or the panel
            m r x      Move it, turn it to a corner's other wall, or delete it
+           b          Pick a box's size. A blank answer hands the choice back
   CIRCUITS [ ]        Choose the circuit that new boxes join
            a A        Put this box in it, or every box in a rectangle
            n r t      On page 3: name, rating, or two-pole for 240 V and back

@@ -150,9 +150,10 @@ fn read_yes_or_no(text: Str) -> Bool {
   }
 }
 
+pub fn parse_volume(text: Str) -> Volume? { Volume.of(try CubicInches.read(text)) }
+
 fn read_volume(text: Str) -> Volume {
-  if CubicInches.read(text) is some(number) and Volume.of(number) is some(volume) { return volume }
-  refuse("Enter cubic inches from 0.01 to 10000.")
+  parse_volume(text) else refuse("Enter cubic inches from 0.01 to 10000.")
 }
 
 // The sizes are separated by spaces. A comma alone isn't enough, since 20,3 may be meant as 20.3.
@@ -164,4 +165,4 @@ fn read_stock(text: Str) -> List<Volume> {
 
 pub fn volume_text(volume: Volume) -> Text { volume.text().without_trailing_zeros() }
 
-fn stock_text(sizes: [Volume]) -> Text { sizes.map(size => volume_text(size)).join(" ") }
+pub fn stock_text(sizes: [Volume]) -> Text { sizes.map(size => volume_text(size)).join(" ") }

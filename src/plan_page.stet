@@ -44,7 +44,15 @@ fn plan_page(edit screen: Screen) {
   cursor_keys(edit screen.app)
   if screen.app.tool is :idle and is_typed('n') { screen.prompt = Prompt { question: :room_name } }
   if screen.app.tool is :idle and is_typed('f') { screen.ask_about_appliance() }
+  if screen.app.tool is :idle and is_typed('b') { screen.ask_for_size() }
   if screen.app.tool is :idle { command_keys(edit screen.app) } else { tool_keys(edit screen.app) }
+}
+
+fn Screen.ask_for_size(edit self) {
+  match @app.job.box_at(@app.cursor) {
+    some(box) => @prompt = Prompt { question: :box_size(box) }
+    none => @app.notice = "There's no box here to pick a size for."
+  }
 }
 
 fn status_bar(app: App) {
@@ -107,13 +115,15 @@ fn describe_box(app: App, index: Size) -> (Text, Text) {
 // A flag on the box under the cursor takes the place of the second line.
 fn detail_lines(app: App) {
   (first, second) = describe_square(app)
-  if first.has('\n') {
-    ui.column(height: :at_most(3), () => ui.text(first))  // A long name gets a row more.
+  index = app.job.boxes.find_where(box => box.at == app.cursor)
+  has_star = index is some(box) and app.takeoff.fills[box].is_picked
+  if first.has('\n') or has_star {
+    // A long line gets a row more, so that its marks aren't cut off.
+    ui.column(height: :at_most(3), () => ui.text(first))
   } else {
     ui.label(first)
   }
 
-  index = app.job.boxes.find_where(box => box.at == app.cursor)
   match app.takeoff.flags.first_where(flag => index is not none and flag.box() == index) {
     some(flag) => ui.label(explain(flag, app.job.value, app.takeoff.value).1, style: warning_style)
     none => ui.label(second)

@@ -8,10 +8,13 @@ import extra/tui { Key, Style }
 import ./app { App, Command }
 import ./cables { guess_mark }
 import ./drawing { Viewport, Zoom }
+import ./fill { shape_of, stock_for }
 import ./grid { Area, Side, feet_and_inches, squares_as_length }
-import ./job { Appliance, Circuit, Job, Load, Supply, group_letter, is_well_formed }
+import ./job {
+  Appliance, Circuit, Device, Job, Load, Supply, WiringBox, group_letter, is_well_formed,
+}
 import ./job_file { file_name }
-import ./limit_entry { Limit }
+import ./limit_entry { Limit, stock_text }
 import ./report { Sheet, box_to_use }
 import ./wording { conductor_list, explain, volume_needed }
 
@@ -43,7 +46,7 @@ pub type RescueOutcome = kept(Path) | failed(system.FsError)
 
 // A question that's open in a dialog, with the answer so far.
 pub data Prompt { question: Question, answer: Text = "" }
-pub type Question = room_name | circuit_name(Circuit) | limit(Limit)
+pub type Question = room_name | circuit_name(Circuit) | limit(Limit) | box_size(WiringBox)
 
 const input_hints = "Enter accepts. Ctrl-U clears. Esc cancels."
 const warning_style = Style { color: :red, bold: true }
@@ -135,6 +138,7 @@ fn prompt_dialog(edit screen: Screen) {
   edit prompt = screen.prompt else return
   var is_closed = false
   ui.dialog("prompt", prompt.question.title(), width: :fixed(56), () => {
+    if prompt.question is :box_size(box) { stock_lines(box.device, screen.app.job.value) }
     if ui.text_input("answer", edit prompt.answer) {
       is_closed = prompt.question.answer(edit screen.app, prompt.answer.trim())
     }
@@ -146,12 +150,20 @@ fn prompt_dialog(edit screen: Screen) {
   if is_closed { screen.prompt = none }
 }
 
+fn stock_lines(device: Device, job: Job) {
+  stock = stock_for(device, job.limits)
+  sizes = if stock.is_empty() { "none" } else { stock_text(stock) }
+  ui.text("In stock, {shape_of(device)}: {sizes}")
+  ui.label("Leave it blank to have the program choose.")
+}
+
 // Returns false if the user should try another answer.
 fn Question.answer(self, edit app: App, answer: Str) -> Bool {
   match self {
     :room_name => app.perform(:name_room(answer))
     :circuit_name(circuit) => app.set_up_circuit(Circuit { ..circuit, name: answer })
     :limit(limit) => return app.enter_limit(limit, answer)
+    :box_size(_) => return app.pick_size(answer)
   }
 
   true
@@ -162,6 +174,7 @@ fn Question.title(self) -> Text {
     :room_name => "Name of this room"
     :circuit_name(circuit) => "Name of circuit {circuit.number}"
     :limit(limit) => limit.title
+    :box_size(box) => "Size of {box.name()}, cu in"
   }
 }
 

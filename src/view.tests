@@ -284,6 +284,30 @@ test "a load is a whole number from 1 to 100,000" {
   expect parse_load(each("", "0", "-5", "100001", "1.5", "5,0", ",", "9".repeat(30))) is none
 }
 
+test "b picks a box's size, and the same answer again is no change" {
+  var tester = Tester.with_lamp()
+  before = copy tester.screen.app.job.value
+  screen = tester.at(7, 8, "b")
+  expect screen.contains("Size of S2, cu in") and screen.contains("1-gang: 18 20.3 22.5")
+
+  // The plan's keys do nothing while the question is open.
+  expect tester.press("\x1b[A\x1b[6~\t 20.3 \r").contains("18.00 cu in, use 1-gang 20.3 cu in*")
+  _ = tester.press("b20.30\ru")
+  expect tester.screen.app.job.value == before
+}
+
+test "a box whose kind has no stock can't be given a size" {
+  var tester = Tester.with_room()
+  expect tester.at(3, 1, "sGsGsGsGsb").contains("In stock, 5-gang: none")
+  expect tester.press("60\r").contains("Enter a size in stock")
+}
+
+test "a long line under the plan keeps its star and its ?" {
+  var tester = Tester.with_room()
+  screen = tester.at(3, 1, "]".repeat(11) + "sGsGsGsb60\r")
+  expect screen.contains("in*?")
+}
+
 test "A puts the boxes of a rectangle in the current circuit" {
   var tester = Tester.with_lamp()
   _ = tester.at(1, 7, "]A")
@@ -304,10 +328,10 @@ test "the help fits on a screen of 80 by 24" {
   expect help_text.lines().all(line => screen.contains(line))
 }
 
-const any_keys: List<Text> = "wdeAfosljphrmaxgGkXctuUz[]<> 123456?n\r\t\x1b".char_list()
+const any_keys: List<Text> = "wdeAfbosljphrmaxgGkXctuUz[]<> 123456?n\r\t\x1b".char_list()
     .map(key => "{key}")
   + ["\x1b[A", "\x1b[B", "\x1b[C", "\x1b[D", "c\t\r", "\t\t", "\x1b[Cs", "\x1b[Bl"]
-  + ["fOven\r900\r\r", "\x1b[Cf\r900\r\x1b[B\r"]
+  + ["fOven\r900\r\r", "\x1b[Cf\r900\r\x1b[B\r", "b22.5\r", "\tb18\r"]
 
 test "no keys, on any screen, make a job that wouldn't open again or can't be undone" (
   choices: [u8; 40],
