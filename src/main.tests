@@ -158,6 +158,20 @@ test "--from copies a job, but never over another" with scenarios {
   })
 }
 
+test "a pick is saved, printed and copied by --from" with scenarios {
+  on_machine(() => {
+    write_file("a.json", cottage)
+    original = start("a.json")
+    press(original, right.repeat(20) + down.repeat(28) + "b22.5\r", "use 1-gang 22.5 cu in*")
+    expect quit(original) == 0 and quit(start("b.json --from a.json")) == 0
+
+    printed = run_command("a.json --print")
+    expect printed.stdout.contains("O7   outlet        6        2  18.00  1-gang 22.5 cu in*  ")
+    expect printed.stdout.contains("\n1  1-gang 22.5 cu in\n")
+    expect run_command("b.json --print") == printed
+  })
+}
+
 test "a file that isn't a sound job is left alone" with scenarios {
   contents = each(
     "shopping list",
