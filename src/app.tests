@@ -1,4 +1,6 @@
-import ./samples { Patch, generated_plan }
+import ./job { BoxNumber, Device, Supply }
+import ./limits { Volume }
+import ./samples { Patch, freezer, generated_plan, wired }
 
 // These reach a square beyond the house on each side.
 type Near = Int where -1 <= it <= 8
@@ -38,6 +40,84 @@ test "drawing exempts no floor that wasn't exempt, and leaves an untouched room 
       Set.of(app.squares_where(square => reached.has(square)).map(square => rooms.at(square)))
     for square in app.squares_where(square => before.is_exempt(square)) {
       expect app.is_exempt(square) or touched.has(rooms.at(square))
+    }
+  }
+}
+
+type Edit = pick(is_deep: Bool) | hand_back | perform(Command) | move | stock(Limit, has_deep: Bool)
+
+// The stocks that the boxes below can come from. Each starts with 50 and 70 cubic inches.
+const stocks: List<Limit> = [:one_gang_boxes, :two_gang_boxes, :ceiling_boxes, :appliance_boxes]
+
+fn stock_of(device: Device) -> Limit? {
+  match device {
+    :lamp(_) => :ceiling_boxes
+    :appliance(_, appliance) if appliance.supply != :volts_120 => :appliance_boxes
+    :switches(_, groups) if groups.size > 1 => if groups.size == 2 { :two_gang_boxes } else { none }
+    :junction => none
+    else => :one_gang_boxes
+  }
+}
+
+fn any_edit(choice: u8) -> Edit {
+  commands: List<Command> = [:switch, :remove, :turn, :set_circuit, :set_group]
+    + Supply.all.map(supply => Command.appliance(Appliance { name: "", load: 1, supply }))
+  edits: List<Edit> = [Edit.pick(false), :pick(true), :pick(true), :hand_back, :move]
+    + commands.map(command => Edit.perform(command))
+    + stocks.flat_map(limit => [Edit.stock(limit, false), :stock(limit, true)])
+  edits[choice % edits.size]
+}
+
+test "a box has its last pick, unless it has since changed kind or lost that size" (
+  steps: [(u8, u8); 40],
+) {
+  var job = wired([(1, :switches(:north, [1])), (1, :lamp(1)), (1, freezer)], [(0, 1), (1, 2)])
+  job.plan.build_walls(Area { left: 0, top: 2, right: 12, bottom: 2 })  // To turn to.
+  for limit in stocks { limit.enter("50 70", edit job.limits) }
+  var app = App.new(job), without_deep = Set<Limit>()
+
+  // Each pick is kept with the stock that it came from.
+  var picks = Map<BoxNumber, (Limit, Volume)>()
+  for (choice, place) in steps {
+    if app.job.boxes.is_empty() { return }
+    before = copy app.job.value
+    box = before.boxes[place % before.boxes.size]
+    app.go_to(box.at)
+    app.step_circuit(1)
+    app.step_group(1)
+    match any_edit(choice) {
+      :pick(is_deep) => {
+        _ = app.pick_size(if is_deep { "70" } else { "50" })
+        if stock_of(box.device) is some(limit) and not (is_deep and without_deep.has(limit)) {
+          picks[box.number] = (limit, if is_deep { 70 } else { 50 })
+        }
+      }
+      :hand_back => {
+        expect app.pick_size("")
+        _ = picks.swap_remove(box.number)
+      }
+      :perform(command) => app.perform(command)
+      :move => {
+        app.start_move()
+        app.move_cursor(:west, 1)
+        app.finish_tool()
+      }
+      :stock(limit, has_deep) => {
+        expect app.enter_limit(limit, if has_deep { "70 50" } else { "50" })
+        if has_deep { _ = without_deep.swap_remove(limit) } else { without_deep.add(limit) }
+      }
+    }
+
+    picks.retain((number, (limit, size)) => {
+      app.job.boxes.any(each => each.number == number and stock_of(each.device) == limit)
+        and not (size == 70 and without_deep.has(limit))
+    })
+
+    for each in app.job.boxes { expect each.pick == picks.get(each.number)?.1 }
+    if app.job.value != before {
+      var undone = copy app
+      undone.undo()
+      expect undone.job.value == before
     }
   }
 }

@@ -1,6 +1,7 @@
 import ./editing
 import ./grid { Area }
 import ./job { Appliance, Circuit, CircuitNumber, Rating }
+import ./limits { CubicInches }
 import ./samples { dryer, freezer, heater, wired }
 
 fn point(x: Int, y: Int) -> Point { Point { x, y } }
@@ -299,4 +300,58 @@ test "what's printed without a ? is still right once the wiring is mended" (
       expect line.contains("?") or flag_sheet(mended, after).text().contains(line)
     }
   }
+}
+
+// A drawn job whose boxes may each have any size in their stock picked.
+fn with_picks(job: Job, samples: [Sample], choices: [u8]) -> Job {
+  var picked = copy job
+  for index, sample in samples {
+    if sample.stock.get(choices[index] % 4) is some(size) {
+      editing.pick_size(edit picked, job.boxes[index].at, CubicInches.units(size).text())
+    }
+  }
+
+  picked
+}
+
+test "picks change only their own sizes, are never too small, and the totals agree with the rows" (
+  samples: [Sample; 8],
+  choices: [u8; 8],
+  parents: [[u8; 3]; 2],
+  faults: [Fault; 2],
+  rating: Rating,
+) {
+  runs = branch_runs(1, parents[0], faults[0]) + branch_runs(5, parents[1], faults[1])
+  var plain = wired(samples.map(sample => (CircuitNumber(1), sample.device)), runs)
+  plain.circuits = [Circuit { number: 1, rating, is_two_pole: each(false, true) }]
+  job = with_picks(plain, samples, choices)
+
+  (before, after) = (Takeoff.of(plain), Takeoff.of(job))
+  expect after.cables == before.cables and panel_sheet(job, after) == panel_sheet(plain, before)
+  expect after.flags.filter(flag => flag is not :pick_too_small(_, _)) == before.flags
+
+  (plain_boxes, boxes) = (box_sheet(plain, before), box_sheet(job, after))
+  expect not plain_boxes.text().contains("*")
+  var counts = Map<Text, Int>()
+  for index, sample in samples {
+    var expected = cells_of(plain_boxes.rows[index])
+    if sample.stock.get(choices[index] % 4) is some(size) {
+      needed = expected[4].trim_chars("?").replace(".", "").to_int() else panic("a bad volume")
+      mark = if expected[4].ends_with("?") { "?" } else { "" }
+      if size >= needed {
+        expected[5] = "{sample.shape} {F64(size) / 100.0} cu in*{mark}"
+      }
+
+      expect flag_sheet(job, after).text().contains("{expected[0]} needs {expected[4]} cu in, so")
+        == (size < needed)
+    }
+
+    expect cells_of(boxes.rows[index]) == expected
+    counts.increment(expected[5].replace("*", ""))
+  }
+
+  totals = boxes.summary.filter(line => line.contains("  "))
+  expect totals == counts.keys().sorted().map(kind => "{counts[kind]}  {kind}")
+  expect boxes.summary.any(line => line.starts_with("*"))
+    == boxes.rows.any(row => row.text.contains("*"))
 }
