@@ -474,6 +474,11 @@ fn pick_flags(job: Job, fills: [Fill]) -> List<Flag> {
 
   var flags = List<Flag>()
   for index, box in job.boxes {
+    invariant every i: Size, pick: Volume {
+      flags.has(:pick_too_small(i, pick))
+        == (i < index and job.boxes[i].pick == pick and fills[i].size != pick)
+    }
+
     if box.pick is some(pick) and fills[index].size != pick {
       flags.push(:pick_too_small(index, pick))
     }
