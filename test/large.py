@@ -28,23 +28,35 @@ for room in range(ROOMS * ROOMS):
     second = add_box(room, 1, 20, {"switches": ["west", [room + 1]]}, first)
     add_box(room, 12, 12, {"lamp": room + 1}, second)
 
-with open("large.json", "w") as file:
-    json.dump(
-        {
-            "plan": {"corner": {"x": CORNER, "y": CORNER}, "rows": rows},
-            "panel": {"x": 3, "y": 3},
-            "boxes": boxes,
-            "runs": runs,
-            "limits": {"panel_spaces": 800},
-        },
-        file,
-    )
 
-command = [os.environ["PROGRAM"], "large.json", "--print"]
-printed = subprocess.run(command, check=True, capture_output=True, timeout=60).stdout.decode()
+def printout():
+    job = {
+        "plan": {"corner": {"x": CORNER, "y": CORNER}, "rows": rows},
+        "panel": {"x": 3, "y": 3},
+        "boxes": boxes,
+        "runs": runs,
+        "limits": {"panel_spaces": 800},
+    }
+    with open("large.json", "w") as file:
+        json.dump(job, file)
+
+    command = [os.environ["PROGRAM"], "large.json", "--print"]
+    return subprocess.run(command, check=True, capture_output=True, timeout=60).stdout.decode()
+
+
+printed = printout()
 
 # Each room has 48 feet of wall, of which its one outlet reaches 12.
 assert "1,600 flags." in printed, printed[:500]
 assert printed.count("36'0\" of wall is out of reach") == 1600
 assert "800 circuits, 448,000 VA in all." in printed
 assert "14/3  1,600 runs" in printed
+
+# The same job, with a size picked for every box.
+for box in boxes:
+    box["pick"] = 22.5
+
+picked = printout()
+assert picked.split("\nBOXES\n")[0] == printed.split("\nBOXES\n")[0]
+assert "\nBOXES\n4800  1-gang 22.5 cu in\n1600  ceiling 22.5 cu in\nA box's" in picked
+assert picked.count("22.5 cu in*") == 6400
