@@ -1,5 +1,45 @@
 # Reviews
 
+## 2027-01-09, a second look (74b4ff6)
+One small bug: on a plan far larger than a house, a held key puts off the saves. No wrong figure or panic
+was found. The code is the same as for the review below, so its bug and its questions still stand.
+
+### What was tried
+All of it was on the release build, by its keys on a terminal or with `--print`.
+- **Figures:** 4,000 drawn houses, some at the sheet's edges, against a separate model of the gaps, each
+  run's path and length, the feet to buy, 240 V cables, suiting, loads, legs and spaces. They had 8,003
+  gaps and 30,365 runs, and all agreed.
+- **Edits:** 30 sessions of 150 random edits, each undone to its start and redone to its end. By hand,
+  walls over doorways and labels, a moved box with bends, a second home run, and an emptied circuit.
+- **Questions:** 33 odd answers for the limits, and stray keys or typing ahead in the questions of `f`.
+  A paste and function keys on the plan did no harm.
+- **Files:** JSON that isn't a job, misspelled or repeated fields, a name of 255 letters, a folder that's
+  missing or is moved away and back, and a write that's cut off by a limit on file size.
+- **Size:** with 460 boxes on 20 home runs, each at the limit on switches, an edit takes 10 ms.
+
+### Bugs
+1. **When keys come faster than they're handled, nothing is saved for seconds at a time.**
+   - Input: a job whose plan fills the sheet, 500 feet each way, with a wall every 12'6" in both
+     directions. Place about 180 junction boxes, and hold `u` for five seconds, at 30 keys a second.
+   - Right answer: a save every quarter of a second, as NOTES.md says under Files. By rule 6, no change
+     that's a second old is missing from the file.
+   - What it did: it saved at 0.3, 0.8, 2.3, 6.3 and 13.5 s, and the screen stood still in between. With
+     one room that fills the sheet, saves were up to 1.3 s apart.
+   - Work can be lost that way. On the first plan, press Right and `j` by turns at that rate for 20 s, and
+     send SIGTERM. The program ended 5 s later with no last save, so the file was as it had been 10 s before.
+   - It's unlikely to hurt you. A plan of 300 feet each way kept up, and so did the house with 460 boxes.
+
+### For the owner to decide
+1. **Should a new room wall up a doorway that it shares?** In the cottage, press `w` at x 0'0", y 14'6",
+   and Enter at x 16'6", y 22'6", to add a room on the south. The front door becomes wall, and nothing
+   says so. Spacing is then measured across it, so a gap beside a door can vanish, as one of 9 inches
+   did in another house. NOTES.md doesn't give this rule.
+2. **Should a ceiling of 9 inches be taken?** A length with no `'` is in inches, so `9` for the ceiling's
+   height is `0'9"`, which is below the outlets. Page 6 shows that, but there's no flag or `?`. The
+   cottage's order of 12/2 drops to 89 ft, where `9'` gives 112. `12` for the reach is one foot, too.
+3. **Should `n` start with the room's name?** On the plan its answer starts blank, so `n` and Enter in the
+   living room erase that name. On page 3, `n` starts with the circuit's name. `u` brings it back.
+
 ## 2027-01-09, after picks (b47fe76)
 One small bug: a guessed size can lose its `?` under the plan. No lost markup, panic or miscounted box
 was found. Positions below are in the example cottage.
