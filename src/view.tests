@@ -647,7 +647,7 @@ test "case 8: what f refuses" {
   expect tester.screen.app.job.boxes.size == 18
 }
 
-// The rest of these are the cases of the ticket for picking a size.
+// These are the cases of the ticket for picking a size.
 
 // The totals, and the notes below them.
 fn Tester.box_summary(self) -> List<Text> {
@@ -766,4 +766,52 @@ test "a pick that its box outgrows is set aside, until it fits again" {
 
   tester.on_breaker(1, "rrrr")
   tester.expect_printed(["5 flags.", "O7 outlet 6 2 18.00 1-gang 18 cu in* Living room"])
+}
+
+// These are the cases of the ticket for five faults.
+
+fn Tester.draw_walls(edit self, from: (Int, Int), to: (Int, Int)) {
+  _ = @at(from.0, from.1, "w")
+  _ = @at(to.0, to.1, "\r")
+}
+
+fn Tester.flag_sentences(self) -> List<Text> {
+  (job, takeoff) = (@screen.app.job.value, @screen.app.takeoff.value)
+  takeoff.flags.map(flag => explain(flag, job, takeoff).1)
+}
+
+test "faults, case 1: a new room keeps the front door, even with a corner in it" {
+  (left, out_of_reach) = each((0, `44'0"`), (7, `38'6"`))
+  var tester = Tester.with_cottage()
+  flags = tester.flag_sentences()
+  tester.draw_walls((left, 29), (33, 45))
+  for x in 5..=10 {
+    expect tester.screen.app.job.plan.at(Point { x, y: 29 }) is :doorway
+  }
+
+  expect tester.flag_sentences()
+    == flags + ["Room 5: {out_of_reach} of wall is out of reach of an outlet."]
+}
+
+test "faults, case 2: the gap beside a doorway stays until a straight wall closes that" {
+  var tester = Tester.new()
+  tester.draw_walls((0, 0), (13, 13))
+  _ = tester.at(3, 13, "d")
+  _ = tester.at(7, 13, "\r")
+  _ = tester.at(1, 11, "o")
+  _ = tester.at(12, 2, "o")
+  tester.expect_printed(["3 flags.", `Room 1: 1'9" of wall`])
+
+  tester.draw_walls((0, 13), (13, 26))
+  tester.expect_printed(["4 flags.", `Room 1: 1'9" of wall`, `Room 2: 21'6" of wall`])
+
+  tester.draw_walls((3, 13), (7, 13))
+  tester.expect_printed(["3 flags.", `Room 2: 24'0" of wall`])
+}
+
+test "faults, case 3: drawing the bedroom's walls again changes nothing" {
+  var tester = Tester.with_cottage()
+  tester.draw_walls((33, 0), (61, 21))
+  expect tester.screen.app.job.value == Tester.with_cottage().screen.app.job.value
+  expect tester.press("u").contains("There's nothing to undo.")
 }
