@@ -44,6 +44,27 @@ test "drawing exempts no floor that wasn't exempt, and leaves an untouched room 
   }
 }
 
+// The claims take the plan as given too.
+test "a doorway goes just when it's erased, or one straight wall is drawn over it" (
+  patches: [Patch; 30],
+  steps: [(Stroke, Square, Square); 6],
+) {
+  var app = App.new(Job { plan: generated_plan(patches) })
+  for (stroke, from, to) in steps {
+    doorways = app.squares_where(square => app.job.plan.at(square) is :doorway)
+    app.go_to(point(from))
+    app.start_stroke(stroke)
+    app.go_to(point(to))
+    app.finish_tool()
+
+    closes = stroke is :erase or (stroke is :walls and (from.x == to.x or from.y == to.y))
+    covered = Area.between(point(from), point(to))
+    for square in doorways {
+      expect (app.job.plan.at(square) is :doorway) == not (closes and covered.has(square))
+    }
+  }
+}
+
 type Edit = pick(is_deep: Bool) | hand_back | perform(Command) | move | stock(Limit, has_deep: Bool)
 
 // The stocks that the boxes below can come from. Each starts with 50 and 70 cubic inches.

@@ -30,7 +30,9 @@ test "a plan agrees with a map of squares" (strokes: List<(Stroke, Near, Near, N
     for x in min(x1, x2)..=max(x1, x2) {
       for y in min(y1, y2)..=max(y1, y2) {
         match stroke {
-          :walls => if x == x1 or x == x2 or y == y1 or y == y2 { model[(x, y)] = :wall }
+          :walls => if x == x1 or x == x2 or y == y1 or y == y2 {
+            if x1 == x2 or y1 == y2 or model.get((x, y)) != :doorway { model[(x, y)] = :wall }
+          }
           :doorway => if model.get((x, y)) is some(:wall) { model[(x, y)] = :doorway }
           :erase => model[(x, y)] = :floor
         }
