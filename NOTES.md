@@ -31,6 +31,7 @@
 13. Picking a size changes no cable, no count of wires and no other box.
 14. The totals of boxes always agree with the table's rows.
 15. A job with no picks has the same tables as it had before there were picks.
+16. Drawing a room never takes away a doorway.
 
 ## Other rules
 The house:

@@ -50,6 +50,7 @@ pub fn Area.between(a: Point, b: Point) -> Area {
 
 pub fn Area.width(self) -> Int { @right - @left + 1 }
 pub fn Area.height(self) -> Int { @bottom - @top + 1 }
+pub fn Area.is_line(self) -> Bool { @width() == 1 or @height() == 1 }
 
 pub fn Area.has(self, point: Point) -> Bool {
   @left <= point.x <= @right and @top <= point.y <= @bottom

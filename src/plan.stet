@@ -57,9 +57,12 @@ pub fn Plan.bounds(self) -> Area? {
   Area.between(@corner, Point { x: @corner.x + width - 1, y: @corner.y + @rows.size - 1 })
 }
 
-// Builds walls around the edge of the area, which is one straight wall if the area is a line.
+// Builds walls around the edge of the area, which is one straight wall if the area is a line. Only
+// a straight wall fills a doorway.
 pub fn Plan.build_walls(edit self, area: Area) {
-  @repaint(area, (point, square) => if area.has_on_edge(point) { :wall } else { square })
+  @repaint(area, (point, square) => {
+    if area.has_on_edge(point) and (square is :floor or area.is_line()) { :wall } else { square }
+  })
 }
 
 pub fn Plan.open_doorway(edit self, area: Area) {

@@ -144,7 +144,7 @@ fn key_hints(app: App) -> Text {
 
 fn stroke_size(area: Area, is_outline: Bool) -> Text {
   (width, height) = (area.width(), area.height())
-  if width == 1 or height == 1 { return squares_as_length(max(width, height)) }
+  if area.is_line() { return squares_as_length(max(width, height)) }
   if not is_outline {
     return "{squares_as_length(width)} by {squares_as_length(height)}"
   }
