@@ -262,6 +262,15 @@ test "the README's example has these cables and boxes" with scenarios {
   })
 }
 
+test "a job that was saved with a ceiling of 9 inches prints as it is" with scenarios {
+  on_machine(() => {
+    saved = cottage.utf8_lossy().replace(`"ceiling_height": 96`, `"ceiling_height": 9`)
+    write_file("lot.json", saved)
+    printed = run_command("lot.json --print").stdout
+    expect printed.contains(" 0'9\"\n") and printed.contains("buy 89 ft")
+  })
+}
+
 test "the last change is saved before Ctrl-Z suspends the program" with scenarios {
   on_machine(() => {
     process = start("a.json")

@@ -815,3 +815,39 @@ test "faults, case 3: drawing the bedroom's walls again changes nothing" {
   expect tester.screen.app.job.value == Tester.with_cottage().screen.app.job.value
   expect tester.press("u").contains("There's nothing to undo.")
 }
+
+// Returns the screen as it is just after the answer.
+fn Tester.enter_limit(edit self, limit: Limit, answer: Str) -> Text {
+  @press("6\x1b[H" + down.repeat(Int(limit)) + "\r{clear}{answer}\r")
+}
+
+test "faults, cases 4 and 5: a bare number for a length is refused, and changes nothing" {
+  (limit, answer) = each(
+    (Limit.ceiling_height, "9"),
+    (Limit.reach, "12"),
+    (Limit.shortest_wall, "2"),
+    (Limit.outlet_height, "16"),
+    (Limit.switch_height, "4"),
+  )
+  var tester = Tester.with_cottage()
+  expect tester.enter_limit(limit, answer).contains(`Use ' for feet and " for inches, as in 6'3".`)
+  expect tester.press("{escape}u").contains("There's nothing to undo.")
+}
+
+test "faults, case 4: the cable to buy for a higher ceiling" {
+  (answer, feet) = each(("9'", [143, 54, 112]), (`108"`, [143, 54, 112]), ("8'6", [141, 52, 110]))
+  var tester = Tester.with_cottage()
+  _ = tester.enter_limit(:ceiling_height, answer)
+  totals = tester.printout().lines().filter(line => line.contains(" buy ")).map(line => "{line}")
+  for index, kind in ["14/2", "14/4", "12/2"] {
+    expect totals[index].starts_with(kind) and totals[index].contains("buy {feet[index]} ft")
+  }
+}
+
+test "faults, case 5: inches with their mark are taken, and so is a bare zero" {
+  var tester = Tester.with_cottage()
+  _ = tester.enter_limit(:outlet_height, `16"`)
+  expect tester.screen.prompt is none and tester.screen.app.job.limits.outlet_height == 16
+  _ = tester.enter_limit(:tail, "0")
+  expect tester.screen.prompt is none and tester.screen.app.job.limits.tail == 0
+}
