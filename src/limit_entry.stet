@@ -76,6 +76,11 @@ pub fn Limit.value_in(self, limits: Limits) -> Text {
 
 // Fails, and changes nothing, unless the text is a value that the limit can have.
 pub fn Limit.enter(self, text: Str, edit limits: Limits) {
+  // Nobody can tell if a bare number is feet or inches, so it never sets a length, except to zero.
+  claim text.has('\'') or text.has('"') or every at, length in lengths_in(limits) {
+    length == 0 or length == lengths_in(old limits)[at]
+  }
+
   match self {
     :reach => limits.reach = read_reach(text)
     :shortest_wall => limits.shortest_wall = read_inches(text)
@@ -109,6 +114,18 @@ pub fn Limit.enter(self, text: Str, edit limits: Limits) {
     :junction_boxes => limits.junction_boxes = read_stock(text)
     :appliance_boxes => limits.appliance_boxes = read_stock(text)
   }
+}
+
+spec fn lengths_in(limits: Limits) -> [Int] {
+  [
+    limits.reach,
+    limits.shortest_wall,
+    limits.ceiling_height,
+    limits.outlet_height,
+    limits.switch_height,
+    limits.panel_height,
+    limits.tail,
+  ]
 }
 
 // Reads 6', 6'3", 6' 3, 75" or 75.

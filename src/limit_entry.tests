@@ -11,6 +11,38 @@ test "a length is typed in feet, inches or both" {
   expect entered(:reach, "4'").reach == 48
 }
 
+type Feet = Int where 0 <= it <= 101
+type LooseInches = Int where 0 <= it <= 130
+
+// Returns the value as page 6 shows it, or none if the text is refused.
+fn shown_after(limit: Limit, text: Str) -> Text? {
+  limit.value_in(entered(limit, text) catch _ { return none })
+}
+
+test "every length is just what its marks say, and without one it can only be zero" (
+  feet: Feet,
+  inches: LooseInches,
+) {
+  lengths = Limit.all.filter(limit => limit.value_in(Limits {}).has('\''))
+  expect lengths.size == 7
+
+  answers: List<(Text, Int?)> = [
+    ("{feet}'", feet * 12),
+    ("{inches}\"", inches),
+    ("{feet}'{inches}", feet * 12 + inches),
+    ("{feet}' {inches}\"", feet * 12 + inches),
+    ("{inches}", if inches == 0 { 0 } else { none }),
+    ("0{feet}", if feet == 0 { 0 } else { none }),
+  ]
+  for limit in lengths {
+    least = if limit is :reach { 12 } else { 0 }
+    for (text, meant) in answers {
+      expect shown_after(limit, text)
+        == if meant is some(n) and least <= n <= 1200 { feet_and_inches(n) } else { none }
+    }
+  }
+}
+
 test "what isn't a value, or is out of range, is refused" {
   expect entered(
     :reach,
