@@ -140,14 +140,20 @@ fn parse_length(text: Str) -> Int? {
 
 fn parse_whole(text: Str) -> u32? { u32.of(try text.trim().parse_digits(10)) }
 
+fn read_length(text: Str) -> Int? {
+  inches = try parse_length(text)
+  if inches == 0 or text.has('\'') or text.has('"') { return inches }
+  refuse(`Use ' for feet and " for inches, as in 6'3".`)
+}
+
 fn read_reach(text: Str) -> Reach {
-  if parse_length(text) is some(inches) and Reach.of(inches) is some(reach) { return reach }
+  if read_length(text) is some(inches) and Reach.of(inches) is some(reach) { return reach }
   refuse(`Enter a length from 1' to 100', such as 6'3".`)
 }
 
 fn read_inches(text: Str) -> Inches {
-  if parse_length(text) is some(number) and Inches.of(number) is some(inches) { return inches }
-  refuse(`Enter a length up to 100', such as 1'4" or 16.`)
+  if read_length(text) is some(number) and Inches.of(number) is some(inches) { return inches }
+  refuse(`Enter a length up to 100', such as 1'4" or 16".`)
 }
 
 fn read_percent(text: Str) -> Percent { read_whole(text.trim_suffix("%"), 100) }

@@ -7,7 +7,7 @@ fn entered(limit: Limit, text: Str) -> Limits {
 }
 
 test "a length is typed in feet, inches or both" {
-  expect entered(:reach, each(`6'3"`, "6' 3", `75"`, "75", "5'15")).reach == 75
+  expect entered(:reach, each(`6'3"`, "6' 3", `75"`, "5'15")).reach == 75
   expect entered(:reach, "4'").reach == 48
 }
 
@@ -46,7 +46,7 @@ test "every length is just what its marks say, and without one it can only be ze
 test "what isn't a value, or is out of range, is refused" {
   expect entered(
     :reach,
-    each("", "'", "six", "-72", "11", "101'", "6.5'", "9".repeat(30)),
+    each("", "'", "six", "-72", "11", `11"`, "75", "101'", "6.5'", "9".repeat(30)),
   ) fails Refusal { .. }
   expect entered(:waste_percent, "101") fails Refusal { .. }
   expect entered(:awg_14_volume, each("0", "-2", "2.255")) fails Refusal { .. }
