@@ -1,49 +1,9 @@
 #!/usr/bin/env python3
 # Rescues a job on a real terminal and disk, where package.stet's limits are enforced too.
-import fcntl
-import json
 import os
-import select
-import struct
-import subprocess
-import termios
 import time
 
-PROGRAM = os.path.abspath(os.environ["PROGRAM"])
-
-
-class Window:
-    def __init__(self, path):
-        self.terminal, inside = os.openpty()
-        fcntl.ioctl(inside, termios.TIOCSWINSZ, struct.pack("HHHH", 24, 80, 0, 0))
-        self.process = subprocess.Popen(
-            [PROGRAM, path],
-            stdin=inside,
-            stdout=inside,
-            stderr=inside,
-            start_new_session=True,
-            preexec_fn=lambda: fcntl.ioctl(0, termios.TIOCSCTTY, 0),
-        )
-        os.close(inside)
-        self.press("", "1 Plan")
-
-    # Types the keys, and waits for the text to be drawn.
-    def press(self, keys, expected):
-        os.write(self.terminal, keys.encode())
-        drawn, deadline = b"", time.monotonic() + 20
-        while expected.encode() not in drawn:
-            assert time.monotonic() < deadline, f"it didn't show {expected}, but {drawn}"
-            if select.select([self.terminal], [], [], 0.1)[0]:
-                drawn += os.read(self.terminal, 65536)
-
-    def close(self):
-        os.close(self.terminal)
-        self.process.wait(timeout=20)
-
-
-def count_boxes(path):
-    with open(path) as file:
-        return len(json.load(file)["boxes"])
+from window import Window, count_boxes
 
 
 def new_job(folder, name):
