@@ -1,5 +1,6 @@
 // These tests run the real main on a simulated machine, where waiting takes no time.
 import sim
+import system { FakeDisk }
 import tasks
 import extra/tui
 import server/scenarios {
@@ -665,4 +666,70 @@ test "another program that's stuck in its own save doesn't keep a change out of 
     expect kept == ["L1"]
     expect quit(process) == 0 and saved_boxes("a.json") == ["L1"]
   })
+}
+
+// Runs the view and its saves as they run while keys are waiting, when no timer gets a turn.
+type Backlog { state: State, session: ui.Session }
+
+fn Backlog.new() -> Backlog {
+  state = State {
+    screen: Screen.new(Job {}),
+    file: JobFile.missing(),
+    rescue: Rescue.beside("a.json"),
+    saved_revision: 0,
+  }
+
+  Backlog { state, session: ui.Session.new((80, 24)) }
+}
+
+fn Backlog.press(edit self, keys: Str) {
+  @session.send_keys(keys, uses_alt: false)
+  _ = @session.render((edit provider) => with ui.View = edit provider {
+    view.show(edit @state.screen)
+    autosave(edit @state, "a.json")
+  })
+}
+
+// The last of these is a sequence that isn't any key.
+const backlog_keys: List<Text> = [
+  right,
+  "{right}j",
+  "{right}l",
+  "u",
+  "U",
+  "x",
+  "w{down}\r",
+  "n",
+  "\r",
+  "5",
+  "1",
+  "\x1b[99~",
+]
+
+type KeyMilliseconds = Int where 0 <= it <= 700
+
+test "whatever keys are waiting, a change that's a second old is in the file or the copy" (
+  steps: [(u8, KeyMilliseconds); 20],
+  is_spoiled: Bool,
+) with Fs, Disk, FileInfo, FileControl = FakeDisk.new() {
+  if is_spoiled { io.save("a.json", "mine") }
+  holder: Path = if is_spoiled { "a.rescue-1.json" } else { "a.json" }
+  var backlog = Backlog.new(), versions: List<(MonotonicTime, Job)> = [(Clock.monotonic(), Job {})]
+  for (choice, milliseconds) in steps {
+    backlog.press(backlog_keys[choice % backlog_keys.size])
+    versions.push((Clock.monotonic(), backlog.state.screen.app.job.value))
+    _ = tasks.sleep(Duration.from_ms(milliseconds))
+
+    now = Clock.monotonic()
+    owed = versions.find_last_where(((made_at, _)) => now - made_at >= 1s) else continue
+    saved = if io.exists(holder) { job_file.read(holder) } else { Job {} }
+    expect versions[owed..].any(((_, job)) => job == saved)
+  }
+}
+
+test "changes that come at once don't each wait for a save of their own"
+    with Fs, Disk, FileInfo, FileControl = FakeDisk.new() {
+  var backlog = Backlog.new()
+  backlog.press("j{right}".repeat(20))
+  expect backlog.state.screen.app.job.boxes.size == 20 and not io.exists("a.json")
 }
