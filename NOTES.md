@@ -17,8 +17,9 @@
 4. A box's count includes every conductor that enters it, with grounds and spares.
 5. I'm never told to use a box that's too small for what's in it. A size that's only a guess is
    marked `?`, wherever it's shown.
-6. My markup isn't lost. So long as a file can be written in the job's folder, any change that's a
-   second old is in the job's own file or in the rescue copy that the screen names.
+6. My markup isn't lost. However fast keys come, and so long as a file can be written in the job's
+   folder, any change that's a second old is in the job's own file or in the rescue copy that the
+   screen names.
 7. Within README.md's limit on switches, no other order of the switches on a home run takes fewer
    conductors, summed over its runs, or as few with a smaller largest cable.
 8. Within that limit, giving the groups other letters changes no cable's kind and no box's count.
@@ -137,8 +138,10 @@ Tables:
   you move down the table.
 
 Files:
-- A change is saved within a quarter of a second, at Ctrl-Z and at the end. A blank job has no file
-  until its first change. Undo goes back as far as when the job was opened.
+- A change is saved within a quarter of a second, or as soon after that as the key in hand is done,
+  however many more are waiting. It's also saved at Ctrl-Z and at the end.
+- A key that the program hasn't reached isn't a change yet, and is dropped at a signal.
+- A blank job has no file until its first change. Undo goes back as far as when the job was opened.
 - A save fails if another program's save of the same file holds it up for a fifth of a second.
 - A file that somebody else has put there isn't saved over, even if it holds the very same job. So to
   carry on from a rescue copy, quit before you move it into place.

@@ -7,6 +7,7 @@ import io
 import json
 import screen_io { ScreenIo }
 import system
+import tasks
 import terminal
 import extra/term_ui as ui
 import ./job { Job }
@@ -42,8 +43,13 @@ const save_interval = 250ms
 
 type Failure { message: Text }
 
-// `saved_revision` is the revision of the job that needs no saving.
-type State { screen: Screen, file: JobFile, rescue: Rescue, saved_revision: Int? }
+type State {
+  screen: Screen,
+  file: JobFile,
+  rescue: Rescue,
+  saved_revision: Int?,  // The revision of the job that needs no saving.
+  next_save: MonotonicTime = MonotonicTime.distant_past(),
+}
 
 fn State.is_saved(self) -> Bool { @saved_revision == @screen.app.revision }
 
@@ -76,8 +82,13 @@ fn State.keep_copy(edit self) -> RescueOutcome {
 fn autosave(edit state: State, path: Path) {
   claim after State.save(_, _) failed _ { Rescue.save called }
 
-  if state.is_saved() { return }
-  var is_due = ui.every("save", save_interval)
+  if state.is_saved() {
+    state.next_save = Clock.monotonic() + save_interval
+    return
+  }
+
+  // The timer gets no turn while keys are waiting, so the clock is read too.
+  var is_due = ui.every("save", save_interval) or Clock.monotonic() >= state.next_save
 
   // Ctrl-Z goes on to suspend the program, and the timer with it.
   ui.intercept_keys(event => {
@@ -90,6 +101,8 @@ fn autosave(edit state: State, path: Path) {
       rescued = state.keep_copy()
       state.screen.save_problem = SaveProblem { error, rescued }
     }
+
+    state.next_save = Clock.monotonic() + save_interval
   }
 }
 
@@ -149,6 +162,9 @@ fn run_on_screen(edit state: State, path: Path) -> ui.Ending {
     ui.run(edit state, options, (edit draft, edit provider) => with ui.View = edit provider {
       view.show(edit draft.screen)
       autosave(edit draft, path)
+
+      // At a signal, the keys that are waiting are dropped, to leave time for the last save.
+      if not tasks.yield_now() { ui.quit() }
     })
   }) catch e {
     fail Failure { message: "can't use the terminal: {e}" }
