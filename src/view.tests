@@ -851,3 +851,22 @@ test "faults, case 5: inches with their mark are taken, and so is a bare zero" {
   _ = tester.enter_limit(:tail, "0")
   expect tester.screen.prompt is none and tester.screen.app.job.limits.tail == 0
 }
+
+// The rows between the bar and the hints.
+fn rows_under_plan(screen: Str) -> List<Text> {
+  rows = screen.lines().map(line => "{line.trim_end()}")
+  bar = rows.find_last_where(row => row.starts_with(" [ Circuit")) else return []
+  rows[bar + 1..].filter(row => not row.starts_with("w walls"))
+}
+
+test "faults, case 7: a box's line wraps, and its size keeps its ?" {
+  (columns, keys, size) = each(
+    (80, "GsGsGsGs", "use 4-gang 60 cu in?"),
+    (40, "GsGsGsGs", "use 4-gang 60 cu in?"),
+    (60, "o", "use 1-gang 18 cu in?"),
+  )
+  var tester = Tester.with_cottage()
+  tester.session.resize((columns, 24))
+  rows = rows_under_plan(tester.at(16, 28, "]".repeat(9) + keys))
+  expect rows[0].contains("19 ") and rows[1..].any(row => row.ends_with(size))
+}
