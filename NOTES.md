@@ -33,6 +33,7 @@
 14. The totals of boxes always agree with the table's rows.
 15. A job with no picks has the same tables as it had before there were picks.
 16. Drawing a room never takes away a doorway.
+17. From 40 columns up, no guess is shown under the plan without its `?`.
 
 ## Other rules
 The house:
@@ -122,7 +123,6 @@ Picks:
   kept, and is used again once it fits.
 - A picked size has a star in the boxes' table and under the plan, and a line above the table then says
   what that means. The totals count it with the others of its kind and size, with no star.
-- Under the plan, a line with a star wraps if it's too long for the screen.
 - A pick doesn't settle a guess. Such a box is shown as `1-gang 22.5 cu in*?`, and is totaled with the
   guesses.
 - A pick stays with its box, and goes when that's deleted. It's dropped when its size leaves the stock
@@ -130,6 +130,12 @@ Picks:
   when a switch is added or taken away, or an appliance goes between 120 V and 240 V. One undo brings
   back both.
 - A file with a pick that isn't in its own stock is refused. The program never writes one.
+
+The plan's page:
+- Under the plan, a box's line wraps if it's too long for the screen, and never inside a figure. What the
+  box holds takes three rows at most, so a very long name is cut short.
+- Any other line there loses whole words or cables from its end, and ends in `…`. So from 40 columns up,
+  a size or a cable is shown whole, with its marks, or left out. A short screen leaves out whole rows.
 
 Tables:
 - The boxes' table gives an appliance's name, load and supply after its room, so that the sizes stay in

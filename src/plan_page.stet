@@ -11,6 +11,9 @@ const moves: List<(Side, Key, Key)> = [
 
 const long_step = 4
 
+// So that a very long name doesn't crowd out the plan or the box's figures.
+const most_description_rows = 3
+
 const commands: List<(Char, Command)> = [
   ('o', :outlet),
   ('s', :switch),
@@ -28,13 +31,18 @@ const commands: List<(Char, Command)> = [
 
 fn plan_page(edit screen: Screen) {
   ui.with_size((columns, rows) => {
-    screen.viewport.follow(screen.app.cursor, columns, rows)
-    ui.canvas((edit frame) => drawing.draw(edit frame, screen.app, screen.viewport))
-  })
+    // The bar and the hints take a row each. Details that don't fit are left out, since the
+    // ellipsis of a screen that's too full could land on a figure.
+    room = max(rows - 2, 0)
+    var details = detail_rows(screen.app, columns)
+    details.truncate(room)
 
-  status_bar(screen.app)
-  detail_lines(screen.app)
-  hint_line(screen.app, key_hints(screen.app))
+    screen.viewport.follow(screen.app.cursor, columns, room - details.size)
+    ui.canvas((edit frame) => drawing.draw(edit frame, screen.app, screen.viewport))
+    status_bar(screen.app)
+    for row in details { ui.label(row.text, style: row.style) }
+    hint_line(screen.app, key_hints(screen.app))
+  })
 
   if is_typed('z') {
     zoom = if screen.viewport.zoom is :close { Zoom.far } else { :close }
@@ -70,16 +78,22 @@ fn room_summary(app: App) -> Text {
   if room.is_measured { room.name } else { "{room.name} (exempt)" }
 }
 
-// Returns two lines about what's under the cursor. The first is broken in two for an appliance.
+fn detail_rows(app: App, columns: Size) -> List<Run> {
+  if app.job.boxes.find_where(box => box.at == app.cursor) is some(index) {
+    rows = describe_box(app.job.boxes[index], app.takeoff.fills[index], columns)
+    return rows.map(text => Run { text }) + [flag_or_cables(app, index, columns)]
+  }
+
+  (first, second) = describe_square(app)
+  [Run { text: shortened(first, " ", columns) }, Run { text: shortened(second, ", ", columns) }]
+}
+
+// Returns two lines about what's under the cursor, where there's no box.
 fn describe_square(app: App) -> (Text, Text) {
   (job, takeoff) = (app.job, app.takeoff)
   if job.panel == app.cursor {
     home_runs = job.runs.count(run => run.touches(:panel))
     return ("The panel, with {home_runs.with_noun("home run", "home runs")}", "")
-  }
-
-  if job.boxes.find_where(box => box.at == app.cursor) is some(index) {
-    return describe_box(app, index)
   }
 
   if takeoff.coverage.gaps.first_where(gap => gap.faces.any(face => face.at == app.cursor))
@@ -94,40 +108,38 @@ fn describe_square(app: App) -> (Text, Text) {
   )
 }
 
-fn describe_box(app: App, index: Size) -> (Text, Text) {
-  (box, fill) = (app.job.boxes[index], app.takeoff.fills[index])
-  cables = app.takeoff.cables.filter(cable => cable.touches(:box(box.number)))
+// Returns the rows of a box's line. An appliance's figures start a row of their own.
+fn describe_box(box: WiringBox, fill: Fill, columns: Size) -> List<Text> {
   wires = (fill.insulated + fill.grounds).with_noun("wire", "wires")
-  mark = guess_mark(fill.is_known)
-  (holds, gap) = if box.device is :appliance(_, appliance) {
-    (appliance.description(), "\n")
+  count = "{wires}{guess_mark(fill.is_known)},"
+  holds = if box.device is :appliance(_, appliance) {
+    appliance.description()
   } else {
-    (box.device.description(), " ")
+    box.device.description()
   }
 
-  (
-    "{box.name()} {holds}, circuit {box.circuit}:{gap}{wires}{mark}, "
-      + "{volume_needed(fill)} cu in, use {box_to_use(box.device, fill)}",
-    cables.map(cable => "{cable.name} {cable.kind()}").join("   "),
-  )
+  var rows = wrapped("{box.name()} {holds}, circuit {box.circuit}:", columns, most_description_rows)
+  if box.device is :appliance(_, _) {
+    rows.push(count)
+  } else {
+    add_figure(edit rows, count, columns)
+  }
+
+  add_figure(edit rows, "{volume_needed(fill)} cu in,", columns)
+  add_figure(edit rows, "use {box_to_use(box.device, fill)}", columns)
+  rows
 }
 
-// A flag on the box under the cursor takes the place of the second line.
-fn detail_lines(app: App) {
-  (first, second) = describe_square(app)
-  index = app.job.boxes.find_where(box => box.at == app.cursor)
-  has_star = index is some(box) and app.takeoff.fills[box].is_picked
-  if first.has('\n') or has_star {
-    // A long line gets a row more, so that its marks aren't cut off.
-    ui.column(height: :at_most(3), () => ui.text(first))
-  } else {
-    ui.label(first)
+fn flag_or_cables(app: App, index: Size, columns: Size) -> Run {
+  if app.takeoff.flags.first_where(flag => flag.box() == index) is some(flag) {
+    sentence = explain(flag, app.job.value, app.takeoff.value).1
+    return Run { text: shortened(sentence, " ", columns), style: warning_style }
   }
 
-  match app.takeoff.flags.first_where(flag => index is not none and flag.box() == index) {
-    some(flag) => ui.label(explain(flag, app.job.value, app.takeoff.value).1, style: warning_style)
-    none => ui.label(second)
-  }
+  (end, gap) = (End.box(app.job.boxes[index].number), "   ")
+  cables = app.takeoff.cables.filter(cable => cable.touches(end))
+  line = cables.map(cable => "{cable.name} {cable.kind()}").join(gap)
+  Run { text: shortened(line, gap, columns) }
 }
 
 fn key_hints(app: App) -> Text {

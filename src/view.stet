@@ -4,14 +4,15 @@ part appliance_dialog, help_page, plan_page, sheet_pages
 import io
 import system
 import extra/term_ui as ui
-import extra/tui { Key, Style }
+import extra/tui { Key, Run, Style }
 import ./app { App, Command }
 import ./cables { guess_mark }
 import ./drawing { Viewport, Zoom }
-import ./fill { shape_of, stock_for }
+import ./fill { Fill, shape_of, stock_for }
+import ./fitting { add_figure, shortened, wrapped }
 import ./grid { Area, Side, feet_and_inches, squares_as_length }
 import ./job {
-  Appliance, Circuit, Device, Job, Load, Supply, WiringBox, group_letter, is_well_formed,
+  Appliance, Circuit, Device, End, Job, Load, Supply, WiringBox, group_letter, is_well_formed,
 }
 import ./job_file { file_name }
 import ./limit_entry { Limit, stock_text }
