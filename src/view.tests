@@ -945,3 +945,23 @@ test "from 40 columns up, no figure under the plan is cut, and a box's line is a
     }
   }
 }
+
+// Returns how many rows above the box the text is on the plan, or none if it isn't there whole.
+fn rows_above(screen: Str, text: Str, box: Str) -> Int? {
+  rows = screen.cut_text(" [ Circuit").0.lines()
+  text_row = try rows.find_where(row => row.contains(text))
+  (rows.find_where(row => row.contains(box)) else panic("the box isn't in sight")) - text_row
+}
+
+test "faults, case 8: a room's name makes way for lamps" {
+  var tester = Tester.with_cottage()
+  tester.session.resize((140, 40))
+  labels = copy tester.screen.app.job.labels
+  expect rows_above(tester.at(47, 6, "Gl"), "Bedroom", "   L   ") == 1
+  expect rows_above(tester.press("z"), "Bedroom", "   Ld   ") == 1
+  expect rows_above(tester.at(47, 5, "Gl"), "Bedroom", "   Ld   ") == -1
+
+  (plan, some(bar)) = tester.at(47, 7, "l").cut_text(" [ Circuit") else panic("there's a bar")
+  expect not plan.contains("Bed") and bar.contains("Bedroom")
+  expect tester.screen.app.job.labels == labels
+}
