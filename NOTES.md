@@ -132,6 +132,10 @@ Picks:
 - A file with a pick that isn't in its own stock is refused. The program never writes one.
 
 The plan's page:
+- Where a box or the panel would cover a room's name, or leave no blank column beside it, the name is
+  drawn one screen row higher, or else one lower. That row has to be clear in the same way, and all of
+  the name has to be on the room's own floor there. If neither will do, the name is left off, and only
+  the bar gives it. Zoomed in, every box takes two columns, even a junction box.
 - Under the plan, a box's line wraps if it's too long for the screen, and never inside a figure. What the
   box holds takes three rows at most, so a very long name is cut short.
 - Any other line there loses whole words or cables from its end, and ends in `…`. So from 40 columns up,

@@ -2,7 +2,7 @@
 import extra/tui { Color, Frame, Style, display_width }
 import ./app { App }
 import ./grid { Area, Point, Side }
-import ./job { CircuitNumber, Job, RoomLabel, WiringBox, group_letter }
+import ./job { CircuitNumber, Job, WiringBox, group_letter }
 import ./plan { Plan, Square }
 import ./routes { squares_through }
 import ./spacing { Gap }
@@ -85,7 +85,7 @@ pub fn draw(edit frame: Frame, app: App, viewport: Viewport) {
   mark_boxes(edit marks, app.job.value, app.takeoff.flags)
 
   zoom = viewport.zoom
-  draw_labels(edit frame, app.job.labels, area, zoom)
+  draw_labels(edit frame, app, marks, area, zoom)
   for row in 0..frame.rows {
     for x in area.left..=area.right {
       point = Point { x, y: area.top + row * zoom.squares_per_row }
@@ -101,13 +101,45 @@ pub fn draw(edit frame: Frame, app: App, viewport: Viewport) {
   }
 }
 
-fn draw_labels(edit frame: Frame, labels: [RoomLabel], area: Area, zoom: Zoom) {
-  for label in labels {
+// A name needs a blank column between it and any box. For that it moves a row up or down within its
+// room, or else is left off.
+fn draw_labels(edit frame: Frame, app: App, marks: Map<Point, Mark>, area: Area, zoom: Zoom) {
+  for label in app.job.labels {
+    own_row = (label.at.y - area.top).floor_div(zoom.squares_per_row)
+    if own_row < -1 or own_row > frame.rows { continue }
+
     text = if label.is_exempt and not label.name.is_empty() { "({label.name})" } else { label.name }
-    column = (label.at.x - area.left) * zoom.columns_per_square - display_width(text) / 2
-    row = (label.at.y - area.top).floor_div(zoom.squares_per_row)
-    frame.put(column, row, text, Style { dim: true, italic: true })
+    width = display_width(text)
+    column = (label.at.x - area.left) * zoom.columns_per_square - width / 2
+    for row in [own_row, own_row - 1, own_row + 1] {
+      nearby = squares_under(area, zoom, row, column - 1, width + 2)
+      if nearby.any(square => marks.get(square) is some(mark) and mark.is_box()) { continue }
+
+      covered = squares_under(area, zoom, row, column, width)
+      if row == own_row or covered.all(square => share_a_room(app, square, label.at)) {
+        frame.put(column, row, text, Style { dim: true, italic: true })
+        break
+      }
+    }
   }
+}
+
+// Returns the squares that are shown in `width` cells of a row, from `column` on.
+fn squares_under(area: Area, zoom: Zoom, row: Int, column: Int, width: Size) -> List<Point> {
+  var squares = List<Point>()
+  top = area.top + row * zoom.squares_per_row
+  for cell in column..column + width {
+    x = area.left + cell.floor_div(zoom.columns_per_square)
+    for y in top..top + zoom.squares_per_row { squares.push(Point { x, y }) }
+  }
+
+  squares
+}
+
+// A room that isn't closed yet is part of the outdoors, which counts as one room.
+fn share_a_room(app: App, a: Point, b: Point) -> Bool {
+  (plan, rooms) = (app.job.plan, app.takeoff.coverage.rooms)
+  plan.at(a) is :floor and plan.at(b) is :floor and rooms.at(a) == rooms.at(b)
 }
 
 fn close_cells(app: App, marks: Map<Point, Mark>, point: Point) -> (Text, Style) {

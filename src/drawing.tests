@@ -1,3 +1,4 @@
+import ./job { RoomLabel }
 import ./samples { Patch, generated_plan, wired }
 
 // The claims end at the takeoff's gaps. This follows them on to the screen.
