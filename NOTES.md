@@ -1,11 +1,9 @@
 # Notes
 
 ## Open questions
-- **What should happen to a pick that's too small?** The ticket for picks lets me pick any size in stock
-  and has the table give it, but rule 5 says that I'm never told to use a box that's too small. A box
-  can also outgrow its pick later, as with one more cable. For now rule 5 wins: the pick is kept and
-  flagged, and until it fits again the program chooses the box, with no star. Should `b` refuse such a
-  size, or an outgrown pick be dropped?
+- **Do rules 5 and 17 cover a figure that's partly out of sight?** A table that's wider than the screen
+  can be cut inside a figure, before its `?`, until I scroll sideways. On a very short screen, an open
+  question's box can cover part of the lines under the plan. For now both are allowed.
 
 ## Rules that must always hold
 1. A stretch of a room's wall is shown as a gap exactly when no outlet is within my limit of it,
@@ -119,8 +117,8 @@ Picks:
   has a pick. `22.50` is the same size as `22.5`. After a refusal the question stays open.
 - Picking a size, or handing it back, is one change to undo. An answer that leaves the pick as it was
   isn't a change.
-- A pick that's smaller than its box needs is flagged and isn't used, even if that need is a guess. It's
-  kept, and is used again once it fits.
+- A pick that's smaller than its box needs is taken and kept, but it's flagged and isn't used, even if
+  that need is a guess. It's used once it fits.
 - A picked size has a star in the boxes' table and under the plan, and a line above the table then says
   what that means. The totals count it with the others of its kind and size, with no star.
 - A pick doesn't settle a guess. Such a box is shown as `1-gang 22.5 cu in*?`, and is totaled with the
@@ -132,6 +130,7 @@ Picks:
 - A file with a pick that isn't in its own stock is refused. The program never writes one.
 
 The plan's page:
+- `n` starts blank, and a blank answer erases the room's name.
 - Where a box or the panel would cover a room's name, or leave no blank column beside it, the name is
   drawn one screen row higher, or else one lower. That row has to be clear in the same way, and all of
   the name has to be on the room's own floor there. If neither will do, the name is left off, and only
