@@ -1,10 +1,5 @@
 # Notes
 
-## Open questions
-- **Do rules 5 and 17 cover a figure that's partly out of sight?** A table that's wider than the screen
-  can be cut inside a figure, before its `?`, until I scroll sideways. On a very short screen, an open
-  question's box can cover part of the lines under the plan. For now both are allowed.
-
 ## Rules that must always hold
 1. A stretch of a room's wall is shown as a gap exactly when no outlet is within my limit of it,
    measured along the wall and around corners, and never across a doorway or through a wall. The
@@ -139,10 +134,12 @@ The plan's page:
   box holds takes three rows at most, so a very long name is cut short.
 - Any other line there loses whole words or cables from its end, and ends in `…`. So from 40 columns up,
   a size or a cable is shown whole, with its marks, or left out. A short screen leaves out whole rows.
+- An open question may cover the lines under the plan.
 
 Tables:
 - The boxes' table gives an appliance's name, load and supply after its room, so that the sizes stay in
   sight. Under the plan, they get a line of their own.
+- A table that's wider than the screen may be cut at its edge, even inside a figure, until I scroll.
 - The lines above a table scroll sideways with it. If they're too tall for the screen, they move up as
   you move down the table.
 
