@@ -2,10 +2,8 @@ import ./branches { find_branches }
 import ./grid { Area }
 import ./job { Circuit, Device, Run, WiringBox }
 import ./rooms { Face, Rooms }
-import ./samples { plan_of, wired }
+import ./samples { lamp, outlet, plan_of, switch, wired }
 import ./tracing { trace_feeds }
-
-const outlet = Device.outlet(:north)
 
 fn cables_for(job: Job) -> List<Cable> { cables_of(job, find_branches(job, trace_feeds(job))) }
 
@@ -94,8 +92,7 @@ test "conductors aren't known on a run that's unfed, crossed or in a loop" {
 }
 
 test "totals are by kind, with waste, in whole feet" {
-  switch = Device.switches(:north, [1])
-  job = wired([(1, switch), (1, switch), (1, :lamp(1))], [(0, 1), (1, 2), (2, 3)])
+  job = wired([(1, switch), (1, switch), (1, lamp)], [(0, 1), (1, 2), (2, 3)])
   expect totals(cables_for(job), job.limits) == [
     CableTotal { kind: "14/2", runs: 2, inches: 60 + 96, feet_to_buy: 15 },
     CableTotal { kind: "14/3", runs: 1, inches: 48, feet_to_buy: 5 },

@@ -2,11 +2,7 @@ import random
 import ./drawn_branches { GroupSize, branch_of, drawn_branch, within_limit }
 import ./every_order { expect_fewest }
 import ./job { Device }
-import ./samples { dryer, freezer, heater }
-
-const outlet = Device.outlet(:north)
-const lamp = Device.lamp(1)
-const switch = Device.switches(:north, [1])
+import ./samples { dryer, freezer, heater, lamp, outlet, regrouped, switch }
 
 fn counts(stops: [(Device, Size)], neutrals: Bool = false) -> List<Int> {
   wire(branch_of(stops), neutrals).conductors.map(run => Int(run.size))
@@ -196,13 +192,8 @@ test "giving the groups other letters changes no run's count" (
   stops = drawn_branch(seed, within_limit(sizes))
   var letters: List<Group> = [1, 2, 3, 4, 5, 6, 7, 8], rng = random.new(letters_seed)
   rng.shuffle(edit letters)
-  relettered = stops.map(((device, parent)) => match device {
-    :lamp(group) => (Device.lamp(letters[group - 1]), parent)
-    :switches(wall, groups) => {
-      (Device.switches(wall, groups.map(group => letters[group - 1]).sorted()), parent)
-    }
-    :outlet(_) | :junction | :appliance(_, _) => (device, parent)
-  })
+  relettered =
+    stops.map(((device, parent)) => (regrouped(device, group => letters[group - 1]), parent))
 
   expect counts(relettered, neutrals) == counts(stops, neutrals)
 }

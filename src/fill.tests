@@ -1,7 +1,6 @@
 import ./grid { Point }
 import ./job { BoxNumber }
-
-const outlet = Device.outlet(:north)
+import ./samples { outlet }
 
 fn cable(from: End, to: BoxNumber, conductors: Size, gauge: Gauge = :awg_14) -> Cable {
   Cable {

@@ -6,10 +6,10 @@ import extra/tui
 import server/scenarios {
   HostProcess, becomes_true, read_file, run_command, start_command, wait, write_file,
 }
+import ./samples { cottage }
 
 const right = "\x1b[C"
 const down = "\x1b[B"
-const cottage: [u8] = embed "../examples/cottage.json"
 
 fn screen(process: HostProcess) -> Text {
   var pane = tui.Pane.new(80, 24, 0)
@@ -340,10 +340,11 @@ type Steps = List<Step> where it.size <= 12
 
 const names: List<Text> = ["lot.json", "lot.rescue-1.json", "lot.rescue-2.json"]
 
-// What the ticket says that the folder holds, once the program has had time to save. A job is known
-// by its count of boxes.
+// What a file holds. A job is known by its count of boxes.
 type Held = job(Int) | theirs
 
+// What the folder should hold once the program has had time to save, by NOTES.md's rules for files
+// and rescue copies.
 type FolderModel {
   files: Map<Text, Held> = Map.of_pairs([("lot.json", Held.job(18))]),
   boxes: Int = 18,

@@ -2,7 +2,7 @@ import ./editing
 import ./grid { Area }
 import ./job { Appliance, Circuit, CircuitNumber, Rating }
 import ./limits { CubicInches }
-import ./samples { dryer, freezer, heater, wired }
+import ./samples { Place, distinct_runs, dryer, freezer, heater, outlet, switch, wired }
 
 fn point(x: Int, y: Int) -> Point { Point { x, y } }
 
@@ -115,7 +115,6 @@ fn cells_of(row: Row) -> List<Text> {
 }
 
 test "a pick has a star in its row and none in the totals, and doesn't settle a guess" {
-  outlet = Device.outlet(:north)
   var job = wired([(1, outlet), (1, outlet), (1, outlet), (1, outlet)], [(0, 1), (1, 2)])
   job.boxes[0].pick = 18
   job.boxes[2].pick = 18
@@ -173,18 +172,16 @@ table hundredths_for(awg: Int) -> Int {
   else => 500
 }
 
-type Place = Int where 0 <= it <= 7
-
 // The claims end at the takeoff. This works each box out again from the printed cables.
 test "each printed box has room for the printed cables that end at it" (
   picks: [(Bool, Sample); 7],
   ratings: [Rating; 2],
   pairs: List<(Place, Place)>,
 ) {
-  runs = Set.of(pairs.filter(((a, b)) => a != b).map(((a, b)) => (Int(min(a, b)), Int(max(a, b)))))
+  runs = distinct_runs(pairs)
   boxes =
     picks.map(((is_first, sample)) => (CircuitNumber(if is_first { 1 } else { 2 }), sample.device))
-  var job = wired(boxes, runs.keys())
+  var job = wired(boxes, runs)
   job.circuits = List.filled_by(2, i => Circuit { number: i + 1, rating: ratings[i] })
 
   takeoff = Takeoff.of(job)
@@ -215,7 +212,6 @@ test "each printed box has room for the printed cables that end at it" (
 }
 
 test "the boxes and cable to buy are marked as guesses until they have their home run" {
-  switch = Device.switches(:north, [1])
   boxes: List<(CircuitNumber, Device)> = [(1, switch), (1, switch), (1, :lamp(1))]
   circuits: List<Circuit> = [Circuit { number: 1, rating: :amps_20 }]
 

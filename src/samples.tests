@@ -1,8 +1,15 @@
 // Plans and jobs for tests.
 import json
 import ./grid { Point }
-import ./job { Appliance, CircuitNumber, Device, End, Job, Run, WiringBox }
+import ./job { Appliance, CircuitNumber, Device, End, Group, Job, Run, WiringBox }
 import ./plan { Plan }
+
+// The example's file.
+pub const cottage: [u8] = embed "../examples/cottage.json"
+
+pub const outlet = Device.outlet(:north)
+pub const lamp = Device.lamp(1)
+pub const switch = Device.switches(:north, [1])
 
 pub const freezer =
   Device.appliance(:north, Appliance { name: "Freezer", load: 600, supply: :volts_120 })
@@ -55,4 +62,21 @@ pub fn wired(boxes: [(CircuitNumber, Device)], runs: [(Int, Int)]) -> Job {
 
 fn end(number: Int) -> End {
   if number == 0 { :panel } else { :box(number) }
+}
+
+// The panel, or one of seven boxes.
+pub type Place = Int where 0 <= it <= 7
+
+// Makes runs for `wired` from any pairs of places. The lower end comes first.
+pub fn distinct_runs(pairs: [(Place, Place)]) -> List<(Int, Int)> {
+  Set.of(pairs.filter(((a, b)) => a != b).map(((a, b)) => (Int(min(a, b)), Int(max(a, b))))).keys()
+}
+
+// A box's switches are put in the order of their new groups.
+pub fn regrouped(device: Device, new_group: fn(Group) -> Group) -> Device {
+  match device {
+    :lamp(group) => :lamp(new_group(group))
+    :switches(wall, groups) => :switches(wall, groups.map(group => new_group(group)).sorted())
+    :outlet(_) | :junction | :appliance(_, _) => device
+  }
 }

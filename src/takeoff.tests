@@ -1,10 +1,6 @@
 import ./job { Circuit, CircuitNumber, Device, Rating }
 import ./limits { Limits }
-import ./samples { freezer, wired }
-
-const outlet = Device.outlet(:north)
-const lamp = Device.lamp(1)
-const switch = Device.switches(:north, [1])
+import ./samples { Place, distinct_runs, freezer, lamp, outlet, switch, wired }
 
 // The samples' one wall stands outdoors, so its two ends are left out.
 fn flags_of(job: Job) -> List<Flag> {
@@ -135,15 +131,8 @@ test "an appliance is flagged if it shares its breaker with anything but junctio
   expect Takeoff.of(two_home_runs).cables.all(cable => cable.is_known)
 }
 
-type Place = Int where 0 <= it <= 6
-
-// The lower end comes first, and 0 is the panel.
-fn distinct_runs(pairs: [(Place, Place)]) -> List<(Int, Int)> {
-  Set.of(pairs.filter(((a, b)) => a != b).map(((a, b)) => (Int(min(a, b)), Int(max(a, b))))).keys()
-}
-
-// Six boxes on two circuits, joined in any way at all.
-fn tangled(picks: [(Bool, u8); 6], pairs: [(Place, Place)]) -> Job {
+// Seven boxes on two circuits, joined in any way at all.
+fn tangled(picks: [(Bool, u8); 7], pairs: [(Place, Place)]) -> Job {
   devices = [outlet, lamp, switch, :junction, :lamp(2), :switches(:north, [2, 1])]
   wired(
     picks.map(
@@ -154,7 +143,7 @@ fn tangled(picks: [(Bool, u8); 6], pairs: [(Place, Place)]) -> Job {
 }
 
 test "however boxes are joined, every wire is counted at both ends" (
-  picks: [(Bool, u8); 6],
+  picks: [(Bool, u8); 7],
   pairs: List<(Place, Place)>,
 ) {
   job = tangled(picks, pairs)
@@ -245,7 +234,7 @@ fn joined_to(first: Int, runs: [(Int, Int)]) -> Set<Int> {
 
 // The claims excuse whatever is flagged, so they'd allow a flag on sound wiring.
 test "a loop or a split group is flagged only if there is one, and nothing else is a guess" (
-  picks: [(Bool, u8); 6],
+  picks: [(Bool, u8); 7],
   pairs: List<(Place, Place)>,
 ) {
   job = tangled(picks, pairs)

@@ -4,7 +4,7 @@ import extra/tui { Frame }
 import ./grid { Point }
 import ./job { CircuitNumber, Device, Job, RoomLabel }
 import ./limit_entry { volume_text }
-import ./samples { dryer, plan_of, wired }
+import ./samples { cottage, dryer, plan_of, wired }
 
 const escape = "\x1b"
 
@@ -468,7 +468,6 @@ test "whenever the screen offers an undo, that brings back the job as it was bef
 
 // These are the cases of the ticket for appliances.
 
-const cottage: [u8] = embed "../examples/cottage.json"
 const up = "\x1b[A"
 const down = "\x1b[B"
 const clear = "\x15"

@@ -5,7 +5,7 @@ import ./conductors { Conductor }
 import ./drawn_branches { GroupSize, drawn_branch, within_limit }
 import ./every_order { expect_fewest }
 import ./job { CircuitNumber, Device, End, Group, Job, Run }
-import ./samples { wired }
+import ./samples { regrouped, switch, wired }
 import ./takeoff { Takeoff }
 
 // Each device comes with its parent.
@@ -21,14 +21,6 @@ fn shuffled(edit rng: random.Rng, count: Size) -> List<Size> {
   var items = List.filled_by(count, item => Size(item))
   rng.shuffle(edit items)
   items
-}
-
-fn regrouped(device: Device, new_group: fn(Group) -> Group) -> Device {
-  match device {
-    :lamp(group) => :lamp(new_group(group))
-    :switches(wall, groups) => :switches(wall, groups.map(group => new_group(group)))
-    :outlet(_) | :junction | :appliance(_, _) => device
-  }
 }
 
 // Hangs each tree from a home run, on one of two breakers. The boxes are listed and numbered in any
@@ -194,7 +186,7 @@ test "in a whole job, no other order of a home run's switches takes fewer conduc
 // The chain is from stop 0 to stop 5, and passes a side road that forks, with two switches on each
 // fork. The travelers would go down a fork twice if the stops weren't in depth-first order.
 test "in a whole job, the travelers go down each fork of a side road only once" {
-  (switch, junction) = (Device.switches(:north, [1]), Device.junction)
+  junction = Device.junction
   way: Tree = [(switch, 0), (junction, 0), (junction, 1), (junction, 2), (junction, 3), (switch, 4)]
   side_road: Tree = [(junction, 2), (switch, 7), (switch, 8), (switch, 7), (switch, 10)]
   for seed in 0..8 {
@@ -215,7 +207,6 @@ test "in a whole job, other letters change no cable's kind and no box's count" (
   letters = shuffled(edit rng, trees.size * groups_per_tree)
   for edit box in relettered.boxes {
     box.device = regrouped(box.device, group => letters[group] + 1)
-    if edit box.device is :switches(_, groups) { groups.sort() }
   }
 
   (before, after) = (Takeoff.of(job), Takeoff.of(relettered))
