@@ -6,7 +6,7 @@ import select
 import signal
 import time
 
-from window import Window, count_boxes
+from program import Window, count_boxes
 
 RIGHT, DOWN = "\x1b[C", "\x1b[B"
 

@@ -1,8 +1,6 @@
 #!/usr/bin/env python3
 # Prints a job that fills the whole sheet: 1,600 rooms, with 6,400 boxes on 800 circuits.
-import json
-import os
-import subprocess
+from program import printout
 
 ROOMS = 40  # along each side
 PITCH = 25  # squares from one wall to the next
@@ -29,22 +27,14 @@ for room in range(ROOMS * ROOMS):
     add_box(room, 12, 12, {"lamp": room + 1}, second)
 
 
-def printout():
-    job = {
-        "plan": {"corner": {"x": CORNER, "y": CORNER}, "rows": rows},
-        "panel": {"x": 3, "y": 3},
-        "boxes": boxes,
-        "runs": runs,
-        "limits": {"panel_spaces": 800},
-    }
-    with open("large.json", "w") as file:
-        json.dump(job, file)
-
-    command = [os.environ["PROGRAM"], "large.json", "--print"]
-    return subprocess.run(command, check=True, capture_output=True, timeout=60).stdout.decode()
-
-
-printed = printout()
+job = {
+    "plan": {"corner": {"x": CORNER, "y": CORNER}, "rows": rows},
+    "panel": {"x": 3, "y": 3},
+    "boxes": boxes,
+    "runs": runs,
+    "limits": {"panel_spaces": 800},
+}
+printed = printout(job)
 
 # Each room has 48 feet of wall, of which its one outlet reaches 12.
 assert "1,600 flags." in printed, printed[:500]
@@ -56,7 +46,7 @@ assert "14/3  1,600 runs" in printed
 for box in boxes:
     box["pick"] = 22.5
 
-picked = printout()
+picked = printout(job)
 assert picked.split("\nBOXES\n")[0] == printed.split("\nBOXES\n")[0]
 assert "\nBOXES\n4800  1-gang 22.5 cu in\n1600  ceiling 22.5 cu in\nA box's" in picked
 assert picked.count("22.5 cu in*") == 6400

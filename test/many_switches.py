@@ -1,8 +1,6 @@
 #!/usr/bin/env python3
 # Prints the jobs that give the most work in ordering switches, each with thousands of boxes.
-import json
-import os
-import subprocess
+from program import printout
 
 ROW = 900  # boxes along each wall
 
@@ -12,7 +10,7 @@ def switches(*groups):
 
 
 # Each branch is a list of devices, which are wired in a line from its home run.
-def printout(branches):
+def job_of(branches):
     boxes, runs = [], []
     for circuit, devices in enumerate(branches, 1):
         source = "panel"
@@ -24,11 +22,7 @@ def printout(branches):
             source = {"box": number}
 
     plan = {"corner": {"x": -450, "y": 0}, "rows": ["#" * ROW, " " * ROW, " " * ROW] * 8}
-    with open("job.json", "w") as file:
-        json.dump({"plan": plan, "panel": {"x": 0, "y": 2}, "boxes": boxes, "runs": runs}, file)
-
-    command = [os.environ["PROGRAM"], "job.json", "--print"]
-    return subprocess.run(command, check=True, capture_output=True, timeout=60).stdout.decode()
+    return {"plan": plan, "panel": {"x": 0, "y": 2}, "boxes": boxes, "runs": runs}
 
 
 def three_lamps(first):
@@ -37,9 +31,9 @@ def three_lamps(first):
 
 
 # Each of 900 home runs is at the limit. Between its switch boxes go a neutral and 3 pairs of travelers.
-assert "14/7  2,700 runs" in printout([three_lamps(3 * n + 1) for n in range(900)])
+assert "14/7  2,700 runs" in printout(job_of([three_lamps(3 * n + 1) for n in range(900)]))
 
 # These are far beyond the limit: 1,600 pairs on one home run, and 200 switches for one lamp.
 pairs = [device for n in range(1, 1601) for device in (switches(n), switches(n), {"lamp": n})]
-assert "14/4  1,599 runs" in printout([pairs])
-assert "14/3  199 runs" in printout([[switches(1)] * 200 + [{"lamp": 1}]])
+assert "14/4  1,599 runs" in printout(job_of([pairs]))
+assert "14/3  199 runs" in printout(job_of([[switches(1)] * 200 + [{"lamp": 1}]]))

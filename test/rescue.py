@@ -3,7 +3,7 @@
 import os
 import time
 
-from window import Window, count_boxes
+from program import Window, count_boxes
 
 
 def new_job(folder, name):

@@ -1,4 +1,4 @@
-# For scripts that run the built program on a terminal of its own.
+# Runs the built program for the scripts: to print a job, or on a terminal of its own.
 import fcntl
 import json
 import os
@@ -9,6 +9,14 @@ import termios
 import time
 
 PROGRAM = os.path.abspath(os.environ["PROGRAM"])
+
+
+def printout(job):
+    with open("job.json", "w") as file:
+        json.dump(job, file)
+
+    command = [PROGRAM, "job.json", "--print"]
+    return subprocess.run(command, check=True, capture_output=True, timeout=60).stdout.decode()
 
 
 class Window:
