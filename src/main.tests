@@ -6,10 +6,8 @@ import extra/tui
 import server/scenarios {
   HostProcess, becomes_true, read_file, run_command, start_command, wait, write_file,
 }
+import ./by_keys/tester { down, right }
 import ./samples { cottage }
-
-const right = "\x1b[C"
-const down = "\x1b[B"
 
 fn screen(process: HostProcess) -> Text {
   var pane = tui.Pane.new(80, 24, 0)

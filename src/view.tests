@@ -1,46 +1,9 @@
-// A Session runs the view with no terminal.
 import json
-import extra/tui { Frame }
+import ./by_keys/tester { Tester, clear, down, escape, left, right, up }
 import ./grid { Point }
 import ./job { CircuitNumber, Device, Job, RoomLabel }
 import ./limit_entry { volume_text }
-import ./samples { cottage, dryer, plan_of, wired }
-
-const escape = "\x1b"
-
-type Tester { screen: Screen, session: ui.Session }
-
-fn Tester.new(size: (Int, Int) = (80, 24)) -> Tester {
-  Tester { screen: Screen.new(Job {}), session: ui.Session.new(size) }
-}
-
-// Types the keys, and returns the text on the screen.
-fn Tester.press(edit self, keys: Str) -> Text {
-  @session.send_keys(keys, uses_alt: false)
-  @render().text()
-}
-
-fn Tester.render(edit self) -> Frame {
-  @session.render((edit provider) => with ui.View = edit provider { show(edit @screen) })
-}
-
-// Moves to a square by the arrows, and types the keys there.
-fn Tester.at(edit self, x: Int, y: Int, keys: Str = "") -> Text {
-  from = @screen.app.cursor
-  across = (if x > from.x { "\x1b[C" } else { "\x1b[D" }).repeat((x - from.x).abs())
-  along = (if y > from.y { "\x1b[B" } else { "\x1b[A" }).repeat((y - from.y).abs())
-  @press(across + along + keys)
-}
-
-// A room that's 10 feet by 4 inside, with a doorway in its south wall.
-fn Tester.with_room() -> Tester {
-  var tester = Tester.new()
-  _ = tester.at(0, 0, "w")
-  _ = tester.at(21, 9, "\r")
-  _ = tester.at(2, 9, "d")
-  _ = tester.at(6, 9, "\r")
-  tester
-}
+import ./samples { dryer, plan_of, wired }
 
 test "a room's size is shown while it's drawn, and Esc draws nothing" {
   var tester = Tester.new()
@@ -150,16 +113,6 @@ test "c ends one run and starts the next, and h draws a home run" {
     == [(:panel, :box(1)), (:box(1), :box(2)), (:box(2), :box(3))]
 }
 
-// The room, with a lamp that's controlled from both sides of the doorway.
-fn Tester.with_lamp() -> Tester {
-  var tester = Tester.with_room()
-  _ = tester.at(1, 1, "kp")
-  _ = tester.at(1, 8, "sh")
-  _ = tester.at(7, 8, "s")
-  _ = tester.at(10, 4, "l\t\tc\tc\t\r")
-  tester
-}
-
 test "the plan describes the box or the run under the cursor" {
   var tester = Tester.with_lamp()
   screen = tester.at(7, 8)
@@ -192,7 +145,7 @@ test "Enter on a flag finds it on the plan" {
   _ = tester.at(12, 1, "o")
   _ = tester.at(16, 1, "o")
   expect tester.at(5, 5, "2").contains("Flags (2)")
-  expect tester.press("\x1b[B\r").contains("O5 outlet")
+  expect tester.press("{down}\r").contains("O5 outlet")
 }
 
 test "a circuit is named and rated on the panel's page" {
@@ -222,8 +175,8 @@ test "t makes a breaker two-pole, at twice the volts, and single-pole again" {
 test "a limit is typed in, and the plan is measured again" {
   var tester = Tester.with_room()
   expect tester.at(10, 1, "o").contains("×")
-  expect tester.press("6\r\x15far\r").contains("Enter a length from 1' to 100'")
-  expect tester.press("\x1520'\r").contains(`20'0"`) and tester.screen.prompt is none
+  expect tester.enter_limit(:reach, "far").contains("Enter a length from 1' to 100'")
+  expect tester.press("{clear}20'\r").contains(`20'0"`) and tester.screen.prompt is none
   expect not tester.press("1").contains("×")
 }
 
@@ -235,7 +188,7 @@ test "f asks for an appliance's name, load and supply, and that's one change" {
   expect tester.press("5,000\r").contains("240 V with neutral")
   expect tester.screen.app.job.value == before
 
-  screen = tester.press("\x1b[B\x1b[B\r")
+  screen = tester.press("{down}{down}\r")
   expect screen.contains("A↑")
   expect screen.contains("A1 quiet dryer, 5000 VA, 240 V with neutral, circuit 2:")
   expect screen.contains("0 wires?, 10.00? cu in, use appliance 30.3 cu in?")
@@ -245,26 +198,26 @@ test "f asks for an appliance's name, load and supply, and that's one change" {
 
 test "on an appliance, f starts from its answers, and Esc at any question changes nothing" {
   var tester = Tester.with_room()
-  _ = tester.at(3, 1, "fOven\r3000\r\x1b[B\r]")
+  _ = tester.at(3, 1, "fOven\r3000\r{down}\r]")
   before = copy tester.screen.app.job.value
-  _ = tester.press("f" + each("\r\r\r", "s" + escape, "s\r0" + escape, "s\r0\r\x1b[A" + escape))
+  _ = tester.press("f" + each("\r\r\r", "s" + escape, "s\r0" + escape, "s\r0\r{up}" + escape))
   expect tester.screen.app.job.value == before and tester.screen.appliance_form is none
 
-  expect tester.press("fs\r0\r\x1b[A\r").contains("A1 Ovens, 30000 VA, 120 V, circuit 1:")
+  expect tester.press("fs\r0\r{up}\r").contains("A1 Ovens, 30000 VA, 120 V, circuit 1:")
   _ = tester.press("u")
   expect tester.screen.app.job.value == before
 }
 
 test "a long name doesn't push an appliance's figures off the screen" {
   var tester = Tester.with_room()
-  screen = tester.at(3, 1, "f" + "Water heater ".repeat(6) + "\r4500\r\x1b[B\r")
+  screen = tester.at(3, 1, "f" + "Water heater ".repeat(6) + "\r4500\r{down}\r")
   expect screen.contains("4500 VA, 240 V, circuit 1:") and screen.contains("30.3 cu in?")
 }
 
 test "an appliance doesn't push the boxes' sizes, or their ?, off the screen" {
   var tester = Tester.with_room()
   _ = tester.at(8, 1, "o")
-  screen = tester.at(3, 1, "fWater heater\r4500\r\x1b[B\x1b[B\r5")
+  screen = tester.at(3, 1, "fWater heater\r4500\r{down}{down}\r5")
   expect screen.lines().any(line => line.starts_with("O1") and line.contains("1-gang 18 cu in?"))
   expect screen.lines().any(line => line.starts_with("A2") and line.contains("30.3 cu in?"))
 }
@@ -292,7 +245,7 @@ test "b picks a box's size, and the same answer again is no change" {
   expect screen.contains("Size of S2, cu in") and screen.contains("1-gang: 18 20.3 22.5")
 
   // The plan's keys do nothing while the question is open.
-  expect tester.press("\x1b[A\x1b[6~\t 20.3 \r").contains("18.00 cu in, use 1-gang 20.3 cu in*")
+  expect tester.press("{up}\x1b[6~\t 20.3 \r").contains("18.00 cu in, use 1-gang 20.3 cu in*")
   _ = tester.press("b20.30\ru")
   expect tester.screen.app.job.value == before
 }
@@ -331,8 +284,8 @@ test "the help fits on a screen of 80 by 24" {
 
 const any_keys: List<Text> = "wdeAfbosljphrmaxgGkXctuUz[]<> 123456?n\r\t\x1b".char_list()
     .map(key => "{key}")
-  + ["\x1b[A", "\x1b[B", "\x1b[C", "\x1b[D", "c\t\r", "\t\t", "\x1b[Cs", "\x1b[Bl"]
-  + ["fOven\r900\r\r", "\x1b[Cf\r900\r\x1b[B\r", "b22.5\r", "\tb18\r"]
+  + [up, down, right, left, "c\t\r", "\t\t", "{right}s", "{down}l"]
+  + ["fOven\r900\r\r", "{right}f\r900\r{down}\r", "b22.5\r", "\tb18\r"]
 
 test "no keys, on any screen, make a job that wouldn't open again or can't be undone" (
   choices: [u8; 40],
@@ -353,7 +306,7 @@ test "no keys, on any screen, make a job that wouldn't open again or can't be un
 test "a house that's far from the middle of the sheet opens in sight" {
   var job = Job {}
   job.plan.build_walls(Area { left: 200, top: -300, right: 260, bottom: -272 })
-  var tester = Tester { screen: Screen.new(job), session: ui.Session.new((80, 24)) }
+  var tester = Tester.with_job(job)
   expect tester.press("").lines().count(line => line.contains("█") or line.contains("▀")) == 15
 }
 
@@ -369,17 +322,11 @@ test "runs that cross are both drawn, and at the far zoom a run doesn't hide a w
 
 test "erasing an exempt closet's wall doesn't exempt the room beside it" {
   var tester = Tester.with_room()
-  _ = tester.at(16, 0, "w")
-  _ = tester.at(16, 9, "\r")
+  tester.draw_walls((16, 0), (16, 9))
   expect tester.at(18, 4, "k").contains("(exempt)")
   _ = tester.at(16, 1, "e")
   screen = tester.at(16, 8, "\r")
   expect screen.contains("××××") and not screen.contains("(exempt)")
-}
-
-fn Tester.with_job(job: Job, size: (Int, Int) = (80, 24)) -> Tester {
-  job.check() catch refusal { panic("a bad sample: {refusal.message}") }
-  Tester { screen: Screen.new(job), session: ui.Session.new(size) }
 }
 
 // A row of exempt rooms.
@@ -408,7 +355,7 @@ fn kinds_of_box(count: Size) -> Job {
 
 test "the last of many exempt rooms can be read" {
   var tester = Tester.with_job(closets(List.filled(6, "Linen closet") + ["Kitchen"]))
-  expect tester.press("2" + "\x1b[C".repeat(4)).contains("Kitchen")
+  expect tester.press("2" + right.repeat(4)).contains("Kitchen")
 }
 
 test "the boxes can be read below a long list of totals" {
@@ -437,8 +384,8 @@ test "the arrows bring every part of every table into sight" {
   width = lines.map(line => line.size).max() else 0
   var seen = tester.press(key)
   for _ in 0..=width by 24 {
-    for _ in sheet.rows { seen += tester.press("\x1b[B") }
-    seen += tester.press("\x1b[A".repeat(sheet.rows.size) + "\x1b[C".repeat(3))
+    for _ in sheet.rows { seen += tester.press(down) }
+    seen += tester.press(up.repeat(sheet.rows.size) + right.repeat(3))
   }
 
   for line in lines {
@@ -467,41 +414,6 @@ test "whenever the screen offers an undo, that brings back the job as it was bef
 }
 
 // These are the cases of the ticket for appliances.
-
-const up = "\x1b[A"
-const down = "\x1b[B"
-const clear = "\x15"
-
-fn Tester.with_cottage() -> Tester {
-  Tester.with_job(json.decode_saved<Job>(cottage) catch e { panic("a bad sample: {e}") })
-}
-
-// Types the keys on a row of the schedule, and goes back to the plan.
-fn Tester.on_breaker(edit self, row: Size, keys: Str) {
-  _ = @press("3\x1b[H" + down.repeat(row) + keys + "1")
-}
-
-// The cursor is left on the dryer.
-fn Tester.with_dryer(circuit: CircuitNumber = 5) -> Tester {
-  var tester = Tester.with_cottage()
-  _ = tester.at(58, 28, "]".repeat(circuit - 1) + "fDryer\r5000\r{down}{down}\rh")
-  tester.on_breaker(3, "trr")
-  tester
-}
-
-fn Tester.printout(self) -> Text {
-  report.printout(@screen.app.job.value, @screen.app.takeoff.value)
-}
-
-// Each of these has to be in a line of the printout, whatever the spaces between its words.
-fn Tester.expect_printed(self, phrases: [Str]) {
-  lines = @printout().lines().map(line => " {line.words().list().join(" ")} ").join("\n")
-  for phrase in phrases { expect lines.contains(" {phrase} ") }
-}
-
-fn Tester.cables_in(self, circuit: CircuitNumber) -> List<Text> {
-  @screen.app.takeoff.cables.filter(cable => cable.circuit == circuit).map(cable => cable.kind())
-}
 
 test "case 1: a dryer" {
   Tester.with_cottage().expect_printed(["5 flags.", "Leg A carries 1,100 VA, and leg B 1,000 VA."])
@@ -631,7 +543,7 @@ test "case 7: a dryer at the end of the panel" {
     "Panel-A19 10/3",
   ])
 
-  _ = tester.press("6" + down.repeat(Int(Limit.panel_spaces)) + "\r{clear}25\r")
+  _ = tester.enter_limit(:panel_spaces, "25")
   tester.expect_printed(["5 flags.", "Leg A carries 3,600 VA, and leg B 3,500 VA."])
 }
 
@@ -648,12 +560,6 @@ test "case 8: what f refuses" {
 }
 
 // These are the cases of the ticket for picking a size.
-
-// The totals, and the notes below them.
-fn Tester.box_summary(self) -> List<Text> {
-  sheet = report.box_sheet(@screen.app.job.value, @screen.app.takeoff.value)
-  sheet.summary.map(line => line.words().list().join(" "))
-}
 
 test "picks, case 1: a deeper box for O7" {
   var tester = Tester.with_cottage()
@@ -732,7 +638,7 @@ test "picks, case 6: its size leaves the stock" {
   var tester = Tester.with_cottage()
   _ = tester.at(20, 28, "b22.5\r")
   picked = tester.printout()
-  _ = tester.press("6" + down.repeat(Int(Limit.one_gang_boxes)) + "\r{clear}18 20.3\r")
+  _ = tester.enter_limit(:one_gang_boxes, "18 20.3")
   tester.expect_printed(["5 flags.", "O7 outlet 6 2 18.00 1-gang 18 cu in Living room"])
   _ = tester.press("u")
   expect tester.printout() == picked
@@ -770,21 +676,11 @@ test "a pick that its box outgrows is set aside, until it fits again" {
 
 // These are the cases of the ticket for five faults.
 
-fn Tester.draw_walls(edit self, from: (Int, Int), to: (Int, Int)) {
-  _ = @at(from.0, from.1, "w")
-  _ = @at(to.0, to.1, "\r")
-}
-
-fn Tester.flag_sentences(self) -> List<Text> {
-  (job, takeoff) = (@screen.app.job.value, @screen.app.takeoff.value)
-  takeoff.flags.map(flag => explain(flag, job, takeoff).1)
-}
-
 test "faults, case 1: a new room keeps the front door, even with a corner in it" {
-  (left, out_of_reach) = each((0, `44'0"`), (7, `38'6"`))
+  (west, out_of_reach) = each((0, `44'0"`), (7, `38'6"`))
   var tester = Tester.with_cottage()
   flags = tester.flag_sentences()
-  tester.draw_walls((left, 29), (33, 45))
+  tester.draw_walls((west, 29), (33, 45))
   for x in 5..=10 {
     expect tester.screen.app.job.plan.at(Point { x, y: 29 }) is :doorway
   }
@@ -814,11 +710,6 @@ test "faults, case 3: drawing the bedroom's walls again changes nothing" {
   tester.draw_walls((33, 0), (61, 21))
   expect tester.screen.app.job.value == Tester.with_cottage().screen.app.job.value
   expect tester.press("u").contains("There's nothing to undo.")
-}
-
-// Returns the screen as it is just after the answer.
-fn Tester.enter_limit(edit self, limit: Limit, answer: Str) -> Text {
-  @press("6\x1b[H" + down.repeat(Int(limit)) + "\r{clear}{answer}\r")
 }
 
 test "faults, cases 4 and 5: a bare number for a length is refused, and changes nothing" {
