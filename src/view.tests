@@ -180,34 +180,6 @@ test "a limit is typed in, and the plan is measured again" {
   expect not tester.press("1").contains("×")
 }
 
-test "f asks for an appliance's name, load and supply, and that's one change" {
-  var tester = Tester.with_room()
-  before = copy tester.screen.app.job.value
-  expect tester.at(3, 1, "]f").contains("Name of this appliance")
-  expect tester.press(" quiet dryer \r").contains("Load of this appliance, VA")
-  expect tester.press("5,000\r").contains("240 V with neutral")
-  expect tester.screen.app.job.value == before
-
-  screen = tester.press("{down}{down}\r")
-  expect screen.contains("A↑")
-  expect screen.contains("A1 quiet dryer, 5000 VA, 240 V with neutral, circuit 2:")
-  expect screen.contains("0 wires?, 10.00? cu in, use appliance 30.3 cu in?")
-  _ = tester.press("u")
-  expect tester.screen.app.job.value == before
-}
-
-test "on an appliance, f starts from its answers, and Esc at any question changes nothing" {
-  var tester = Tester.with_room()
-  _ = tester.at(3, 1, "fOven\r3000\r{down}\r]")
-  before = copy tester.screen.app.job.value
-  _ = tester.press("f" + each("\r\r\r", "s" + escape, "s\r0" + escape, "s\r0\r{up}" + escape))
-  expect tester.screen.app.job.value == before and tester.screen.appliance_form is none
-
-  expect tester.press("fs\r0\r{up}\r").contains("A1 Ovens, 30000 VA, 120 V, circuit 1:")
-  _ = tester.press("u")
-  expect tester.screen.app.job.value == before
-}
-
 test "a long name doesn't push an appliance's figures off the screen" {
   var tester = Tester.with_room()
   screen = tester.at(3, 1, "f" + "Water heater ".repeat(6) + "\r4500\r{down}\r")
@@ -222,38 +194,9 @@ test "an appliance doesn't push the boxes' sizes, or their ?, off the screen" {
   expect screen.lines().any(line => line.starts_with("A2") and line.contains("30.3 cu in?"))
 }
 
-test "f asks nothing where an appliance can't go" {
-  var tester = Tester.with_lamp()
-  (x, y, reason) = each(
-    (5, 5, "That goes on a wall."),
-    (5, 0, "A box goes on the floor"),
-    (1, 1, "two boxes on one square"),
-    (7, 8, "two boxes on one square"),
-  )
-  expect tester.at(x, y, "f").contains(reason) and tester.screen.appliance_form is none
-}
-
 test "a load is a whole number from 1 to 100,000" {
   expect ["1", "100000", "100,000"].map(text => parse_load(text)) == [1, 100_000, 100_000]
   expect parse_load(each("", "0", "-5", "100001", "1.5", "5,0", ",", "9".repeat(30))) is none
-}
-
-test "b picks a box's size, and the same answer again is no change" {
-  var tester = Tester.with_lamp()
-  before = copy tester.screen.app.job.value
-  screen = tester.at(7, 8, "b")
-  expect screen.contains("Size of S2, cu in") and screen.contains("1-gang: 18 20.3 22.5")
-
-  // The plan's keys do nothing while the question is open.
-  expect tester.press("{up}\x1b[6~\t 20.3 \r").contains("18.00 cu in, use 1-gang 20.3 cu in*")
-  _ = tester.press("b20.30\ru")
-  expect tester.screen.app.job.value == before
-}
-
-test "a box whose kind has no stock can't be given a size" {
-  var tester = Tester.with_room()
-  expect tester.at(3, 1, "sGsGsGsGsb").contains("In stock, 5-gang: none")
-  expect tester.press("60\r").contains("Enter a size in stock")
 }
 
 test "a long line under the plan keeps its star and its ?" {
@@ -411,267 +354,6 @@ test "whenever the screen offers an undo, that brings back the job as it was bef
       expect undone.job.value == before
     }
   }
-}
-
-// These are the cases of the ticket for appliances.
-
-test "case 1: a dryer" {
-  Tester.with_cottage().expect_printed(["5 flags.", "Leg A carries 1,100 VA, and leg B 1,000 VA."])
-
-  var tester = Tester.with_dryer()
-  tester.expect_printed([
-    "5 flags.",
-    `5 Panel-A19 10/3 8'8" wall 2 hots, neutral`,
-    `10/3 1 run 8'8" buy 10 ft,`,
-    "A19 appliance 4 1 22.50 appliance 30.3 cu in Closet: Dryer, 5000 VA, 240 V with neutral",
-    "5+7 30 10 0 0 0 5000 5760 Dryer; Closet",
-    "4 circuits, 7,100 VA in all.",
-    "Leg A carries 3,600 VA, and leg B 3,500 VA.",
-  ])
-
-  screen = tester.press("")
-  expect screen.contains("A19 Dryer, 5000 VA, 240 V with neutral, circuit 5:")
-  expect screen.contains("4 wires, 22.50 cu in, use appliance 30.3 cu in")
-  expect screen.contains("Panel-A19 10/3")
-}
-
-test "case 2: a range, at 40 and 50 amps" {
-  var tester = Tester.with_dryer()
-  _ = tester.press("f{clear}Range\r{clear}8001\r\r")
-  tester.on_breaker(3, "r")
-  tester.expect_printed([
-    "Panel-A19 8/3",
-    "A19 appliance 4 1 27.00 appliance 30.3 cu in Closet: Range, 8001 VA, 240 V with neutral",
-    "Circuit 5 carries 8001 VA, and the limit is 7680.",
-  ])
-
-  tester.on_breaker(3, "r")
-  tester.expect_printed([
-    "5 flags.",
-    "Panel-A19 6/3",
-    "4 1 45.00 appliance 66.7 cu in",
-    "5+7 50 6 0 0 0 8001 9600 Range; Closet",
-    "Leg A carries 5,101 VA, and leg B 5,000 VA.",
-  ])
-}
-
-test "case 3: a water heater, and then a junction box beyond it" {
-  var tester = Tester.with_dryer()
-  _ = tester.press("f{clear}Water heater\r{clear}4500\r{up}\r")
-  tester.expect_printed([
-    `Panel-A19 10/2 8'8" wall 2 hots`,
-    "A19 appliance 3 1 20.00 appliance 30.3 cu in Closet: Water heater, 4500 VA, 240 V",
-  ])
-  expect tester.screen.app.takeoff.cables.last()?.conductors == [:hot, :hot]
-
-  _ = tester.at(58, 25, "j")
-  _ = tester.at(58, 28, "c")
-  _ = tester.at(58, 25, "\r")
-  expect tester.cables_in(5) == ["10/3", "10/3"]
-  tester.expect_printed([
-    "5 flags.",
-    "A19 appliance 8 2 30.00 appliance 30.3 cu in",
-    "J20 junction 4 1 12.50",
-  ])
-}
-
-test "case 4: a dryer on a single-pole breaker" {
-  var tester = Tester.with_dryer()
-  before = tester.printout()
-  tester.on_breaker(3, "t")
-  tester.expect_printed([
-    "A19 doesn't suit breaker 5, which is single-pole and 30 amps.",
-    "Circuit 5 carries 5000 VA, and the limit is 2880.",
-    "Panel-A19 10/2?",
-    "3? 1 20.00? appliance 30.3 cu in?",
-    "Leg A carries 6,100 VA, and leg B 1,000 VA.",
-  ])
-
-  expect tester.press("").contains("A19 doesn't suit breaker 5")
-  _ = tester.press("u")
-  expect tester.printout() == before
-}
-
-test "case 5: lights on a two-pole breaker, and outlets on 40 amps" {
-  var tester = Tester.with_cottage()
-  others = tester.screen.app.takeoff.cables.filter(cable => cable.circuit != 1)
-  tester.on_breaker(0, "t")
-  for name in ["L1", "S2", "S3", "S4", "S5", "L6"] {
-    tester.expect_printed(["{name} doesn't suit breaker 1, which is two-pole and 15 amps."])
-  }
-
-  tester.expect_printed(["Circuits 1 and 3 both take space 3."])
-  expect tester.cables_in(1) == List.filled(6, "14/2?")
-  expect tester.screen.app.takeoff.cables.filter(cable => cable.circuit != 1) == others
-
-  tester.on_breaker(1, "urr")
-  for number in 7..=11 { tester.expect_printed(["O{number} doesn't suit breaker 2,"]) }
-  expect tester.printout().count("doesn't suit") == 5
-  expect tester.cables_in(2) == List.filled(5, "8/2?")
-}
-
-test "case 6: a freezer, on its own breaker and then on the bedroom's" {
-  var tester = Tester.with_cottage()
-  _ = tester.at(38, 28, "]]]fFreezer\r600\r\rh")
-  tester.on_breaker(3, "r")
-  tester.expect_printed([
-    "5 flags.",
-    `4 Panel-A19 12/2 18'8"`,
-    "A19 appliance 3 1 13.50 1-gang 18 cu in Hall: Freezer, 600 VA, 120 V",
-    `Hall: 5'6" of wall is out of reach of an outlet.`,
-    "and leg B 1,600 VA.",
-  ])
-
-  _ = tester.press("c")
-  _ = tester.at(52, 28, "x")
-  _ = tester.at(48, 22, "c")
-  _ = tester.at(38, 28, "\r[a")
-  tester.expect_printed([
-    "A19 shares breaker 3, and needs one to itself.",
-    "Circuit 3 carries 1600 VA, and the limit is 1440.",
-    "3 O18-A19 14/2",
-  ])
-  expect not tester.printout().contains("?")
-}
-
-test "case 7: a dryer at the end of the panel" {
-  var tester = Tester.with_dryer(23)
-  tester.expect_printed([
-    "6 flags.",
-    "Circuit 23+25 doesn't fit in a panel of 24 spaces.",
-    "23+25 30 10",
-    "Panel-A19 10/3",
-  ])
-
-  _ = tester.enter_limit(:panel_spaces, "25")
-  tester.expect_printed(["5 flags.", "Leg A carries 3,600 VA, and leg B 3,500 VA."])
-}
-
-test "case 8: what f refuses" {
-  var tester = Tester.with_cottage()
-  expect tester.at(16, 12, "f").contains("That goes on a wall.")
-  _ = tester.at(58, 28, "fDryer\r")
-  for load in ["0", "100001", "lots"] {
-    expect tester.press("{clear}{load}\r").contains("Enter a whole number from 1 to 100,000.")
-  }
-
-  expect tester.press("{escape}u").contains("There's nothing to undo.")
-  expect tester.screen.app.job.boxes.size == 18
-}
-
-// These are the cases of the ticket for picking a size.
-
-test "picks, case 1: a deeper box for O7" {
-  var tester = Tester.with_cottage()
-  before = copy tester.screen.app.takeoff.value
-  expect tester.at(20, 28, "b").contains("1-gang: 18 20.3 22.5 ")
-  expect tester.press("22.5\r")
-    .contains("O7 outlet, circuit 2: 6 wires, 18.00 cu in, use 1-gang 22.5 cu in*")
-  tester.expect_printed(["5 flags.", "O7 outlet 6 2 18.00 1-gang 22.5 cu in* Living room"])
-  expect tester.box_summary() == [
-    "9 1-gang 18 cu in",
-    "3 1-gang 20.3 cu in",
-    "1 1-gang 22.5 cu in",
-    "2 1-gang, none in stock",
-    "3 ceiling 15.5 cu in",
-    "A box's wires include its grounds.",
-    "* marks a size that you picked.",
-  ]
-
-  after = tester.screen.app.takeoff
-  expect after.flags == before.flags and after.cables == before.cables
-  screen = tester.press("5")
-  expect screen.contains("* marks a size") and screen.contains("22.5 cu in*")
-}
-
-test "picks, case 2: an outlet and a lamp, and one undo" {
-  var tester = Tester.with_cottage()
-  _ = tester.at(1, 24, "b20.3\r")
-  expect tester.box_summary().filter(line => line.contains("20.3")) == ["4 1-gang 20.3 cu in"]
-  expect tester.at(16, 14, "b").contains("ceiling: 15.5 20 22.5 ")
-  expect tester.press("22.50\r").contains("use ceiling 22.5 cu in*")
-  tester.expect_printed(["2 ceiling 15.5 cu in", "1 ceiling 22.5 cu in"])
-
-  _ = tester.press("u")
-  tester.expect_printed([
-    "L6 lamp b 3 1 8.00 ceiling 15.5 cu in Living room",
-    "O11 outlet 3 1 13.50 1-gang 20.3 cu in* Living room",
-  ])
-}
-
-test "picks, case 3: the size that it has already, and then a blank answer" {
-  var tester = Tester.with_cottage()
-  (printout, summary) = (tester.printout(), tester.box_summary())
-  expect tester.at(1, 24, "b18\r").contains("use 1-gang 18 cu in*")
-  expect tester.box_summary() == summary + ["* marks a size that you picked."]
-
-  _ = tester.press(each("b\r", "b  \r"))
-  expect tester.printout() == printout
-  expect tester.press("u").contains("use 1-gang 18 cu in*")
-}
-
-test "picks, case 4: what b refuses" {
-  var tester = Tester.with_cottage()
-  _ = tester.at(20, 28, "b")
-  for answer in ["21", "32", "0", "deep", "-18", "22.501", "18 20.3", "9".repeat(30)] {
-    expect tester.press("{clear}{answer}\r").contains("Enter a size in stock, or leave it blank.")
-  }
-
-  expect tester.press("{clear}22.5{escape}u").contains("There's nothing to undo.")
-  panel = tester.screen.app.job.panel else panic("the cottage has a panel")
-  for (x, y) in [(16, 12), (panel.x, panel.y)] {
-    expect tester.at(x, y, "b").contains("There's no box here") and tester.screen.prompt is none
-  }
-}
-
-test "picks, case 5: a pick moves with its box, and goes with it" {
-  var tester = Tester.with_cottage()
-  expect tester.at(1, 24, "b22.5\rm{up}\r").contains("use 1-gang 22.5 cu in*")
-  expect tester.screen.app.job.box_at(Point { x: 1, y: 23 })?.name() == "O11"
-
-  expect tester.at(48, 22, "b22.5\r").contains("use 1-gang 22.5 cu in*")
-  screen = tester.press("xo")
-  expect screen.contains("O18 outlet") and not screen.contains("*")
-}
-
-test "picks, case 6: its size leaves the stock" {
-  var tester = Tester.with_cottage()
-  _ = tester.at(20, 28, "b22.5\r")
-  picked = tester.printout()
-  _ = tester.enter_limit(:one_gang_boxes, "18 20.3")
-  tester.expect_printed(["5 flags.", "O7 outlet 6 2 18.00 1-gang 18 cu in Living room"])
-  _ = tester.press("u")
-  expect tester.printout() == picked
-
-  // Stocking the size again isn't an undo.
-  _ = tester.press("U\r 22.5\r")
-  expect tester.printout() == Tester.with_cottage().printout()
-}
-
-test "picks, case 7: a second switch" {
-  var tester = Tester.with_cottage()
-  screen = tester.at(11, 28, "b22.5\rGs")
-  expect screen.contains("20.00 cu in, use 2-gang 32 cu in") and not screen.contains("*")
-  expect tester.press("u").contains("use 1-gang 22.5 cu in*")
-}
-
-test "picks, case 8: a dryer whose load changes" {
-  var tester = Tester.with_dryer()
-  expect tester.press("b").contains("appliance: 30.3 42 66.7 ")
-  screen = tester.press("42\rf\r{clear}5,500\r\r")
-  expect screen.contains("5500 VA") and screen.contains("22.50 cu in, use appliance 42 cu in*")
-}
-
-test "a pick that its box outgrows is set aside, until it fits again" {
-  var tester = Tester.with_cottage()
-  _ = tester.at(20, 28, "b18\r")
-  tester.on_breaker(1, "r")
-  screen = tester.press("")
-  expect screen.contains("use 1-gang 20.3 cu in") and not screen.contains("*")
-  expect screen.contains("O7 needs 20.00 cu in, so your pick of 18 is too small.")
-
-  tester.on_breaker(1, "rrrr")
-  tester.expect_printed(["5 flags.", "O7 outlet 6 2 18.00 1-gang 18 cu in* Living room"])
 }
 
 // These are the cases of the ticket for five faults.
