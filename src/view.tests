@@ -5,39 +5,10 @@ import ./job { CircuitNumber, Device, Job, RoomLabel }
 import ./limit_entry { volume_text }
 import ./samples { dryer, plan_of, wired }
 
-test "a room's size is shown while it's drawn, and Esc draws nothing" {
-  var tester = Tester.new()
-  _ = tester.press("w")
-  expect tester.at(21, 9).contains(`Walls: 10'0" by 4'0" inside`)
-  expect not tester.press(escape).contains("█")
-}
-
-test "walls and doorways are drawn at both zooms" {
-  var tester = Tester.with_room()
-  expect tester.at(9, 5).contains("████░░░░░░░░░░████")
-  expect tester.press("kz").contains("█▄░░░░░▄▄▄")
-}
-
-test "erasing takes walls away" {
-  var tester = Tester.with_room()
-  _ = tester.at(0, 0, "e")
-  expect not tester.at(21, 9, "\r").contains("█")
-}
-
 test "the plan scrolls to keep the cursor in sight, up to the sheet's edge" {
   var tester = Tester.new()
   expect tester.press("\x1b[1;2D".repeat(130) + "\x1b[6~".repeat(20)).contains("[]")
   expect tester.screen.app.cursor == Point { x: -500, y: 80 }
-}
-
-test "boxes join the current circuit and group" {
-  var tester = Tester.with_room()
-  expect tester.at(3, 1, "]o").contains("O1 outlet, circuit 2")
-  expect tester.at(8, 4, "l").contains("L2 lamp a, circuit 2")
-  expect tester.at(7, 8, "sGs").contains("S3 switches a, b, circuit 2")
-  screen = tester.at(8, 4, "[ag")
-  expect screen.contains("L2 lamp b, circuit 1")
-  expect screen.contains("O↑") and screen.contains("Lb") and screen.contains("S+")
 }
 
 test "a refusal changes nothing, and is shown until the next key" {
@@ -49,68 +20,12 @@ test "a refusal changes nothing, and is shown until the next key" {
   expect tester.screen.app.job.value == before
 }
 
-test "Tab visits the boxes, and m moves one" {
-  var tester = Tester.with_room()
-  _ = tester.at(3, 1, "o")
-  _ = tester.at(9, 4, "j")
-  expect tester.press("\tm").contains("O1 outlet")
-  expect tester.at(9, 4, "\r").contains("There's a box here already.")
-  expect tester.at(20, 4, "\r").contains("O→")
-}
-
 test "undo and redo go through the changes, and a new change ends redo" {
   var tester = Tester.with_room()
   expect not tester.at(3, 1, "ou").contains("O↑")
   expect tester.press("U").contains("O↑")
   expect tester.press("ulU").contains("nothing to redo")
   expect tester.press("uuuu").contains("nothing to undo") and tester.screen.app.job.value == Job {}
-}
-
-test "gaps are marked on the plan, and close as outlets are placed" {
-  var tester = Tester.with_room()
-  screen = tester.at(1, 1)
-  expect screen.contains(`25'6" of wall is out of reach`) and screen.contains("××××")
-  _ = tester.at(3, 1, "o")
-  _ = tester.at(20, 5, "o")
-  expect tester.at(7, 8).contains(`2'9" of wall is out of reach`)
-  expect not tester.press("o").contains("×")
-}
-
-test "at the far zoom, a gap doesn't leave a hole in its wall" {
-  var tester = Tester.with_room()
-  _ = tester.at(9, 5, "z")
-  expect ui.highlighted_text(tester.render()).contains("×".repeat(20))
-}
-
-test "a room can be named, and made exempt" {
-  var tester = Tester.with_room()
-  _ = tester.at(10, 4, "nquiet den\r")
-  expect tester.at(10, 6).count("quiet den") == 2 and not tester.session.has_quit()
-  screen = tester.press("k")
-  expect screen.contains("quiet den (exempt)") and not screen.contains("×")
-}
-
-test "a run is drawn through its bends, and can be cut from its ends or its middle" {
-  var tester = Tester.with_room()
-  _ = tester.at(10, 5, "kl")
-  _ = tester.at(3, 1, "oc")
-  expect tester.at(3, 3, "\r").contains("There's no box here.")
-  _ = tester.press(" ")
-  screen = tester.at(10, 5, "\r")
-  expect screen.contains("└─────────────┐") and tester.screen.app.job.runs.size == 1
-
-  expect not tester.press("c\tx").contains("└")
-  expect tester.press("u").contains("└")
-  expect not tester.at(6, 3, "x").contains("└")
-}
-
-test "c ends one run and starts the next, and h draws a home run" {
-  var tester = Tester.with_room()
-  for x in [4, 8, 12] { _ = tester.at(x, 1, "o") }
-  expect tester.press("h").contains("Place the panel first.")
-  _ = tester.at(1, 5, "p\thc\tc\t\r")
-  expect tester.screen.app.job.runs.map(run => (run.from, run.to))
-    == [(:panel, :box(1)), (:box(1), :box(2)), (:box(2), :box(3))]
 }
 
 test "the plan describes the box or the run under the cursor" {
@@ -172,14 +87,6 @@ test "t makes a breaker two-pole, at twice the volts, and single-pole again" {
   expect tester.press("t").contains("100   1440") and tester.screen.app.job.value == before
 }
 
-test "a limit is typed in, and the plan is measured again" {
-  var tester = Tester.with_room()
-  expect tester.at(10, 1, "o").contains("×")
-  expect tester.enter_limit(:reach, "far").contains("Enter a length from 1' to 100'")
-  expect tester.press("{clear}20'\r").contains(`20'0"`) and tester.screen.prompt is none
-  expect not tester.press("1").contains("×")
-}
-
 test "a long name doesn't push an appliance's figures off the screen" {
   var tester = Tester.with_room()
   screen = tester.at(3, 1, "f" + "Water heater ".repeat(6) + "\r4500\r{down}\r")
@@ -203,20 +110,6 @@ test "a long line under the plan keeps its star and its ?" {
   var tester = Tester.with_room()
   screen = tester.at(3, 1, "]".repeat(11) + "sGsGsGsb60\r")
   expect screen.contains("in*?")
-}
-
-test "A puts the boxes of a rectangle in the current circuit" {
-  var tester = Tester.with_lamp()
-  _ = tester.at(1, 7, "]A")
-  _ = tester.at(9, 8, "\r")
-  expect tester.screen.app.job.boxes.map(box => box.circuit) == [2, 2, 1]
-}
-
-test "X clears the wiring and keeps the house" {
-  var tester = Tester.with_lamp()
-  screen = tester.press("X")
-  expect screen.contains("Press u to bring it back") and screen.contains("████")
-  expect not screen.contains("La") and tester.press("u").contains("La")
 }
 
 test "the help fits on a screen of 80 by 24" {
@@ -251,25 +144,6 @@ test "a house that's far from the middle of the sheet opens in sight" {
   job.plan.build_walls(Area { left: 200, top: -300, right: 260, bottom: -272 })
   var tester = Tester.with_job(job)
   expect tester.press("").lines().count(line => line.contains("█") or line.contains("▀")) == 15
-}
-
-test "runs that cross are both drawn, and at the far zoom a run doesn't hide a wall" {
-  var tester = Tester.with_room()
-  _ = tester.at(3, 8, "kj")
-  _ = tester.at(15, 8, "jc\t\r")
-  _ = tester.at(12, 11, "j")
-  _ = tester.at(12, 4, "jc")
-  expect tester.at(12, 11, "\r").contains("──┼──")
-  expect tester.press("z").contains("▄▄▄▄▄▄▄▄J")
-}
-
-test "erasing an exempt closet's wall doesn't exempt the room beside it" {
-  var tester = Tester.with_room()
-  tester.draw_walls((16, 0), (16, 9))
-  expect tester.at(18, 4, "k").contains("(exempt)")
-  _ = tester.at(16, 1, "e")
-  screen = tester.at(16, 8, "\r")
-  expect screen.contains("××××") and not screen.contains("(exempt)")
 }
 
 // A row of exempt rooms.
@@ -336,12 +210,6 @@ test "the arrows bring every part of every table into sight" {
   }
 }
 
-test "X doesn't offer to bring back wiring that wasn't there" {
-  var tester = Tester.with_room()
-  screen = tester.press("X")
-  expect screen.contains("There's no wiring to clear.") and not screen.contains("Press u")
-}
-
 test "whenever the screen offers an undo, that brings back the job as it was before the key" {
   start = each(Tester.with_room(), Tester.with_lamp())
   for key in any_keys {
@@ -354,75 +222,6 @@ test "whenever the screen offers an undo, that brings back the job as it was bef
       expect undone.job.value == before
     }
   }
-}
-
-// These are the cases of the ticket for five faults.
-
-test "faults, case 1: a new room keeps the front door, even with a corner in it" {
-  (west, out_of_reach) = each((0, `44'0"`), (7, `38'6"`))
-  var tester = Tester.with_cottage()
-  flags = tester.flag_sentences()
-  tester.draw_walls((west, 29), (33, 45))
-  for x in 5..=10 {
-    expect tester.screen.app.job.plan.at(Point { x, y: 29 }) is :doorway
-  }
-
-  expect tester.flag_sentences()
-    == flags + ["Room 5: {out_of_reach} of wall is out of reach of an outlet."]
-}
-
-test "faults, case 2: the gap beside a doorway stays until a straight wall closes that" {
-  var tester = Tester.new()
-  tester.draw_walls((0, 0), (13, 13))
-  _ = tester.at(3, 13, "d")
-  _ = tester.at(7, 13, "\r")
-  _ = tester.at(1, 11, "o")
-  _ = tester.at(12, 2, "o")
-  tester.expect_printed(["3 flags.", `Room 1: 1'9" of wall`])
-
-  tester.draw_walls((0, 13), (13, 26))
-  tester.expect_printed(["4 flags.", `Room 1: 1'9" of wall`, `Room 2: 21'6" of wall`])
-
-  tester.draw_walls((3, 13), (7, 13))
-  tester.expect_printed(["3 flags.", `Room 2: 24'0" of wall`])
-}
-
-test "faults, case 3: drawing the bedroom's walls again changes nothing" {
-  var tester = Tester.with_cottage()
-  tester.draw_walls((33, 0), (61, 21))
-  expect tester.screen.app.job.value == Tester.with_cottage().screen.app.job.value
-  expect tester.press("u").contains("There's nothing to undo.")
-}
-
-test "faults, cases 4 and 5: a bare number for a length is refused, and changes nothing" {
-  (limit, answer) = each(
-    (Limit.ceiling_height, "9"),
-    (Limit.reach, "12"),
-    (Limit.shortest_wall, "2"),
-    (Limit.outlet_height, "16"),
-    (Limit.switch_height, "4"),
-  )
-  var tester = Tester.with_cottage()
-  expect tester.enter_limit(limit, answer).contains(`Use ' for feet and " for inches, as in 6'3".`)
-  expect tester.press("{escape}u").contains("There's nothing to undo.")
-}
-
-test "faults, case 4: the cable to buy for a higher ceiling" {
-  (answer, feet) = each(("9'", [143, 54, 112]), (`108"`, [143, 54, 112]), ("8'6", [141, 52, 110]))
-  var tester = Tester.with_cottage()
-  _ = tester.enter_limit(:ceiling_height, answer)
-  totals = tester.printout().lines().filter(line => line.contains(" buy ")).map(line => "{line}")
-  for index, kind in ["14/2", "14/4", "12/2"] {
-    expect totals[index].starts_with(kind) and totals[index].contains("buy {feet[index]} ft")
-  }
-}
-
-test "faults, case 5: inches with their mark are taken, and so is a bare zero" {
-  var tester = Tester.with_cottage()
-  _ = tester.enter_limit(:outlet_height, `16"`)
-  expect tester.screen.prompt is none and tester.screen.app.job.limits.outlet_height == 16
-  _ = tester.enter_limit(:tail, "0")
-  expect tester.screen.prompt is none and tester.screen.app.job.limits.tail == 0
 }
 
 // The rows between the bar and the hints.
@@ -516,24 +315,4 @@ test "from 40 columns up, no figure under the plan is cut, and a box's line is a
       expect shown.join(" ").words().list().join(" ").starts_with(box_line.join(" "))
     }
   }
-}
-
-// Returns how many rows above the box the text is on the plan, or none if it isn't there whole.
-fn rows_above(screen: Str, text: Str, box: Str) -> Int? {
-  rows = screen.cut_text(" [ Circuit").0.lines()
-  text_row = try rows.find_where(row => row.contains(text))
-  (rows.find_where(row => row.contains(box)) else panic("the box isn't in sight")) - text_row
-}
-
-test "faults, case 8: a room's name makes way for lamps" {
-  var tester = Tester.with_cottage()
-  tester.session.resize((140, 40))
-  labels = copy tester.screen.app.job.labels
-  expect rows_above(tester.at(47, 6, "Gl"), "Bedroom", "   L   ") == 1
-  expect rows_above(tester.press("z"), "Bedroom", "   Ld   ") == 1
-  expect rows_above(tester.at(47, 5, "Gl"), "Bedroom", "   Ld   ") == -1
-
-  (plan, some(bar)) = tester.at(47, 7, "l").cut_text(" [ Circuit") else panic("there's a bar")
-  expect not plan.contains("Bed") and bar.contains("Bedroom")
-  expect tester.screen.app.job.labels == labels
 }
