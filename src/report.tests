@@ -96,6 +96,13 @@ test "an exempt room is named, and a name can't hold a terminal's commands" {
   expect text.contains("Not measured: Hall") and not text.contains("\x1b")
 }
 
+test "an exempt room's name is printed as it is in a table, without its direction marks" {
+  var job = hall()
+  editing.name_room(edit job, point(9, 6), "Hall\u{200f}\t2")
+  editing.toggle_exemption(edit job, point(9, 6))
+  expect flag_sheet(job, Takeoff.of(job)).summary[1] == "Not measured: Hall\u{fffd}2."
+}
+
 test "a breaker's row has its appliances' load, and names them" {
   unnamed = Device.appliance(:north, Appliance { name: "", load: 7, supply: :volts_120 })
   var job = wired([(1, freezer), (2, unnamed), (1, dryer)], [(0, 1), (1, 2)])

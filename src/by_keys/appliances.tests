@@ -1,5 +1,5 @@
 // Placing appliances, and the breakers that suit them.
-import ./tester { Tester, clear, down, escape, up }
+import ./tester { Tester, clear, down, escape, left, up }
 
 test "f asks for an appliance's name, load and supply, and that's one change" {
   var tester = Tester.with_room()
@@ -27,6 +27,15 @@ test "on an appliance, f starts from its answers, and Esc at any question change
   expect tester.press("fs\r0\r{up}\r").contains("A1 Ovens, 30000 VA, 120 V, circuit 1:")
   _ = tester.press("u")
   expect tester.screen.app.job.value == before
+}
+
+test "at the question of its supply, the other keys do nothing" {
+  var tester = Tester.with_cottage()
+  screen = tester.at(58, 28, "fDryer\r5000\r")
+  expect screen.contains("Supply of this appliance")
+  for key in ["q", "P", "u", "2", "x", left] { expect tester.press(key) == screen }
+  expect not tester.session.has_quit() and not tester.screen.wants_printout
+  expect tester.press("{down}\r").contains("A19 Dryer, 5000 VA, 240 V, circuit 1:")
 }
 
 test "f asks nothing where an appliance can't go" {
@@ -102,8 +111,7 @@ test "a water heater gets no neutral, until a junction box is wired beyond it" {
   expect tester.screen.app.takeoff.cables.last()?.conductors == [:hot, :hot]
 
   _ = tester.at(58, 25, "j")
-  _ = tester.at(58, 28, "c")
-  _ = tester.at(58, 25, "\r")
+  tester.draw_run((58, 28), (58, 25))
   expect tester.cables_in(5) == ["10/3", "10/3"]
   tester.expect_printed([
     "5 flags.",

@@ -82,6 +82,13 @@ test "a room can be named, and made exempt" {
   expect screen.contains("quiet den (exempt)") and not screen.contains("×")
 }
 
+test "a blank answer erases a room's name, and the room goes by its number" {
+  var tester = Tester.with_cottage()
+  expect tester.at(16, 12, "n\r").contains("< Group a >  Room 1 ")
+  tester.expect_printed([`Room 1: 0'9" of wall`, "200 1440 Lights: Hall, Room 1"])
+  expect tester.press("u").contains("< Group a >  Living room ")
+}
+
 test "erasing an exempt closet's wall doesn't exempt the room beside it" {
   var tester = Tester.with_room()
   tester.draw_walls((16, 0), (16, 9))

@@ -46,6 +46,24 @@ test "t makes a breaker two-pole, at twice the volts, and single-pole again" {
   expect tester.press("t").contains("100   1440") and tester.screen.app.job.value == before
 }
 
+test "each kind of box has its own totals, with the guesses apart" {
+  var tester = Tester.with_cottage()
+  _ = tester.at(16, 12, "jh")
+  _ = tester.at(16, 28, "GsGs")
+  _ = tester.at(58, 28, "f\r5000\r{down}\r")
+  tester.expect_printed([`Panel-J19 14/2 31'0" ceiling hot, neutral`])
+  expect tester.box_summary()[..8] == [
+    "10 1-gang 18 cu in",
+    "3 1-gang 20.3 cu in",
+    "2 1-gang, none in stock",
+    "1 2-gang 32 cu in?",
+    "1 appliance 30.3 cu in?",
+    "3 ceiling 15.5 cu in",
+    "1 junction 21 cu in",
+    "A box's wires include its grounds.",
+  ]
+}
+
 test "an appliance doesn't push the boxes' sizes, or their ?, off the screen" {
   var tester = Tester.with_room()
   _ = tester.at(8, 1, "o")

@@ -84,6 +84,11 @@ pub fn Tester.draw_walls(edit self, from: (Int, Int), to: (Int, Int)) {
   _ = @at(to.0, to.1, "\r")
 }
 
+pub fn Tester.draw_run(edit self, from: (Int, Int), to: (Int, Int)) {
+  _ = @at(from.0, from.1, "c")
+  _ = @at(to.0, to.1, "\r")
+}
+
 // Types the keys on a row of the schedule, and goes back to the plan.
 pub fn Tester.on_breaker(edit self, row: Size, keys: Str) {
   _ = @press("3{home}" + down.repeat(row) + keys + "1")

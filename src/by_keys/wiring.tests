@@ -1,5 +1,5 @@
 // Placing, moving and clearing boxes, and drawing the runs between them.
-import ./tester { Tester }
+import ./tester { Tester, escape }
 
 test "boxes join the current circuit and group" {
   var tester = Tester.with_room()
@@ -25,6 +25,21 @@ test "Tab visits the boxes, and m moves one" {
   expect tester.press("\tm").contains("O1 outlet")
   expect tester.at(9, 4, "\r").contains("There's a box here already.")
   expect tester.at(20, 4, "\r").contains("O→")
+}
+
+test "the panel comes between the last box and the first, and counts its home runs" {
+  var tester = Tester.with_cottage()
+  expect tester.at(52, 28).contains("The panel, with 3 home runs")
+  expect tester.press("\x1b[Z").contains("O18 outlet")  // That's Shift-Tab.
+  expect tester.press("\t\t").contains("L1 lamp")
+}
+
+test "no question opens while a box is being moved, and Esc leaves nothing to undo" {
+  var tester = Tester.with_cottage()
+  screen = tester.at(20, 28, "m")
+  expect screen.contains("Move to the new place")
+  for key in ["n", "f", "b"] { expect tester.press(key) == screen }
+  expect tester.press("{escape}u").contains("There's nothing to undo.")
 }
 
 test "a run is drawn through its bends, and can be cut from its ends or its middle" {
