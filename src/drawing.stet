@@ -1,12 +1,12 @@
 // Draws the floor plan on a frame of terminal cells.
 import extra/tui { Color, Frame, Style, display_width }
 import ./app { App }
+import ./flags { Flag }
 import ./grid { Area, Point, Side }
 import ./job { CircuitNumber, Job, WiringBox, group_letter }
 import ./plan { Plan, Square }
 import ./routes { squares_through }
 import ./spacing { Gap }
-import ./takeoff { Flag }
 
 // A cell is about twice as tall as it's wide, so both of these keep a square square.
 pub table Zoom | columns_per_square: Int | squares_per_row: Int {

@@ -1,9 +1,10 @@
 // Drawn jobs with appliances, against a slow model that's written from the rules alone.
 import random
 import ./conductors { Conductor }
+import ./flags { Flag }
 import ./job { Circuit, CircuitNumber, Device, Job, Rating }
 import ./samples { dryer, freezer, heater, wired }
-import ./takeoff { Flag, Takeoff }
+import ./takeoff { Takeoff }
 
 const box_count = 9
 const highest_circuit = 7

@@ -1,12 +1,13 @@
 // Puts flags and conductors into words.
 import ./cables { guess_mark }
 import ./conductors { Conductor }
+import ./fill { Fill, shape_of }
+import ./flags { Flag }
 import ./grid { Point, feet_and_inches }
 import ./job { Job, group_letter }
 import ./limit_entry { volume_text }
 import ./limits { CubicInches }
-import ./takeoff { Flag, Takeoff }
-import ./fill { Fill, shape_of }
+import ./takeoff { Takeoff }
 
 pub fn volume_needed(fill: Fill) -> Text {
   CubicInches.units(fill.needed).text() + guess_mark(fill.is_known)
