@@ -13,7 +13,7 @@ import ./tracing { Feed }
 import ./walls { is_floor }
 import ./working { has_member, is_in_group, is_split }
 
-// A box, a run, a label or a gap is a position in its list.
+// A box, a run, a label or a gap is a position in its list, and a row is one in the schedule.
 pub type Flag =
   | feed(box: Size)  // It isn't fed by its own circuit's breaker, and by that alone.
   | unsuited(box: Size, breaker: CircuitNumber)
@@ -25,8 +25,8 @@ pub type Flag =
   | overfull(box: Size)
   | pick_too_small(box: Size, pick: Volume)
   | too_many_conductors(run: Size)
-  | overloaded(breaker: Size)
-  | no_space(breaker: Size)
+  | overloaded(row: Size)
+  | no_space(row: Size)
   | shared_space(CircuitNumber, CircuitNumber)  // The space has the second circuit's number.
   | loose_end(Point)
   | open_room(label: Size)
@@ -85,7 +85,9 @@ pub fn all_flags(
     shared_breaker_flags(job, breakers),
     loop_flags(branches),
     group_flags(job, branches),
-    limit_flags(job, cables, fills, breakers),
+    overfull_flags(fills),
+    conductor_flags(job, cables),
+    breaker_flags(job, breakers),
     pick_flags(job, fills),
     shared_space_flags(breakers),
     open_room_flags(job, coverage.rooms),
@@ -175,36 +177,7 @@ fn group_flags(job: Job, branches: [Branch]) -> List<Flag> {
     if is_split(job, branches, group) { has_split_flag(result, group) }
   }
 
-  var branch_of = Map<Size, Size>()
-  for index, branch in branches {
-    invariant every done in 0..index {
-      every stop in branches[done].stops { branch_of.get(stop.box) == done }
-    }
-
-    for at, stop in branch.stops {
-      invariant every done in 0..index {
-        every each in branches[done].stops { branch_of.get(each.box) == done }
-      }
-
-      invariant every done in branch.stops[..at] { branch_of.get(done.box) == index }
-
-      branch_of[stop.box] = index
-    }
-  }
-
-  var members = Map<Group, List<Size>>()
-  for index, box in job.boxes {
-    invariant lists_members(job, members, index)
-
-    groups = box.device.groups()
-    for at, group in groups {
-      invariant lists_members(job, members, index)
-      invariant every done in groups[..at] { members.get(done) is some(boxes) and boxes.has(index) }
-
-      members.get_or_insert(group, []).push(index)
-    }
-  }
-
+  (branch_of, members) = (branch_by_box(job, branches), boxes_by_group(job))
   var flags = List<Flag>()
   for group, boxes in members {
     invariant every flag in flags {
@@ -235,39 +208,89 @@ fn group_flags(job: Job, branches: [Branch]) -> List<Flag> {
   flags
 }
 
-// Whether each of the first `count` boxes is listed under its groups.
-spec fn lists_members(job: Job, members: Map<Group, List<Size>>, count: Int) -> Bool {
-  every box: Size, group: Group {
-    if box < count and is_in_group(job, box, group) {
-      members.get(group) is some(boxes) and boxes.has(box)
+// Returns the position in `branches` of each box that's on one.
+fn branch_by_box(job: Job, branches: [Branch]) -> Map<Size, Size> {
+  proved require are_branches_of(job, branches)
+  claim every index, branch in branches {
+    every stop in branch.stops { result.get(stop.box) == index }
+  }
+
+  var branch_of = Map<Size, Size>()
+  for index, branch in branches {
+    invariant every done in 0..index {
+      every stop in branches[done].stops { branch_of.get(stop.box) == done }
+    }
+
+    for at, stop in branch.stops {
+      invariant every done in 0..index {
+        every each in branches[done].stops { branch_of.get(each.box) == done }
+      }
+
+      invariant every done in branch.stops[..at] { branch_of.get(done.box) == index }
+
+      branch_of[stop.box] = index
     }
   }
+
+  branch_of
 }
 
-fn limit_flags(job: Job, cables: [Cable], fills: [Fill], breakers: [Breaker]) -> List<Flag> {
-  claim every flag in result {
-    flag is :overfull(_) | :too_many_conductors(_) | :overloaded(_) | :no_space(_)
+// Returns each group's lamps and switch boxes.
+fn boxes_by_group(job: Job) -> Map<Group, List<Size>> {
+  claim lists_members(job, result, job.boxes.size)
+
+  var members = Map<Group, List<Size>>()
+  for index, box in job.boxes {
+    invariant lists_members(job, members, index)
+
+    groups = box.device.groups()
+    for at, group in groups {
+      invariant lists_members(job, members, index)
+      invariant every done in groups[..at] { members.get(done) is some(boxes) and boxes.has(index) }
+
+      members.get_or_insert(group, []).push(index)
+    }
   }
 
+  members
+}
+
+fn overfull_flags(fills: [Fill]) -> List<Flag> {
+  claim every flag in result { flag is :overfull(_) }
   claim every i in 0..fills.size { result.has(:overfull(i)) == (fills[i].size is none) }
-  claim every i in 0..breakers.size {
-    result.has(:no_space(i)) == (breakers[i].circuit.last_space() > job.limits.panel_spaces)
-  }
 
   var flags = List<Flag>()
   for index, fill in fills {
     if fill.size is none { flags.push(:overfull(index)) }
   }
 
+  flags
+}
+
+fn conductor_flags(job: Job, cables: [Cable]) -> List<Flag> {
+  claim every flag in result { flag is :too_many_conductors(_) }
+
+  var flags = List<Flag>()
   for index, cable in cables {
     if cable.conductors.size > job.limits.most_conductors {
       flags.push(:too_many_conductors(index))
     }
   }
 
-  for index, breaker in breakers {
-    if breaker.load > breaker.max_load { flags.push(:overloaded(index)) }
-    if breaker.circuit.last_space() > job.limits.panel_spaces { flags.push(:no_space(index)) }
+  flags
+}
+
+// These two kinds share a loop so that a breaker's flags are listed together.
+fn breaker_flags(job: Job, breakers: [Breaker]) -> List<Flag> {
+  claim every flag in result { flag is :overloaded(_) | :no_space(_) }
+  claim every i in 0..breakers.size {
+    result.has(:no_space(i)) == (breakers[i].circuit.last_space() > job.limits.panel_spaces)
+  }
+
+  var flags = List<Flag>()
+  for row, breaker in breakers {
+    if breaker.load > breaker.max_load { flags.push(:overloaded(row)) }
+    if breaker.circuit.last_space() > job.limits.panel_spaces { flags.push(:no_space(row)) }
   }
 
   flags
@@ -386,4 +409,13 @@ spec fn is_wired_to_unsuited(job: Job, feeds: [Feed], box: Int, breaker: Circuit
   0 <= box < min(feeds.size, job.boxes.size)
     and feeds[box] == :fed(breaker)
     and not is_suited(job, job.boxes[box].device, breaker)
+}
+
+// Whether each of the first `count` boxes is listed under its groups.
+spec fn lists_members(job: Job, members: Map<Group, List<Size>>, count: Int) -> Bool {
+  every box: Size, group: Group {
+    if box < count and is_in_group(job, box, group) {
+      members.get(group) is some(boxes) and boxes.has(box)
+    }
+  }
 }

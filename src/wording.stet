@@ -69,15 +69,15 @@ pub fn explain(flag: Flag, job: Job, takeoff: Takeoff) -> (Point?, Text) {
       count = takeoff.cables[run].conductors.size
       about_run(takeoff, run, "needs {count} conductors, and the limit is {limits.most_conductors}")
     }
-    :overloaded(index) => {
-      breaker = takeoff.breakers[index]
+    :overloaded(row) => {
+      breaker = takeoff.breakers[row]
       (
         job.panel,
         "Circuit {breaker.circuit.number} carries {breaker.load} VA, and the limit is {breaker.max_load}.",
       )
     }
-    :no_space(index) => {
-      listing = takeoff.breakers[index].circuit.listing()
+    :no_space(row) => {
+      listing = takeoff.breakers[row].circuit.listing()
       (job.panel, "Circuit {listing} doesn't fit in a panel of {limits.panel_spaces} spaces.")
     }
     :shared_space(first, second) =>
