@@ -1,7 +1,7 @@
 // The changes that can be made to a job. Each may leave it half changed or unsound, so make it on a
 // copy, and keep that only if it passes `Job.check`.
 import ./coverage { Coverage }
-import ./fill { shape_of, stock_for }
+import ./fill { kind_of, stock_for }
 import ./grid { Area, Point, Side }
 import ./job {
   Appliance, BoxNumber, Circuit, CircuitNumber, Device, End, Group, Job, RoomLabel, Run, WiringBox,
@@ -90,7 +90,7 @@ pub fn set_appliance(edit job: Job, at: Point, circuit: CircuitNumber, appliance
 
 // A pick is for one kind of box, so it goes if the new device takes another.
 fn refit(edit box: WiringBox, take device: Device) {
-  if shape_of(device) != shape_of(box.device) { box.pick = none }
+  if kind_of(device) != kind_of(box.device) { box.pick = none }
   box.device = device
 }
 

@@ -4,6 +4,23 @@ import ./job { Device, End, WiringBox }
 import ./limits { Gauge, Limits, Volume }
 import ./suiting { takes_two_hots }
 
+// The kind of box to buy. Each has its own stock, and a pick is for one kind.
+pub type BoxKind =
+  | gangs(Size)  // It holds this many devices side by side.
+  | appliance    // For 240 V.
+  | ceiling
+  | junction
+
+pub fn kind_of(device: Device) -> BoxKind {
+  match device {
+    :outlet(_) => :gangs(1)
+    :switches(_, groups) => :gangs(groups.size)
+    :appliance(_, appliance) => if appliance.supply.is_240 { :appliance } else { :gangs(1) }
+    :lamp(_) => :ceiling
+    :junction => :junction
+  }
+}
+
 pub data Fill {
   insulated: Int,
   grounds: Int,
@@ -63,11 +80,10 @@ pub fn fill_of(box: WiringBox, gauge: Gauge, cables: [Cable], limits: Limits) ->
 
 // An allowance is the room that one of the box's largest conductors takes.
 fn whole_allowances(device: Device, grounds: Int, limits: Limits) -> Int {
-  for_device = match device {
-    :appliance(_, appliance) if appliance.supply.is_240 => 2 * limits.device_allowances
-    :outlet(_) | :appliance(_, _) => limits.device_allowances
-    :switches(_, groups) => groups.size * limits.device_allowances
-    :lamp(_) => limits.lamp_allowances
+  for_device = match kind_of(device) {
+    :gangs(count) => count * limits.device_allowances
+    :appliance => 2 * limits.device_allowances
+    :ceiling => limits.lamp_allowances
     :junction => 0
   }
 
@@ -77,29 +93,15 @@ fn whole_allowances(device: Device, grounds: Int, limits: Limits) -> Int {
 pub fn stock_for(device: Device, limits: Limits) -> List<Volume> {
   claim every size: Volume { result.has(size) == is_stocked(size, device, limits) }
 
-  match device {
-    :lamp(_) => limits.ceiling_boxes
+  match kind_of(device) {
+    :gangs(1) => limits.one_gang_boxes
+    :gangs(2) => limits.two_gang_boxes
+    :gangs(3) => limits.three_gang_boxes
+    :gangs(4) => limits.four_gang_boxes
+    :gangs(_) => []
+    :appliance => limits.appliance_boxes
+    :ceiling => limits.ceiling_boxes
     :junction => limits.junction_boxes
-    :appliance(_, appliance) if appliance.supply.is_240 => limits.appliance_boxes
-    :outlet(_) | :appliance(_, _) => limits.one_gang_boxes
-    :switches(_, groups) => match groups.size {
-      1 => limits.one_gang_boxes
-      2 => limits.two_gang_boxes
-      3 => limits.three_gang_boxes
-      4 => limits.four_gang_boxes
-      else => []
-    }
-  }
-}
-
-// The kind of box to buy for a device.
-pub fn shape_of(device: Device) -> Text {
-  match device {
-    :appliance(_, appliance) if appliance.supply.is_240 => "appliance"
-    :outlet(_) | :appliance(_, _) => "1-gang"
-    :switches(_, groups) => "{groups.size}-gang"
-    :lamp(_) => "ceiling"
-    :junction => "junction"
   }
 }
 

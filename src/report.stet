@@ -2,13 +2,13 @@
 // for printing.
 import unicode { Align }
 import ./cables { guess_mark, totals }
-import ./fill { Fill, shape_of }
+import ./fill { Fill, kind_of }
 import ./grid { Point, feet_and_inches, squares_as_length }
 import ./job { Device, Job, WiringBox }
 import ./limit_entry { Limit, volume_text }
 import ./limits { Limits }
 import ./takeoff { Takeoff }
-import ./wording { conductor_list, explain, volume_needed }
+import ./wording { conductor_list, explain, kind_name, volume_needed }
 
 // `summary` goes above the table. `at` is where a row's subject is on the plan.
 pub data Sheet { title: Text, summary: List<Text>, heading: Text, rows: List<Row> }
@@ -220,8 +220,9 @@ fn box_to_buy(device: Device, fill: Fill) -> Text {
 }
 
 fn kind_and_size(device: Device, fill: Fill) -> Text {
-  size = fill.size else return "{shape_of(device)}, none in stock"
-  "{shape_of(device)} {volume_text(size)} cu in"
+  kind = kind_name(kind_of(device))
+  size = fill.size else return "{kind}, none in stock"
+  "{kind} {volume_text(size)} cu in"
 }
 
 // There's a row for each Limit.

@@ -155,7 +155,7 @@ fn printed_cable(row: Row) -> PrintedCable {
 }
 
 // What's in each kind of box counts as this many conductors, and these are its sizes in stock.
-table Sample | device: Device                  | allowances: Int | shape: Str  | stock: List<Int> {
+table Sample | device: Device                  | allowances: Int | kind: Str   | stock: List<Int> {
   an_outlet  | Device.outlet(:north)           | 3               | "1-gang"    | [1800, 2030, 2250]
   a_switch   | Device.switches(:north, [1])    | 3               | "1-gang"    | [1800, 2030, 2250]
   two_gangs  | Device.switches(:north, [1, 2]) | 5               | "2-gang"    | [3200, 3500]
@@ -212,7 +212,7 @@ test "each printed box has room for the printed cables that end at it" (
     size = sample.stock.first_where(each => each >= needed)
     expect flags.contains("{name} needs {volume} cu in") == (size is none)
     expect to_use
-      == sample.shape
+      == sample.kind
         + (size.map(each => " {F64(each) / 100.0} cu in") else ", none in stock")
         + mark
   }
@@ -342,7 +342,7 @@ test "picks change only their own sizes, are never too small, and the totals agr
       needed = expected[4].trim_chars("?").replace(".", "").to_int() else panic("a bad volume")
       mark = if expected[4].ends_with("?") { "?" } else { "" }
       if size >= needed {
-        expected[5] = "{sample.shape} {F64(size) / 100.0} cu in*{mark}"
+        expected[5] = "{sample.kind} {F64(size) / 100.0} cu in*{mark}"
       }
 
       expect flag_sheet(job, after).text().contains("{expected[0]} needs {expected[4]} cu in, so")

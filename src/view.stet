@@ -8,7 +8,7 @@ import extra/tui { Key, Run, Style }
 import ./app { App, Command }
 import ./cables { guess_mark }
 import ./drawing { Viewport, Zoom }
-import ./fill { Fill, shape_of, stock_for }
+import ./fill { Fill, kind_of, stock_for }
 import ./fitting { add_figure, shortened, wrapped }
 import ./grid { Area, Side, feet_and_inches, squares_as_length }
 import ./job {
@@ -17,7 +17,7 @@ import ./job {
 import ./job_file { file_name }
 import ./limit_entry { Limit, stock_text }
 import ./report { Sheet, box_to_use }
-import ./wording { conductor_list, explain, volume_needed }
+import ./wording { conductor_list, explain, kind_name, volume_needed }
 
 pub table Page | key: Char | title: Str {
   plan         | '1'       | "Plan"
@@ -154,7 +154,7 @@ fn prompt_dialog(edit screen: Screen) {
 fn stock_lines(device: Device, job: Job) {
   stock = stock_for(device, job.limits)
   sizes = if stock.is_empty() { "none" } else { stock_text(stock) }
-  ui.text("In stock, {shape_of(device)}: {sizes}")
+  ui.text("In stock, {kind_name(kind_of(device))}: {sizes}")
   ui.label("Leave it blank to have the program choose.")
 }
 

@@ -1,13 +1,22 @@
 // Puts flags and conductors into words.
 import ./cables { guess_mark }
 import ./conductors { Conductor }
-import ./fill { Fill, shape_of }
+import ./fill { BoxKind, Fill, kind_of }
 import ./flags { Flag }
 import ./grid { Point, feet_and_inches }
 import ./job { Job, group_letter }
 import ./limit_entry { volume_text }
 import ./limits { CubicInches }
 import ./takeoff { Takeoff }
+
+pub fn kind_name(kind: BoxKind) -> Text {
+  match kind {
+    :gangs(count) => "{count}-gang"
+    :appliance => "appliance"
+    :ceiling => "ceiling"
+    :junction => "junction"
+  }
+}
 
 pub fn volume_needed(fill: Fill) -> Text {
   CubicInches.units(fill.needed).text() + guess_mark(fill.is_known)
@@ -57,8 +66,9 @@ pub fn explain(flag: Flag, job: Job, takeoff: Takeoff) -> (Point?, Text) {
       about_box(job, box, "is on another home run from the rest of group {group_letter(group)}")
     }
     :overfull(box) => {
-      (needed, shape) = (volume_needed(takeoff.fills[box]), shape_of(job.boxes[box].device))
-      about_box(job, box, "needs {needed} cu in, and no {shape} box in stock is that large")
+      needed = volume_needed(takeoff.fills[box])
+      kind = kind_name(kind_of(job.boxes[box].device))
+      about_box(job, box, "needs {needed} cu in, and no {kind} box in stock is that large")
     }
     :pick_too_small(box, pick) => {
       needed = volume_needed(takeoff.fills[box])
