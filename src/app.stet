@@ -182,11 +182,12 @@ pub fn App.perform(edit self, command: Command) {
   }
 }
 
-// Returns false, with a notice, if any appliance would be refused under the cursor.
+// Returns false, with a notice, if no appliance can go under the cursor. That doesn't depend on its
+// name, load or supply, so trying out a stand-in gives the real refusal before those are asked for.
 pub fn App.check_place_for_appliance(edit self) -> Bool {
   (at, circuit) = (@cursor, @circuit)
-  sample = Appliance { name: "", load: 1, supply: :volts_120 }
-  @try_out((edit job) => editing.set_appliance(edit job, at, circuit, sample)) is not none
+  stand_in = Appliance { name: "", load: 1, supply: :volts_120 }
+  @try_out((edit job) => editing.set_appliance(edit job, at, circuit, stand_in)) is not none
 }
 
 pub fn App.set_up_circuit(edit self, circuit: Circuit) {

@@ -13,46 +13,33 @@ pub type ApplianceStep = name | load | supply(load: Load)
 
 fn Screen.ask_about_appliance(edit self) {
   if @app.job.box_at(@app.cursor)?.device is some(:appliance(_, Appliance { name, load, supply })) {
-    @appliance_form = ApplianceForm { name, load: "{load}", supply }
+    @dialog = :appliance(ApplianceForm { name, load: "{load}", supply })
   } else if @app.check_place_for_appliance() {
-    @appliance_form = ApplianceForm {}
+    @dialog = :appliance(ApplianceForm {})
   }
 }
 
-fn appliance_dialog(edit screen: Screen) {
-  edit form = screen.appliance_form else return
-  var is_closed = false
-  ui.dialog("appliance", form.step.title(), width: :fixed(56), () => {
-    match form.step {
-      :name => if ui.text_input("name", edit form.name) { form.step = :load }
-      :load => if ui.text_input("load", edit form.load) {
-        match parse_load(form.load.trim()) {
-          some(load) => form.step = :supply(load)
-          none => screen.app.notice = "Enter a whole number from 1 to 100,000."
-        }
-      }
-      :supply(load) => {
-        form.supply = choose_supply(form.supply)
-        if ui.is_pressed(:enter) {
-          screen.app.perform(:appliance(Appliance {
-            name: form.name.trim(),
-            load,
-            supply: form.supply,
-          }))
-
-          is_closed = true
-        }
+// Returns true once the last question has been answered.
+fn ApplianceForm.show(edit self, edit app: App) -> Bool {
+  match @step {
+    :name => if ui.text_input("name", edit @name) { @step = :load }
+    :load => if ui.text_input("load", edit @load) {
+      match parse_load(@load.trim()) {
+        some(load) => @step = :supply(load)
+        none => app.notice = "Enter a whole number from 1 to 100,000."
       }
     }
+    :supply(load) => {
+      @supply = choose_supply(@supply)
+      if ui.is_pressed(:enter) {
+        app.perform(:appliance(Appliance { name: @name.trim(), load, supply: @supply }))
+        return true
+      }
+    }
+  }
 
-    hint_line(screen.app, if form.step is :supply(_) { list_hints } else { input_hints })
-    if ui.is_pressed(:escape) { is_closed = true }
-  })
-
-  if is_closed { screen.appliance_form = none }
+  false
 }
-
-const list_hints = "Up and Down choose. Enter accepts. Esc cancels."
 
 table ApplianceStep.title(self) -> Str {
   :name      => "Name of this appliance"

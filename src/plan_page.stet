@@ -50,15 +50,23 @@ fn plan_page(edit screen: Screen) {
   }
 
   cursor_keys(edit screen.app)
-  if screen.app.tool is :idle and is_typed('n') { screen.prompt = Prompt { question: :room_name } }
-  if screen.app.tool is :idle and is_typed('f') { screen.ask_about_appliance() }
-  if screen.app.tool is :idle and is_typed('b') { screen.ask_for_size() }
-  if screen.app.tool is :idle { command_keys(edit screen.app) } else { tool_keys(edit screen.app) }
+  if screen.app.tool is :idle {
+    question_keys(edit screen)
+    command_keys(edit screen.app)
+  } else {
+    tool_keys(edit screen.app)
+  }
+}
+
+fn question_keys(edit screen: Screen) {
+  if is_typed('n') { screen.ask(:room_name) }
+  if is_typed('f') { screen.ask_about_appliance() }
+  if is_typed('b') { screen.ask_for_size() }
 }
 
 fn Screen.ask_for_size(edit self) {
   match @app.job.box_at(@app.cursor) {
-    some(box) => @prompt = Prompt { question: :box_size(box) }
+    some(box) => @ask(:box_size(box))
     none => @app.notice = "There's no box here to pick a size for."
   }
 }

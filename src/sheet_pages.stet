@@ -17,19 +17,14 @@ fn panel_page(edit screen: Screen) {
     screen.app.set_up_circuit(Circuit { ..circuit, is_two_pole: not circuit.is_two_pole })
   }
 
-  if is_typed('n') {
-    screen.prompt = Prompt { question: :circuit_name(circuit), answer: circuit.name }
-  }
+  if is_typed('n') { screen.ask(:circuit_name(circuit), circuit.name) }
 }
 
 fn limits_page(edit screen: Screen) {
   sheet_page(edit screen, report.limit_sheet(screen.app.job.limits), "Enter changes it")
   if ui.is_pressed(:enter) {
     limit = Limit.all[screen.row()]
-    screen.prompt = Prompt {
-      question: :limit(limit),
-      answer: limit.value_in(screen.app.job.limits),
-    }
+    screen.ask(:limit(limit), limit.value_in(screen.app.job.limits))
   }
 }
 

@@ -1,5 +1,5 @@
 // What the screen shows, and what each key does.
-part appliance_dialog, help_page, plan_page, sheet_pages
+part appliance_dialog, dialogs, help_page, plan_page, sheet_pages
 
 import io
 import system
@@ -35,8 +35,7 @@ pub data Screen {
   viewport: Viewport,
   rows: Map<Page, Size> = Map(),  // The row that's selected on each page.
   first_column: Size = 0,         // How far the table is scrolled sideways.
-  prompt: Prompt? = none,
-  appliance_form: ApplianceForm? = none,
+  dialog: Dialog? = none,
   save_problem: SaveProblem? = none,
   wants_printout: Bool = false,
 }
@@ -45,11 +44,6 @@ pub data Screen {
 pub data SaveProblem { error: io.Error, rescued: RescueOutcome }
 pub type RescueOutcome = kept(Path) | failed(system.FsError)
 
-// A question that's open in a dialog, with the answer so far.
-pub data Prompt { question: Question, answer: Text = "" }
-pub type Question = room_name | circuit_name(Circuit) | limit(Limit) | box_size(WiringBox)
-
-const input_hints = "Enter accepts. Ctrl-U clears. Esc cancels."
 const warning_style = Style { color: :red, bold: true }
 
 // A house that's already drawn opens zoomed out, to show all of it.
@@ -105,8 +99,7 @@ pub fn show(edit screen: Screen) {
     ui.quit()
   }
 
-  prompt_dialog(edit screen)
-  appliance_dialog(edit screen)
+  show_dialog(edit screen)
 }
 
 fn page_titles(screen: Screen) {
@@ -132,50 +125,6 @@ fn save_warning(problem: SaveProblem) {
   match problem.rescued {
     :kept(path) => ui.text("Rescue copy: {file_name(path.display())}", style: style)
     :failed(reason) => ui.text("There's no rescue copy either: {reason}", style: style)
-  }
-}
-
-fn prompt_dialog(edit screen: Screen) {
-  edit prompt = screen.prompt else return
-  var is_closed = false
-  ui.dialog("prompt", prompt.question.title(), width: :fixed(56), () => {
-    if prompt.question is :box_size(box) { stock_lines(box.device, screen.app.job.value) }
-    if ui.text_input("answer", edit prompt.answer) {
-      is_closed = prompt.question.answer(edit screen.app, prompt.answer.trim())
-    }
-
-    hint_line(screen.app, input_hints)
-    if ui.is_pressed(:escape) { is_closed = true }
-  })
-
-  if is_closed { screen.prompt = none }
-}
-
-fn stock_lines(device: Device, job: Job) {
-  stock = stock_for(device, job.limits)
-  sizes = if stock.is_empty() { "none" } else { stock_text(stock) }
-  ui.text("In stock, {kind_name(kind_of(device))}: {sizes}")
-  ui.label("Leave it blank to have the program choose.")
-}
-
-// Returns false if the user should try another answer.
-fn Question.answer(self, edit app: App, answer: Str) -> Bool {
-  match self {
-    :room_name => app.perform(:name_room(answer))
-    :circuit_name(circuit) => app.set_up_circuit(Circuit { ..circuit, name: answer })
-    :limit(limit) => return app.enter_limit(limit, answer)
-    :box_size(_) => return app.pick_size(answer)
-  }
-
-  true
-}
-
-fn Question.title(self) -> Text {
-  match self {
-    :room_name => "Name of this room"
-    :circuit_name(circuit) => "Name of circuit {circuit.number}"
-    :limit(limit) => limit.title
-    :box_size(box) => "Size of {box.name()}, cu in"
   }
 }
 

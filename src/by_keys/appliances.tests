@@ -22,7 +22,7 @@ test "on an appliance, f starts from its answers, and Esc at any question change
   _ = tester.at(3, 1, "fOven\r3000\r{down}\r]")
   before = copy tester.screen.app.job.value
   _ = tester.press("f" + each("\r\r\r", "s" + escape, "s\r0" + escape, "s\r0\r{up}" + escape))
-  expect tester.screen.app.job.value == before and tester.screen.appliance_form is none
+  expect tester.screen.app.job.value == before and tester.screen.dialog is none
 
   expect tester.press("fs\r0\r{up}\r").contains("A1 Ovens, 30000 VA, 120 V, circuit 1:")
   _ = tester.press("u")
@@ -46,7 +46,7 @@ test "f asks nothing where an appliance can't go" {
     (1, 1, "two boxes on one square"),
     (7, 8, "two boxes on one square"),
   )
-  expect tester.at(x, y, "f").contains(reason) and tester.screen.appliance_form is none
+  expect tester.at(x, y, "f").contains(reason) and tester.screen.dialog is none
 }
 
 test "f refuses a square with no wall and a load that's out of range, and changes nothing" {

@@ -6,7 +6,7 @@ test "a limit is typed in, and the plan is measured again" {
   var tester = Tester.with_room()
   expect tester.at(10, 1, "o").contains("×")
   expect tester.enter_limit(:reach, "far").contains("Enter a length from 1' to 100'")
-  expect tester.press("{clear}20'\r").contains(`20'0"`) and tester.screen.prompt is none
+  expect tester.press("{clear}20'\r").contains(`20'0"`) and tester.screen.dialog is none
   expect not tester.press("1").contains("×")
 }
 
@@ -26,9 +26,9 @@ test "a bare number for a length is refused, and changes nothing" {
 test "inches with their mark are taken, and so is a bare zero" {
   var tester = Tester.with_cottage()
   _ = tester.enter_limit(:outlet_height, `16"`)
-  expect tester.screen.prompt is none and tester.screen.app.job.limits.outlet_height == 16
+  expect tester.screen.dialog is none and tester.screen.app.job.limits.outlet_height == 16
   _ = tester.enter_limit(:tail, "0")
-  expect tester.screen.prompt is none and tester.screen.app.job.limits.tail == 0
+  expect tester.screen.dialog is none and tester.screen.app.job.limits.tail == 0
 }
 
 test "a higher ceiling takes more cable, however its height is typed" {

@@ -73,7 +73,7 @@ test "b refuses a size that isn't in stock, and a square with no box" {
   expect tester.press("{clear}22.5{escape}u").contains("There's nothing to undo.")
   panel = tester.screen.app.job.panel else panic("the cottage has a panel")
   for (x, y) in [(16, 12), (panel.x, panel.y)] {
-    expect tester.at(x, y, "b").contains("There's no box here") and tester.screen.prompt is none
+    expect tester.at(x, y, "b").contains("There's no box here") and tester.screen.dialog is none
   }
 }
 
