@@ -25,14 +25,6 @@ pub data Cable {
   inches: Int,
 }
 
-// As it's sold, such as 14/3.
-pub fn Cable.kind(self) -> Text { "{@gauge.awg}/{@conductors.size}{guess_mark(@is_known)}" }
-
-// This follows each figure for a run or a box that isn't on a sound branch.
-pub fn guess_mark(is_known: Bool) -> Str {
-  if is_known { "" } else { "?" }
-}
-
 pub fn Cable.touches(self, end: End) -> Bool { @from == end or @to == end }
 
 pub fn Cable.middle(self) -> Point { @route[@route.size / 2] }
@@ -181,20 +173,6 @@ fn length(
   }
 
   squares * inches_per_square + climb + 2 * limits.tail
-}
-
-// All the runs of one kind of cable, with the guesses apart from the rest. `feet_to_buy` includes
-// waste, and is rounded up.
-pub data CableTotal { kind: Text, runs: Size, inches: Int, feet_to_buy: Int }
-
-pub fn totals(cables: [Cable], limits: Limits) -> List<CableTotal> {
-  in_order =
-    cables.sorted_by(cable => (-cable.gauge.awg, cable.conductors.size, not cable.is_known))
-  in_order.group_by(cable => cable.kind()).map((kind, alike) => {
-    inches = alike.sum(cable => cable.inches)
-    feet_to_buy = (inches * (100 + limits.waste_percent)).ceil_div(12 * 100)
-    CableTotal { kind, runs: alike.size, inches, feet_to_buy }
-  })
 }
 
 // The rest of this file is what the claims mean.

@@ -1,8 +1,9 @@
 import ./branches { find_branches }
+import ./figures { cable_kind }
 import ./grid { Area }
 import ./job { Circuit, Device, Run, WiringBox }
 import ./rooms { Face, Rooms }
-import ./samples { lamp, outlet, plan_of, switch, wired }
+import ./samples { outlet, plan_of, wired }
 import ./tracing { trace_feeds }
 
 fn cables_for(job: Job) -> List<Cable> { cables_of(job, find_branches(job, trace_feeds(job))) }
@@ -81,7 +82,7 @@ fn outlet_on(face: Face, number: Int) -> WiringBox {
 test "the gauge suits the breaker that really feeds the run" {
   var job = wired([(2, outlet), (1, outlet), (1, outlet)], [(0, 1), (1, 2), (2, 3)])
   job.circuits = [Circuit { number: 2, rating: :amps_20 }]
-  expect cables_for(job).map(cable => cable.kind()) == ["12/2", "12/2", "12/2"]
+  expect cables_for(job).map(cable => cable_kind(cable)) == ["12/2", "12/2", "12/2"]
 }
 
 test "conductors aren't known on a run that's unfed, crossed or in a loop" {
@@ -89,12 +90,4 @@ test "conductors aren't known on a run that's unfed, crossed or in a loop" {
   expect cables_for(wired(boxes, [(0, 1), (2, 3)])).map(cable => cable.is_known) == [true, false]
   expect cables_for(wired(boxes, [(0, 1), (0, 3), (1, 3)])).all(cable => not cable.is_known)
   expect cables_for(wired(boxes, [(0, 1), (0, 2), (1, 2)])).all(cable => not cable.is_known)
-}
-
-test "totals are by kind, with waste, in whole feet" {
-  job = wired([(1, switch), (1, switch), (1, lamp)], [(0, 1), (1, 2), (2, 3)])
-  expect totals(cables_for(job), job.limits) == [
-    CableTotal { kind: "14/2", runs: 2, inches: 60 + 96, feet_to_buy: 15 },
-    CableTotal { kind: "14/3", runs: 1, inches: 48, feet_to_buy: 5 },
-  ]
 }

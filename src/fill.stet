@@ -30,6 +30,8 @@ pub data Fill {
   is_picked: Bool = false,  // The size is the user's pick, which it never is if that's too small.
 }
 
+pub fn Fill.wires(self) -> Int { @insulated + @grounds }
+
 // `gauge` is that of the box's circuit, which counts even before a cable gets there.
 pub fn fill_of(box: WiringBox, gauge: Gauge, cables: [Cable], limits: Limits) -> Fill {
   claim counts_every_wire(result, box, cables)

@@ -1,4 +1,5 @@
 // The limits as the user reads and types them.
+import ./figures { stock_text, volume_text }
 import ./grid { feet_and_inches }
 import ./job { refuse }
 import ./limits { Amount, Count, CubicInches, Inches, Limits, Percent, Volume }
@@ -185,7 +186,3 @@ fn read_stock(text: Str) -> List<Volume> {
   for word in text.words() { sizes.push(read_volume(word.trim_suffix(","))) }
   sizes
 }
-
-pub fn volume_text(volume: Volume) -> Text { volume.text().without_trailing_zeros() }
-
-pub fn stock_text(sizes: [Volume]) -> Text { sizes.map(size => volume_text(size)).join(" ") }

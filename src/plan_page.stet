@@ -111,15 +111,14 @@ fn describe_square(app: App) -> (Text, Text) {
 
   cable = takeoff.cables.last_where(cable => cable.route.has(app.cursor)) else return ("", "")
   (
-    "Run {cable.name}, circuit {cable.circuit}: {cable.kind()}, {feet_and_inches(cable.inches)}",
+    "Run {cable.name}, circuit {cable.circuit}: {cable_kind(cable)}, {feet_and_inches(cable.inches)}",
     if cable.is_known { conductor_list(cable.conductors) + ", ground" } else { "" },
   )
 }
 
 // Returns the rows of a box's line. An appliance's figures start a row of their own.
 fn describe_box(box: WiringBox, fill: Fill, columns: Size) -> List<Text> {
-  wires = (fill.insulated + fill.grounds).with_noun("wire", "wires")
-  count = "{wires}{guess_mark(fill.is_known)},"
+  count = "{wire_count_with_noun(fill)},"
   holds = if box.device is :appliance(_, appliance) {
     appliance.description()
   } else {
@@ -146,7 +145,7 @@ fn flag_or_cables(app: App, index: Size, columns: Size) -> Run {
 
   (end, gap) = (End.box(app.job.boxes[index].number), "   ")
   cables = app.takeoff.cables.filter(cable => cable.touches(end))
-  line = cables.map(cable => "{cable.name} {cable.kind()}").join(gap)
+  line = cables.map(cable => "{cable.name} {cable_kind(cable)}").join(gap)
   Run { text: shortened(line, gap, columns) }
 }
 

@@ -1,14 +1,14 @@
 // The panel schedule, the cable totals, the box sizes and the flags, as tables for the screen and
 // for printing.
 import unicode { Align }
-import ./cables { guess_mark, totals }
-import ./fill { Fill, kind_of }
+import ./cables { Cable }
+import ./figures { box_to_buy, box_to_use, cable_kind, volume_needed, wire_count }
 import ./grid { Point, feet_and_inches, squares_as_length }
-import ./job { Device, Job, WiringBox }
-import ./limit_entry { Limit, volume_text }
+import ./job { Job, WiringBox }
+import ./limit_entry { Limit }
 import ./limits { Limits }
 import ./takeoff { Takeoff }
-import ./wording { conductor_list, explain, kind_name, volume_needed }
+import ./wording { conductor_list, explain }
 
 // `summary` goes above the table. `at` is where a row's subject is on the plan.
 pub data Sheet { title: Text, summary: List<Text>, heading: Text, rows: List<Row> }
@@ -126,6 +126,20 @@ fn joined(parts: [Text], separator: Str) -> Text {
   parts.filter(part => not part.is_empty()).join(separator)
 }
 
+// All the runs of one kind of cable, with the guesses apart from the rest. `feet_to_buy` includes
+// waste, and is rounded up.
+data CableTotal { kind: Text, runs: Size, inches: Int, feet_to_buy: Int }
+
+fn cable_totals(cables: [Cable], limits: Limits) -> List<CableTotal> {
+  in_order =
+    cables.sorted_by(cable => (-cable.gauge.awg, cable.conductors.size, not cable.is_known))
+  in_order.group_by(cable => cable_kind(cable)).map((kind, alike) => {
+    inches = alike.sum(cable => cable.inches)
+    feet_to_buy = (inches * (100 + limits.waste_percent)).ceil_div(12 * 100)
+    CableTotal { kind, runs: alike.size, inches, feet_to_buy }
+  })
+}
+
 const cable_columns: List<(Str, Align)> = [
   ("Circuit", :right),
   ("Run", :left),
@@ -136,7 +150,7 @@ const cable_columns: List<(Str, Align)> = [
 ]
 
 pub fn cable_sheet(job: Job, takeoff: Takeoff) -> Sheet {
-  total_rows: List<List<Text>> = totals(takeoff.cables, job.limits).map(total => [
+  total_rows: List<List<Text>> = cable_totals(takeoff.cables, job.limits).map(total => [
     total.kind,
     total.runs.with_noun("run", "runs"),
     feet_and_inches(total.inches),
@@ -153,7 +167,7 @@ pub fn cable_sheet(job: Job, takeoff: Takeoff) -> Sheet {
     cells: List<Text> = [
       "{cable.circuit}",
       cable.name,
-      cable.kind(),
+      cable_kind(cable),
       feet_and_inches(cable.inches),
       if cable.is_overhead { "ceiling" } else { "wall" },
       if cable.is_known { conductor_list(cable.conductors) } else { "" },
@@ -187,7 +201,7 @@ pub fn box_sheet(job: Job, takeoff: Takeoff) -> Sheet {
     cells: List<Text> = [
       box.name(),
       box.device.description(),
-      "{fill.insulated + fill.grounds}{guess_mark(fill.is_known)}",
+      wire_count(fill),
       "{fill.grounds}",
       volume_needed(fill),
       box_to_use(box.device, fill),
@@ -207,22 +221,6 @@ pub fn box_sheet(job: Job, takeoff: Takeoff) -> Sheet {
   if takeoff.fills.any(fill => fill.is_picked) { summary.push("* marks a size that you picked.") }
 
   sheet("Boxes", summary, box_columns, rows)
-}
-
-pub fn box_to_use(device: Device, fill: Fill) -> Text {
-  star = if fill.is_picked { "*" } else { "" }
-  kind_and_size(device, fill) + star + guess_mark(fill.is_known)
-}
-
-// The totals don't say who chose a size.
-fn box_to_buy(device: Device, fill: Fill) -> Text {
-  kind_and_size(device, fill) + guess_mark(fill.is_known)
-}
-
-fn kind_and_size(device: Device, fill: Fill) -> Text {
-  kind = kind_name(kind_of(device))
-  size = fill.size else return "{kind}, none in stock"
-  "{kind} {volume_text(size)} cu in"
 }
 
 // There's a row for each Limit.

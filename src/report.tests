@@ -1,8 +1,8 @@
 import ./editing
 import ./grid { Area }
-import ./job { Appliance, Circuit, CircuitNumber, Rating }
+import ./job { Appliance, Circuit, CircuitNumber, Device, Rating }
 import ./limits { CubicInches }
-import ./samples { Place, distinct_runs, dryer, freezer, heater, outlet, switch, wired }
+import ./samples { Place, distinct_runs, dryer, freezer, heater, lamp, outlet, switch, wired }
 
 fn point(x: Int, y: Int) -> Point { Point { x, y } }
 
@@ -114,6 +114,14 @@ test "a breaker's row has its appliances' load, and names them" {
     "Outdoors: Freezer, 600 VA, 120 V",
     "Outdoors: 7 VA, 120 V",
     "Outdoors: Dryer, 5000 VA, 240 V with neutral",
+  ]
+}
+
+test "the totals of cable are by kind, with waste, in whole feet" {
+  job = wired([(1, switch), (1, switch), (1, lamp)], [(0, 1), (1, 2), (2, 3)])
+  expect cable_totals(Takeoff.of(job).cables, job.limits) == [
+    CableTotal { kind: "14/2", runs: 2, inches: 60 + 96, feet_to_buy: 15 },
+    CableTotal { kind: "14/3", runs: 1, inches: 48, feet_to_buy: 5 },
   ]
 }
 

@@ -1,3 +1,4 @@
+import ./figures { cable_kind }
 import ./job { Circuit, CircuitNumber, Device, Rating }
 import ./limits { Limits }
 import ./samples { Place, distinct_runs, freezer, lamp, outlet, switch, wired }
@@ -104,7 +105,7 @@ test "a box that doesn't suit its breaker makes its whole branch a guess, and no
   )
   job.circuits = [Circuit { number: 1, rating: :amps_40 }]
   takeoff = Takeoff.of(job)
-  expect takeoff.cables.map(cable => cable.kind()) == ["8/2?", "8/2?", "8/2?", "8/2"]
+  expect takeoff.cables.map(cable => cable_kind(cable)) == ["8/2?", "8/2?", "8/2?", "8/2"]
   expect takeoff.fills.map(fill => fill.is_known) == [false, false, false, true]
 }
 
@@ -169,7 +170,7 @@ fn on_one_home_run(devices: [Device], runs: [(Int, Int)], neutrals: Bool = true)
 }
 
 // The kinds of the runs after the home run.
-fn Takeoff.kinds(self) -> List<Text> { @cables[1..].map(cable => cable.kind()) }
+fn Takeoff.kinds(self) -> List<Text> { @cables[1..].map(cable => cable_kind(cable)) }
 
 // A box's wires with its grounds, and the hundredths of a cubic inch that it needs.
 fn Takeoff.count_in(self, number: Int) -> (Int, Int) {

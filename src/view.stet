@@ -6,8 +6,10 @@ import system
 import extra/term_ui as ui
 import extra/tui { Key, Run, Style }
 import ./app { App, Command }
-import ./cables { guess_mark }
 import ./drawing { Viewport, Zoom }
+import ./figures {
+  box_to_use, cable_kind, kind_name, stock_text, volume_needed, wire_count_with_noun,
+}
 import ./fill { Fill, kind_of, stock_for }
 import ./fitting { add_figure, shortened, wrapped }
 import ./grid { Area, Side, feet_and_inches, squares_as_length }
@@ -15,9 +17,9 @@ import ./job {
   Appliance, Circuit, Device, End, Job, Load, Supply, WiringBox, group_letter, is_well_formed,
 }
 import ./job_file { file_name }
-import ./limit_entry { Limit, stock_text }
-import ./report { Sheet, box_to_use }
-import ./wording { conductor_list, explain, kind_name, volume_needed }
+import ./limit_entry { Limit }
+import ./report { Sheet }
+import ./wording { conductor_list, explain }
 
 pub table Page | key: Char | title: Str {
   plan         | '1'       | "Plan"

@@ -4,6 +4,7 @@ import ./cables { Cable }
 import ./conductors { Conductor }
 import ./drawn_branches { GroupSize, drawn_branch, within_limit }
 import ./every_order { expect_fewest }
+import ./figures { cable_kind }
 import ./job { CircuitNumber, Device, End, Group, Job, Run }
 import ./samples { regrouped, switch, wired }
 import ./takeoff { Takeoff }
@@ -210,6 +211,7 @@ test "in a whole job, other letters change no cable's kind and no box's count" (
   }
 
   (before, after) = (Takeoff.of(job), Takeoff.of(relettered))
-  expect after.cables.map(cable => cable.kind()) == before.cables.map(cable => cable.kind())
+  expect after.cables.map(cable => cable_kind(cable))
+    == before.cables.map(cable => cable_kind(cable))
   expect after.fills == before.fills
 }

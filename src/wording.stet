@@ -1,26 +1,11 @@
 // Puts flags and conductors into words.
-import ./cables { guess_mark }
 import ./conductors { Conductor }
-import ./fill { BoxKind, Fill, kind_of }
+import ./figures { kind_name, volume_needed, volume_text }
+import ./fill { kind_of }
 import ./flags { Flag }
 import ./grid { Point, feet_and_inches }
 import ./job { Job, group_letter }
-import ./limit_entry { volume_text }
-import ./limits { CubicInches }
 import ./takeoff { Takeoff }
-
-pub fn kind_name(kind: BoxKind) -> Text {
-  match kind {
-    :gangs(count) => "{count}-gang"
-    :appliance => "appliance"
-    :ceiling => "ceiling"
-    :junction => "junction"
-  }
-}
-
-pub fn volume_needed(fill: Fill) -> Text {
-  CubicInches.units(fill.needed).text() + guess_mark(fill.is_known)
-}
 
 pub fn conductor_list(conductors: [Conductor]) -> Text {
   var names = conductors.map(conductor => match conductor {

@@ -2,6 +2,7 @@
 import json
 import extra/term_ui as ui
 import extra/tui { Frame }
+import ../figures { cable_kind }
 import ../job { CircuitNumber, Job }
 import ../limit_entry { Limit }
 import ../report
@@ -117,7 +118,9 @@ pub fn Tester.flag_sentences(self) -> List<Text> {
 }
 
 pub fn Tester.cables_in(self, circuit: CircuitNumber) -> List<Text> {
-  @screen.app.takeoff.cables.filter(cable => cable.circuit == circuit).map(cable => cable.kind())
+  @screen.app.takeoff.cables
+    .filter(cable => cable.circuit == circuit)
+    .map(cable => cable_kind(cable))
 }
 
 // The totals, and the notes below them.

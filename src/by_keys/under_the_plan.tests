@@ -1,14 +1,11 @@
 // The lines under the plan, which describe what's at the cursor.
 import ./tester { Tester, down }
 import ../app { App }
-import ../cables { guess_mark }
+import ../figures { box_to_use, cable_kind, volume_needed, volume_text, wire_count_with_noun }
 import ../fill { stock_for }
 import ../grid { Point }
 import ../job { Appliance, CircuitNumber, Device, Job }
-import ../limit_entry { volume_text }
-import ../report { box_to_use }
 import ../samples { dryer, wired }
-import ../wording { volume_needed }
 
 test "the plan describes the box or the run under the cursor" {
   var tester = Tester.with_lamp()
@@ -87,10 +84,10 @@ fn hub(boxes: [(u8, Bool)], circuit: CircuitNumber, is_fed: Bool) -> Job {
 
 // Every count, volume, size and cable of the job, with its marks.
 fn figures_of(app: App) -> List<Text> {
-  var figures = app.takeoff.cables.map(cable => cable.kind())
+  var figures = app.takeoff.cables.map(cable => cable_kind(cable))
   for index, box in app.job.boxes {
     fill = app.takeoff.fills[index]
-    wires = (fill.insulated + fill.grounds).with_noun("wire", "wires") + guess_mark(fill.is_known)
+    wires = wire_count_with_noun(fill)
     figures.extend([wires, "{volume_needed(fill)} cu in", box_to_use(box.device, fill)])
     if box.pick is some(pick) { figures.push(volume_text(pick)) }
   }
