@@ -1,5 +1,5 @@
 // Fits a line to the screen's width without cutting through a figure, which could lose its marks.
-import extra/tui { Run, display_width, truncate }
+import extra/tui { display_width, truncate }
 
 // Leaves out as much of the end as it has to, starting at a `gap`.
 pub fn shortened(line: Str, gap: Str, columns: Size) -> Text {
@@ -16,7 +16,7 @@ pub fn shortened(line: Str, gap: Str, columns: Size) -> Text {
 
 // Wraps the text between its words. If that takes too many rows, the last ends in an ellipsis.
 pub fn wrapped(text: Str, columns: Size, most_rows: Size) -> List<Text> {
-  var rows = tui.wrap([Run { text }], columns).map(row => row.map(run => run.text).join(""))
+  var rows = tui.wrap([tui.Run { text }], columns).map(row => row.map(piece => piece.text).join(""))
   if rows.size > most_rows {
     rest = rows.split_off(most_rows - 1).join("")
     rows.push(truncate(rest, columns))

@@ -1,10 +1,10 @@
 // What the screen shows, and what each key does.
-part appliance_dialog, dialogs, help_page, plan_page, sheet_pages
+part appliance_dialog, dialogs, help_page, plan_details, plan_keys, plan_page, sheet_pages
 
 import io
 import system
 import extra/term_ui as ui
-import extra/tui { Key, Run, Style }
+import extra/tui { Key, Style }
 import ./app { App, Command }
 import ./drawing { Viewport, Zoom }
 import ./figures {
