@@ -17,12 +17,15 @@ pub table Zoom | columns_per_square: Int | squares_per_row: Int {
 // The part of the sheet that's on the screen. `corner` is its top left square.
 pub data Viewport { corner: Point = Point { x: -4, y: -2 }, zoom: Zoom = :close }
 
-// What's shown on a square in place of the bare plan. The far zoom has room for only `first`.
-data Mark { first: Char, second: Char = ' ', style: Style }
+// Where two marks share a cell, the one whose layer comes later here is shown.
+type Layer =
+  | bare     // A wall, a doorway or floor.
+  | route    // A run, or the line that a tool trails.
+  | shading  // A gap, or the squares that a stroke covers.
+  | box_or_panel
 
-fn Mark.is_box(self) -> Bool { @first is 'A'..='Z' }
-
-fn Mark.is_cable(self) -> Bool { @first is '─'..='┼' }
+// What's shown on a square. The far zoom has room for only `first`.
+data Mark { layer: Layer, first: Char, second: Char = ' ', style: Style }
 
 // How many squares are kept in sight beyond the cursor.
 const margin = 2
@@ -101,8 +104,8 @@ pub fn draw(edit frame: Frame, app: App, viewport: Viewport) {
   }
 }
 
-// A name needs a blank column between it and any box. For that it moves a row up or down within its
-// room, or else is left off.
+// A name needs a blank column between it and any box or the panel. For that it moves a row up or
+// down within its room, or else is left off.
 fn draw_labels(edit frame: Frame, app: App, marks: Map<Point, Mark>, area: Area, zoom: Zoom) {
   for label in app.job.labels {
     own_row = (label.at.y - area.top).floor_div(zoom.squares_per_row)
@@ -113,7 +116,7 @@ fn draw_labels(edit frame: Frame, app: App, marks: Map<Point, Mark>, area: Area,
     column = (label.at.x - area.left) * zoom.columns_per_square - width / 2
     for row in [own_row, own_row - 1, own_row + 1] {
       nearby = squares_under(area, zoom, row, column - 1, width + 2)
-      if nearby.any(square => marks.get(square) is some(mark) and mark.is_box()) { continue }
+      if nearby.any(square => marks.get(square)?.layer == :box_or_panel) { continue }
 
       covered = squares_under(area, zoom, row, column, width)
       if row == own_row or covered.all(square => share_a_room(app, square, label.at)) {
@@ -145,14 +148,14 @@ fn share_a_room(app: App, a: Point, b: Point) -> Bool {
 fn close_cells(app: App, marks: Map<Point, Mark>, point: Point) -> (Text, Style) {
   mark = marks.get(point) else bare_mark(app.job.plan.at(point))
   if point != app.cursor { return ("{mark.first}{mark.second}", mark.style) }
-  text = if mark.first is '█' | '░' | ' ' { "[]" } else { "{mark.first}{mark.second}" }
+  text = if mark.layer is :bare { "[]" } else { "{mark.first}{mark.second}" }
   (text, cursor_style)
 }
 
 table bare_mark(square: Square) -> Mark {
-  :floor   => Mark { first: ' ', style: Style {} }
-  :wall    => Mark { first: '█', second: '█', style: Style {} }
-  :doorway => Mark { first: '░', second: '░', style: Style { dim: true } }
+  :floor   => Mark { layer: :bare, first: ' ', style: Style {} }
+  :wall    => Mark { layer: :bare, first: '█', second: '█', style: Style {} }
+  :doorway => Mark { layer: :bare, first: '░', second: '░', style: Style { dim: true } }
 }
 
 // One cell shows two squares, `upper` and the one below it.
@@ -160,7 +163,7 @@ fn far_cell(app: App, marks: Map<Point, Mark>, upper: Point) -> (Text, Style) {
   lower = upper.step(:south)
   (top, bottom) = (app.job.plan.at(upper), app.job.plan.at(lower))
   if app.cursor == upper or app.cursor == lower {
-    if marks.get(app.cursor) is some(mark) and mark.is_box() {
+    if marks.get(app.cursor) is some(mark) and mark.layer is :box_or_panel {
       return ("{mark.first}", cursor_style)
     }
 
@@ -170,8 +173,8 @@ fn far_cell(app: App, marks: Map<Point, Mark>, upper: Point) -> (Text, Style) {
   has_wall = top is :wall or bottom is :wall
   shown = [upper, lower]
     .filter_map(point => marks.get(point))
-    .filter(mark => not (has_wall and mark.is_cable()))
-    .max_by(mark => (mark.is_box(), not mark.is_cable()))
+    .filter(mark => not (has_wall and mark.layer is :route))
+    .max_by(mark => Int(mark.layer))
   mark = shown else return (half_blocks(top, bottom), Style { dim: not has_wall })
 
   // A mark that shares its cell with a wall fills the cell, so that the wall has no hole in it.
@@ -214,6 +217,7 @@ fn mark_route(
     piece = line_piece(north, east, south, west)
     under = marks.get(point) else bare_mark(:floor)
     marks[point] = Mark {
+      layer: :route,
       first: if (piece, under.first) is ('│', '─') | ('─', '│') { '┼' } else { piece },
       second: if east or under.second == '─' { '─' } else { ' ' },
       style: Style { ..style, reverse: plan.at(point) is :wall },
@@ -233,7 +237,7 @@ table line_piece(north: Bool, east: Bool, south: Bool, west: Bool) -> Char {
 fn mark_gaps(edit marks: Map<Point, Mark>, gaps: [Gap]) {
   for gap in gaps {
     for face in gap.faces {
-      marks[face.at] = Mark { first: '×', second: '×', style: gap_style }
+      marks[face.at] = Mark { layer: :shading, first: '×', second: '×', style: gap_style }
     }
   }
 }
@@ -243,11 +247,21 @@ fn mark_boxes(edit marks: Map<Point, Mark>, job: Job, flags: [Flag]) {
   for index, box in job.boxes {
     color = circuit_color(box.circuit)
     style = if flagged.has(index) { flagged_style } else { Style { color, bold: true } }
-    marks[box.at] = Mark { first: box.device.letter(), second: box_detail(box), style }
+    marks[box.at] = Mark {
+      layer: :box_or_panel,
+      first: box.device.letter(),
+      second: box_detail(box),
+      style,
+    }
   }
 
   if job.panel is some(panel) {
-    marks[panel] = Mark { first: 'P', second: 'P', style: Style { bold: true, reverse: true } }
+    marks[panel] = Mark {
+      layer: :box_or_panel,
+      first: 'P',
+      second: 'P',
+      style: Style { bold: true, reverse: true },
+    }
   }
 }
 
@@ -295,7 +309,7 @@ fn mark_tool(edit marks: Map<Point, Mark>, app: App, visible: Area) {
         for x in max(area.left, visible.left)..=min(area.right, visible.right) {
           point = Point { x, y }
           if stroke is :walls and not area.has_on_edge(point) { continue }
-          marks[point] = Mark { first: '▒', second: '▒', style: tool_style }
+          marks[point] = Mark { layer: :shading, first: '▒', second: '▒', style: tool_style }
         }
       }
     }
