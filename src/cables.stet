@@ -1,7 +1,7 @@
 // Works out the cable for each run: its conductors, its gauge and its length.
 import ./branches { Branch, are_branches_of, is_branch_of, is_sound_branch }
 import ./chains { fewest_conductors }
-import ./conductors { Conductor, Wiring, is_working, wire, wire_two_pole }
+import ./conductors { Conductor, Wiring, is_working, wire_single_pole, wire_two_pole }
 import ./grid { Point, inches_per_square }
 import ./job { CircuitNumber, End, Job, end_of, gauge_for, is_well_formed }
 import ./limits { Gauge, Limits }
@@ -44,7 +44,7 @@ pub fn cables_of(job: Job, branches: [Branch]) -> List<Cable> {
     wiring = if job.circuit(branch.breaker).is_two_pole {
       wire_two_pole(branch)
     } else {
-      wire(branch, job.limits.has_neutral_at_switches)
+      wire_single_pole(branch, job.limits.has_neutral_at_switches)
     }
 
     install(edit cables, job, branch, wiring)

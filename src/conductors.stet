@@ -22,8 +22,7 @@ pub type Conductor =
 // `conductors` is for the run to each stop, and `chains` has each group's switches in their order.
 pub data Wiring { conductors: List<List<Conductor>>, chains: Map<Group, List<Size>> }
 
-// For a branch of a single-pole breaker.
-pub fn wire(branch: Branch, has_neutral_at_switches: Bool) -> Wiring {
+pub fn wire_single_pole(branch: Branch, has_neutral_at_switches: Bool) -> Wiring {
   proved require is_tree(branch.stops),
     every stop in branch.stops {
       has_distinct_gangs(stop.device) and not takes_two_hots(stop.device)
@@ -38,9 +37,8 @@ pub fn wire(branch: Branch, has_neutral_at_switches: Bool) -> Wiring {
 
   prove every group in switched_groups { is_switched(branch.stops, group) }
 
-  // A lamp that has no switch is wired to stay on, and a junction box at a dead end is kept ready
-  // for whatever is added to it.
-  parents = Set.of(branch.stops.map(stop => stop.parent))
+  // A lamp that has no switch is wired to stay on.
+  is_dead_end = find_dead_ends(branch)
   var needs_hot: List<Size> = [0], needs_neutral: List<Size> = [0]
   for index, stop in branch.stops {
     invariant needs_hot.has(0) and needs_neutral.has(0)
@@ -54,7 +52,7 @@ pub fn wire(branch: Branch, has_neutral_at_switches: Bool) -> Wiring {
       :outlet(_) | :appliance(_, _) => (true, true)
       :lamp(group) => (not switched_groups.has(group), true)
       :switches(_, _) => (false, has_neutral_at_switches)
-      :junction => (not parents.has(index), not parents.has(index))
+      :junction => (is_dead_end[index], is_dead_end[index])
     }
 
     if is_hot { needs_hot.push(index) }
@@ -114,7 +112,7 @@ pub fn wire(branch: Branch, has_neutral_at_switches: Bool) -> Wiring {
   wiring
 }
 
-// For a branch of a two-pole breaker, which has only 240 V appliances and junction boxes.
+// The branch has only 240 V appliances and junction boxes.
 pub fn wire_two_pole(branch: Branch) -> Wiring {
   proved require is_tree(branch.stops),
     every stop in branch.stops { stop.device is :junction or takes_two_hots(stop.device) }
@@ -122,8 +120,7 @@ pub fn wire_two_pole(branch: Branch) -> Wiring {
     is_working(branch.stops, result, has_neutral_at_switches)
   }
 
-  // The first stop is its own parent, and may still be a dead end.
-  parents = Set.of(branch.stops[1..].map(stop => stop.parent))
+  is_dead_end = find_dead_ends(branch)
   var needs_neutral = List<Size>()
   for index, stop in branch.stops {
     invariant every done in 0..index {
@@ -133,7 +130,7 @@ pub fn wire_two_pole(branch: Branch) -> Wiring {
     is_neutral = if stop.device is :appliance(_, appliance) {
       appliance.supply.has_neutral
     } else {
-      not parents.has(index)
+      is_dead_end[index]
     }
 
     if is_neutral { needs_neutral.push(index) }
@@ -150,6 +147,16 @@ pub fn wire_two_pole(branch: Branch) -> Wiring {
   prove every run in conductors { run.count_of(:hot) == 2 }
   prove every stop in needs_neutral { is_carried(branch.stops, conductors, :neutral, 1, 0, stop) }
   Wiring { conductors, chains: Map() }
+}
+
+// Says of each stop whether no run goes on from it. A junction box there is kept ready for whatever
+// is added to it.
+fn find_dead_ends(branch: Branch) -> List<Bool> {
+  var is_dead_end = List.filled(branch.stops.size, true)
+
+  // The first stop is its own parent, and may still be a dead end.
+  for stop in branch.stops[1..] { is_dead_end[stop.parent] = false }
+  is_dead_end
 }
 
 // Adds one conductor to the run to each of these stops.

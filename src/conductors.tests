@@ -5,7 +5,7 @@ import ./job { Device }
 import ./samples { dryer, freezer, heater, lamp, outlet, regrouped, switch }
 
 fn counts(stops: [(Device, Size)], neutrals: Bool = false) -> List<Int> {
-  wire(branch_of(stops), neutrals).conductors.map(run => Int(run.size))
+  wire_single_pole(branch_of(stops), neutrals).conductors.map(run => Int(run.size))
 }
 
 // The counts in these tests are the ones in any book of wiring diagrams.
@@ -37,13 +37,19 @@ test "a lamp controlled from three places" {
 }
 
 test "two switches in a box share their hot and neutral" {
-  wiring = wire(branch_of([(:switches(:north, [1, 2]), 0), (lamp, 0), (:lamp(2), 1)]), true)
+  wiring =
+    wire_single_pole(branch_of([(:switches(:north, [1, 2]), 0), (lamp, 0), (:lamp(2), 1)]), true)
   expect wiring.conductors
     == [[:hot, :neutral], [:neutral, :switched(1), :switched(2)], [:neutral, :switched(2)]]
 }
 
+test "a junction box that's alone on its home run gets a hot and a neutral" {
+  expect wire_single_pole(branch_of([(:junction, 0)]), false).conductors == [[:hot, :neutral]]
+}
+
 test "a cable's unused conductor is a spare" {
-  expect wire(branch_of([(outlet, 0), (switch, 0)]), false).conductors[1] == [:hot, :spare]
+  expect wire_single_pole(branch_of([(outlet, 0), (switch, 0)]), false).conductors[1]
+    == [:hot, :spare]
 }
 
 table Choice  | device: Device {
@@ -82,7 +88,7 @@ fn carries(
 // This checks the wires as an electrician would, by ringing each one out from end to end. A chain
 // of switches with two whole travelers between each pair changes over whenever any one is flipped.
 fn ring_out(branch: Branch, neutrals: Bool) {
-  wiring = wire(branch, neutrals)
+  wiring = wire_single_pole(branch, neutrals)
   expect wiring.conductors[0] == [:hot, :neutral] and wiring.conductors.all(run => run.size >= 2)
 
   for index, stop in branch.stops {

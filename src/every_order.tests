@@ -1,4 +1,4 @@
-// A slow model of the rule for ordering switches. It shares no code with `wire`.
+// A slow model of the rule for ordering switches. It shares no code with `wire_single_pole`.
 import ./branches { Branch }
 import ./drawn_branches { branch_of }
 import ./job { Device, Group }
