@@ -129,7 +129,8 @@ spec fn lengths_in(limits: Limits) -> [Int] {
   ]
 }
 
-// Reads 6', 6'3", 6' 3, 75" or 75.
+// Reads 6', 6'3", 6' 3 or 75". It takes a bare number for inches, so that `read_length` can accept
+// a zero, and say what any other is missing.
 fn parse_length(text: Str) -> Int? {
   (feet, inches) = match text.trim_suffix("\"").cut('\'') {
     (only_inches, none) => ("0", only_inches)

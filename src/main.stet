@@ -48,7 +48,10 @@ type State {
   file: JobFile,
   rescue: Rescue,
   saved_revision: Int?,  // The revision of the job that needs no saving.
-  next_save: MonotonicTime = MonotonicTime.distant_past(),
+
+  // A save is due from then on. It's an interval after the last try, or after the view last ran
+  // with nothing to save, so that a burst of changes shares one save.
+  save_due_at: MonotonicTime = MonotonicTime.distant_past(),
 }
 
 fn State.is_saved(self) -> Bool { @saved_revision == @screen.app.revision }
@@ -83,12 +86,13 @@ fn autosave(edit state: State, path: Path) {
   claim after State.save(_, _) failed _ { Rescue.save called }
 
   if state.is_saved() {
-    state.next_save = Clock.monotonic() + save_interval
+    state.save_due_at = Clock.monotonic() + save_interval
     return
   }
 
-  // The timer gets no turn while keys are waiting, so the clock is read too.
-  var is_due = ui.every("save", save_interval) or Clock.monotonic() >= state.next_save
+  // Neither would do alone. The timer runs the view when no key comes, but it gets no turn while
+  // keys are waiting. Then each key runs the view, which reads the clock.
+  var is_due = ui.every("save", save_interval) or Clock.monotonic() >= state.save_due_at
 
   // Ctrl-Z goes on to suspend the program, and the timer with it.
   ui.intercept_keys(event => {
@@ -102,7 +106,7 @@ fn autosave(edit state: State, path: Path) {
       state.screen.save_problem = SaveProblem { error, rescued }
     }
 
-    state.next_save = Clock.monotonic() + save_interval
+    state.save_due_at = Clock.monotonic() + save_interval
   }
 }
 
@@ -163,7 +167,9 @@ fn run_on_screen(edit state: State, path: Path) -> ui.Ending {
       view.show(edit draft.screen)
       autosave(edit draft, path)
 
-      // At a signal, the keys that are waiting are dropped, to leave time for the last save.
+      // At a signal, `full_screen` cancels this task, but `ui.run` would work through the waiting
+      // keys first. Yielding lets the signal be noticed, and returns false once this is canceled.
+      // Quitting then drops those keys, to leave time for the last save.
       if not tasks.yield_now() { ui.quit() }
     })
   }) catch e {

@@ -51,13 +51,17 @@ fn aligned(rows: [List<Text>], alignments: [Align]) -> List<Text> {
   unicode.format_table(rows, alignments).lines().map(line => "{line}")
 }
 
+// A name that the user gave could hold a terminal's commands. A table makes its cells harmless, so
+// a line outside one is made into a table of one cell, and the name reads the same in both.
+fn printable(line: Str) -> Text { aligned([[line]], [])[0] }
+
 pub fn flag_sheet(job: Job, takeoff: Takeoff) -> Sheet {
   var summary: List<Text> = ["{takeoff.flags.size.with_noun("flag", "flags")}."]
   details = takeoff.coverage.details
   if details.is_empty() { summary.push("No room is closed, so no wall was measured.") }
   exempt = details.filter(room => not room.is_measured).map(room => room.name)
   if not exempt.is_empty() {
-    summary.append(aligned([["Not measured: {exempt.join(", ")}."]], []))
+    summary.push(printable("Not measured: {exempt.join(", ")}."))
   }
 
   rows = takeoff.flags.map(flag => {
