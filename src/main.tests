@@ -243,11 +243,32 @@ test "a dryer and its breaker are saved, and print as they did on the screen" wi
   })
 }
 
-test "the README's example has these cables and boxes" with scenarios {
+test "the README's example prints what the README shows" with scenarios {
   on_machine(() => {
     write_file("cottage.json", cottage)
     printed = run_command("cottage.json --print").stdout
-    expect printed.contains("""
+    expect printed.starts_with("""
+      FLAGS
+      5 flags.
+      Not measured: Closet.
+
+           At x, y  What's wrong
+      17'0", 11'0"  S3 needs 24.00 cu in, and no 1-gang box in stock is that large.
+      16'0", 11'0"  S4 needs 24.00 cu in, and no 1-gang box in stock is that large.
+      16'0", 14'0"  Living room: 0'9" of wall is out of reach of an outlet.
+      25'6", 14'0"  Hall: 2'0" of wall is out of reach of an outlet.
+      19'0", 14'0"  Hall: 5'6" of wall is out of reach of an outlet.
+
+      PANEL SCHEDULE
+      3 circuits, 2,100 VA in all.
+      Leg A carries 1,100 VA, and leg B 1,000 VA.
+
+      No.  Amps  AWG  Outlets  Lamps  Switches  Load VA  Limit  Serves
+        1    15   14        0      2         4      200   1440  Lights: Hall, Living room
+        2    20   12        5      0         0      900   1920  Outlets: Living room
+        3    15   14        5      1         1     1000   1440  Bedroom, Hall
+
+      CABLE
       14/2  11 runs  125'0"  buy 138 ft, with 10% for waste
       14/4  2 runs    44'6"  buy 49 ft, with 10% for waste
       12/2  5 runs    97'6"  buy 108 ft, with 10% for waste
