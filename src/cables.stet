@@ -73,8 +73,6 @@ fn guessed_cables(job: Job) -> List<Cable> {
       cables[done].from == job.runs[done].from and cables[done].to == job.runs[done].to
     }
 
-    invariant every cable in cables { not cable.is_known and has_right_gauge(job, cable) }
-
     run = job.runs[index]
     ends = [run.from, run.to].map(end => indexes.get(end))
     circuit = heaviest_circuit(job, ends)

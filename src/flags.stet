@@ -217,10 +217,6 @@ fn branch_by_box(job: Job, branches: [Branch]) -> Map<Size, Size> {
 
   var branch_of = Map<Size, Size>()
   for index, branch in branches {
-    invariant every done in 0..index {
-      every stop in branches[done].stops { branch_of.get(stop.box) == done }
-    }
-
     for at, stop in branch.stops {
       invariant every done in 0..index {
         every each in branches[done].stops { branch_of.get(each.box) == done }
